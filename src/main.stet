@@ -1,0 +1,33 @@
+// jigsaw --listen HOST:PORT
+//
+// A relay for jigsaw lessons. TEACHERS holds each teacher's name and token, as in `kim:TOKEN`.
+// README.md has the protocol.
+
+import cli
+import net
+import tasks
+import server/config
+import server/listener
+import ./state { Shared }
+import ./talk
+
+data Options is cli.Cli {
+  listen: net.Address,  // where teachers and pupils connect
+}
+
+// The exit code is 2 for a bad setting, and 1 for any other failure.
+fn main() {
+  Options { listen: address } = cli.read<Options>("jigsaw")
+  teachers = config.tokens_from_env("TEACHERS")
+  with Shared = state.new() {
+    has_listened = listener.serve(
+      address.host,
+      address.port,
+      talk.options,
+      port => Console.line("listening on {address.line_with_port(port)}"),
+      connection => talk.handle_connection(edit connection, teachers),
+      talk.send_goodbye,
+    )
+    if not has_listened { tasks.quit(1) }
+  }
+}

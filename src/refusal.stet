@@ -1,0 +1,9 @@
+// Why a command was refused. The client gets "ERR" and the case's name.
+pub type Refusal =
+  | bad_line     // It isn't a command that this client can send, or has the wrong number of words.
+  | bad_name     // A word isn't a valid name.
+  | denied       // The token, code or key is wrong.
+  | try_later    // This address has sent too many wrong tokens.
+  | repeated     // The same name is listed twice.
+  | too_many     // It would go over a limit.
+  | lesson_open  // The teacher already has a lesson.

@@ -1,0 +1,46 @@
+// The start and the end of each connection. Its first line says who is calling.
+import net
+import tasks
+import server/auth_throttle
+import server/config
+import server/listener
+import ./protocol
+import ./refusal { Refusal }
+import ./teacher_talk
+
+pub const options: listener.Options = listener.Options {
+  idle_timeout: 30s,
+  read_timeout: 30s,
+  shutdown_timeout: 4s,
+  limits: tasks.Limits { cpu: :per_slice(10s), memory: 32 << 20 },
+}
+
+pub fn handle_connection(edit connection: listener.Connection, teachers: config.Tokens) {
+  connection.mark_idle()
+  line = connection.read_line(protocol.max_line_size)
+
+  // A refusal that gets this far closes the connection.
+  serve(edit connection, line, teachers) catch Refusal(why) { connection.send("ERR {why.name}\n") }
+}
+
+fn serve(edit connection: listener.Connection, first_line: [u8], teachers: config.Tokens) {
+  match protocol.parse_greeting(first_line) {
+    :teach(token) => match auth_throttle.verify_token_text(connection.socket, token, teachers) {
+      :valid(teacher) => teacher_talk.serve(edit connection, teacher)
+      :invalid => fail Refusal.denied
+      :try_later => fail Refusal.try_later
+    }
+  }
+}
+
+pub fn send_goodbye(socket: net.Conn, reason: listener.EndReason) {
+  why: Str = match reason {
+    :full => "full"
+    :idle => "silent"
+    :draining => "shutdown"
+    :too_long => "too_long"
+    :stopped(_) | :closed | :aborted => return
+  }
+
+  _ = Net.write(socket, "BYE {why}\n")
+}
