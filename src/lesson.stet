@@ -1,12 +1,47 @@
-// One teacher's lesson.
+// One teacher's lesson: its parts, its schools, and who may join it.
+import ./device { DeviceId, Group }
 import ./names { Name }
 import ./refusal { Refusal }
+import ./seating { Seating }
 
 const max_parts = 16
+const max_schools = 20
+const max_devices_per_school = 100
+const max_pupils_per_device = 8
 
-pub type Lesson { pub readonly parts: List<Name> }
+// A school's pupils join with its code.
+data School { name: Name, code: Text }
+
+pub type Lesson { pub readonly parts: List<Name>, pub seating: Seating, schools: List<School> = [] }
 
 pub fn Lesson.new(take parts: List<Name>) -> Lesson {
   if parts.size > max_parts { fail Refusal.too_many }
-  Lesson { parts }
+  Lesson { parts, seating: Seating() }
+}
+
+// Returns the school's code, which is `new_code` unless the school is linked already.
+pub fn Lesson.link(edit self, name: Name, new_code: Str) -> Text {
+  if @schools.first_where(school => names.are_same(school.name, name)) is some(school) {
+    return school.code
+  }
+
+  if @schools.size >= max_schools { fail Refusal.too_many }
+  @schools.push(School { name, code: new_code })
+  new_code
+}
+
+pub fn Lesson.school_with_code(self, code: Str) -> Name? {
+  @schools.first_where(school => school.code == code)?.name
+}
+
+pub fn Lesson.join(edit self, take group: Group) -> DeviceId {
+  schoolmates = @seating.devices.filter(device => device.group.school == group.school)
+  if schoolmates.size >= max_devices_per_school or group.pupils.size > max_pupils_per_device {
+    fail Refusal.too_many
+  }
+
+  // A pupil on two devices could be in two rooms, and away from those they share one with.
+  pupils = schoolmates.flat_map(device => device.group.pupils)
+  if names.has_repeat(pupils + group.pupils) { fail Refusal.name_taken }
+  @seating.join(group)
 }

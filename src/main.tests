@@ -1,5 +1,6 @@
 // These tests run the real main on a simulated network and clock.
-import server/scenarios { checkpoint, send_sigterm, write_bytes }
+import tasks
+import server/scenarios { checkpoint, close, send_sigterm, wait, write_bytes }
 
 with scenarios
 
@@ -11,12 +12,30 @@ fn with_server(scene: fn()) {
 // Sends a line on the named connection, which stays open, and returns the lines that arrive.
 fn send(connection: Str, line: Str) -> List<Text> { exchange(connection, "{line}\n") }
 
+fn receive(connection: Str) -> List<Text> { exchange(connection, "") }
+
 fn exchange(connection: Str, text: Str) -> List<Text> {
   write_bytes(connection, text, 200ms).bytes().utf8_lossy().lines().map(line => "{line}")
 }
 
 fn sign_in(teacher: Str) {
   expect send(teacher, "TEACH {teacher}-0123456789abcdef") == ["OK"]
+}
+
+fn open_lesson(teacher: Str) {
+  sign_in(teacher)
+  expect send(teacher, "OPEN roots leaves") == ["OK", "LESSON lobby roots,leaves"]
+}
+
+// Returns the school's code.
+fn link(teacher: Str, school: Str) -> Text {
+  send(teacher, "LINK {school}").first_where(line => line.starts_with("OK "))?.trim_prefix("OK ")
+    else panic("the school wasn't linked")
+}
+
+// Joins on a connection that's named after the pupils.
+fn join(code: Str, pupils: Str) {
+  expect send(pupils, "JOIN {code} en {pupils}")[0].starts_with("OK ")
 }
 
 test "each teacher can open one lesson, of 2 to 16 different parts" {
@@ -26,11 +45,12 @@ test "each teacher can open one lesson, of 2 to 16 different parts" {
     expect send("kim", "OPEN roots Roots") == ["ERR repeated"]
     expect send("kim", "OPEN roots a,b") == ["ERR bad_name"]
     expect send("kim", "OPEN a b c d e f g h i j k l m n o p q") == ["ERR too_many"]
-    expect send("kim", "OPEN a b c d e f g h i j k l m n o p") == ["OK"]
+    expect send("kim", "OPEN a b c d e f g h i j k l m n o p")
+      == ["OK", "LESSON lobby a,b,c,d,e,f,g,h,i,j,k,l,m,n,o,p"]
     expect send("kim", "OPEN roots leaves") == ["ERR lesson_open"]
 
     sign_in("lee")
-    expect send("lee", "OPEN roots leaves") == ["OK"]
+    expect send("lee", "OPEN roots leaves") == ["OK", "LESSON lobby roots,leaves"]
   })
 }
 
@@ -38,6 +58,7 @@ test "a bad first line closes the connection, and the lines after it aren't run"
   with_server(() => {
     (line, answer) = each(
       ("TEACH guess", "ERR denied\n"),
+      ("JOIN guess en ann", "ERR denied\n"),
       ("OPEN roots leaves", "ERR bad_line\n"),
       ("", "ERR bad_line\n"),
     )
@@ -61,5 +82,63 @@ test "a shutdown doesn't wait for an idle client" {
     send_sigterm()
     expect since.exit_codes() == [0]
     expect checkpoint().at - since.at < 1000
+  })
+}
+
+test "the teacher sees who joins from each school, and so does a teacher who comes back" {
+  with_server(() => {
+    open_lesson("kim")
+    open_lesson("lee")
+    (oak, elm) = (link("kim", "oak"), link("kim", "elm"))
+    expect link("kim", "Oak") == oak and elm != oak
+
+    join(oak, "ann bo")
+    expect send("second", "JOIN {elm} CY ann")[0].starts_with("OK 2")
+    devices: List<Text> = ["DEVICE 1 oak ann,bo en online", "DEVICE 2 elm ann cy online"]
+    expect receive("kim") == devices
+    expect receive("lee").is_empty()
+
+    close("kim")
+    expect send("kim", "TEACH kim-0123456789abcdef")[2..] == devices
+  })
+}
+
+test "a device can't send the teacher's commands" {
+  with_server(() => {
+    open_lesson("kim")
+    join(link("kim", "oak"), "ann")
+    expect send("ann", "LINK elm") == ["ERR bad_line"]
+  })
+}
+
+test "a pupil who joins on two devices at once gets only one" {
+  with_server(() => {
+    open_lesson("kim")
+    oak = link("kim", "oak")
+    replies = simulate(only: [], () => tasks.map(["ann bo", "cy ANN"], pupils => {
+      send(pupils, "JOIN {oak} en {pupils}")[0]
+    }))
+
+    expect replies.count(reply => reply.starts_with("OK 1")) == 1
+    expect replies.has("ERR name_taken")
+  })
+}
+
+test "a device is away once it hangs up, or has been silent for 30 seconds" {
+  with_server(() => {
+    open_lesson("kim")
+    oak = link("kim", "oak")
+    for pupil in ["ann", "bo", "cy"] { join(oak, pupil) }
+    _ = receive("kim")
+
+    close("ann")
+    expect receive("kim") == ["DEVICE 1 oak ann en away"]
+
+    wait(25s)
+    expect send("cy", "PING") == ["PONG"]
+    expect receive("kim").is_empty()
+    wait(6s)
+    expect receive("kim") == ["DEVICE 2 oak bo en away"]
+    expect receive("bo") == ["BYE silent"]
   })
 }

@@ -1,17 +1,22 @@
 // Parses the lines that clients send. README.md lists the commands.
+import unicode
 import ./names { Name }
 import ./refusal { Refusal }
 
 pub const max_line_size = 2048
 
 // A connection's first line, which says who is calling.
-pub type Greeting = teach(token: Text)
+pub type Greeting = teach(token: Text) | join(code: Text, language: Name, pupils: List<Name>)
 
-pub type TeacherCommand = open(parts: List<Name>) | ping
+pub type TeacherCommand = open(parts: List<Name>) | link(school: Name) | ping
+pub type DeviceCommand = | ping
 
 pub fn parse_greeting(line: [u8]) -> Greeting {
-  match words_of(line)[..] {
+  words = words_of(line)
+  match words[..] {
     ["TEACH", token] => :teach(token)
+    ["JOIN", code, language, _, ..] =>
+      :join(code, parse_name(unicode.name_key(language)), parse_names(words[3..]))
     else => fail Refusal.bad_line
   }
 }
@@ -20,6 +25,14 @@ pub fn parse_teacher_command(line: [u8]) -> TeacherCommand {
   words = words_of(line)
   match words[..] {
     ["OPEN", _, _, ..] => :open(parse_names(words[1..]))
+    ["LINK", school] => :link(parse_name(school))
+    ["PING"] => :ping
+    else => fail Refusal.bad_line
+  }
+}
+
+pub fn parse_device_command(line: [u8]) -> DeviceCommand {
+  match words_of(line)[..] {
     ["PING"] => :ping
     else => fail Refusal.bad_line
   }

@@ -7,3 +7,5 @@ pub type Refusal =
   | repeated     // The same name is listed twice.
   | too_many     // It would go over a limit.
   | lesson_open  // The teacher already has a lesson.
+  | no_lesson    // The teacher has no lesson.
+  | name_taken   // A pupil of that name has already joined from that school.

@@ -1,11 +1,14 @@
 // The start and the end of each connection. Its first line says who is calling.
 import net
+import shared_state
 import tasks
 import server/auth_throttle
 import server/config
 import server/listener
+import ./device_talk
 import ./protocol
 import ./refusal { Refusal }
+import ./state { Shared }
 import ./teacher_talk
 
 pub const options: listener.Options = listener.Options {
@@ -29,6 +32,11 @@ fn serve(edit connection: listener.Connection, first_line: [u8], teachers: confi
       :valid(teacher) => teacher_talk.serve(edit connection, teacher)
       :invalid => fail Refusal.denied
       :try_later => fail Refusal.try_later
+    }
+    :join(code, language, pupils) => {
+      session =
+        shared_state.change(Shared, (state, tx) => state.join(edit tx, code, language, pupils))
+      device_talk.serve(edit connection, session)
     }
   }
 }

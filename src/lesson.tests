@@ -1,0 +1,28 @@
+fn name(text: Str) -> Name { Name.of(text) else panic("not a name") }
+
+fn empty_lesson() -> Lesson {
+  Lesson(["roots", "leaves"]) catch _ { panic("two parts fit") }
+}
+
+fn group(school: Str, pupils: Str) -> Group {
+  Group { school: name(school), language: "en", pupils: pupils.words().map(word => name(word)) }
+}
+
+test "a lesson has up to 20 schools" {
+  var lesson = empty_lesson()
+  for n in 0..20 {
+    expect lesson.link(name("school{n}"), "code{n}") == "code{n}"
+  }
+
+  expect lesson.link("oak", "new") fails :too_many
+  expect lesson.link("school3", "new") == "code3"
+}
+
+test "a device has up to 8 pupils, and a full school doesn't keep another out" {
+  var lesson = empty_lesson()
+  expect lesson.join(group("oak", "a b c d e f g h i")) fails :too_many
+  expect lesson.join(group("oak", "a b c d e f g h")) == 0
+  for n in 1..100 { expect lesson.join(group("oak", "pupil{n}")) == n }
+  expect lesson.join(group("oak", "zed")) fails :too_many
+  expect lesson.join(group("elm", "zed")) == 100
+}

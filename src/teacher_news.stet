@@ -1,0 +1,33 @@
+// What a teacher is told without asking. Their connection remembers what it last showed, and sends
+// the difference, so a slow teacher skips ahead and nothing queues up for them.
+import ./device { Device, DeviceId }
+import ./lesson { Lesson }
+import ./names { Name }
+import ./wording
+
+pub data View { parts: List<Name>, devices: List<Device> }
+
+pub fn view_of(lesson: Lesson) -> View {
+  View { parts: lesson.parts, devices: lesson.seating.devices }
+}
+
+// Returns the lines that bring a teacher from one view to the next. None means no lesson.
+pub fn between(shown: View?, latest: View?) -> Text {
+  now = latest else return ""
+  var lines = ""
+  if shown is none { lines.add("LESSON lobby {now.parts.join(",")}\n") }
+  for id, device in now.devices {
+    if shown is some(before) and id < before.devices.size and before.devices[id] == device {
+      continue
+    }
+
+    lines.add(device_line(id, device))
+  }
+
+  lines
+}
+
+fn device_line(id: DeviceId, device: Device) -> Text {
+  presence = if device.is_online { "online" } else { "away" }
+  "DEVICE {wording.who(id, device.group)} {device.group.language} {presence}\n"
+}
