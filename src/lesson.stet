@@ -12,11 +12,21 @@ const max_pupils_per_device = 8
 // A school's pupils join with its code.
 data School { name: Name, code: Text }
 
-pub type Lesson { pub readonly parts: List<Name>, pub seating: Seating, schools: List<School> = [] }
+// A device comes back with its key. It belongs to the latest session that gave that key, since
+// after a power cut the old connection may still look open.
+data Access { key: Text, session_serial: Int }
 
-pub fn Lesson.new(take parts: List<Name>) -> Lesson {
+pub type Lesson {
+  pub readonly serial: Int,  // This tells it from the same teacher's other lessons.
+  pub readonly parts: List<Name>,
+  pub seating: Seating,
+  schools: List<School> = [],
+  access: List<Frozen<Access>> = [],  // Each device has one.
+}
+
+pub fn Lesson.new(serial: Int, take parts: List<Name>) -> Lesson {
   if parts.size > max_parts { fail Refusal.too_many }
-  Lesson { parts, seating: Seating() }
+  Lesson { serial, parts, seating: Seating() }
 }
 
 // Returns the school's code, which is `new_code` unless the school is linked already.
@@ -34,7 +44,7 @@ pub fn Lesson.school_with_code(self, code: Str) -> Name? {
   @schools.first_where(school => school.code == code)?.name
 }
 
-pub fn Lesson.join(edit self, take group: Group) -> DeviceId {
+pub fn Lesson.join(edit self, take group: Group, key: Str, session_serial: Int) -> DeviceId {
   schoolmates = @seating.devices.filter(device => device.group.school == group.school)
   if schoolmates.size >= max_devices_per_school or group.pupils.size > max_pupils_per_device {
     fail Refusal.too_many
@@ -43,5 +53,23 @@ pub fn Lesson.join(edit self, take group: Group) -> DeviceId {
   // A pupil on two devices could be in two rooms, and away from those they share one with.
   pupils = schoolmates.flat_map(device => device.group.pupils)
   if names.has_repeat(pupils + group.pupils) { fail Refusal.name_taken }
+  @access.push(Frozen.of(Access { key, session_serial }))
   @seating.join(group)
+}
+
+pub fn Lesson.key_of(self, id: DeviceId) -> Text {
+  @access.get(id)?.key else fail Refusal.no_device
+}
+
+pub fn Lesson.device_with_key(self, key: Str) -> DeviceId? {
+  @access.find_where(access => access.key == key)
+}
+
+pub fn Lesson.resume(edit self, id: DeviceId, session_serial: Int) {
+  @access[id].edit_value(access => { access.session_serial = session_serial })
+  @seating.reconnect(id)
+}
+
+pub fn Lesson.is_held_by(self, id: DeviceId, session_serial: Int) -> Bool {
+  @access[id].session_serial == session_serial
 }

@@ -1,7 +1,7 @@
 fn name(text: Str) -> Name { Name.of(text) else panic("not a name") }
 
 fn empty_lesson() -> Lesson {
-  Lesson(["roots", "leaves"]) catch _ { panic("two parts fit") }
+  Lesson(1, ["roots", "leaves"]) catch _ { panic("two parts fit") }
 }
 
 fn group(school: Str, pupils: Str) -> Group {
@@ -20,9 +20,9 @@ test "a lesson has up to 20 schools" {
 
 test "a device has up to 8 pupils, and a full school doesn't keep another out" {
   var lesson = empty_lesson()
-  expect lesson.join(group("oak", "a b c d e f g h i")) fails :too_many
-  expect lesson.join(group("oak", "a b c d e f g h")) == 0
-  for n in 1..100 { expect lesson.join(group("oak", "pupil{n}")) == n }
-  expect lesson.join(group("oak", "zed")) fails :too_many
-  expect lesson.join(group("elm", "zed")) == 100
+  expect lesson.join(group("oak", "a b c d e f g h i"), "key", 1) fails :too_many
+  expect lesson.join(group("oak", "a b c d e f g h"), "key", 1) == 0
+  for n in 1..100 { expect lesson.join(group("oak", "pupil{n}"), "key", 1) == n }
+  expect lesson.join(group("oak", "zed"), "key", 1) fails :too_many
+  expect lesson.join(group("elm", "zed"), "key", 1) == 100
 }

@@ -33,9 +33,11 @@ fn link(teacher: Str, school: Str) -> Text {
     else panic("the school wasn't linked")
 }
 
-// Joins on a connection that's named after the pupils.
-fn join(code: Str, pupils: Str) {
-  expect send(pupils, "JOIN {code} en {pupils}")[0].starts_with("OK ")
+// Joins on a connection that's named after the pupils, and returns the device's key.
+fn join(code: Str, pupils: Str) -> ignorable Text {
+  reply = send(pupils, "JOIN {code} en {pupils}")
+  ["OK", _, key] = reply[0].words().list()[..] else panic("the pupils were refused")
+  key
 }
 
 test "each teacher can open one lesson, of 2 to 16 different parts" {
@@ -59,6 +61,7 @@ test "a bad first line closes the connection, and the lines after it aren't run"
     (line, answer) = each(
       ("TEACH guess", "ERR denied\n"),
       ("JOIN guess en ann", "ERR denied\n"),
+      ("RESUME guess", "ERR denied\n"),
       ("OPEN roots leaves", "ERR bad_line\n"),
       ("", "ERR bad_line\n"),
     )
@@ -140,5 +143,52 @@ test "a device is away once it hangs up, or has been silent for 30 seconds" {
     wait(6s)
     expect receive("kim") == ["DEVICE 2 oak bo en away"]
     expect receive("bo") == ["BYE silent"]
+  })
+}
+
+test "a device comes back with its key, which the teacher can look up" {
+  with_server(() => {
+    open_lesson("kim")
+    key = join(link("kim", "oak"), "ann")
+    close("ann")
+    _ = receive("kim")
+
+    expect send("kim", "KEY 1") == ["OK {key}"]
+    expect send("kim", "KEY {each(0, 2)}") == ["ERR no_device"]
+    expect send("ann", "RESUME {key}") == ["OK 1 {key}"]
+    expect receive("kim") == ["DEVICE 1 oak ann en online"]
+  })
+}
+
+test "a device that comes back before it's missed replaces its old connection, and stays online" {
+  with_server(() => {
+    open_lesson("kim")
+    key = join(link("kim", "oak"), "ann")
+    _ = receive("kim")
+
+    replies = simulate(only: [], () => tasks.map_index(2, i => {
+      send("again{i}", "RESUME {key}") + receive("again{i}")
+    }))
+
+    expect replies.count(lines => lines.has("BYE replaced")) == 1
+    expect receive("ann") == ["BYE replaced"]
+    wait(10s)
+    expect receive("kim").is_empty()
+  })
+}
+
+test "ending a lesson dismisses its devices, and their codes and keys don't open the next" {
+  with_server(() => {
+    open_lesson("kim")
+    oak = link("kim", "oak")
+    key = join(oak, "ann")
+    _ = receive("kim")
+
+    expect send("kim", "END\nEND") == ["OK", "ENDED", "ERR no_lesson"]
+    expect send("kim", "OPEN seeds fruit") == ["OK", "LESSON lobby seeds,fruit"]
+    expect link("kim", "oak") != oak
+    expect receive("ann") == ["BYE ended"]
+    expect send("old key", "RESUME {key}") == ["ERR denied"]
+    expect send("old code", "JOIN {oak} en bo") == ["ERR denied"]
   })
 }

@@ -1,14 +1,18 @@
 // Parses the lines that clients send. README.md lists the commands.
 import unicode
+import ./device { DeviceId }
 import ./names { Name }
 import ./refusal { Refusal }
 
 pub const max_line_size = 2048
 
 // A connection's first line, which says who is calling.
-pub type Greeting = teach(token: Text) | join(code: Text, language: Name, pupils: List<Name>)
+pub type Greeting =
+  | teach(token: Text)
+  | join(code: Text, language: Name, pupils: List<Name>)
+  | resume(key: Text)
 
-pub type TeacherCommand = open(parts: List<Name>) | link(school: Name) | ping
+pub type TeacherCommand = open(parts: List<Name>) | link(school: Name) | key(DeviceId) | end | ping
 pub type DeviceCommand = | ping
 
 pub fn parse_greeting(line: [u8]) -> Greeting {
@@ -17,6 +21,7 @@ pub fn parse_greeting(line: [u8]) -> Greeting {
     ["TEACH", token] => :teach(token)
     ["JOIN", code, language, _, ..] =>
       :join(code, parse_name(unicode.name_key(language)), parse_names(words[3..]))
+    ["RESUME", key] => :resume(key)
     else => fail Refusal.bad_line
   }
 }
@@ -26,6 +31,8 @@ pub fn parse_teacher_command(line: [u8]) -> TeacherCommand {
   match words[..] {
     ["OPEN", _, _, ..] => :open(parse_names(words[1..]))
     ["LINK", school] => :link(parse_name(school))
+    ["KEY", number] => :key(parse_device(number))
+    ["END"] => :end
     ["PING"] => :ping
     else => fail Refusal.bad_line
   }
@@ -39,6 +46,9 @@ pub fn parse_device_command(line: [u8]) -> DeviceCommand {
 }
 
 fn words_of(line: [u8]) -> List<Str> { (line.utf8() else fail Refusal.bad_line).words().list() }
+
+// People count devices from 1.
+fn parse_device(word: Str) -> DeviceId { (word.parse_digits(10) else fail Refusal.bad_line) - 1 }
 
 fn parse_name(word: Str) -> Name { Name.of(word) else fail Refusal.bad_name }
 

@@ -9,3 +9,4 @@ pub type Refusal =
   | lesson_open  // The teacher already has a lesson.
   | no_lesson    // The teacher has no lesson.
   | name_taken   // A pupil of that name has already joined from that school.
+  | no_device    // The lesson has no device with that number.

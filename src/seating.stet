@@ -11,3 +11,5 @@ pub fn Seating.join(edit self, take group: Group) -> DeviceId {
 }
 
 pub fn Seating.disconnect(edit self, id: DeviceId) { @devices[id].is_online = false }
+
+pub fn Seating.reconnect(edit self, id: DeviceId) { @devices[id].is_online = true }

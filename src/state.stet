@@ -13,10 +13,13 @@ const news = tasks.Notify.new()
 pub shared port Shared = SharedState<State>
 
 // A teacher has one lesson at a time, so lessons go by the teacher's name.
-pub type State { lessons: Table<Text, Lesson> = Table() }
+pub type State { lessons: Table<Text, Lesson> = Table(), last_serial: Int = 0 }
 
 // One connection's hold on a device.
-pub data Session { teacher: Text, device: DeviceId }
+pub data Session { serial: Int, teacher: Text, lesson_serial: Int, device: DeviceId, key: Text }
+
+// Why a session lost its device: the lesson is over, or a newer session has it.
+pub type Dismissal = ended | replaced
 
 fn State.visit_tables(edit self, edit visitor: Visitor) { @lessons.visit(edit visitor) }
 
@@ -24,6 +27,10 @@ pub fn new() -> SharedState<State> { shared_state.new(State {}, State.visit_tabl
 
 // This is woken when there may be something to tell the teacher.
 pub fn teacher_news(teacher: Str) -> tasks.Notify { news.derive_from_text(teacher) }
+
+pub fn device_news(teacher: Str, device: DeviceId) -> tasks.Notify {
+  teacher_news(teacher).derive(device)
+}
 
 pub fn State.lesson(self, teacher: Str) -> read Lesson? { @lessons.get(teacher) }
 
@@ -39,13 +46,19 @@ fn State.edit_lesson<R: Owned>(
   make_edit(edit lesson)
 }
 
+fn State.new_serial(edit self) -> Int {
+  @last_serial += 1
+  @last_serial
+}
+
 fn new_secret() -> Text { codec.hex(Random.bytes(16)) }
 
 // ## For teachers
 
 pub fn State.open(edit self, edit tx: Tx, teacher: Str, parts: [Name]) {
   if @lessons.has(teacher) { fail Refusal.lesson_open }
-  @lessons.put(teacher, Lesson(parts))
+  serial = @new_serial()
+  @lessons.put(teacher, Lesson(serial, parts))
   tx.wake_all(teacher_news(teacher))
 }
 
@@ -54,24 +67,59 @@ pub fn State.link(edit self, edit tx: Tx, teacher: Str, school: Name) -> Text {
   @edit_lesson(edit tx, teacher, lesson => lesson.link(school, new_secret()))
 }
 
+pub fn State.key_of(self, teacher: Str, device: DeviceId) -> Text {
+  (@lessons.get(teacher) else fail Refusal.no_lesson).key_of(device)
+}
+
+pub fn State.end(edit self, edit tx: Tx, teacher: Str) {
+  lesson = @lessons.get(teacher) else fail Refusal.no_lesson
+  for id in 0..lesson.seating.devices.size { tx.wake_all(device_news(teacher, id)) }
+  tx.wake_all(teacher_news(teacher))
+  @lessons.remove(teacher)
+}
+
 // ## For devices
 
 pub fn State.join(edit self, edit tx: Tx, code: Str, language: Name, pupils: [Name]) -> Session {
   for teacher in @lessons.keys() {
     school = @lessons.at(teacher).school_with_code(code) else continue
+    (key, serial) = (new_secret(), @new_serial())
     group = Group { school, language, pupils }
-    return Session { teacher, device: @edit_lesson(edit tx, teacher, lesson => lesson.join(group)) }
+    device = @edit_lesson(edit tx, teacher, lesson => lesson.join(group, key, serial))
+    return Session { teacher, device, key, serial, lesson_serial: @lessons.at(teacher).serial }
   }
 
   fail Refusal.denied
 }
 
+pub fn State.resume(edit self, edit tx: Tx, key: Str) -> Session {
+  for teacher in @lessons.keys() {
+    device = @lessons.at(teacher).device_with_key(key) else continue
+    serial = @new_serial()
+    @edit_lesson(edit tx, teacher, lesson => lesson.resume(device, serial))
+    tx.wake_all(device_news(teacher, device))  // An earlier session has to end.
+    return Session { teacher, device, key, serial, lesson_serial: @lessons.at(teacher).serial }
+  }
+
+  fail Refusal.denied
+}
+
+// Fails if the session no longer holds its device.
+pub fn State.lesson_for(self, session: Session) -> read Lesson fails Dismissal {
+  lesson = @lessons.get(session.teacher) else fail Dismissal.ended
+  if lesson.serial != session.lesson_serial { fail Dismissal.ended }
+  if not lesson.is_held_by(session.device, session.serial) { fail Dismissal.replaced }
+  lesson
+}
+
 pub fn State.hang_up(edit self, edit tx: Tx, session: Session) {
+  // A session that was dismissed has no device to take with it.
+  _ = @lesson_for(session) catch _ { return }
   @edit_lesson(
     edit tx,
     session.teacher,
     lesson => lesson.seating.disconnect(session.device),
   ) catch _ {
-    panic("a lesson is never removed")
+    panic("the lesson was just found")
   }
 }

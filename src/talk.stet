@@ -38,6 +38,10 @@ fn serve(edit connection: listener.Connection, first_line: [u8], teachers: confi
         shared_state.change(Shared, (state, tx) => state.join(edit tx, code, language, pupils))
       device_talk.serve(edit connection, session)
     }
+    :resume(key) => {
+      session = shared_state.change(Shared, (state, tx) => state.resume(edit tx, key))
+      device_talk.serve(edit connection, session)
+    }
   }
 }
 

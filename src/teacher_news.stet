@@ -5,14 +5,18 @@ import ./lesson { Lesson }
 import ./names { Name }
 import ./wording
 
-pub data View { parts: List<Name>, devices: List<Device> }
+pub data View { lesson_serial: Int, parts: List<Name>, devices: List<Device> }
 
 pub fn view_of(lesson: Lesson) -> View {
-  View { parts: lesson.parts, devices: lesson.seating.devices }
+  View { lesson_serial: lesson.serial, parts: lesson.parts, devices: lesson.seating.devices }
 }
 
 // Returns the lines that bring a teacher from one view to the next. None means no lesson.
 pub fn between(shown: View?, latest: View?) -> Text {
+  if shown is some(before) and latest?.lesson_serial != before.lesson_serial {
+    return "ENDED\n" + between(none, latest)
+  }
+
   now = latest else return ""
   var lines = ""
   if shown is none { lines.add("LESSON lobby {now.parts.join(",")}\n") }

@@ -36,6 +36,8 @@ fn run(teacher: Str, command: TeacherCommand) -> Text {
     match command {
       :open(parts) => state.open(edit tx, teacher, parts)
       :link(school) => return "OK {state.link(edit tx, teacher, school)}"
+      :key(device) => return "OK {state.key_of(teacher, device)}"
+      :end => state.end(edit tx, teacher)
       :ping => return "PONG"
     }
 
