@@ -5,7 +5,34 @@ import ./names { Name }
 // A position in a lesson's list of devices. None is ever removed.
 pub type DeviceId = Int
 
+// A position in a lesson's list of parts.
+pub type Part = Int
+
+// Rooms are numbered from 1, and a lesson never uses a number twice.
+pub type Room = Int
+
 // Who is at a device. It's fixed when they join.
 pub data Group { school: Name, language: Name, pupils: List<Name> }
 
-pub data Device { group: Frozen<Group>, is_online: Bool = true }
+pub type Role = listener | student(Part) | expert(Part)
+
+// A device that's away keeps its room and its role, for when it comes back.
+pub data Device {
+  group: Frozen<Group>,
+  is_online: Bool = true,
+  room: Room? = none,
+  role: Role = :listener,
+}
+
+pub fn Device.part(self) -> Part? {
+  match @role {
+    :listener => none
+    :student(part) | :expert(part) => part
+  }
+}
+
+pub fn Device.is_in(self, room: Room) -> Bool { @is_online and @room == room }
+
+pub fn online_ids(devices: [Device]) -> List<DeviceId> {
+  List.filled_by(devices.size, id => id).filter(id => devices[id].is_online)
+}

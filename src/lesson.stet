@@ -26,7 +26,7 @@ pub type Lesson {
 
 pub fn Lesson.new(serial: Int, take parts: List<Name>) -> Lesson {
   if parts.size > max_parts { fail Refusal.too_many }
-  Lesson { serial, parts, seating: Seating() }
+  Lesson { serial, seating: Seating(parts.size), parts }
 }
 
 // Returns the school's code, which is `new_code` unless the school is linked already.

@@ -1,11 +1,7 @@
-fn name(text: Str) -> Name { Name.of(text) else panic("not a name") }
+import ./samples { group, name }
 
 fn empty_lesson() -> Lesson {
   Lesson(1, ["roots", "leaves"]) catch _ { panic("two parts fit") }
-}
-
-fn group(school: Str, pupils: Str) -> Group {
-  Group { school: name(school), language: "en", pupils: pupils.words().map(word => name(word)) }
 }
 
 test "a lesson has up to 20 schools" {

@@ -97,7 +97,10 @@ test "the teacher sees who joins from each school, and so does a teacher who com
 
     join(oak, "ann bo")
     expect send("second", "JOIN {elm} CY ann")[0].starts_with("OK 2")
-    devices: List<Text> = ["DEVICE 1 oak ann,bo en online", "DEVICE 2 elm ann cy online"]
+    devices: List<Text> = [
+      "DEVICE 1 oak ann,bo en listener - online",
+      "DEVICE 2 elm ann cy listener - online",
+    ]
     expect receive("kim") == devices
     expect receive("lee").is_empty()
 
@@ -135,13 +138,13 @@ test "a device is away once it hangs up, or has been silent for 30 seconds" {
     _ = receive("kim")
 
     close("ann")
-    expect receive("kim") == ["DEVICE 1 oak ann en away"]
+    expect receive("kim") == ["DEVICE 1 oak ann en listener - away"]
 
     wait(25s)
     expect send("cy", "PING") == ["PONG"]
     expect receive("kim").is_empty()
     wait(6s)
-    expect receive("kim") == ["DEVICE 2 oak bo en away"]
+    expect receive("kim") == ["DEVICE 2 oak bo en listener - away"]
     expect receive("bo") == ["BYE silent"]
   })
 }
@@ -156,7 +159,7 @@ test "a device comes back with its key, which the teacher can look up" {
     expect send("kim", "KEY 1") == ["OK {key}"]
     expect send("kim", "KEY {each(0, 2)}") == ["ERR no_device"]
     expect send("ann", "RESUME {key}") == ["OK 1 {key}"]
-    expect receive("kim") == ["DEVICE 1 oak ann en online"]
+    expect receive("kim") == ["DEVICE 1 oak ann en listener - online"]
   })
 }
 
@@ -190,5 +193,23 @@ test "ending a lesson dismisses its devices, and their codes and keys don't open
     expect receive("ann") == ["BYE ended"]
     expect send("old key", "RESUME {key}") == ["ERR denied"]
     expect send("old code", "JOIN {oak} en bo") == ["ERR denied"]
+  })
+}
+
+test "the teacher sees who is sent to study what" {
+  with_server(() => {
+    open_lesson("kim")
+    oak = link("kim", "oak")
+    for pupils in ["ann bo", "cy", "di"] { join(oak, pupils) }
+    _ = receive("kim")
+
+    expect send("kim", "STUDY") == [
+      "OK",
+      "LESSON study roots,leaves",
+      "DEVICE 1 oak ann,bo en student:roots 1 online",
+      "DEVICE 2 oak cy en student:leaves 2 online",
+      "DEVICE 3 oak di en student:roots 1 online",
+    ]
+    expect send("kim", "STUDY") == ["ERR wrong_phase"]
   })
 }

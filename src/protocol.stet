@@ -12,7 +12,14 @@ pub type Greeting =
   | join(code: Text, language: Name, pupils: List<Name>)
   | resume(key: Text)
 
-pub type TeacherCommand = open(parts: List<Name>) | link(school: Name) | key(DeviceId) | end | ping
+pub type TeacherCommand =
+  | open(parts: List<Name>)
+  | link(school: Name)
+  | key(DeviceId)
+  | study
+  | end
+  | ping
+
 pub type DeviceCommand = | ping
 
 pub fn parse_greeting(line: [u8]) -> Greeting {
@@ -32,6 +39,7 @@ pub fn parse_teacher_command(line: [u8]) -> TeacherCommand {
     ["OPEN", _, _, ..] => :open(parse_names(words[1..]))
     ["LINK", school] => :link(parse_name(school))
     ["KEY", number] => :key(parse_device(number))
+    ["STUDY"] => :study
     ["END"] => :end
     ["PING"] => :ping
     else => fail Refusal.bad_line

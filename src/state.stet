@@ -71,6 +71,10 @@ pub fn State.key_of(self, teacher: Str, device: DeviceId) -> Text {
   (@lessons.get(teacher) else fail Refusal.no_lesson).key_of(device)
 }
 
+pub fn State.start_study(edit self, edit tx: Tx, teacher: Str) {
+  @edit_lesson(edit tx, teacher, lesson => lesson.seating.start_study())
+}
+
 pub fn State.end(edit self, edit tx: Tx, teacher: Str) {
   lesson = @lessons.get(teacher) else fail Refusal.no_lesson
   for id in 0..lesson.seating.devices.size { tx.wake_all(device_news(teacher, id)) }

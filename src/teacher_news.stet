@@ -3,12 +3,18 @@
 import ./device { Device, DeviceId }
 import ./lesson { Lesson }
 import ./names { Name }
+import ./seating { Phase }
 import ./wording
 
-pub data View { lesson_serial: Int, parts: List<Name>, devices: List<Device> }
+pub data View { lesson_serial: Int, parts: List<Name>, phase: Phase, devices: List<Device> }
 
 pub fn view_of(lesson: Lesson) -> View {
-  View { lesson_serial: lesson.serial, parts: lesson.parts, devices: lesson.seating.devices }
+  View {
+    lesson_serial: lesson.serial,
+    parts: lesson.parts,
+    phase: lesson.seating.phase,
+    devices: lesson.seating.devices,
+  }
 }
 
 // Returns the lines that bring a teacher from one view to the next. None means no lesson.
@@ -19,19 +25,22 @@ pub fn between(shown: View?, latest: View?) -> Text {
 
   now = latest else return ""
   var lines = ""
-  if shown is none { lines.add("LESSON lobby {now.parts.join(",")}\n") }
+  if shown?.phase != now.phase { lines.add("LESSON {now.phase.name} {now.parts.join(",")}\n") }
   for id, device in now.devices {
     if shown is some(before) and id < before.devices.size and before.devices[id] == device {
       continue
     }
 
-    lines.add(device_line(id, device))
+    lines.add(device_line(id, device, now.parts))
   }
 
   lines
 }
 
-fn device_line(id: DeviceId, device: Device) -> Text {
+fn device_line(id: DeviceId, device: Device, parts: [Name]) -> Text {
+  who = wording.who(id, device.group)
+  role = wording.role(device.role, parts)
+  room: Text = if device.room is some(number) { "{number}" } else { "-" }
   presence = if device.is_online { "online" } else { "away" }
-  "DEVICE {wording.who(id, device.group)} {device.group.language} {presence}\n"
+  "DEVICE {who} {device.group.language} {role} {room} {presence}\n"
 }

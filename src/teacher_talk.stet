@@ -37,6 +37,7 @@ fn run(teacher: Str, command: TeacherCommand) -> Text {
       :open(parts) => state.open(edit tx, teacher, parts)
       :link(school) => return "OK {state.link(edit tx, teacher, school)}"
       :key(device) => return "OK {state.key_of(teacher, device)}"
+      :study => state.start_study(edit tx, teacher)
       :end => state.end(edit tx, teacher)
       :ping => return "PONG"
     }

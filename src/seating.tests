@@ -1,0 +1,76 @@
+import ./samples { group, rooms_of }
+
+type PartCount = Int where 2 <= it <= 4
+type School = oak | elm | ash
+type Language = en | cy | pl
+
+fn seating_of(part_count: Int, devices: [(School, Language)]) -> Seating {
+  var seating = Seating(part_count)
+  for (school, language) in devices {
+    _ = seating.join(group(school.name, language: language.name))
+  }
+
+  seating
+}
+
+fn expect_one_part_and_language_in_each_room(seating: Seating) {
+  for room in rooms_of(seating.devices) {
+    expect room[0].part() is not none
+    expect room.all(
+      it => it.part() == room[0].part() and it.group.language == room[0].group.language
+    )
+  }
+}
+
+fn is_shared_evenly(devices: [Device], part_count: Int) -> Bool {
+  counts = List.filled_by(part_count, part => devices.count(it => it.part() == part))
+  counts.sum() == devices.size and counts.all(a => counts.all(b => a - b <= 1))
+}
+
+test "study rooms go by part and language, and the parts are shared evenly" (
+  part_count: PartCount,
+  devices: List<(School, Language)>,
+) {
+  var seating = seating_of(part_count, devices)
+  seating.start_study()
+  expect_one_part_and_language_in_each_room(seating)
+  expect is_shared_evenly(seating.devices, part_count)
+  for language in Language.all {
+    speakers = seating.devices.filter(it => it.group.language == language.name)
+    expect is_shared_evenly(speakers, part_count)
+    for school in School.all {
+      expect is_shared_evenly(speakers.filter(it => it.group.school == school.name), part_count)
+    }
+  }
+}
+
+test "a large class is split into even rooms of up to five, which latecomers fill to eight" {
+  var seating = seating_of(2, List.filled(22, (School.oak, Language.en)))
+  seating.start_study()
+  expect rooms_of(seating.devices).map(room => room.size).sorted() == [3, 3, 4, 4, 4, 4]
+
+  for _ in 0..27 { _ = seating.join(group("oak")) }
+  expect rooms_of(seating.devices).map(room => room.size).sorted() == [1, 8, 8, 8, 8, 8, 8]
+  expect_one_part_and_language_in_each_room(seating)
+}
+
+test "a device that was away when study began gets a part when it's back" {
+  var seating = seating_of(2, [(:oak, :en), (:elm, :cy)])
+  seating.disconnect(1)
+  seating.start_study()
+  expect seating.devices[1].role == :listener
+
+  seating.reconnect(1)
+  expect seating.devices[1].role == :student(1)
+  expect seating.start_study() fails :wrong_phase
+}
+
+test "pupils can only be ready to teach the part that they were given" {
+  var seating = seating_of(2, [(:oak, :en)])
+  expect seating.declare_ready(0, 0) fails :not_studied
+
+  seating.start_study()
+  expect seating.declare_ready(0, 1) fails :not_studied
+  seating.declare_ready(0, 0)
+  expect seating.devices[0].role == :expert(0)
+}
