@@ -1,6 +1,7 @@
 // A device's connection, once its pupils have joined.
 import shared_state
 import server/listener
+import ./device_news { Told }
 import ./protocol { DeviceCommand }
 import ./refusal { Refusal }
 import ./state { Dismissal, Session, Shared }
@@ -22,31 +23,48 @@ pub fn serve(edit connection: listener.Connection, session: Session) {
 }
 
 fn converse(edit connection: listener.Connection, session: Session) {
+  var told = Told()
   loop {
-    shared_state.read(Shared, state => { _ = state.lesson_for(session) })
+    (lines, now_told) = next_news(session, told)
+    connection.send(lines)
+    told = now_told
 
     // A power cut closes nothing. It shows as the listener's idle timeout, which ends this read.
     connection.mark_idle()
     line = connection.read_line_or(
       protocol.max_line_size,
       state.device_news(session.teacher, session.device),
-      () => has_news(session),
+      () => has_news(session, told),
     ) else continue
-    reply = run(protocol.parse_device_command(line)) catch Refusal(why) { "ERR {why.name}" }
+    reply = run(session, protocol.parse_device_command(line)) catch Refusal(why) {
+      "ERR {why.name}"
+    }
+
     connection.send("{reply}\n")
   }
 }
 
-fn has_news(session: Session) -> Bool {
+// Returns the lines to send, and what the device will then have been told.
+fn next_news(session: Session, told: Told) -> (Text, Told) {
   shared_state.read(Shared, state => {
-    _ = state.lesson_for(session) catch _ { return true }
-    false
+    var now_told = copy told
+    lines = now_told.catch_up(state.lesson_for(session), session.device)
+    (lines, now_told)
   })
 }
 
+fn has_news(session: Session, told: Told) -> Bool {
+  (lines, _) = next_news(session, told) catch Dismissal(_) { return true }
+  not lines.is_empty()
+}
+
 // Returns the reply.
-fn run(command: DeviceCommand) -> Text {
+fn run(session: Session, command: DeviceCommand) -> Text {
   match command {
-    :ping => "PONG"
+    :ready(part) =>
+      shared_state.change(Shared, (state, tx) => state.declare_ready(edit tx, session, part))
+    :ping => return "PONG"
   }
+
+  "OK"
 }

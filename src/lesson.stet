@@ -73,3 +73,8 @@ pub fn Lesson.resume(edit self, id: DeviceId, session_serial: Int) {
 pub fn Lesson.is_held_by(self, id: DeviceId, session_serial: Int) -> Bool {
   @access[id].session_serial == session_serial
 }
+
+pub fn Lesson.declare_ready(edit self, id: DeviceId, part_name: Name) {
+  part = @parts.find_where(it => names.are_same(it, part_name)) else fail Refusal.not_studied
+  @seating.declare_ready(id, part)
+}

@@ -213,3 +213,35 @@ test "the teacher sees who is sent to study what" {
     expect send("kim", "STUDY") == ["ERR wrong_phase"]
   })
 }
+
+// Ann and Bo, on one device, study roots in room 1 with Di. Cy studies leaves in room 2. Returns
+// the school's code.
+fn start_small_study() -> ignorable Text {
+  open_lesson("kim")
+  oak = link("kim", "oak")
+  for pupils in ["ann bo", "cy", "di"] { join(oak, pupils) }
+  expect send("kim", "STUDY").has("OK")
+  oak
+}
+
+test "a device is told its room, and who comes, goes and gets ready there" {
+  with_server(() => {
+    oak = start_small_study()
+    expect receive("ann bo") == [
+      "ROOM 1 study roots",
+      "HERE 1 oak ann,bo en student:roots",
+      "HERE 3 oak di en student:roots",
+    ]
+    expect receive("cy") == ["ROOM 2 study leaves", "HERE 2 oak cy en student:leaves"]
+
+    expect send("ann bo", "READY {each("leaves", "fruit")}") == ["ERR not_studied"]
+    expect send("di", "READY Roots").has("OK")
+    expect receive("ann bo") == ["HERE 3 oak di en expert:roots"]
+    expect receive("kim") == ["DEVICE 3 oak di en expert:roots 1 online"]
+
+    join(oak, "ed")
+    close("di")
+    expect receive("ann bo") == ["GONE 3"]
+    expect receive("cy") == ["HERE 4 oak ed en student:leaves"]
+  })
+}

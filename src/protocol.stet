@@ -20,7 +20,7 @@ pub type TeacherCommand =
   | end
   | ping
 
-pub type DeviceCommand = | ping
+pub type DeviceCommand = ready(part: Name) | ping
 
 pub fn parse_greeting(line: [u8]) -> Greeting {
   words = words_of(line)
@@ -48,6 +48,7 @@ pub fn parse_teacher_command(line: [u8]) -> TeacherCommand {
 
 pub fn parse_device_command(line: [u8]) -> DeviceCommand {
   match words_of(line)[..] {
+    ["READY", part] => :ready(parse_name(part))
     ["PING"] => :ping
     else => fail Refusal.bad_line
   }

@@ -3,7 +3,7 @@
 import codec
 import shared_state { SharedState, Table, Tx, Visitor }
 import tasks
-import ./device { DeviceId, Group }
+import ./device { Device, DeviceId, Group, Room }
 import ./lesson { Lesson }
 import ./names { Name }
 import ./refusal { Refusal }
@@ -42,8 +42,28 @@ fn State.edit_lesson<R: Owned>(
   make_edit: fn(edit Lesson) -> R fails Refusal,
 ) -> R {
   edit lesson = @lessons.get_to_edit(teacher) else fail Refusal.no_lesson
+  before = lesson.seating.devices
+  answer = make_edit(edit lesson)
   tx.wake_all(teacher_news(teacher))
-  make_edit(edit lesson)
+  wake_rooms(edit tx, teacher, lesson, changed_rooms(before, lesson.seating.devices))
+  answer
+}
+
+fn changed_rooms(before: [Device], after: [Device]) -> Set<Room> {
+  var rooms = Set<Room>()
+  for id, it in after {
+    if before.get(id) == it { continue }
+    if before.get(id)?.room is some(room) { rooms.add(room) }
+    if it.room is some(room) { rooms.add(room) }
+  }
+
+  rooms
+}
+
+fn wake_rooms(edit tx: Tx, teacher: Str, lesson: Lesson, rooms: Set<Room>) {
+  for id, it in lesson.seating.devices {
+    if it.room is some(room) and rooms.has(room) { tx.wake_all(device_news(teacher, id)) }
+  }
 }
 
 fn State.new_serial(edit self) -> Int {
@@ -114,6 +134,11 @@ pub fn State.lesson_for(self, session: Session) -> read Lesson fails Dismissal {
   if lesson.serial != session.lesson_serial { fail Dismissal.ended }
   if not lesson.is_held_by(session.device, session.serial) { fail Dismissal.replaced }
   lesson
+}
+
+pub fn State.declare_ready(edit self, edit tx: Tx, session: Session, part: Name) {
+  _ = @lesson_for(session)
+  @edit_lesson(edit tx, session.teacher, lesson => lesson.declare_ready(session.device, part))
 }
 
 pub fn State.hang_up(edit self, edit tx: Tx, session: Session) {

@@ -1,0 +1,47 @@
+// What a device is told without asking. Its connection remembers what it has been told, and sends
+// what's missing, so nothing queues up for a slow device and nobody waits for it.
+import ./device { DeviceId, Role, Room }
+import ./lesson { Lesson }
+import ./wording
+
+// Long news goes out in batches of about this many bytes, and commands are read between them.
+const batch_size = 16 << 10
+
+pub type Told { room: Room? = none, members: Map<DeviceId, Role> = Map() }
+
+pub fn Told.new() -> Told { Told {} }
+
+// Returns the next batch of lines, which is empty once the device is up to date.
+pub fn Told.catch_up(edit self, lesson: Lesson, id: DeviceId) -> Text {
+  room = lesson.seating.devices[id].room else return ""
+  var lines = ""
+  if @room != room {
+    self = Told { room }
+    lines.add(room_line(lesson, id, room))
+  }
+
+  @add_members(edit lines, lesson, room)
+  lines
+}
+
+fn room_line(lesson: Lesson, id: DeviceId, room: Room) -> Text {
+  part = lesson.seating.devices[id].part() else panic("everyone in a study room has a part")
+  "ROOM {room} study {lesson.parts[part]}\n"
+}
+
+fn Told.add_members(edit self, edit lines: Text, lesson: Lesson, room: Room) {
+  devices = lesson.seating.devices
+  for id in @members.keys().sorted() {
+    if devices[id].is_in(room) { continue }
+    @members.swap_remove(id)
+    lines.add("GONE {wording.device_number(id)}\n")
+  }
+
+  for id, it in devices {
+    if lines.size >= batch_size { return }
+    if not it.is_in(room) or @members.get(id) == it.role { continue }
+    @members[id] = it.role
+    role = wording.role(it.role, lesson.parts)
+    lines.add("HERE {wording.who(id, it.group)} {it.group.language} {role}\n")
+  }
+}
