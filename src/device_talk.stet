@@ -1,5 +1,6 @@
 // A device's connection, once its pupils have joined.
 import shared_state
+import server/config
 import server/listener
 import ./device_news { Told }
 import ./protocol { DeviceCommand }
@@ -48,7 +49,8 @@ fn converse(edit connection: listener.Connection, session: Session) {
 fn next_news(session: Session, told: Told) -> (Text, Told) {
   shared_state.read(Shared, state => {
     var now_told = copy told
-    lines = now_told.catch_up(state.lesson_for(session), session.device)
+    lines =
+      now_told.catch_up(state.lesson_for(session), state.conversations_for(session), session.device)
     (lines, now_told)
   })
 }
@@ -61,6 +63,10 @@ fn has_news(session: Session, told: Told) -> Bool {
 // Returns the reply.
 fn run(session: Session, command: DeviceCommand) -> Text {
   match command {
+    :say(text) => {
+      if not config.has_memory_for_growth() { fail Refusal.full }
+      shared_state.change(Shared, (state, tx) => state.say(edit tx, session, text))
+    }
     :ready(part) =>
       shared_state.change(Shared, (state, tx) => state.declare_ready(edit tx, session, part))
     :ping => return "PONG"

@@ -245,3 +245,67 @@ test "a device is told its room, and who comes, goes and gets ready there" {
     expect receive("cy") == ["HERE 4 oak ed en student:leaves"]
   })
 }
+
+fn is_message(line: Str) -> Bool { line.starts_with("SAID ") or line.starts_with("PAST ") }
+
+fn messages_in(lines: [Text]) -> List<Text> { lines.filter(line => is_message(line)) }
+
+test "a message reaches its own room and no other" {
+  with_server(() => {
+    start_small_study()
+    _ = receive("kim")
+    expect send("ann bo", "SAY Roots  take up dŵr.").last()
+      == "SAID 1 oak ann,bo Roots  take up dŵr."
+    expect messages_in(receive("di")) == ["SAID 1 oak ann,bo Roots  take up dŵr."]
+    expect messages_in(receive("cy")).is_empty()
+    expect receive("kim").is_empty()
+  })
+}
+
+test "a message is refused in the lobby, when blank, or if it could pass for another line" {
+  with_server(() => {
+    open_lesson("kim")
+    join(link("kim", "oak"), "ann")
+    expect send("ann", "SAY hello") == ["ERR wrong_phase"]
+    expect send("ann", each("SAY", "SAY  ", "SAY a\rSAID 2 oak bo b", "SAY \u{1b}[2J"))
+      == ["ERR bad_text"]
+  })
+}
+
+test "a device that comes back gets the whole conversation, including what it missed" {
+  with_server(() => {
+    start_small_study()
+    key = send("kim", "KEY 3").last()?.trim_prefix("OK ") else panic("no key")
+    _ = send("di", "SAY one")
+    close("di")
+    _ = send("ann bo", "SAY two")
+    expect messages_in(send("di", "RESUME {key}")) == ["PAST 3 oak di one", "PAST 1 oak ann,bo two"]
+  })
+}
+
+test "a latecomer who enters while others speak gets each message once, in the room's order" {
+  with_server(() => {
+    oak = start_small_study()
+    join(oak, "ed")  // With two on leaves, the next latecomer goes to roots.
+    connections = ["ann bo", "di", "flo"]
+    lines = ["SAY a\nSAY b", "SAY c\nSAY d", "JOIN {oak} en flo"]
+    heard = simulate(only: [], () => tasks.map_index(3, i => {
+      messages_in(send(connections[i], lines[i]) + receive(connections[i]))
+        .map(line => "{line[5..]}")
+    }))
+
+    expect heard[0].size == 4 and heard[1] == heard[0] and heard[2] == heard[0]
+  })
+}
+
+test "a device that uses up its allowance silences only itself, and one that isn't reading misses nothing" {
+  with_server(() => {
+    start_small_study()
+    line = "SAY {"x".repeat(1984)}"  // This costs 2 KB.
+    for _ in 0..64 { expect send("ann bo", line).has("OK") }
+    expect send("ann bo", "SAY x") == ["ERR too_many"]
+
+    expect messages_in(receive("di")).size == 64
+    expect send("di", "SAY x") == ["OK", "SAID 3 oak di x"]
+  })
+}

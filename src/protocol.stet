@@ -20,7 +20,7 @@ pub type TeacherCommand =
   | end
   | ping
 
-pub type DeviceCommand = ready(part: Name) | ping
+pub type DeviceCommand = say(text: Text) | ready(part: Name) | ping
 
 pub fn parse_greeting(line: [u8]) -> Greeting {
   words = words_of(line)
@@ -48,13 +48,23 @@ pub fn parse_teacher_command(line: [u8]) -> TeacherCommand {
 
 pub fn parse_device_command(line: [u8]) -> DeviceCommand {
   match words_of(line)[..] {
+    ["SAY", ..] => :say(parse_message(line))
     ["READY", part] => :ready(parse_name(part))
     ["PING"] => :ping
     else => fail Refusal.bad_line
   }
 }
 
-fn words_of(line: [u8]) -> List<Str> { (line.utf8() else fail Refusal.bad_line).words().list() }
+fn text_of(line: [u8]) -> Str { line.utf8() else fail Refusal.bad_line }
+
+fn words_of(line: [u8]) -> List<Str> { text_of(line).words().list() }
+
+// With a control character, such as CR, a message could pass for someone else's.
+fn parse_message(line: [u8]) -> Text {
+  text = text_of(line).trim().trim_prefix("SAY").trim()
+  if text.is_empty() or text.chars.any(c => c.is_unsafe_to_print()) { fail Refusal.bad_text }
+  text
+}
 
 // People count devices from 1.
 fn parse_device(word: Str) -> DeviceId { (word.parse_digits(10) else fail Refusal.bad_line) - 1 }

@@ -12,3 +12,5 @@ pub type Refusal =
   | no_device    // The lesson has no device with that number.
   | wrong_phase  // It's too early or too late in the lesson for that.
   | not_studied  // That isn't the part that the device was given to study.
+  | bad_text     // A message is blank, or has a character that could disturb a screen.
+  | full         // The relay is short of memory.

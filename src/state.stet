@@ -3,6 +3,7 @@
 import codec
 import shared_state { SharedState, Table, Tx, Visitor }
 import tasks
+import ./conversations { Conversations, Message }
 import ./device { Device, DeviceId, Group, Room }
 import ./lesson { Lesson }
 import ./names { Name }
@@ -12,8 +13,13 @@ const news = tasks.Notify.new()
 
 pub shared port Shared = SharedState<State>
 
-// A teacher has one lesson at a time, so lessons go by the teacher's name.
-pub type State { lessons: Table<Text, Lesson> = Table(), last_serial: Int = 0 }
+// A teacher has one lesson at a time, so both tables go by the teacher's name. Conversations are
+// kept apart so that a message doesn't copy its lesson.
+pub type State {
+  lessons: Table<Text, Lesson> = Table(),
+  conversations: Table<Text, Conversations> = Table(),
+  last_serial: Int = 0,
+}
 
 // One connection's hold on a device.
 pub data Session { serial: Int, teacher: Text, lesson_serial: Int, device: DeviceId, key: Text }
@@ -21,7 +27,10 @@ pub data Session { serial: Int, teacher: Text, lesson_serial: Int, device: Devic
 // Why a session lost its device: the lesson is over, or a newer session has it.
 pub type Dismissal = ended | replaced
 
-fn State.visit_tables(edit self, edit visitor: Visitor) { @lessons.visit(edit visitor) }
+fn State.visit_tables(edit self, edit visitor: Visitor) {
+  @lessons.visit(edit visitor)
+  @conversations.visit_with_rows(edit visitor, Conversations.visit_tables)
+}
 
 pub fn new() -> SharedState<State> { shared_state.new(State {}, State.visit_tables) }
 
@@ -79,6 +88,7 @@ pub fn State.open(edit self, edit tx: Tx, teacher: Str, parts: [Name]) {
   if @lessons.has(teacher) { fail Refusal.lesson_open }
   serial = @new_serial()
   @lessons.put(teacher, Lesson(serial, parts))
+  @conversations.put(teacher, Conversations())
   tx.wake_all(teacher_news(teacher))
 }
 
@@ -100,6 +110,7 @@ pub fn State.end(edit self, edit tx: Tx, teacher: Str) {
   for id in 0..lesson.seating.devices.size { tx.wake_all(device_news(teacher, id)) }
   tx.wake_all(teacher_news(teacher))
   @lessons.remove(teacher)
+  @conversations.remove(teacher)
 }
 
 // ## For devices
@@ -134,6 +145,18 @@ pub fn State.lesson_for(self, session: Session) -> read Lesson fails Dismissal {
   if lesson.serial != session.lesson_serial { fail Dismissal.ended }
   if not lesson.is_held_by(session.device, session.serial) { fail Dismissal.replaced }
   lesson
+}
+
+pub fn State.conversations_for(self, session: Session) -> read Conversations fails Dismissal {
+  _ = @lesson_for(session)
+  @conversations.at(session.teacher)
+}
+
+pub fn State.say(edit self, edit tx: Tx, session: Session, text: Str) {
+  lesson = @lesson_for(session)
+  room = lesson.seating.devices[session.device].room else fail Refusal.wrong_phase
+  wake_rooms(edit tx, session.teacher, lesson, Set.of([room]))
+  @conversations.at_to_edit(session.teacher).add(room, Message { speaker: session.device, text })
 }
 
 pub fn State.declare_ready(edit self, edit tx: Tx, session: Session, part: Name) {
