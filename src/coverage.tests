@@ -1,0 +1,82 @@
+import ./samples { group, rooms_of }
+
+fn expert(room: Room, part: Part, pupils: Str = "ann", language: Str = "en") -> Device {
+  Device { group: Frozen.of(group("oak", pupils, language)), room, role: :expert(part) }
+}
+
+fn rooms_after_repair(take devices: List<Device>, part_count: Int) -> List<Room> {
+  repair(edit devices, part_count)
+  devices.filter_map(it => it.room)
+}
+
+test "two experts on one device aren't a spare" {
+  expect rooms_after_repair([expert(1, 0, "ann bo"), expert(2, 1)], 2) == [1, 2]
+}
+
+test "an expert who is away is no cover, and a room with nobody in it lacks nothing" {
+  devices = [
+    expert(1, 0),
+    Device { ..expert(1, 0), is_online: false },
+    expert(2, 1),
+    Device { ..expert(3, 1), is_online: false },
+  ]
+  expect gaps(devices, 2) == [Gap { room: 1, part: 1 }, Gap { room: 2, part: 0 }]
+  expect rooms_after_repair(copy devices[..], 2) == [1, 1, 2, 3]
+}
+
+test "the spare with the fewest pupils moves" {
+  expect rooms_after_repair([expert(1, 0), expert(1, 0, "bo cy"), expert(2, 1)], 2) == [2, 1, 2]
+}
+
+test "a scarce spare goes to the room that it makes whole" {
+  devices: List<Device> = [expert(1, 0), expert(1, 0), expert(2, 1), expert(3, 1), expert(3, 2)]
+  expect rooms_after_repair(devices, 3) == [1, 3, 2, 3, 3]
+}
+
+test "a spare goes where its language is spoken, or else to any room that needs it" {
+  welsh = expert(1, 0, language: "cy")
+  expect rooms_after_repair([welsh, welsh, expert(2, 1), expert(3, 1, language: "cy")], 2)
+    == [1, 3, 2, 3]
+  expect rooms_after_repair([welsh, welsh, expert(2, 1)], 2) == [1, 2, 2]
+}
+
+// Three parts in three rooms, so that devices often meet. Part 3 stands for a listener.
+type SampleRoom = Int where 1 <= it <= 3
+type SamplePart = Int where 0 <= it <= 3
+data Sample { room: SampleRoom, part: SamplePart, is_welsh: Bool, is_online: Bool }
+
+fn Sample.device(self) -> Device {
+  it = expert(@room, @part, language: if @is_welsh { "cy" } else { "en" })
+  Device { ..it, is_online: @is_online, role: if @part == 3 { :listener } else { it.role } }
+}
+
+fn plain_gaps(devices: [Device]) -> List<Gap> {
+  var found = List<Gap>()
+  for room in 1..=3 {
+    members = devices.filter(it => it.is_online and it.room == room)
+    for part in 0..3 {
+      if members.size > 0 and members.all(it => it.role != :expert(part)) {
+        found.push(Gap { room, part })
+      }
+    }
+  }
+
+  found
+}
+
+test "a repair leaves the fewest gaps that it could, for one move each" (samples: List<Sample>) {
+  before = samples.map(sample => sample.device())
+  var after = copy before
+  repair(edit after, 3)
+  expect gaps(before, 3) == plain_gaps(before) and gaps(after, 3) == plain_gaps(after)
+  expect plain_gaps(after).all(gap => plain_gaps(before).has(gap))
+
+  for part in 0..3 {
+    experts = before.count(it => it.is_online and it.role == :expert(part))
+    expect plain_gaps(after).count(gap => gap.part == part)
+      == max(rooms_of(before).size - experts, 0)
+  }
+
+  moves = List.filled_by(before.size, id => before[id] != after[id]).count(has_moved => has_moved)
+  expect moves == plain_gaps(before).size - plain_gaps(after).size
+}
