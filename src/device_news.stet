@@ -37,6 +37,7 @@ pub fn Told.catch_up(
 }
 
 fn room_line(lesson: Lesson, id: DeviceId, room: Room) -> Text {
+  if lesson.seating.phase is :mixed { return "ROOM {room} mixed\n" }
   part = lesson.seating.devices[id].part() else panic("everyone in a study room has a part")
   "ROOM {room} study {lesson.parts[part]}\n"
 }

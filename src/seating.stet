@@ -1,9 +1,11 @@
 // Where each of a lesson's devices is, and what it has studied. No other module can change that.
+import ./coverage { Gap }
 import ./device { Device, DeviceId, Group, Part, Room }
+import ./mixing
 import ./refusal { Refusal }
 import ./study
 
-pub type Phase = lobby | study
+pub type Phase = lobby | study | mixed
 
 pub type Seating {
   pub readonly part_count: Int,
@@ -37,6 +39,10 @@ fn Seating.seat_latecomer(edit self, id: DeviceId) {
       part = study.part_for_latecomer(@devices, @part_count, @devices[id].group.language)
       @send_to_study(id, part)
     }
+    :mixed => {
+      room = mixing.room_for_latecomer(@devices, id) else @new_room()
+      @devices[id].room = room
+    }
   }
 }
 
@@ -67,4 +73,30 @@ fn Seating.send_to_study(edit self, id: DeviceId, part: Part) {
 pub fn Seating.declare_ready(edit self, id: DeviceId, part: Part) {
   if @devices[id].part() != part { fail Refusal.not_studied }
   @devices[id].role = :expert(part)
+}
+
+// ## Teaching
+
+// Regroups everyone into new rooms. It can be done again, as when a repair has too few spares.
+pub fn Seating.mix(edit self) {
+  if @phase is :lobby { fail Refusal.wrong_phase }
+  @phase = :mixed
+  for edit it in @devices {
+    it.room = none
+    if it.role is :student(_) { it.role = :listener }
+  }
+
+  room_count = mixing.room_count(@devices, @part_count)
+  plan = mixing.plan(@devices, room_count)
+  for id, edit it in @devices {
+    if it.is_online { it.room = @next_room + plan[id] }
+  }
+
+  @next_room += room_count
+  coverage.repair(edit @devices, @part_count)
+}
+
+// A study room is meant to have just one part, so it has no gaps.
+pub fn Seating.gaps(self) -> List<Gap> {
+  if @phase is :mixed { coverage.gaps(@devices, @part_count) } else { [] }
 }

@@ -74,3 +74,68 @@ test "pupils can only be ready to teach the part that they were given" {
   seating.declare_ready(0, 0)
   expect seating.devices[0].role == :expert(0)
 }
+
+// Everyone studies, gets ready and is mixed.
+fn mixed_seating(part_count: Int, devices: [(School, Language)]) -> Seating {
+  var seating = seating_of(part_count, devices)
+  seating.start_study()
+  for id in 0..devices.size {
+    seating.declare_ready(id, seating.devices[id].part() else panic("no part"))
+  }
+
+  seating.mix()
+  seating
+}
+
+fn classes(sizes: [(School, Language, Int)]) -> List<(School, Language)> {
+  sizes.flat_map(((school, language, size)) => List.filled(size, (school, language)))
+}
+
+test "one school is mixed into rooms with one expert on each part" {
+  seating = mixed_seating(3, classes([(:oak, :en, 13)]))
+  expect rooms_of(seating.devices).map(room => room.size).sorted() == [3, 3, 3, 4]
+  expect seating.gaps().is_empty()
+}
+
+test "mixed rooms keep to a language when they can, and mix the schools" {
+  seating =
+    mixed_seating(3, classes([(:oak, :en, 12), (:oak, :cy, 6), (:elm, :en, 12), (:elm, :cy, 6)]))
+  expect seating.gaps().is_empty()
+  expect rooms_of(seating.devices).size == 6
+  for room in rooms_of(seating.devices) {
+    expect room.size == 6 and room.count(it => it.group.school == "oak") == 3
+    expect room.all(it => it.group.language == room[0].group.language)
+  }
+}
+
+test "speakers who are too few for a room of their own share one that covers every part" {
+  seating = mixed_seating(4, classes([(:oak, :pl, 2), (:oak, :en, 12)]))
+  expect seating.gaps().is_empty()
+  expect seating.devices[0].room == seating.devices[1].room
+}
+
+test "whoever wasn't ready, or joins after the mix, is a listener" {
+  var seating = seating_of(2, classes([(:oak, :en, 2)]))
+  expect seating.mix() fails :wrong_phase
+  seating.start_study()
+  seating.declare_ready(0, 0)
+  seating.mix()
+  _ = seating.join(group("elm"))
+
+  expect seating.declare_ready(each(1, 2), 1) fails :not_studied
+  expect seating.devices.map(it => it.role) == [:expert(0), :listener, :listener]
+  expect seating.devices.all(it => it.room == 3)
+  expect seating.gaps() == [Gap { room: 3, part: 1 }]
+}
+
+test "an expert who missed the mix goes to a room that lacks their part" {
+  var seating = mixed_seating(2, classes([(:oak, :en, 6)]))
+  seating.disconnect(5)
+  seating.mix()
+  _ = seating.join(group("oak"))
+  seating.disconnect(each(1, 3))
+  expect seating.gaps().size == 1
+
+  seating.reconnect(5)
+  expect seating.gaps().is_empty()
+}

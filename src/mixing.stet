@@ -1,0 +1,107 @@
+// Chooses how many mixed rooms there are, and who goes to each. These are only preferences, and
+// it's coverage.repair that then sees to every room's having every part.
+import ./device { Device, DeviceId, Part, Room }
+
+// There are never more rooms than any part has experts, unless it has none at all.
+pub fn room_count(devices: [Device], part_count: Int) -> Int {
+  var scarcest = max(devices.count(it => it.is_online) / part_count, 1)
+  var after_power_cut = scarcest
+  for part in 0..part_count {
+    experts = devices.count(it => it.teaches(part))
+    if experts == 0 { continue }
+    scarcest = min(scarcest, experts)
+    after_power_cut = min(after_power_cut, fewest_survivors(devices, part, experts))
+  }
+
+  // A repair can only move spare experts. So keep enough to make up for any one school, as long as
+  // that no more than doubles the size of the rooms.
+  max(after_power_cut, scarcest.ceil_div(2))
+}
+
+// How many of a part's experts are left if the school with most of them goes. No reserve would help
+// a part that's all in one school, so that one asks for none.
+fn fewest_survivors(devices: [Device], part: Part, experts: Int) -> Int {
+  var by_school = Map<Text, Int>()
+  for it in devices {
+    if it.teaches(part) { by_school.increment(it.group.school) }
+  }
+
+  largest = by_school.values().max() else return experts
+  if 0 < largest < experts { experts - largest } else { experts }
+}
+
+// Who is in a room so far.
+type Makeup {
+  size: Int = 0,
+  languages: Set<Text> = Set(),
+  schools: Map<Text, Int> = Map(),
+  experts: Map<Part, Int> = Map(),
+}
+
+fn Makeup.add(edit self, it: Device) {
+  @size += 1
+  @languages.add(it.group.language)
+  @schools.increment(it.group.school)
+  if it.role is :expert(part) { @experts.increment(part) }
+}
+
+fn Makeup.experts_like(self, it: Device) -> Int {
+  if it.role is :expert(part) { @experts.get(part) else 0 } else { 0 }
+}
+
+// The lowest is the best room for the device.
+fn Makeup.rank_for(self, it: Device) -> (Bool, Int, Int, Int) {
+  schoolmates = @schools.get(it.group.school) else 0
+  (not @languages.has(it.group.language), @experts_like(it), @size, schoolmates)
+}
+
+// Returns each device's room, counting from 0. It means nothing for a device that's away.
+pub fn plan(devices: [Device], room_count: Int) -> List<Int> {
+  ids = device.online_ids(devices)
+  var speakers = Map<Text, Int>()
+  for id in ids { speakers.increment(devices[id].group.language) }
+
+  // A language with few speakers comes last, when it can see which rooms are smallest.
+  order = ids.sorted_by(id => {
+    it = devices[id]
+    (-speakers[it.group.language], it.role is not :expert(_), it.part() else 0)
+  })
+
+  var rooms = rooms_by_language(speakers, room_count), chosen = List.filled(devices.size, 0)
+  for id in order {
+    best = rooms.find_min_by(room => room.rank_for(devices[id])) else panic("there is a room")
+    rooms[best].add(devices[id])
+    chosen[id] = best
+  }
+
+  chosen
+}
+
+// Returns empty rooms, shared among the languages in proportion to their speakers.
+fn rooms_by_language(speakers: Map<Text, Int>, room_count: Int) -> List<Makeup> {
+  languages = speakers.entry_list()
+  var rooms = List.filled(room_count, Makeup {}), shares = List.filled(languages.size, 0)
+  for edit room in rooms {
+    next = List
+        .filled_by(languages.size, i => F64(languages[i].value) / F64(shares[i] + 1))
+        .find_max_by(size => size)
+      else break
+    shares[next] += 1
+    room.languages.add(languages[next].key)
+  }
+
+  rooms
+}
+
+// Chooses among the rooms that have someone in them. An expert goes to one that lacks their part.
+pub fn room_for_latecomer(devices: [Device], id: DeviceId) -> Room? {
+  var rooms = Map<Room, Makeup>()
+  for it in devices {
+    if it.is_online and it.room is some(room) { rooms.get_or_insert(room, Makeup {}).add(it) }
+  }
+
+  rooms.entry_list()
+    .min_by(
+      room => (room.value.experts_like(devices[id]) > 0, room.value.rank_for(devices[id]))
+    )?.key
+}
