@@ -78,3 +78,10 @@ pub fn Lesson.declare_ready(edit self, id: DeviceId, part_name: Name) {
   part = @parts.find_where(it => names.are_same(it, part_name)) else fail Refusal.not_studied
   @seating.declare_ready(id, part)
 }
+
+// Whoever is still studying can never be an expert after this, so the teacher has to mean it.
+pub fn Lesson.mix(edit self, is_forced: Bool) {
+  is_early = @seating.devices.any(device => device.is_online and device.role is :student(_))
+  if is_early and not is_forced { fail Refusal.not_ready }
+  @seating.mix()
+}

@@ -309,3 +309,46 @@ test "a device that uses up its allowance silences only itself, and one that isn
     expect send("di", "SAY x") == ["OK", "SAID 3 oak di x"]
   })
 }
+
+test "the teacher has to insist on mixing before everyone is ready, and is told what's lacking" {
+  with_server(() => {
+    start_small_study()
+    expect send("ann bo", "READY roots").has("OK")
+    _ = receive("kim")
+    _ = receive("cy")
+
+    expect send("kim", "MIX") == ["ERR not_ready"]
+    expect send("kim", "MIX anyway") == [
+      "OK",
+      "LESSON mixed roots,leaves",
+      "DEVICE 1 oak ann,bo en expert:roots 3 online",
+      "DEVICE 2 oak cy en listener 3 online",
+      "DEVICE 3 oak di en listener 3 online",
+      "GAPS 3:leaves",
+    ]
+    expect receive("cy") == [
+      "ROOM 3 mixed",
+      "HERE 1 oak ann,bo en expert:roots",
+      "HERE 2 oak cy en listener",
+      "HERE 3 oak di en listener",
+    ]
+
+    close("ann bo")
+    expect receive("kim").last() == "GAPS 3:roots,leaves"
+  })
+}
+
+test "a READY that crosses with the mix either counts or is refused" {
+  with_server(() => {
+    start_small_study()
+    (ready, mix) = simulate(
+      only: [],
+      () => tasks.all(
+        () => send("cy", "READY leaves") + receive("cy"),
+        () => send("kim", "MIX anyway") + receive("kim"),
+      ),
+    )
+    expect ready.has("OK") != ready.has("ERR not_studied")
+    expect mix.last() == if ready.has("OK") { "GAPS 3:roots" } else { "GAPS 3:roots,leaves" }
+  })
+}

@@ -17,6 +17,7 @@ pub type TeacherCommand =
   | link(school: Name)
   | key(DeviceId)
   | study
+  | mix(is_forced: Bool)
   | end
   | ping
 
@@ -40,6 +41,8 @@ pub fn parse_teacher_command(line: [u8]) -> TeacherCommand {
     ["LINK", school] => :link(parse_name(school))
     ["KEY", number] => :key(parse_device(number))
     ["STUDY"] => :study
+    ["MIX"] => :mix(false)
+    ["MIX", "anyway"] => :mix(true)
     ["END"] => :end
     ["PING"] => :ping
     else => fail Refusal.bad_line

@@ -14,3 +14,4 @@ pub type Refusal =
   | not_studied  // That isn't the part that the device was given to study.
   | bad_text     // A message is blank, or has a character that could disturb a screen.
   | full         // The relay is short of memory.
+  | not_ready    // Someone who is connected is still studying.

@@ -105,6 +105,10 @@ pub fn State.start_study(edit self, edit tx: Tx, teacher: Str) {
   @edit_lesson(edit tx, teacher, lesson => lesson.seating.start_study())
 }
 
+pub fn State.mix(edit self, edit tx: Tx, teacher: Str, is_forced: Bool) {
+  @edit_lesson(edit tx, teacher, lesson => lesson.mix(is_forced))
+}
+
 pub fn State.end(edit self, edit tx: Tx, teacher: Str) {
   lesson = @lessons.get(teacher) else fail Refusal.no_lesson
   for id in 0..lesson.seating.devices.size { tx.wake_all(device_news(teacher, id)) }

@@ -1,12 +1,19 @@
 // What a teacher is told without asking. Their connection remembers what it last showed, and sends
 // the difference, so a slow teacher skips ahead and nothing queues up for them.
+import ./coverage { Gap }
 import ./device { Device, DeviceId }
 import ./lesson { Lesson }
 import ./names { Name }
 import ./seating { Phase }
 import ./wording
 
-pub data View { lesson_serial: Int, parts: List<Name>, phase: Phase, devices: List<Device> }
+pub data View {
+  lesson_serial: Int,
+  parts: List<Name>,
+  phase: Phase,
+  devices: List<Device>,
+  gaps: List<Gap>,
+}
 
 pub fn view_of(lesson: Lesson) -> View {
   View {
@@ -14,6 +21,7 @@ pub fn view_of(lesson: Lesson) -> View {
     parts: lesson.parts,
     phase: lesson.seating.phase,
     devices: lesson.seating.devices,
+    gaps: lesson.seating.gaps(),
   }
 }
 
@@ -34,7 +42,19 @@ pub fn between(shown: View?, latest: View?) -> Text {
     lines.add(device_line(id, device, now.parts))
   }
 
+  if now.phase is :mixed and not lines.is_empty() { lines.add(gaps_line(now.gaps, now.parts)) }
   lines
+}
+
+// For example, "GAPS 7:roots,stem 9:roots". Each one replaces the last.
+fn gaps_line(gaps: [Gap], parts: [Name]) -> Text {
+  if gaps.is_empty() { return "GAPS none\n" }
+  var line = "GAPS"
+  for in_room in gaps.chunks_by(gap => gap.room) {
+    line.add(" {in_room[0].room}:{in_room.map(gap => parts[gap.part]).join(",")}")
+  }
+
+  line + "\n"
 }
 
 fn device_line(id: DeviceId, device: Device, parts: [Name]) -> Text {

@@ -38,6 +38,7 @@ fn run(teacher: Str, command: TeacherCommand) -> Text {
       :link(school) => return "OK {state.link(edit tx, teacher, school)}"
       :key(device) => return "OK {state.key_of(teacher, device)}"
       :study => state.start_study(edit tx, teacher)
+      :mix(is_forced) => state.mix(edit tx, teacher, is_forced)
       :end => state.end(edit tx, teacher)
       :ping => return "PONG"
     }
