@@ -2,6 +2,7 @@
 import ./device { DeviceId, Group }
 import ./names { Name }
 import ./refusal { Refusal }
+import ./repair_timer { RepairTimer }
 import ./seating { Seating }
 
 const max_parts = 16
@@ -20,6 +21,7 @@ pub type Lesson {
   pub readonly serial: Int,  // This tells it from the same teacher's other lessons.
   pub readonly parts: List<Name>,
   pub seating: Seating,
+  pub repair_timer: RepairTimer = RepairTimer(),
   schools: List<School> = [],
   access: List<Frozen<Access>> = [],  // Each device has one.
 }
@@ -84,4 +86,9 @@ pub fn Lesson.mix(edit self, is_forced: Bool) {
   is_early = @seating.devices.any(device => device.is_online and device.role is :student(_))
   if is_early and not is_forced { fail Refusal.not_ready }
   @seating.mix()
+}
+
+pub fn Lesson.repair(edit self) {
+  @seating.repair()
+  @repair_timer = RepairTimer()
 }

@@ -8,6 +8,7 @@ import net
 import tasks
 import server/config
 import server/listener
+import ./repairs
 import ./state { Shared }
 import ./talk
 
@@ -27,6 +28,7 @@ fn main() {
       port => Console.line("listening on {address.line_with_port(port)}"),
       connection => talk.handle_connection(edit connection, teachers),
       talk.send_goodbye,
+      background: repairs.run,
     )
     if not has_listened { tasks.quit(1) }
   }

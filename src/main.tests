@@ -352,3 +352,104 @@ test "a READY that crosses with the mix either counts or is refused" {
     expect mix.last() == if ready.has("OK") { "GAPS 3:roots" } else { "GAPS 3:roots,leaves" }
   })
 }
+
+// Three schools have four devices each, named "oak0" to "ash3". The even ones are experts on roots,
+// and the odd ones on leaves. Returns their keys. The rooms come out as:
+//   5: oak0 elm1 ash0    6: oak2 elm3 ash2    7: oak1 elm0 ash1    8: oak3 elm2 ash3
+fn mix_three_schools() -> ignorable Map<Text, Text> {
+  open_lesson("kim")
+  var keys = Map<Text, Text>()
+  for school in ["oak", "elm", "ash"] {
+    code = link("kim", school)
+    for n in 0..4 { keys["{school}{n}"] = join(code, "{school}{n}") }
+  }
+
+  expect send("kim", "STUDY").has("OK")
+  for n, name in keys.keys() {
+    expect send(name, "READY {["roots", "leaves"][n % 2]}").has("OK")
+  }
+
+  expect send("kim", "MIX").last() == "GAPS none"
+  keys
+}
+
+// Time passes, in which these devices send a PING every 10 s. Returns what each one receives.
+fn keep_alive(names: [Text], seconds: Int) -> Map<Text, List<Text>> {
+  var heard = Map<Text, List<Text>>()
+  for _ in 0..seconds / 10 {
+    for name in names {
+      heard.get_or_insert(name, []).extend(send(name, "PING").filter(line => line != "PONG"))
+    }
+
+    wait(10s - 100ms * names.size)
+  }
+
+  heard
+}
+
+test "when a school loses power, the teacher is told, spares fill in, and they get the conversation" {
+  with_server(() => {
+    keys = mix_three_schools()
+    _ = send("elm1", "SAY Leaves make sugar.")
+    _ = send("oak0", "SAY From what?")
+    survivors = keys.keys().filter(name => not name.starts_with("elm"))
+
+    // Elm's devices send nothing more, and don't close their connections.
+    _ = keep_alive(survivors, 40)
+    losses = receive("kim")
+    expect losses.count(line => line.starts_with("DEVICE")) == 4
+    expect losses.last() == "GAPS 5:leaves 6:leaves 7:roots 8:roots"
+
+    heard = keep_alive(survivors, 20)
+    expect receive("kim") == [
+      "DEVICE 9 ash ash0 en expert:roots 7 online",
+      "DEVICE 10 ash ash1 en expert:leaves 5 online",
+      "DEVICE 11 ash ash2 en expert:roots 8 online",
+      "DEVICE 12 ash ash3 en expert:leaves 6 online",
+      "GAPS none",
+    ]
+    expect heard["ash1"] == [
+      "ROOM 5 mixed",
+      "HERE 1 oak oak0 en expert:roots",
+      "HERE 10 ash ash1 en expert:leaves",
+      "PAST 6 elm elm1 Leaves make sugar.",
+      "PAST 1 oak oak0 From what?",
+    ]
+    expect heard["oak0"] == ["GONE 9", "HERE 10 ash ash1 en expert:leaves"]
+
+    // Ash0 has left room 5, and hears no more of it.
+    expect messages_in(send("oak0", "SAY Welcome.")).size == 1
+    expect receive("ash0").is_empty()
+
+    // The power comes back. Elm's pupils return to their rooms, and nobody else moves.
+    close("elm1")
+    expect send("elm1", "RESUME {keys["elm1"]}")[1] == "ROOM 5 mixed"
+    _ = keep_alive(survivors + ["elm1"], 20)
+    expect receive("kim") == ["DEVICE 6 elm elm1 en expert:leaves 5 online", "GAPS none"]
+  })
+}
+
+test "with no spares left, nobody moves, and the teacher can mix again" {
+  with_server(() => {
+    keys = mix_three_schools()
+    for name in keys.keys()[4..] { close(name) }
+    expect receive("kim").last() == "GAPS 5:leaves 6:leaves 7:roots 8:roots"
+
+    _ = keep_alive(keys.keys()[..4], 20)
+    expect receive("kim").is_empty()
+    expect send("kim", "MIX").last() == "GAPS none"
+  })
+}
+
+test "a device that's back within a few seconds makes nobody move" {
+  with_server(() => {
+    keys = mix_three_schools()
+    close("elm1")
+    expect receive("kim").last() == "GAPS 5:leaves"
+
+    wait(5s)
+    _ = send("elm1", "RESUME {keys["elm1"]}")
+    _ = keep_alive(keys.keys(), 20)
+    expect receive("kim") == ["DEVICE 6 elm elm1 en expert:leaves 5 online", "GAPS none"]
+  })
+}

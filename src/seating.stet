@@ -96,6 +96,10 @@ pub fn Seating.mix(edit self) {
   coverage.repair(edit @devices, @part_count)
 }
 
+pub fn Seating.repair(edit self) {
+  if @phase is :mixed { coverage.repair(edit @devices, @part_count) }
+}
+
 // A study room is meant to have just one part, so it has no gaps.
 pub fn Seating.gaps(self) -> List<Gap> {
   if @phase is :mixed { coverage.gaps(@devices, @part_count) } else { [] }

@@ -43,7 +43,8 @@ pub fn device_news(teacher: Str, device: DeviceId) -> tasks.Notify {
 
 pub fn State.lesson(self, teacher: Str) -> read Lesson? { @lessons.get(teacher) }
 
-// Every edit of a lesson goes through here, so that whoever it concerns is woken.
+// Every edit of a lesson goes through here, so that whoever it concerns is woken, and a device
+// that comes or goes leads to a repair.
 fn State.edit_lesson<R: Owned>(
   edit self,
   edit tx: Tx,
@@ -53,10 +54,16 @@ fn State.edit_lesson<R: Owned>(
   edit lesson = @lessons.get_to_edit(teacher) else fail Refusal.no_lesson
   before = lesson.seating.devices
   answer = make_edit(edit lesson)
+  if online_count(lesson.seating.devices) != online_count(before) {
+    lesson.repair_timer.disturb(Clock.monotonic())
+  }
+
   tx.wake_all(teacher_news(teacher))
   wake_rooms(edit tx, teacher, lesson, changed_rooms(before, lesson.seating.devices))
   answer
 }
+
+fn online_count(devices: [Device]) -> Int { devices.count(it => it.is_online) }
 
 fn changed_rooms(before: [Device], after: [Device]) -> Set<Room> {
   var rooms = Set<Room>()
@@ -178,4 +185,16 @@ pub fn State.hang_up(edit self, edit tx: Tx, session: Session) {
   ) catch _ {
     panic("the lesson was just found")
   }
+}
+
+// ## For repairs
+
+// Returns the teachers whose lessons are due for a repair.
+pub fn State.lessons_due(self, now: MonotonicTime) -> List<Text> {
+  @lessons.keys_where((_, lesson) => lesson.repair_timer.is_due(now))
+}
+
+pub fn State.repair(edit self, edit tx: Tx, teacher: Str) {
+  // If the lesson has ended since it was due, there's nothing to repair.
+  @edit_lesson(edit tx, teacher, lesson => lesson.repair()) catch :no_lesson {}
 }
