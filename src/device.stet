@@ -33,6 +33,8 @@ pub fn Device.part(self) -> Part? {
 
 pub fn Device.is_in(self, room: Room) -> Bool { @is_online and @room == room }
 
+pub fn Device.is_studying(self) -> Bool { @is_online and @role is :student(_) }
+
 pub fn Device.teaches(self, part: Part) -> Bool { @is_online and @role == :expert(part) }
 
 pub fn online_ids(devices: [Device]) -> List<DeviceId> {

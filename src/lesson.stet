@@ -83,7 +83,7 @@ pub fn Lesson.declare_ready(edit self, id: DeviceId, part_name: Name) {
 
 // Whoever is still studying can never be an expert after this, so the teacher has to mean it.
 pub fn Lesson.mix(edit self, is_forced: Bool) {
-  is_early = @seating.devices.any(device => device.is_online and device.role is :student(_))
+  is_early = @seating.devices.any(device => device.is_studying())
   if is_early and not is_forced { fail Refusal.not_ready }
   @seating.mix()
 }

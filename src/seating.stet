@@ -64,7 +64,7 @@ pub fn Seating.start_study(edit self) {
 }
 
 fn Seating.send_to_study(edit self, id: DeviceId, part: Part) {
-  room = study.room_with_space(@devices, part, @devices[id].group.language) else @new_room()
+  room = study.room_with_space(@devices, id, part) else @new_room()
   @devices[id].room = room
   @devices[id].role = :student(part)
 }
@@ -96,11 +96,31 @@ pub fn Seating.mix(edit self) {
   coverage.repair(edit @devices, @part_count)
 }
 
-pub fn Seating.repair(edit self) {
-  if @phase is :mixed { coverage.repair(edit @devices, @part_count) }
-}
-
 // A study room is meant to have just one part, so it has no gaps.
 pub fn Seating.gaps(self) -> List<Gap> {
   if @phase is :mixed { coverage.gaps(@devices, @part_count) } else { [] }
+}
+
+// ## Repairing
+
+pub fn Seating.repair(edit self) {
+  match @phase {
+    :lobby => {}
+    :study => @repair_study_rooms()
+    :mixed => coverage.repair(edit @devices, @part_count)
+  }
+}
+
+// Sees that every part is being studied, and that nobody studies alone who needn't. It only moves
+// students, and never an expert.
+fn Seating.repair_study_rooms(edit self) {
+  for part in 0..@part_count {
+    if study.substitute_for(@devices, @part_count, part) is some(id) { @send_to_study(id, part) }
+  }
+
+  for id in 0..@devices.size {
+    :student(part) = @devices[id].role else continue
+    if not @devices[id].is_online or not study.is_alone(@devices, id) { continue }
+    if study.room_with_space(@devices, id, part) is some(room) { @devices[id].room = room }
+  }
 }

@@ -139,3 +139,34 @@ test "an expert who missed the mix goes to a room that lacks their part" {
   seating.reconnect(5)
   expect seating.gaps().is_empty()
 }
+
+test "a part that loses all its students gets one from the part with most, but never an expert" {
+  var seating = seating_of(3, classes([(:oak, :en, 7)]))
+  seating.start_study()
+  seating.declare_ready(6, 0)
+  for id in [2, 5] { seating.disconnect(id) }
+
+  seating.repair()
+  expect seating.devices.filter_map(it => it.part()) == [0, 1, 2, 2, 1, 2, 0]
+  expect seating.declare_ready(3, 0) fails :not_studied
+  expect_one_part_and_language_in_each_room(seating)
+}
+
+test "a part isn't left empty to fill another" {
+  var seating = seating_of(2, classes([(:oak, :en, 2)]))
+  seating.start_study()
+  seating.disconnect(1)
+  seating.repair()
+  expect seating.devices[0].role == :student(0)
+}
+
+test "a student who is left alone joins another room, but an expert stays" {
+  var seating = seating_of(2, classes([(:oak, :en, 12)]))
+  seating.start_study()
+  expect seating.devices.filter_map(it => it.room) == [1, 3, 2, 4, 1, 3, 2, 4, 1, 3, 2, 4]
+  seating.declare_ready(1, 1)
+  for id in [4, 5, 8, 9] { seating.disconnect(id) }
+
+  seating.repair()
+  expect seating.devices.filter_map(it => it.room) == [2, 3, 2, 4, 1, 3, 2, 4, 1, 3, 2, 4]
+}

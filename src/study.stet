@@ -41,15 +41,33 @@ pub fn part_for_latecomer(devices: [Device], part_count: Int, language: Str) -> 
 }
 
 // How many connected devices study a part, or have finished it.
-pub fn head_count(devices: [Device], part: Part) -> Int {
+fn head_count(devices: [Device], part: Part) -> Int {
   devices.count(it => it.is_online and it.part() == part)
 }
 
-// Returns the smallest room for that part and language that has someone in it, and space.
-pub fn room_with_space(devices: [Device], part: Part, language: Str) -> Room? {
+// If nobody is on a part, returns a student to switch to it, from the part that has most to spare.
+pub fn substitute_for(devices: [Device], part_count: Int, part: Part) -> DeviceId? {
+  counts = List.filled_by(part_count, it => head_count(devices, it))
+  if counts[part] > 0 { return none }
+  most =
+    try devices.filter_map(it => if it.is_studying() { counts[try it.part()] } else { none }).max()
+  if most < 2 { return none }
+  devices.find_last_where(it => it.is_studying() and it.part() is some(own) and counts[own] == most)
+}
+
+pub fn is_alone(devices: [Device], id: DeviceId) -> Bool {
+  devices[id].room is some(room) and devices.count(it => it.is_in(room)) == 1
+}
+
+// Returns the smallest room where a device could study a part with others, if one has space.
+pub fn room_with_space(devices: [Device], id: DeviceId, part: Part) -> Room? {
   var sizes = Map<Room, Int>()
-  for it in devices {
-    if is_classmate(it, part, language) and it.room is some(room) { sizes.increment(room) }
+  for other, it in devices {
+    if other != id
+        and is_classmate(it, part, devices[id].group.language)
+        and it.room is some(room) {
+      sizes.increment(room)
+    }
   }
 
   sizes.entry_list().filter(entry => entry.value < max_size).min_by(entry => entry.value)?.key
