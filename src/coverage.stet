@@ -1,23 +1,59 @@
 // Finds the parts that mixed rooms lack, and fills those gaps. Only connected devices count, and a
 // device counts once however many experts share it, since they can only move together.
 import ./device { Device, DeviceId, Part, Room }
+import ./rules {
+  are_doubled, can_teach, has_spare, is_occupied, is_spare, is_taught, keeps_experts, lacks,
+  moves_fill_gaps, only_rooms_differ, wastes_no_spare,
+}
 
 // A room that has someone in it, and nobody to teach a part.
 pub data Gap { room: Room, part: Part }
 
 // Returns them in order of room, and then of part.
 pub fn gaps(devices: [Device], part_count: Int) -> List<Gap> {
+  claim every gap: Gap {
+    result.has(gap) == lacks(devices, part_count, gap.room, gap.part)
+  }
+
+  claim result.all_distinct(gap => gap)
+
   var rooms = Set<Room>(), taught = Set<(Room, Part)>()
-  for it in devices {
+  for id, it in devices {
+    invariant every room: Room { rooms.has(room) == is_occupied(devices[..id], room) }
+    invariant every room: Room {
+      every part: Part {
+        taught.has((room, part)) == is_taught(devices[..id], room, part)
+      }
+    }
+
     if it.is_online and it.room is some(room) {
       rooms.add(room)
       if it.role is :expert(part) { taught.add((room, part)) }
     }
   }
 
+  in_order = rooms.keys().sorted()
   var found = List<Gap>()
-  for room in rooms.keys().sorted() {
+  for done, room in in_order {
+    invariant every gap: Gap {
+      found.has(gap)
+        == (in_order[..done].has(gap.room)
+          and 0 <= gap.part < part_count
+          and not taught.has((gap.room, gap.part)))
+    }
+
+    invariant found.all_distinct(gap => gap)
+
+    spec earlier = found
     for part in 0..part_count {
+      invariant every gap: Gap {
+        found.has(gap)
+          == (earlier.has(gap)
+            or (gap.room == room and 0 <= gap.part < part and not taught.has((room, gap.part))))
+      }
+
+      invariant found.all_distinct(gap => gap)
+
       if not taught.has((room, part)) { found.push(Gap { room, part }) }
     }
   }
@@ -27,26 +63,82 @@ pub fn gaps(devices: [Device], part_count: Int) -> List<Gap> {
 
 // Fills every gap that it can, each by moving one spare expert.
 pub fn repair(edit devices: List<Device>, part_count: Int) {
+  claim only_rooms_differ(old devices, devices)
+  claim keeps_experts(old devices, devices)
+  claim moves_fill_gaps(old devices, devices, part_count)
+  claim wastes_no_spare(devices, part_count)
+
   // Spares go first to the rooms where somebody speaks their language.
   fill_gaps(edit devices, part_count, needs_language: true)
   fill_gaps(edit devices, part_count, needs_language: false)
 }
 
 fn fill_gaps(edit devices: List<Device>, part_count: Int, needs_language: Bool) {
-  for gap in nearly_whole_first(gaps(devices, part_count)) {
-    languages = languages_in(devices, gap.room)
-    chosen = spares(devices, gap.part)
-      .filter(id => not needs_language or languages.has(devices[id].group.language))
-      .min_by(id => devices[id].group.pupils.size)
-    if chosen is some(id) { devices[id].room = gap.room }
+  claim only_rooms_differ(old devices, devices)
+  claim keeps_experts(old devices, devices)
+  claim moves_fill_gaps(old devices, devices, part_count)
+  claim needs_language or wastes_no_spare(devices, part_count)
+
+  queue = nearly_whole_first(gaps(devices, part_count))
+  for done, gap in queue {
+    invariant only_rooms_differ(old devices, devices)
+    invariant keeps_experts(old devices, devices)
+    invariant moves_fill_gaps(old devices, devices, part_count)
+    invariant every room: Room { is_occupied(devices, room) == is_occupied(old devices, room) }
+    invariant every i in done..queue.size { not is_taught(devices, queue[i].room, queue[i].part) }
+    invariant needs_language or every i in 0..done {
+      is_taught(devices, queue[i].room, queue[i].part) or not has_spare(devices, queue[i].part)
+    }
+
+    if best_spare(devices, gap, needs_language) is some(id) { move_spare(edit devices, id, gap) }
   }
+}
+
+fn move_spare(edit devices: List<Device>, id: DeviceId, gap: Gap) {
+  proved require is_spare(devices, id, gap.part)
+  proved require is_occupied(devices, gap.room) and not is_taught(devices, gap.room, gap.part)
+  claim only_rooms_differ(old devices, devices)
+  claim every other in 0..devices.size {
+    devices[other].room == if other == id { gap.room } else { (old devices)[other].room }
+  }
+
+  claim every room: Room { is_occupied(devices, room) == is_occupied(old devices, room) }
+  claim every room: Room {
+    every part: Part {
+      is_taught(devices, room, part)
+        == (is_taught(old devices, room, part) or (room == gap.room and part == gap.part))
+    }
+  }
+
+  claim every a in 0..devices.size {
+    every b in 0..devices.size {
+      every part: Part {
+        if are_doubled(devices, a, b, part) { a != id and are_doubled(old devices, a, b, part) }
+      }
+    }
+  }
+
+  devices[id].room = gap.room
 }
 
 // When spares are scarce, this spends them on making rooms whole, and doesn't spread them thinly.
 fn nearly_whole_first(all: [Gap]) -> List<Gap> {
+  claim is_permutation(result, all)
+
   var counts = Map<Room, Int>()
   for gap in all { counts.increment(gap.room) }
   all.sorted_by(gap => counts[gap.room])
+}
+
+// Chooses the one that disturbs the fewest pupils.
+fn best_spare(devices: [Device], gap: Gap, needs_language: Bool) -> DeviceId? {
+  claim if result is some(id) { is_spare(devices, id, gap.part) }
+  claim if result is none { needs_language or not has_spare(devices, gap.part) }
+
+  languages = languages_in(devices, gap.room)
+  spares(devices, gap.part)
+    .filter(id => not needs_language or languages.has(devices[id].group.language))
+    .min_by(id => devices[id].group.pupils.size)
 }
 
 fn languages_in(devices: [Device], room: Room) -> Set<Text> {
@@ -60,8 +152,22 @@ fn languages_in(devices: [Device], room: Room) -> Set<Text> {
 
 // Returns the experts on a part whose room has another.
 fn spares(devices: [Device], part: Part) -> List<DeviceId> {
+  claim every id in result { is_spare(devices, id, part) }
+  claim result.size > 0 or not has_spare(devices, part)
+
   var firsts = Map<Room, DeviceId>(), found = List<DeviceId>()
   for id, it in devices {
+    invariant every spare in found { is_spare(devices, spare, part) }
+    invariant every room, first in firsts {
+      0 <= first < id and can_teach(devices[first], part) and devices[first].room == room
+    }
+
+    invariant found.size > 0 or every other in 0..id {
+      if can_teach(devices[other], part) and devices[other].room is some(room) {
+        firsts.get(room) == other
+      }
+    }
+
     if it.teaches(part) and it.room is some(room) {
       if firsts.get(room) is some(first) {
         // The first is listed again for each of the others, which does no harm.
