@@ -27,10 +27,11 @@ pub fn view_of(lesson: Lesson) -> View {
 
 // Returns the lines that bring a teacher from one view to the next. None means no lesson.
 pub fn between(shown: View?, latest: View?) -> Text {
-  if shown is some(before) and latest?.lesson_serial != before.lesson_serial {
-    return "ENDED\n" + between(none, latest)
-  }
+  has_ended = shown is some(before) and latest?.lesson_serial != before.lesson_serial
+  if has_ended { "ENDED\n" + changes(none, latest) } else { changes(shown, latest) }
+}
 
+fn changes(shown: View?, latest: View?) -> Text {
   now = latest else return ""
   var lines = ""
   if shown?.phase != now.phase { lines.add("LESSON {now.phase.name} {now.parts.join(",")}\n") }
