@@ -1,12 +1,18 @@
 // Chooses how many mixed rooms there are, and who goes to each. These are only preferences, and
 // it's coverage.repair that then sees to every room's having every part.
 import ./device { Device, DeviceId, Part, Room }
+import ./rules { has_enough_experts }
 
 // There are never more rooms than any part has experts, unless it has none at all.
 pub fn room_count(devices: [Device], part_count: Int) -> Int {
+  claim result >= 1 and every part in 0..part_count { has_enough_experts(devices, part, result) }
+
   var scarcest = max(devices.count(it => it.is_online) / part_count, 1)
   var after_power_cut = scarcest
   for part in 0..part_count {
+    invariant 1 <= after_power_cut <= scarcest
+    invariant every done in 0..part { has_enough_experts(devices, done, scarcest) }
+
     experts = devices.count(it => it.teaches(part))
     if experts == 0 { continue }
     scarcest = min(scarcest, experts)
@@ -21,6 +27,8 @@ pub fn room_count(devices: [Device], part_count: Int) -> Int {
 // How many of a part's experts are left if the school with most of them goes. No reserve would help
 // a part that's all in one school, so that one asks for none.
 fn fewest_survivors(devices: [Device], part: Part, experts: Int) -> Int {
+  claim if experts > 0 { 0 < result <= experts }
+
   var by_school = Map<Text, Int>()
   for it in devices {
     if it.teaches(part) { by_school.increment(it.group.school) }
@@ -57,6 +65,9 @@ fn Makeup.rank_for(self, it: Device) -> (Bool, Int, Int, Int) {
 
 // Returns each device's room, counting from 0. It means nothing for a device that's away.
 pub fn plan(devices: [Device], room_count: Int) -> List<Int> {
+  claim result.size == devices.size
+  claim every room in result { room_count < 1 or 0 <= room < room_count }
+
   ids = device.online_ids(devices)
   var speakers = Map<Text, Int>()
   for id in ids { speakers.increment(devices[id].group.language) }
@@ -79,6 +90,8 @@ pub fn plan(devices: [Device], room_count: Int) -> List<Int> {
 
 // Returns empty rooms, shared among the languages in proportion to their speakers.
 fn rooms_by_language(speakers: Map<Text, Int>, room_count: Int) -> List<Makeup> {
+  claim result.size == room_count
+
   languages = speakers.entry_list()
   var rooms = List.filled(room_count, Makeup {}), shares = List.filled(languages.size, 0)
   for edit room in rooms {

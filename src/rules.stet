@@ -73,3 +73,88 @@ pub spec fn wastes_no_spare(devices: [Device], part_count: Int) -> Bool {
     }
   }
 }
+
+// No device is removed, and each has the same pupils as before.
+pub spec fn keeps_groups(before: [Device], after: [Device]) -> Bool {
+  before.size <= after.size and every id in 0..before.size { after[id].group == before[id].group }
+}
+
+// Each expert already was one, or was that part's student. A device that has just joined is
+// neither.
+pub spec fn experts_studied(before: [Device], after: [Device]) -> Bool {
+  every id in 0..after.size {
+    if after[id].role is :expert(part) {
+      id < before.size and (before[id].role == :expert(part) or before[id].role == :student(part))
+    }
+  }
+}
+
+// The same devices are experts, on the same parts.
+pub spec fn same_experts(before: [Device], after: [Device]) -> Bool {
+  before.size <= after.size and every id in 0..after.size {
+    every part: Part {
+      (after[id].role == :expert(part)) == (id < before.size and before[id].role == :expert(part))
+    }
+  }
+}
+
+// Each room with someone in it has an expert on every part that anyone connected can teach.
+pub spec fn covers_every_part(devices: [Device], part_count: Int) -> Bool {
+  every room: Room {
+    every part: Part {
+      if lacks(devices, part_count, room, part) {
+        every it in devices { not can_teach(it, part) }
+      }
+    }
+  }
+}
+
+// If a room lacked a part and no room had a spare, that part would have fewer experts than rooms.
+pub proof fn enough_experts_leave_no_gap(
+  devices: [Device],
+  part_count: Int,
+  first: Room,
+  end: Room,
+) {
+  require wastes_no_spare(devices, part_count)
+  require every it in devices {
+    if it.is_online { it.room is some(room) and first <= room < end }
+  }
+
+  require every part in 0..part_count { has_enough_experts(devices, part, end - first) }
+  claim covers_every_part(devices, part_count)
+
+  prove every room: Room {
+    every part: Part {
+      if lacks(devices, part_count, room, part) {
+        devices.count(it => can_teach(it, part)) < end - first
+      }
+    }
+  } by {
+    too_few_experts(devices, room, part, first, end)
+  }
+}
+
+pub spec fn has_enough_experts(devices: [Device], part: Part, room_count: Int) -> Bool {
+  experts = devices.count(it => can_teach(it, part))
+  experts == 0 or experts >= room_count
+}
+
+proof fn too_few_experts(devices: [Device], lacking: Room, part: Part, first: Room, end: Room) {
+  require not has_spare(devices, part),
+    not is_taught(devices, lacking, part),
+    first <= lacking < end
+  require every it in devices {
+    if it.is_online { it.room is some(room) and first <= room < end }
+  }
+
+  claim devices.count(it => can_teach(it, part)) < end - first
+
+  prove every a in 0..devices.size {
+    every b in 0..devices.size { not are_doubled(devices, a, b, part) }
+  }
+
+  experts = devices.filter(it => can_teach(it, part))
+  prove experts.all_distinct(it => it.room else 0)
+  pigeonhole_in_range(experts, it => it.room else 0, first, end)
+}

@@ -3,6 +3,10 @@ import ./coverage { Gap }
 import ./device { Device, DeviceId, Group, Part, Room }
 import ./mixing
 import ./refusal { Refusal }
+import ./rules {
+  covers_every_part, experts_studied, keeps_experts, keeps_groups, lacks, moves_fill_gaps,
+  same_experts, wastes_no_spare,
+}
 import ./study
 
 pub type Phase = lobby | study | mixed
@@ -13,6 +17,21 @@ pub type Seating {
   pub readonly devices: List<Device> = [],
   next_room: Room = 1,
 }
+  // **Together.** A device's pupils never change, and it has just one room.
+  claim every method { keeps_groups(old @devices, @devices) }
+
+  // **Experts.** Only declare_ready makes one, out of a student of that part, and only in a study
+  // room.
+  claim every method except [declare_ready] { same_experts(old @devices, @devices) }
+  claim every method { experts_studied(old @devices, @devices) }
+  claim every it in @devices {
+    if it.role is :student(_) { @phase is :study and it.room is not none }
+  }
+  claim every it in @devices {
+    if it.role is :expert(_) {
+      @phase is :mixed or (@phase is :study and it.room is not none)
+    }
+  }
 
 pub fn Seating.new(part_count: Int) -> Seating { Seating { part_count } }
 
@@ -33,6 +52,8 @@ pub fn Seating.reconnect(edit self, id: DeviceId) {
 }
 
 fn Seating.seat_latecomer(edit self, id: DeviceId) {
+  proved require 0 <= id < @devices.size and @devices[id].room is none
+
   match @phase {
     :lobby => {}
     :study => {
@@ -64,6 +85,10 @@ pub fn Seating.start_study(edit self) {
 }
 
 fn Seating.send_to_study(edit self, id: DeviceId, part: Part) {
+  proved require @phase is :study
+    and 0 <= id < @devices.size
+    and @devices[id].role is not :expert(_)
+
   room = study.room_with_space(@devices, id, part) else @new_room()
   @devices[id].room = room
   @devices[id].role = :student(part)
@@ -71,6 +96,11 @@ fn Seating.send_to_study(edit self, id: DeviceId, part: Part) {
 
 // The pupils name the part, so that a READY which crosses with a move can't count for the new one.
 pub fn Seating.declare_ready(edit self, id: DeviceId, part: Part) {
+  claim succeeds
+    == (old @devices[id].role == :student(part) or old @devices[id].role == :expert(part))
+  claim if succeeds { @devices[id].role == :expert(part) }
+  claim every other in 0..@devices.size { other == id or @devices[other] == (old @devices)[other] }
+
   if @devices[id].part() != part { fail Refusal.not_studied }
   @devices[id].role = :expert(part)
 }
@@ -79,6 +109,16 @@ pub fn Seating.declare_ready(edit self, id: DeviceId, part: Part) {
 
 // Regroups everyone into new rooms. It can be done again, as when a repair has too few spares.
 pub fn Seating.mix(edit self) {
+  // **Mixing.** Everyone connected gets a room, and it covers every part that anyone can teach.
+  claim succeeds == (old @phase is not :lobby)
+  claim if succeeds {
+    @phase is :mixed and covers_every_part(@devices, @part_count)
+  }
+
+  claim if succeeds {
+    every it in @devices { not it.is_online or it.room is not none }
+  }
+
   if @phase is :lobby { fail Refusal.wrong_phase }
   @phase = :mixed
   for edit it in @devices {
@@ -93,17 +133,45 @@ pub fn Seating.mix(edit self) {
   }
 
   @next_room += room_count
+  spec placed = @devices
   coverage.repair(edit @devices, @part_count)
+  prove every id in 0..@devices.size {
+    if @devices[id].is_online {
+      @devices[id].room is some(room) and @next_room - room_count <= room < @next_room
+    }
+  }
+
+  prove every part in 0..@part_count {
+    @devices.count(it => rules.can_teach(it, part)) == placed.count(it => rules.can_teach(it, part))
+  }
+
+  proof rules.enough_experts_leave_no_gap(
+    @devices,
+    @part_count,
+    @next_room - room_count,
+    @next_room,
+  )
 }
 
 // A study room is meant to have just one part, so it has no gaps.
 pub fn Seating.gaps(self) -> List<Gap> {
+  // **Gaps.** These are exactly the parts that mixed rooms lack.
+  claim every gap: Gap {
+    result.has(gap) == (@phase is :mixed and lacks(@devices, @part_count, gap.room, gap.part))
+  }
+
   if @phase is :mixed { coverage.gaps(@devices, @part_count) } else { [] }
 }
 
 // ## Repairing
 
 pub fn Seating.repair(edit self) {
+  // **Repairs.** No room loses its only expert on a part. In mixed rooms, each move fills a gap of
+  // its own, and every gap that a spare could fill is filled.
+  claim keeps_experts(old @devices, @devices)
+  claim if @phase is :mixed { moves_fill_gaps(old @devices, @devices, @part_count) }
+  claim if @phase is :mixed { wastes_no_spare(@devices, @part_count) }
+
   match @phase {
     :lobby => {}
     :study => @repair_study_rooms()
@@ -114,6 +182,10 @@ pub fn Seating.repair(edit self) {
 // Sees that every part is being studied, and that nobody studies alone who needn't. It only moves
 // students, and never an expert.
 fn Seating.repair_study_rooms(edit self) {
+  proved require @phase is :study
+  claim @phase is :study and @devices.size == old @devices.size
+  claim every id, it in old @devices { it.role is not :expert(_) or @devices[id] == it }
+
   for part in 0..@part_count {
     if study.substitute_for(@devices, @part_count, part) is some(id) { @send_to_study(id, part) }
   }
