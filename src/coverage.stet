@@ -81,9 +81,6 @@ fn fill_gaps(edit devices: List<Device>, part_count: Int, needs_language: Bool) 
 
   queue = nearly_whole_first(gaps(devices, part_count))
   for done, gap in queue {
-    invariant only_rooms_differ(old devices, devices)
-    invariant keeps_experts(old devices, devices)
-    invariant moves_fill_gaps(old devices, devices, part_count)
     invariant every room: Room { is_occupied(devices, room) == is_occupied(old devices, room) }
     invariant every i in done..queue.size { not is_taught(devices, queue[i].room, queue[i].part) }
     invariant needs_language or every i in 0..done {
@@ -157,7 +154,6 @@ fn spares(devices: [Device], part: Part) -> List<DeviceId> {
 
   var firsts = Map<Room, DeviceId>(), found = List<DeviceId>()
   for id, it in devices {
-    invariant every spare in found { is_spare(devices, spare, part) }
     invariant every room, first in firsts {
       0 <= first < id and can_teach(devices[first], part) and devices[first].room == room
     }

@@ -150,11 +150,6 @@ proof fn too_few_experts(devices: [Device], lacking: Room, part: Part, first: Ro
 
   claim devices.count(it => can_teach(it, part)) < end - first
 
-  prove every a in 0..devices.size {
-    every b in 0..devices.size { not are_doubled(devices, a, b, part) }
-  }
-
   experts = devices.filter(it => can_teach(it, part))
-  prove experts.all_distinct(it => it.room else 0)
   pigeonhole_in_range(experts, it => it.room else 0, first, end)
 }

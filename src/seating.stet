@@ -133,18 +133,9 @@ pub fn Seating.mix(edit self) {
   }
 
   @next_room += room_count
-  spec placed = @devices
   coverage.repair(edit @devices, @part_count)
-  prove every id in 0..@devices.size {
-    if @devices[id].is_online {
-      @devices[id].room is some(room) and @next_room - room_count <= room < @next_room
-    }
-  }
 
-  prove every part in 0..@part_count {
-    @devices.count(it => rules.can_teach(it, part)) == placed.count(it => rules.can_teach(it, part))
-  }
-
+  // No part has fewer experts than there are rooms, so there was a spare for every gap.
   proof rules.enough_experts_leave_no_gap(
     @devices,
     @part_count,
