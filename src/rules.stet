@@ -79,6 +79,11 @@ pub spec fn keeps_groups(before: [Device], after: [Device]) -> Bool {
   before.size <= after.size and every id in 0..before.size { after[id].group == before[id].group }
 }
 
+pub spec fn same_presence(before: [Device], after: [Device]) -> Bool {
+  after.size == before.size
+    and every id in 0..before.size { after[id].is_online == before[id].is_online }
+}
+
 // Each expert already was one, or was that part's student. A device that has just joined is
 // neither.
 pub spec fn experts_studied(before: [Device], after: [Device]) -> Bool {

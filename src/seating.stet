@@ -5,7 +5,7 @@ import ./mixing
 import ./refusal { Refusal }
 import ./rules {
   covers_every_part, experts_studied, keeps_experts, keeps_groups, lacks, moves_fill_gaps,
-  same_experts, wastes_no_spare,
+  same_experts, same_presence, wastes_no_spare,
 }
 import ./study
 
@@ -119,6 +119,8 @@ pub fn Seating.mix(edit self) {
     every it in @devices { not it.is_online or it.room is not none }
   }
 
+  claim same_presence(old @devices, @devices) and @part_count == old @part_count
+
   if @phase is :lobby { fail Refusal.wrong_phase }
   @phase = :mixed
   for edit it in @devices {
@@ -160,6 +162,9 @@ pub fn Seating.repair(edit self) {
   // **Repairs.** No room loses its only expert on a part. In mixed rooms, each move fills a gap of
   // its own, and every gap that a spare could fill is filled.
   claim keeps_experts(old @devices, @devices)
+  claim same_presence(old @devices, @devices)
+    and @phase == old @phase
+    and @part_count == old @part_count
   claim if @phase is :mixed { moves_fill_gaps(old @devices, @devices, @part_count) }
   claim if @phase is :mixed { wastes_no_spare(@devices, @part_count) }
 
