@@ -14,3 +14,18 @@
 5. A repair fills every gap that a spare expert can fill, and moves nobody else out of a mixed room.
 6. The teacher is told exactly which rooms lack which parts.
 7. Whoever enters a room gets its conversation so far, in order and once, and nobody hears a room that they aren't in.
+
+## Other rules
+- A device has one language, and all its pupils study the same part. The relay chooses the parts, evenly within each language and school.
+- A study room starts with up to 5 devices, and latecomers may fill it to 8. A device studies alone if nobody else has its part and language.
+- A device that isn't ready by the mix, or joins after it, is a listener for the rest of the lesson.
+- A mix makes as many rooms as the scarcest part has experts, or as few as half that, so as to keep enough spares to make up for any one school. So if very few are ready, the rooms are very large. It never makes so many that they average fewer devices than there are parts. A part that nobody connected can teach doesn't stop a mix, and is reported as lacking.
+- A repair runs once nobody has come or gone for 15 s, and within about a minute in any case. The teacher is told of a gap as soon as it's known.
+- Spares go first to rooms that speak their language, and among those to the rooms that lack least. The spare with the fewest pupils moves.
+- During study, a repair switches a student to a part that nobody is left on, if their own part has someone else, and moves a student who is alone to another room on their part and language, if one has space. It never moves an expert.
+- A room with nobody connected isn't reported as lacking anything.
+- A device that comes back returns to its room. If the rooms were formed while it was away, it's placed as a latecomer.
+- A message goes to the room that its device is in when it arrives. A device that's moved isn't sent the rest of its old room's messages.
+- A teacher doesn't hear the rooms.
+- No two pupils of one school may join under the same name, whatever its case. Anyone with the school's code may join under any free name.
+- A lesson, its codes and its keys last until the teacher ends it, even while the teacher is away.

@@ -1,2 +1,100 @@
 # Jigsaw classroom rooms
-A relay for a jigsaw lesson across several schools. It speaks lines of text over TCP.
+A relay for a jigsaw lesson across several schools. Pupils dial in, alone or sharing a device, and study one part of the lesson in a room that speaks their language. At the teacher's signal they're regrouped, so that each room has an expert on every part. If a school loses power, the relay moves spare experts into the gaps, gives them the conversation so far, and tells the teacher what's still lacking.
+
+## Running it
+    stet build
+    export TOKEN=$(head -c 16 /dev/urandom | od -An -tx1 | tr -d ' \n'); echo $TOKEN
+    TEACHERS=kim:$TOKEN tmp/main --listen 127.0.0.1:9000
+
+TEACHERS lists `name:token` pairs, with commas between them. Lessons are kept in memory. The protocol isn't encrypted, so carry it between schools in a VPN or a TLS tunnel.
+
+To take part by hand, paste this into Bash, and run `dial` in one terminal for each teacher or device:
+
+    dial() (
+      exec 3<>/dev/tcp/127.0.0.1/9000
+      trap 'kill $(jobs -p)' EXIT
+      grep --line-buffered -v '^PONG' <&3 &
+      while sleep 10; do echo PING; done >&3 &
+      cat >&3
+    )
+
+Then type these, with the token from above and the code that LINK returns:
+
+| Teacher | First device | Second device |
+|-|-|-|
+| `TEACH token` | | |
+| `OPEN roots leaves` | | |
+| `LINK oak` | `JOIN code en ann bo` | `JOIN code en cy` |
+| `STUDY` | `READY roots` | `READY leaves` |
+| `MIX` | `SAY Roots take up water.` | Hang up with Ctrl-D |
+
+The teacher sees `GAPS none`, and then `GAPS 3:leaves`.
+
+## The protocol
+It's lines of UTF-8 over TCP. Each command gets one reply, in order: `OK …`, `PONG`, or `ERR reason` ([src/refusal.stet](src/refusal.stet) explains each). News can arrive between replies. The first line says who is calling, and if it's refused, the connection closes.
+
+| First line | Reply | |
+|-|-|-|
+| `TEACH token` | `OK` | Signs a teacher in |
+| `JOIN code language pupil…` | `OK device key` | Adds a device and its pupils to the school with that code |
+| `RESUME key` | `OK device key` | Brings a device back, with its room and its role |
+
+| A teacher sends | |
+|-|-|
+| `OPEN part part…` | Opens a lesson. A teacher has one at a time |
+| `LINK school` | Replies `OK code`, for that school's pupils to join with |
+| `STUDY` | Shares out the parts, and forms the study rooms |
+| `MIX` | Forms mixed rooms, or new ones. It's refused while anyone connected isn't ready |
+| `MIX anyway` | The same, and whoever isn't ready becomes a listener |
+| `KEY device` | Replies `OK key`, for a device that has lost its own |
+| `END` | Ends the lesson, and forgets it |
+| `PING` | Optional for a teacher |
+
+| A teacher is told | |
+|-|-|
+| `LESSON phase parts` | The phase is `lobby`, `study` or `mixed` |
+| `DEVICE device school pupils language role room presence` | For each device at sign-in, and whenever it changes. The room is `-` if it has none, and the presence is `online` or `away` |
+| `GAPS 5:leaves 7:roots,stem`, or `GAPS none` | Every part that each mixed room lacks. It follows each change, and replaces the last report |
+| `ENDED` | The lesson is over |
+
+| A device sends | |
+|-|-|
+| `SAY text` | Speaks to its room |
+| `READY part` | Its pupils have studied the part that they were given, and become its experts |
+| `PING` | **Send this every 10 s.** A device that's silent for 30 s is taken to have lost power |
+
+| A device is told | |
+|-|-|
+| `ROOM room study part`, or `ROOM room mixed` | It has entered a room, and should forget the last one's members |
+| `HERE device school pupils language role` | A device is in the room, or has a new role |
+| `GONE device` | It has left the room |
+| `PAST device school pupils text` | A message from before this device entered |
+| `SAID device school pupils text` | A new message, which may be its own |
+
+A role is `listener`, `student:part` or `expert:part`. Before the relay hangs up, it may send `BYE` with `ended`, `replaced`, `silent`, `too_long`, `full` or `shutdown`.
+
+A line may have 2,048 bytes, and a name 64, with no space, comma or colon. A lesson may have 16 parts and 20 schools, a school 100 devices, and a device 8 pupils. Each device may say 128 KB in a lesson, counting 64 bytes extra for each message. [NOTES.md](NOTES.md) says how rooms are chosen, and when they're repaired.
+
+## What's proved
+These are proved of [src/seating.stet](src/seating.stet), which alone can move a device or change its role. They go by the devices that the relay believes are connected, and a power cut takes up to 30 s to show.
+- A device's pupils never change, and rooms are given only to whole devices.
+- A device becomes an expert only by declaring itself ready, during study, on the part that it was then a student of.
+- After a mix, every connected device has a room, and each such room has an expert on every part that anyone connected can teach.
+- A repair never takes a room's only expert on a part.
+- In mixed rooms, a repair moves only an expert who fills a gap that nobody else fills, and leaves no gap that a spare expert could fill.
+- The list of gaps holds exactly the parts that occupied mixed rooms lack.
+
+## What's only tested
+- That study rooms have one part and one language, and that they're repaired.
+- The preferences in a mix: language, mixing the schools, and keeping spares.
+- That each command reaches the right device and rule, and that the lines sent, including GAPS, say what the seating holds.
+- That a message reaches only its room, and that newcomers get the whole conversation.
+- Sign-in, limits, noticing a power cut, and when a repair runs.
+
+src/main.tests runs the real server on a simulated network. test/largest_lesson.py takes 2,000 real connections through a lesson and the loss of a school, which takes up to about 450 MB.
+
+## The code
+- **talk**, **teacher_talk** and **device_talk** handle connections, and **protocol** parses their lines.
+- **teacher_news** and **device_news** work out what a connection has yet to be told.
+- **state** holds each **lesson** and its **conversations**, and **repairs** watches their timers.
+- **seating** makes every move, as **study**, **mixing** and **coverage** choose. **rules** has the terms of the claims.
