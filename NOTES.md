@@ -1,6 +1,7 @@
 # Notes
 
 ## Open questions
+- **How sure must a repair be that the expert who stays has power?** SPEC.md says that it never takes a room's only expert, but a power cut shows only as silence. A repair counts on an expert only if their device has been heard from in the last 12 s, and it normally waits 15 s after a loss, so it isn't fooled by a device that went at the same time. One that loses power in the last 12 s before a repair can still be counted on. The room then lacks the part, as if the power had failed just after the move, and the teacher is told. Asking the device first would shorten that time, but needs a new line in the protocol.
 - **Must a mixed room share a language?** SPEC.md asks that only of study rooms. Here a mixed room keeps to one language where it can, but covering every part comes first, so an expert may be sent to a room that speaks another.
 - **What counts as having studied a part?** Being put in a study room isn't enough, since the power may fail a second later. The pupils have to say, from that room, that they're ready to teach its part.
 - **May a repair merge two rooms?** That would take the only experts of the room that closes, so it doesn't. Where there's no spare expert the gap stays, the teacher is told, and may mix again.
@@ -10,8 +11,8 @@
 1. Pupils who share a device are always in the same room.
 2. Nobody is labeled an expert on a part that they didn't study.
 3. When the teacher mixes the rooms, each gets an expert on every part that has one connected.
-4. A repair never takes a room's only expert on a part. Two experts on one device count as one.
-5. A repair fills every gap that a spare expert can fill, and moves nobody else out of a mixed room.
+4. A repair never takes a room's only expert on a part. Two experts on one device count as one. The expert who stays has to be connected, and heard from in the last 12 s (see the first question).
+5. A repair fills every gap that a spare expert can fill, and moves nobody else out of a mixed room. An expert is spare if their room has another on that part, and both have been heard from in the last 12 s.
 6. The teacher is told exactly which rooms lack which parts.
 7. Whoever enters a room gets its conversation so far, in order and once, and nobody hears a room that they aren't in.
 
@@ -20,7 +21,7 @@
 - A study room starts with up to 5 devices, and latecomers may fill it to 8. A device studies alone if nobody else has its part and language.
 - A device that isn't ready by the mix, or joins after it, is a listener for the rest of the lesson.
 - A mix makes as many rooms as the scarcest part has experts, or as few as half that, so as to keep enough spares to make up for any one school. So if very few are ready, the rooms are very large. It never makes so many that they average fewer devices than there are parts. A part that nobody connected can teach doesn't stop a mix, and is reported as lacking.
-- A repair runs once nobody has come or gone for 15 s, and within about a minute in any case. The teacher is told of a gap as soon as it's known.
+- A repair runs once nobody has come or gone for 15 s, and within about a minute in any case. While a gap is left and a device has missed its PING, it's tried again every second. The teacher is told of a gap as soon as it's known.
 - Spares go first to rooms that speak their language, and among those to the rooms that lack least. The spare with the fewest pupils moves.
 - During study, a repair switches a student to a part that nobody is left on, if their own part has someone else, and moves a student who is alone to another room on their part and language, if one has space. It never moves an expert.
 - A room with nobody connected isn't reported as lacking anything.

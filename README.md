@@ -80,7 +80,7 @@ These are proved of [src/seating.stet](src/seating.stet), which alone can move a
 - A device's pupils never change, and rooms are given only to whole devices.
 - A device becomes an expert only by declaring itself ready, during study, on the part that it was then a student of.
 - After a mix, every connected device has a room, and each such room has an expert on every part that anyone connected can teach.
-- A repair never takes a room's only expert on a part.
+- A repair never takes a room's only expert on a part, even if devices that it's told are overdue have lost power.
 - In mixed rooms, a repair moves only an expert who fills a gap that nobody else fills, and leaves no gap that a spare expert could fill.
 - The list of gaps holds exactly the parts that occupied mixed rooms lack.
 

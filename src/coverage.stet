@@ -1,9 +1,9 @@
 // Finds the parts that mixed rooms lack, and fills those gaps. Only connected devices count, and a
 // device counts once however many experts share it, since they can only move together.
-import ./device { Device, DeviceId, Part, Room }
+import ./device { Device, DeviceId, Overdue, Part, Room }
 import ./rules {
-  are_doubled, can_teach, has_spare, is_occupied, is_spare, is_taught, keeps_experts, lacks,
-  moves_fill_gaps, only_rooms_differ, wastes_no_spare,
+  are_doubled, can_teach, has_spare, is_occupied, is_spare, is_taught, keeps_experts,
+  keeps_live_experts, lacks, moves_fill_gaps, only_rooms_differ, wastes_no_spare,
 }
 
 // A room that has someone in it, and nobody to teach a part.
@@ -62,43 +62,49 @@ pub fn gaps(devices: [Device], part_count: Int) -> List<Gap> {
 }
 
 // Fills every gap that it can, each by moving one spare expert.
-pub fn repair(edit devices: List<Device>, part_count: Int) {
+pub fn repair(edit devices: List<Device>, overdue: Overdue, part_count: Int) {
   claim only_rooms_differ(old devices, devices)
   claim keeps_experts(old devices, devices)
+  claim keeps_live_experts(old devices, devices, overdue)
   claim moves_fill_gaps(old devices, devices, part_count)
-  claim wastes_no_spare(devices, part_count)
+  claim wastes_no_spare(devices, overdue, part_count)
 
   // Spares go first to the rooms where somebody speaks their language.
-  fill_gaps(edit devices, part_count, needs_language: true)
-  fill_gaps(edit devices, part_count, needs_language: false)
+  fill_gaps(edit devices, overdue, part_count, needs_language: true)
+  fill_gaps(edit devices, overdue, part_count, needs_language: false)
 }
 
-fn fill_gaps(edit devices: List<Device>, part_count: Int, needs_language: Bool) {
+fn fill_gaps(edit devices: List<Device>, overdue: Overdue, part_count: Int, needs_language: Bool) {
   claim only_rooms_differ(old devices, devices)
   claim keeps_experts(old devices, devices)
+  claim keeps_live_experts(old devices, devices, overdue)
   claim moves_fill_gaps(old devices, devices, part_count)
-  claim needs_language or wastes_no_spare(devices, part_count)
+  claim needs_language or wastes_no_spare(devices, overdue, part_count)
 
   queue = nearly_whole_first(gaps(devices, part_count))
   for done, gap in queue {
     invariant every room: Room { is_occupied(devices, room) == is_occupied(old devices, room) }
     invariant every i in done..queue.size { not is_taught(devices, queue[i].room, queue[i].part) }
     invariant needs_language or every i in 0..done {
-      is_taught(devices, queue[i].room, queue[i].part) or not has_spare(devices, queue[i].part)
+      is_taught(devices, queue[i].room, queue[i].part)
+        or not has_spare(devices, overdue, queue[i].part)
     }
 
-    if best_spare(devices, gap, needs_language) is some(id) { move_spare(edit devices, id, gap) }
+    if best_spare(devices, overdue, gap, needs_language) is some(id) {
+      move_spare(edit devices, overdue, id, gap)
+    }
   }
 }
 
-fn move_spare(edit devices: List<Device>, id: DeviceId, gap: Gap) {
-  proved require is_spare(devices, id, gap.part)
+fn move_spare(edit devices: List<Device>, overdue: Overdue, id: DeviceId, gap: Gap) {
+  proved require is_spare(devices, overdue, id, gap.part)
   proved require is_occupied(devices, gap.room) and not is_taught(devices, gap.room, gap.part)
   claim only_rooms_differ(old devices, devices)
   claim every other in 0..devices.size {
     devices[other].room == if other == id { gap.room } else { (old devices)[other].room }
   }
 
+  claim keeps_live_experts(old devices, devices, overdue)
   claim every room: Room { is_occupied(devices, room) == is_occupied(old devices, room) }
   claim every room: Room {
     every part: Part {
@@ -128,12 +134,12 @@ fn nearly_whole_first(all: [Gap]) -> List<Gap> {
 }
 
 // Chooses the one that disturbs the fewest pupils.
-fn best_spare(devices: [Device], gap: Gap, needs_language: Bool) -> DeviceId? {
-  claim if result is some(id) { is_spare(devices, id, gap.part) }
-  claim if result is none { needs_language or not has_spare(devices, gap.part) }
+fn best_spare(devices: [Device], overdue: Overdue, gap: Gap, needs_language: Bool) -> DeviceId? {
+  claim if result is some(id) { is_spare(devices, overdue, id, gap.part) }
+  claim if result is none { needs_language or not has_spare(devices, overdue, gap.part) }
 
   languages = languages_in(devices, gap.room)
-  spares(devices, gap.part)
+  spares(devices, overdue, gap.part)
     .filter(id => not needs_language or languages.has(devices[id].group.language))
     .min_by(id => devices[id].group.pupils.size)
 }
@@ -147,24 +153,30 @@ fn languages_in(devices: [Device], room: Room) -> Set<Text> {
   languages
 }
 
-// Returns the experts on a part whose room has another.
-fn spares(devices: [Device], part: Part) -> List<DeviceId> {
-  claim every id in result { is_spare(devices, id, part) }
-  claim result.size > 0 or not has_spare(devices, part)
+// Returns the experts on a part whose room has another. One who is overdue may be gone, and so is
+// neither moved nor counted on to stay.
+fn spares(devices: [Device], overdue: Overdue, part: Part) -> List<DeviceId> {
+  claim every id in result { is_spare(devices, overdue, id, part) }
+  claim result.size > 0 or not has_spare(devices, overdue, part)
 
   var firsts = Map<Room, DeviceId>(), found = List<DeviceId>()
   for id, it in devices {
     invariant every room, first in firsts {
-      0 <= first < id and can_teach(devices[first], part) and devices[first].room == room
+      0 <= first < id
+        and can_teach(devices[first], part)
+        and devices[first].room == room
+        and not overdue.has(first)
     }
 
     invariant found.size > 0 or every other in 0..id {
-      if can_teach(devices[other], part) and devices[other].room is some(room) {
+      if can_teach(devices[other], part)
+          and not overdue.has(other)
+          and devices[other].room is some(room) {
         firsts.get(room) == other
       }
     }
 
-    if it.teaches(part) and it.room is some(room) {
+    if it.teaches(part) and not overdue.has(id) and it.room is some(room) {
       if firsts.get(room) is some(first) {
         // The first is listed again for each of the others, which does no harm.
         found.push(id)

@@ -4,8 +4,12 @@ fn expert(room: Room, part: Part, pupils: Str = "ann", language: Str = "en") -> 
   Device { group: Frozen.of(group("oak", pupils, language)), room, role: :expert(part) }
 }
 
-fn rooms_after_repair(take devices: List<Device>, part_count: Int) -> List<Room> {
-  repair(edit devices, part_count)
+fn rooms_after_repair(
+  take devices: List<Device>,
+  part_count: Int,
+  overdue: [DeviceId] = [],
+) -> List<Room> {
+  repair(edit devices, Set.of(overdue), part_count)
   devices.filter_map(it => it.room)
 }
 
@@ -22,6 +26,13 @@ test "an expert who is away is no cover, and a room with nobody in it lacks noth
   ]
   expect gaps(devices, 2) == [Gap { room: 1, part: 1 }, Gap { room: 2, part: 0 }]
   expect rooms_after_repair(copy devices[..], 2) == [1, 1, 2, 3]
+}
+
+test "an overdue expert is neither moved nor counted on, and holds up no other spare" {
+  pair: List<Device> = [expert(1, 0), expert(1, 0), expert(2, 1)]
+  expect rooms_after_repair(pair, 2, overdue: [each(0, 1)]) == [1, 1, 2]
+  expect rooms_after_repair(pair, 2, overdue: [2]) == [1, 2, 2]
+  expect rooms_after_repair(pair + [expert(1, 0)], 2, overdue: [1]) == [1, 1, 2, 2]
 }
 
 test "the spare with the fewest pupils moves" {
@@ -67,7 +78,7 @@ fn plain_gaps(devices: [Device]) -> List<Gap> {
 test "a repair leaves the fewest gaps that it could, for one move each" (samples: List<Sample>) {
   before = samples.map(sample => sample.device())
   var after = copy before
-  repair(edit after, 3)
+  repair(edit after, Set(), 3)
   expect gaps(before, 3) == plain_gaps(before) and gaps(after, 3) == plain_gaps(after)
   expect plain_gaps(after).all(gap => plain_gaps(before).has(gap))
 

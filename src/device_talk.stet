@@ -37,6 +37,7 @@ fn converse(edit connection: listener.Connection, session: Session) {
       state.device_news(session.teacher, session.device),
       () => has_news(session, told),
     ) else continue
+    shared_state.change(Shared, (state, _) => state.hear_from(session))
     reply = run(session, protocol.parse_device_command(line)) catch Refusal(why) {
       "ERR {why.name}"
     }

@@ -1,5 +1,5 @@
 // One teacher's lesson: its parts, its schools, and who may join it.
-import ./device { DeviceId, Group }
+import ./device { DeviceId, Group, Overdue }
 import ./names { Name }
 import ./refusal { Refusal }
 import ./repair_timer { RepairTimer }
@@ -88,7 +88,10 @@ pub fn Lesson.mix(edit self, is_forced: Bool) {
   @seating.mix()
 }
 
-pub fn Lesson.repair(edit self) {
-  @seating.repair()
-  @repair_timer = RepairTimer()
+pub fn Lesson.repair(edit self, overdue: Overdue) {
+  @seating.repair(overdue)
+
+  // An overdue device may only be late, and then there may be a spare for a gap that's left.
+  is_unfinished = not overdue.is_empty() and not @seating.gaps().is_empty()
+  @repair_timer.restart(is_unfinished)
 }

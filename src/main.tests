@@ -453,3 +453,55 @@ test "a device that's back within a few seconds makes nobody move" {
     expect receive("kim") == ["DEVICE 6 elm elm1 en expert:leaves 5 online", "GAPS none"]
   })
 }
+
+// Five devices are mixed, and the teacher has read the news. The rooms come out as:
+//   3: ann (roots), di (leaves), ed (roots)    4: bo (leaves), cy (roots)
+fn mix_five_devices() {
+  open_lesson("kim")
+  oak = link("kim", "oak")
+  names = ["ann", "bo", "cy", "di", "ed"]
+  for name in names { join(oak, name) }
+  expect send("kim", "STUDY").has("OK")
+  for n, name in names {
+    expect send(name, "READY {["roots", "leaves"][n % 2]}").has("OK")
+  }
+
+  expect send("kim", "MIX").last_items(6) == [
+    "DEVICE 1 oak ann en expert:roots 3 online",
+    "DEVICE 2 oak bo en expert:leaves 4 online",
+    "DEVICE 3 oak cy en expert:roots 4 online",
+    "DEVICE 4 oak di en expert:leaves 3 online",
+    "DEVICE 5 oak ed en expert:roots 3 online",
+    "GAPS none",
+  ]
+}
+
+test "a repair doesn't take a room's expert when the other has lost power and isn't yet missed" {
+  with_server(() => {
+    mix_five_devices()
+    (silent, other, report) = each(
+      ("ann", "ed", "DEVICE 1 oak ann en expert:roots 3 away"),
+      ("ed", "ann", "DEVICE 5 oak ed en expert:roots 3 away"),
+    )
+    close("cy")
+    _ = send(silent, "PING")
+    expect receive("kim").last() == "GAPS 4:roots"
+
+    _ = keep_alive(["bo", "di", other], 60)
+    expect receive("kim") == [report, "GAPS 4:roots"]
+  })
+}
+
+test "a repair that was held up by a late device goes ahead as soon as it sends any line" {
+  with_server(() => {
+    mix_five_devices()
+    close("cy")
+    _ = receive("kim")
+    _ = keep_alive(["bo", "di", "ed"], 20)
+    expect receive("kim").is_empty()
+
+    _ = send("ann", each("PING", "SAY Sorry.", "nonsense"))
+    wait(1s)
+    expect receive("kim") == ["DEVICE 5 oak ed en expert:roots 4 online", "GAPS none"]
+  })
+}

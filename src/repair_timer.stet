@@ -7,9 +7,13 @@ const quiet_time = 15s
 // A device that keeps coming and going can't put a repair off for longer than this.
 const longest_wait = 60s
 
+// A device that has been silent for this long has missed a PING. It's less than the quiet time, so
+// a device that lost power along with the last one to go is overdue by the time of the repair.
+pub const overdue_after = 12s
+
 data Unrest { began: MonotonicTime, latest: MonotonicTime }
 
-pub type RepairTimer { unrest: Unrest? = none }
+pub type RepairTimer { unrest: Unrest? = none, is_unfinished: Bool = false }
 
 pub fn RepairTimer.new() -> RepairTimer { RepairTimer {} }
 
@@ -18,6 +22,10 @@ pub fn RepairTimer.disturb(edit self, now: MonotonicTime) {
   @unrest = Unrest { began: @unrest?.began else now, latest: now }
 }
 
+// Call this after a repair. One that's unfinished stays due, until a device comes or goes.
+pub fn RepairTimer.restart(edit self, is_unfinished: Bool) { self = RepairTimer { is_unfinished } }
+
 pub fn RepairTimer.is_due(self, now: MonotonicTime) -> Bool {
-  @unrest is some(it) and (now - it.latest >= quiet_time or now - it.began >= longest_wait)
+  unrest = @unrest else return @is_unfinished
+  now - unrest.latest >= quiet_time or now - unrest.began >= longest_wait
 }

@@ -1,6 +1,6 @@
 // The terms that the claims are written in. They read the devices' fields and call none of the
 // code that they judge.
-import ./device { Device, DeviceId, Part, Room }
+import ./device { Device, DeviceId, Overdue, Part, Room }
 
 // The device is connected, and an expert on the part.
 pub spec fn can_teach(it: Device, part: Part) -> Bool { it.is_online and it.role == :expert(part) }
@@ -28,12 +28,15 @@ pub spec fn are_doubled(devices: [Device], a: DeviceId, b: DeviceId, part: Part)
     and devices[a].room == devices[b].room
 }
 
-pub spec fn is_spare(devices: [Device], id: DeviceId, part: Part) -> Bool {
-  any other in 0..devices.size { are_doubled(devices, id, other, part) }
+// The device's room has another expert on the part, and neither of them is overdue.
+pub spec fn is_spare(devices: [Device], overdue: Overdue, id: DeviceId, part: Part) -> Bool {
+  not overdue.has(id) and any other in 0..devices.size {
+    are_doubled(devices, id, other, part) and not overdue.has(other)
+  }
 }
 
-pub spec fn has_spare(devices: [Device], part: Part) -> Bool {
-  any id in 0..devices.size { is_spare(devices, id, part) }
+pub spec fn has_spare(devices: [Device], overdue: Overdue, part: Part) -> Bool {
+  any id in 0..devices.size { is_spare(devices, overdue, id, part) }
 }
 
 pub spec fn only_rooms_differ(before: [Device], after: [Device]) -> Bool {
@@ -53,6 +56,27 @@ pub spec fn keeps_experts(before: [Device], after: [Device]) -> Bool {
   }
 }
 
+pub spec fn is_surely_taught(devices: [Device], overdue: Overdue, room: Room, part: Part) -> Bool {
+  any id, it in devices {
+    can_teach(it, part) and it.room == room and not overdue.has(id)
+  }
+}
+
+// No room loses its only expert on a part, whichever of the overdue devices have really lost power.
+pub spec fn keeps_live_experts(before: [Device], after: [Device], overdue: Overdue) -> Bool {
+  after.size == before.size
+    and every id, it in before {
+      not (overdue.has(id) and it.role is :expert(_)) or after[id] == it
+    }
+    and every room: Room {
+      every part: Part {
+        if is_surely_taught(before, overdue, room, part) {
+          is_surely_taught(after, overdue, room, part)
+        }
+      }
+    }
+}
+
 // Whoever moved is now the only expert on their part, in a room that lacked it.
 pub spec fn moves_fill_gaps(before: [Device], after: [Device], part_count: Int) -> Bool {
   after.size == before.size and every id in 0..before.size {
@@ -66,10 +90,10 @@ pub spec fn moves_fill_gaps(before: [Device], after: [Device], part_count: Int) 
 }
 
 // Wherever a room lacks a part, no room has an expert on it to spare.
-pub spec fn wastes_no_spare(devices: [Device], part_count: Int) -> Bool {
+pub spec fn wastes_no_spare(devices: [Device], overdue: Overdue, part_count: Int) -> Bool {
   every room: Room {
     every part: Part {
-      if lacks(devices, part_count, room, part) { not has_spare(devices, part) }
+      if lacks(devices, part_count, room, part) { not has_spare(devices, overdue, part) }
     }
   }
 }
@@ -121,7 +145,7 @@ pub proof fn enough_experts_leave_no_gap(
   first: Room,
   end: Room,
 ) {
-  require wastes_no_spare(devices, part_count)
+  require wastes_no_spare(devices, Set(), part_count)
   require every it in devices {
     if it.is_online { it.room is some(room) and first <= room < end }
   }
@@ -146,7 +170,7 @@ pub spec fn has_enough_experts(devices: [Device], part: Part, room_count: Int) -
 }
 
 proof fn too_few_experts(devices: [Device], lacking: Room, part: Part, first: Room, end: Room) {
-  require not has_spare(devices, part),
+  require not has_spare(devices, Set(), part),
     not is_taught(devices, lacking, part),
     first <= lacking < end
   require every it in devices {

@@ -1,11 +1,11 @@
 // Where each of a lesson's devices is, and what it has studied. No other module can change that.
 import ./coverage { Gap }
-import ./device { Device, DeviceId, Group, Part, Room }
+import ./device { Device, DeviceId, Group, Overdue, Part, Room }
 import ./mixing
 import ./refusal { Refusal }
 import ./rules {
-  covers_every_part, experts_studied, keeps_experts, keeps_groups, lacks, moves_fill_gaps,
-  same_experts, same_presence, wastes_no_spare,
+  covers_every_part, experts_studied, keeps_experts, keeps_groups, keeps_live_experts, lacks,
+  moves_fill_gaps, same_experts, same_presence, wastes_no_spare,
 }
 import ./study
 
@@ -135,7 +135,7 @@ pub fn Seating.mix(edit self) {
   }
 
   @next_room += room_count
-  coverage.repair(edit @devices, @part_count)
+  coverage.repair(edit @devices, Set(), @part_count)
 
   // No part has fewer experts than there are rooms, so there was a spare for every gap.
   proof rules.enough_experts_leave_no_gap(
@@ -158,20 +158,22 @@ pub fn Seating.gaps(self) -> List<Gap> {
 
 // ## Repairing
 
-pub fn Seating.repair(edit self) {
-  // **Repairs.** No room loses its only expert on a part. In mixed rooms, each move fills a gap of
-  // its own, and every gap that a spare could fill is filled.
+pub fn Seating.repair(edit self, overdue: Overdue) {
+  // **Repairs.** No room loses its only expert on a part, even if overdue devices have lost power.
+  // In mixed rooms, each move fills a gap of its own, and every gap that a spare could fill is
+  // filled.
   claim keeps_experts(old @devices, @devices)
+  claim keeps_live_experts(old @devices, @devices, overdue)
   claim same_presence(old @devices, @devices)
     and @phase == old @phase
     and @part_count == old @part_count
   claim if @phase is :mixed { moves_fill_gaps(old @devices, @devices, @part_count) }
-  claim if @phase is :mixed { wastes_no_spare(@devices, @part_count) }
+  claim if @phase is :mixed { wastes_no_spare(@devices, overdue, @part_count) }
 
   match @phase {
     :lobby => {}
     :study => @repair_study_rooms()
-    :mixed => coverage.repair(edit @devices, @part_count)
+    :mixed => coverage.repair(edit @devices, overdue, @part_count)
   }
 }
 

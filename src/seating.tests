@@ -146,7 +146,7 @@ test "a part that loses all its students gets one from the part with most, but n
   seating.declare_ready(6, 0)
   for id in [2, 5] { seating.disconnect(id) }
 
-  seating.repair()
+  seating.repair(overdue: Set())
   expect seating.devices.filter_map(it => it.part()) == [0, 1, 2, 2, 1, 2, 0]
   expect seating.declare_ready(3, 0) fails :not_studied
   expect_one_part_and_language_in_each_room(seating)
@@ -156,7 +156,7 @@ test "a part isn't left empty to fill another" {
   var seating = seating_of(2, classes([(:oak, :en, 2)]))
   seating.start_study()
   seating.disconnect(1)
-  seating.repair()
+  seating.repair(overdue: Set())
   expect seating.devices[0].role == :student(0)
 }
 
@@ -167,6 +167,6 @@ test "a student who is left alone joins another room, but an expert stays" {
   seating.declare_ready(1, 1)
   for id in [4, 5, 8, 9] { seating.disconnect(id) }
 
-  seating.repair()
+  seating.repair(overdue: Set())
   expect seating.devices.filter_map(it => it.room) == [2, 3, 2, 4, 1, 3, 2, 4, 1, 3, 2, 4]
 }

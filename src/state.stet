@@ -4,20 +4,22 @@ import codec
 import shared_state { SharedState, Table, Tx, Visitor }
 import tasks
 import ./conversations { Conversations, Message }
-import ./device { Device, DeviceId, Group, Room }
+import ./device { Device, DeviceId, Group, Overdue, Room }
 import ./lesson { Lesson }
 import ./names { Name }
 import ./refusal { Refusal }
+import ./repair_timer
 
 const news = tasks.Notify.new()
 
 pub shared port Shared = SharedState<State>
 
-// A teacher has one lesson at a time, so both tables go by the teacher's name. Conversations are
-// kept apart so that a message doesn't copy its lesson.
+// A teacher has one lesson at a time, so lessons and conversations go by the teacher's name. What
+// changes with every line is kept apart, so that a line doesn't copy its lesson.
 pub type State {
   lessons: Table<Text, Lesson> = Table(),
   conversations: Table<Text, Conversations> = Table(),
+  last_heard: Table<(Int, DeviceId), MonotonicTime> = Table(),  // The Int is a lesson's serial.
   last_serial: Int = 0,
 }
 
@@ -30,6 +32,7 @@ pub type Dismissal = ended | replaced
 fn State.visit_tables(edit self, edit visitor: Visitor) {
   @lessons.visit(edit visitor)
   @conversations.visit_with_rows(edit visitor, Conversations.visit_tables)
+  @last_heard.visit(edit visitor)
 }
 
 pub fn new() -> SharedState<State> { shared_state.new(State {}, State.visit_tables) }
@@ -118,7 +121,11 @@ pub fn State.mix(edit self, edit tx: Tx, teacher: Str, is_forced: Bool) {
 
 pub fn State.end(edit self, edit tx: Tx, teacher: Str) {
   lesson = @lessons.get(teacher) else fail Refusal.no_lesson
-  for id in 0..lesson.seating.devices.size { tx.wake_all(device_news(teacher, id)) }
+  for id in 0..lesson.seating.devices.size {
+    tx.wake_all(device_news(teacher, id))
+    @last_heard.remove((lesson.serial, id))
+  }
+
   tx.wake_all(teacher_news(teacher))
   @lessons.remove(teacher)
   @conversations.remove(teacher)
@@ -132,7 +139,7 @@ pub fn State.join(edit self, edit tx: Tx, code: Str, language: Name, pupils: [Na
     (key, serial) = (new_secret(), @new_serial())
     group = Group { school, language, pupils }
     device = @edit_lesson(edit tx, teacher, lesson => lesson.join(group, key, serial))
-    return Session { teacher, device, key, serial, lesson_serial: @lessons.at(teacher).serial }
+    return @start_session(teacher, device, key, serial)
   }
 
   fail Refusal.denied
@@ -144,10 +151,22 @@ pub fn State.resume(edit self, edit tx: Tx, key: Str) -> Session {
     serial = @new_serial()
     @edit_lesson(edit tx, teacher, lesson => lesson.resume(device, serial))
     tx.wake_all(device_news(teacher, device))  // An earlier session has to end.
-    return Session { teacher, device, key, serial, lesson_serial: @lessons.at(teacher).serial }
+    return @start_session(teacher, device, key, serial)
   }
 
   fail Refusal.denied
+}
+
+fn State.start_session(
+  edit self,
+  teacher: Str,
+  device: DeviceId,
+  key: Str,
+  serial: Int,
+) -> Session {
+  lesson_serial = @lessons.at(teacher).serial
+  @last_heard.put((lesson_serial, device), Clock.monotonic())
+  Session { teacher, device, key, serial, lesson_serial }
 }
 
 // Fails if the session no longer holds its device.
@@ -161,6 +180,12 @@ pub fn State.lesson_for(self, session: Session) -> read Lesson fails Dismissal {
 pub fn State.conversations_for(self, session: Session) -> read Conversations fails Dismissal {
   _ = @lesson_for(session)
   @conversations.at(session.teacher)
+}
+
+// Call this for each line from a device, since any line shows that it still has power.
+pub fn State.hear_from(edit self, session: Session) {
+  _ = @lesson_for(session)
+  @last_heard.put((session.lesson_serial, session.device), Clock.monotonic())
 }
 
 pub fn State.say(edit self, edit tx: Tx, session: Session, text: Str) {
@@ -196,5 +221,16 @@ pub fn State.lessons_due(self, now: MonotonicTime) -> List<Text> {
 
 pub fn State.repair(edit self, edit tx: Tx, teacher: Str) {
   // If the lesson has ended since it was due, there's nothing to repair.
-  @edit_lesson(edit tx, teacher, lesson => lesson.repair()) catch :no_lesson {}
+  overdue = @overdue_in(@lessons.get(teacher) else return, Clock.monotonic())
+  @edit_lesson(edit tx, teacher, lesson => lesson.repair(overdue))
+}
+
+fn State.overdue_in(self, lesson: Lesson, now: MonotonicTime) -> Overdue {
+  var overdue = Set<DeviceId>()
+  for id, it in lesson.seating.devices {
+    silence = now - @last_heard.at((lesson.serial, id))
+    if it.is_online and silence >= repair_timer.overdue_after { overdue.add(id) }
+  }
+
+  overdue
 }

@@ -46,7 +46,7 @@ fn mix_and_check(edit seating: Seating) {
 
 fn repair_and_check(edit seating: Seating) {
   before = seating.devices
-  seating.repair()
+  seating.repair(overdue: Set())
   for room in rooms_of(before) {
     expect taught(seating.devices.filter(it => it.room == room[0].room)).has_all(taught(room))
   }
@@ -95,6 +95,6 @@ test "three schools of any likely size can lose any one, and a repair makes ever
   seating.mix()
 
   set_power(edit seating, schools[each(0..3)], is_on: false)
-  seating.repair()
+  seating.repair(overdue: Set())
   expect rooms_of(seating.devices).all(room => taught(room).size == part_count)
 }
