@@ -27,6 +27,7 @@
 - A room with nobody connected isn't reported as lacking anything.
 - A device that comes back returns to its room. If the rooms were formed while it was away, it's placed as a latecomer.
 - A message goes to the room that its device is in when it arrives. A device that's moved isn't sent the rest of its old room's messages.
+- A device that stops reading its news is taken to be silent, once its connection can hold no more.
 - A teacher doesn't hear the rooms.
 - No two pupils of one school may join under the same name, whatever its case. Anyone with the school's code may join under any free name.
 - A lesson, its codes and its keys last until the teacher ends it, even while the teacher is away.

@@ -24,8 +24,11 @@ pub fn serve(edit connection: listener.Connection, session: Session) {
 }
 
 fn converse(edit connection: listener.Connection, session: Session) {
-  var told = Told()
+  var told = Told(), heard_at = Clock.monotonic()
   loop {
+    // In a busy room, a device with no power leaves this waiting to send, and not to read. So a
+    // send gets only the rest of the idle timeout, though always long enough to be tried.
+    connection.write_timeout = max(connection.idle_timeout - (Clock.monotonic() - heard_at), 1s)
     (lines, now_told) = next_news(session, told)
     connection.send(lines)
     told = now_told
@@ -37,6 +40,7 @@ fn converse(edit connection: listener.Connection, session: Session) {
       state.device_news(session.teacher, session.device),
       () => has_news(session, told),
     ) else continue
+    heard_at = Clock.monotonic()
     shared_state.change(Shared, (state, _) => state.hear_from(session))
     reply = run(session, protocol.parse_device_command(line)) catch Refusal(why) {
       "ERR {why.name}"

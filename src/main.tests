@@ -505,3 +505,18 @@ test "a repair that was held up by a late device goes ahead as soon as it sends 
     expect receive("kim") == ["DEVICE 5 oak ed en expert:roots 4 online", "GAPS none"]
   })
 }
+
+test "a device that loses power in a busy room is missed after 30 seconds too" {
+  with_server(() => {
+    start_small_study()
+    _ = send("di", "PING")
+    _ = keep_alive(["ann bo", "cy"], 20)
+    _ = receive("kim")
+
+    // This is more than Di's connection can hold unread, so the relay waits to send it.
+    for _ in 0..40 { expect send("ann bo", "SAY {"x".repeat(2000)}").has("OK") }
+    expect receive("kim").is_empty()
+    _ = keep_alive(["ann bo", "cy"], 10)
+    expect receive("kim") == ["DEVICE 3 oak di en student:roots 1 away"]
+  })
+}
