@@ -108,6 +108,19 @@ pub spec fn same_presence(before: [Device], after: [Device]) -> Bool {
     and every id in 0..before.size { after[id].is_online == before[id].is_online }
 }
 
+// Whoever has a room is still in it, with the same role.
+pub spec fn keeps_seats(before: [Device], after: [Device]) -> Bool {
+  before.size <= after.size and every id, it in before {
+    it.room is none or (after[id].room == it.room and after[id].role == it.role)
+  }
+}
+
+// Nothing at all has happened to any device but this one, which may be new.
+pub spec fn only_device_differs(before: [Device], after: [Device], id: DeviceId) -> Bool {
+  after.size == max(before.size, id + 1)
+    and every other, it in before { other == id or after[other] == it }
+}
+
 // Each expert already was one, or was that part's student. A device that has just joined is
 // neither.
 pub spec fn experts_studied(before: [Device], after: [Device]) -> Bool {

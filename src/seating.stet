@@ -5,7 +5,7 @@ import ./mixing
 import ./refusal { Refusal }
 import ./rules {
   covers_every_part, experts_studied, keeps_experts, keeps_groups, keeps_live_experts, lacks,
-  moves_fill_gaps, same_experts, same_presence, wastes_no_spare,
+  moves_fill_gaps, keeps_seats, only_device_differs, same_experts, same_presence, wastes_no_spare,
 }
 import ./study
 
@@ -19,6 +19,19 @@ pub type Seating {
 }
   // **Together.** A device's pupils never change, and it has just one room.
   claim every method { keeps_groups(old @devices, @devices) }
+
+  // **Phases.** Only the teacher's two signals move the lesson on, and its parts never change.
+  claim every method except [start_study, mix] { @phase == old @phase }
+  claim every method { @part_count == old @part_count }
+
+  // **Staying put.** Only a mix or a repair takes a device out of its room. Only a mix, or the
+  // expert's own leaving, can cost a room its only expert on a part. (Private helpers count as
+  // methods, so those that a repair uses are let off too.)
+  claim every method except [declare_ready, mix, repair, repair_study_rooms, send_to_study] {
+    keeps_seats(old @devices, @devices)
+  }
+  claim every method except [disconnect, mix] { keeps_experts(old @devices, @devices) }
+  claim every it in @devices { @phase is not :lobby or it.room is none }
 
   // **Experts.** Only declare_ready makes one, out of a student of that part, and only in a study
   // room.
@@ -38,15 +51,35 @@ pub fn Seating.new(part_count: Int) -> Seating { Seating { part_count } }
 // ## Coming and going
 
 pub fn Seating.join(edit self, take group: Group) -> DeviceId {
+  // **Joining.** It adds one device, which gets a room once there are any, and affects no other.
+  claim result == old @devices.size and only_device_differs(old @devices, @devices, result)
+  claim @devices[result].group == group and @devices[result].is_online
+  claim (@devices[result].room is none) == (@phase is :lobby)
+
   id = @devices.size
   @devices.push(Device { group: Frozen.of(group) })
   @seat_latecomer(id)
   id
 }
 
-pub fn Seating.disconnect(edit self, id: DeviceId) { @devices[id].is_online = false }
+pub fn Seating.disconnect(edit self, id: DeviceId) {
+  // **Leaving.** The device is away, and nothing else changes.
+  claim only_device_differs(old @devices, @devices, id)
+  claim @devices[id] == Device { ..(old @devices)[id], is_online: false }
+
+  @devices[id].is_online = false
+}
 
 pub fn Seating.reconnect(edit self, id: DeviceId) {
+  // **Coming back.** The device returns to its own room and role, or gets a room if it had none.
+  // No other is affected.
+  claim only_device_differs(old @devices, @devices, id) and @devices[id].is_online
+  claim if (old @devices)[id].room is not none {
+    @devices[id] == Device { ..(old @devices)[id], is_online: true }
+  }
+
+  claim (@devices[id].room is none) == (@phase is :lobby)
+
   @devices[id].is_online = true
   if @devices[id].room is none { @seat_latecomer(id) }
 }
@@ -100,6 +133,7 @@ pub fn Seating.declare_ready(edit self, id: DeviceId, part: Part) {
     == (old @devices[id].role == :student(part) or old @devices[id].role == :expert(part))
   claim if succeeds { @devices[id].role == :expert(part) }
   claim every other in 0..@devices.size { other == id or @devices[other] == (old @devices)[other] }
+  claim @devices[id] == Device { ..(old @devices)[id], role: @devices[id].role }
 
   if @devices[id].part() != part { fail Refusal.not_studied }
   @devices[id].role = :expert(part)
@@ -119,7 +153,7 @@ pub fn Seating.mix(edit self) {
     every it in @devices { not it.is_online or it.room is not none }
   }
 
-  claim same_presence(old @devices, @devices) and @part_count == old @part_count
+  claim same_presence(old @devices, @devices)
 
   if @phase is :lobby { fail Refusal.wrong_phase }
   @phase = :mixed
@@ -161,12 +195,11 @@ pub fn Seating.gaps(self) -> List<Gap> {
 pub fn Seating.repair(edit self, overdue: Overdue) {
   // **Repairs.** No room loses its only expert on a part, even if overdue devices have lost power.
   // In mixed rooms, each move fills a gap of its own, and every gap that a spare could fill is
-  // filled.
+  // filled. A device that's away keeps its place.
   claim keeps_experts(old @devices, @devices)
   claim keeps_live_experts(old @devices, @devices, overdue)
   claim same_presence(old @devices, @devices)
-    and @phase == old @phase
-    and @part_count == old @part_count
+  claim every id, it in old @devices { it.is_online or @devices[id] == it }
   claim if @phase is :mixed { moves_fill_gaps(old @devices, @devices, @part_count) }
   claim if @phase is :mixed { wastes_no_spare(@devices, overdue, @part_count) }
 
@@ -182,7 +215,7 @@ pub fn Seating.repair(edit self, overdue: Overdue) {
 fn Seating.repair_study_rooms(edit self) {
   proved require @phase is :study
   claim @phase is :study and @devices.size == old @devices.size
-  claim every id, it in old @devices { it.role is not :expert(_) or @devices[id] == it }
+  claim every id, it in old @devices { it.is_studying() or @devices[id] == it }
 
   for part in 0..@part_count {
     if study.substitute_for(@devices, @part_count, part) is some(id) { @send_to_study(id, part) }

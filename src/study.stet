@@ -47,7 +47,7 @@ fn head_count(devices: [Device], part: Part) -> Int {
 
 // If nobody is on a part, returns a student to switch to it, from the part that has most to spare.
 pub fn substitute_for(devices: [Device], part_count: Int, part: Part) -> DeviceId? {
-  claim if result is some(id) { 0 <= id < devices.size and devices[id].role is :student(_) }
+  claim if result is some(id) { 0 <= id < devices.size and devices[id].is_studying() }
 
   counts = List.filled_by(part_count, it => head_count(devices, it))
   if counts[part] > 0 { return none }
