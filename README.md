@@ -79,6 +79,7 @@ A line may have 2,048 bytes, and a name 64, with no space, comma or colon. A les
 These are proved of [src/seating.stet](src/seating.stet), which alone can move a device or change its role. They go by the devices that the relay believes are connected, and a power cut takes up to 30 s to show.
 - A device's pupils never change, and rooms are given only to whole devices.
 - A device becomes an expert only by declaring itself ready, during study, on the part that it was then a student of.
+- Once study has begun, every connected device has a room. A study room has one part and one language, and keeps them. No room's number is used again.
 - Joining, leaving, coming back and getting ready change no other device. A device that comes back has the room and the role that it left with, unless a mix came between.
 - After a mix, every connected device has a room, and each such room has an expert on every part that anyone connected can teach.
 - A repair never takes a room's only expert on a part, even if devices that it's told are overdue have lost power.
@@ -86,7 +87,7 @@ These are proved of [src/seating.stet](src/seating.stet), which alone can move a
 - The list of gaps holds exactly the parts that occupied mixed rooms lack.
 
 ## What's only tested
-- That study rooms have one part and one language, and that they're repaired.
+- That the parts are shared evenly, and that study rooms are repaired.
 - The preferences in a mix: language, mixing the schools, and keeping spares.
 - That each command reaches the right device and rule, and that the lines sent, including GAPS, say what the seating holds.
 - That a message reaches only its room, and that newcomers get the whole conversation.

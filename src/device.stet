@@ -41,5 +41,9 @@ pub fn Device.is_studying(self) -> Bool { @is_online and @role is :student(_) }
 pub fn Device.teaches(self, part: Part) -> Bool { @is_online and @role == :expert(part) }
 
 pub fn online_ids(devices: [Device]) -> List<DeviceId> {
+  claim every id: DeviceId {
+    result.has(id) == (0 <= id < devices.size and devices[id].is_online)
+  }
+
   List.filled_by(devices.size, id => id).filter(id => devices[id].is_online)
 }

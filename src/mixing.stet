@@ -108,8 +108,16 @@ fn rooms_by_language(speakers: Map<Text, Int>, room_count: Int) -> List<Makeup> 
 
 // Chooses among the rooms that have someone in them. An expert goes to one that lacks their part.
 pub fn room_for_latecomer(devices: [Device], id: DeviceId) -> Room? {
+  claim if result is some(room) {
+    any it in devices { it.room == room }
+  }
+
   var rooms = Map<Room, Makeup>()
   for it in devices {
+    invariant every room, _ in rooms {
+      any other in devices { other.room == room }
+    }
+
     if it.is_online and it.room is some(room) { rooms.get_or_insert(room, Makeup {}).add(it) }
   }
 

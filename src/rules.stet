@@ -121,6 +121,35 @@ pub spec fn only_device_differs(before: [Device], after: [Device], id: DeviceId)
     and every other, it in before { other == id or after[other] == it }
 }
 
+// They speak one language, and are on one part.
+pub spec fn are_classmates(a: Device, b: Device) -> Bool {
+  a.group.language == b.group.language and part_of(a) is some(part) and part_of(b) == part
+}
+
+pub spec fn part_of(it: Device) -> Part? {
+  match it.role {
+    :listener => none
+    :student(part) | :expert(part) => part
+  }
+}
+
+// Whoever is in a room in one list is a classmate of whoever is in that room in the other. This
+// includes the devices that are away, since they may come back.
+pub spec fn rooms_hold_classmates(these: [Device], those: [Device]) -> Bool {
+  every a in these {
+    every b in those { a.room is none or a.room != b.room or are_classmates(a, b) }
+  }
+}
+
+// Each device is in a room that already had someone, or in one numbered from `first_new` on.
+pub spec fn opens_only_new_rooms(before: [Device], after: [Device], first_new: Room) -> Bool {
+  every it in after {
+    if it.room is some(room) {
+      room >= first_new or any other in before { other.room == room }
+    }
+  }
+}
+
 // Each expert already was one, or was that part's student. A device that has just joined is
 // neither.
 pub spec fn experts_studied(before: [Device], after: [Device]) -> Bool {

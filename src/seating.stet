@@ -5,7 +5,8 @@ import ./mixing
 import ./refusal { Refusal }
 import ./rules {
   covers_every_part, experts_studied, keeps_experts, keeps_groups, keeps_live_experts, lacks,
-  moves_fill_gaps, keeps_seats, only_device_differs, same_experts, same_presence, wastes_no_spare,
+  moves_fill_gaps, keeps_seats, only_device_differs, opens_only_new_rooms, part_of,
+  rooms_hold_classmates, same_experts, same_presence, wastes_no_spare,
 }
 import ./study
 
@@ -23,6 +24,26 @@ pub type Seating {
   // **Phases.** Only the teacher's two signals move the lesson on, and its parts never change.
   claim every method except [start_study, mix] { @phase == old @phase }
   claim every method { @part_count == old @part_count }
+  claim @part_count > 0
+
+  // **Seats.** Nobody has a room in the lobby, and after it whoever is connected has one. A room's
+  // number is never given to another room, which would inherit its conversation.
+  claim every it in @devices { @phase is not :lobby or it.room is none }
+  claim every it in @devices {
+    if it.room is some(room) { room < @next_room }
+  }
+  claim every method { @next_room >= old @next_room }
+  claim every method { opens_only_new_rooms(old @devices, @devices, old @next_room) }
+  claim every it in @devices { @phase is :lobby or not it.is_online or it.room is not none }
+
+  // **Study rooms.** Each has one of the lesson's parts and one language, and keeps them.
+  claim if @phase is :study { rooms_hold_classmates(@devices, @devices) }
+  claim every method {
+    if @phase is :study { rooms_hold_classmates(old @devices, @devices) }
+  }
+  claim every it in @devices {
+    if part_of(it) is some(part) { 0 <= part < @part_count }
+  }
 
   // **Staying put.** Only a mix or a repair takes a device out of its room. Only a mix, or the
   // expert's own leaving, can cost a room its only expert on a part. (Private helpers count as
@@ -31,7 +52,6 @@ pub type Seating {
     keeps_seats(old @devices, @devices)
   }
   claim every method except [disconnect, mix] { keeps_experts(old @devices, @devices) }
-  claim every it in @devices { @phase is not :lobby or it.room is none }
 
   // **Experts.** Only declare_ready makes one, out of a student of that part, and only in a study
   // room.
@@ -46,7 +66,11 @@ pub type Seating {
     }
   }
 
-pub fn Seating.new(part_count: Int) -> Seating { Seating { part_count } }
+pub fn Seating.new(part_count: Int) -> Seating {
+  require part_count > 0
+
+  Seating { part_count }
+}
 
 // ## Coming and going
 
@@ -57,8 +81,8 @@ pub fn Seating.join(edit self, take group: Group) -> DeviceId {
   claim (@devices[result].room is none) == (@phase is :lobby)
 
   id = @devices.size
-  @devices.push(Device { group: Frozen.of(group) })
-  @seat_latecomer(id)
+  @devices.push(Device { group: Frozen.of(group), is_online: false })
+  @reconnect(id)
   id
 }
 
@@ -80,8 +104,8 @@ pub fn Seating.reconnect(edit self, id: DeviceId) {
 
   claim (@devices[id].room is none) == (@phase is :lobby)
 
-  @devices[id].is_online = true
   if @devices[id].room is none { @seat_latecomer(id) }
+  @devices[id].is_online = true
 }
 
 fn Seating.seat_latecomer(edit self, id: DeviceId) {
@@ -108,9 +132,22 @@ fn Seating.new_room(edit self) -> Room {
 // ## Studying
 
 pub fn Seating.start_study(edit self) {
+  claim succeeds == (old @phase is :lobby)
+  claim if succeeds { @phase is :study }
+  claim same_presence(old @devices, @devices)
+
   if @phase is not :lobby { fail Refusal.wrong_phase }
   @phase = :study
-  for placement in study.plan(@devices, @part_count, @next_room) {
+  plan = study.plan(@devices, @part_count, @next_room)
+  for done, placement in plan {
+    invariant same_presence(old @devices, @devices) and keeps_groups(old @devices, @devices)
+    invariant every it in plan[..done] { @devices[it.id].room is not none }
+    invariant every id, it in @devices {
+      it == (old @devices)[id] or any placed in plan[..done] {
+        placed.id == id and it.room == placed.room and it.role == :student(placed.part)
+      }
+    }
+
     @devices[placement.id].room = placement.room
     @devices[placement.id].role = :student(placement.part)
     @next_room = max(@next_room, placement.room + 1)
@@ -121,6 +158,7 @@ fn Seating.send_to_study(edit self, id: DeviceId, part: Part) {
   proved require @phase is :study
     and 0 <= id < @devices.size
     and @devices[id].role is not :expert(_)
+    and 0 <= part < @part_count
 
   room = study.room_with_space(@devices, id, part) else @new_room()
   @devices[id].room = room
@@ -143,14 +181,16 @@ pub fn Seating.declare_ready(edit self, id: DeviceId, part: Part) {
 
 // Regroups everyone into new rooms. It can be done again, as when a repair has too few spares.
 pub fn Seating.mix(edit self) {
-  // **Mixing.** Everyone connected gets a room, and it covers every part that anyone can teach.
+  // **Mixing.** Everyone connected gets a new room, and it covers every part that anyone can teach.
   claim succeeds == (old @phase is not :lobby)
   claim if succeeds {
     @phase is :mixed and covers_every_part(@devices, @part_count)
   }
 
   claim if succeeds {
-    every it in @devices { not it.is_online or it.room is not none }
+    every it in @devices {
+      if it.room is some(room) { room >= old @next_room }
+    }
   }
 
   claim same_presence(old @devices, @devices)

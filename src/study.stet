@@ -7,27 +7,82 @@ const max_size = 8
 
 pub data Placement { id: DeviceId, part: Part, room: Room }
 
+spec fn is_valid(it: Placement, devices: [Device], part_count: Int) -> Bool {
+  0 <= it.id < devices.size and 0 <= it.part < part_count
+}
+
+spec fn is_placed(placements: [Placement], id: DeviceId) -> Bool {
+  any it in placements { it.id == id }
+}
+
+// Those who are placed in one room have one part and one language.
+spec fn rooms_agree(placements: [Placement], devices: [Device]) -> Bool {
+  every a in placements {
+    every b in placements {
+      a.room != b.room
+        or (a.part == b.part
+          and devices.get(a.id)?.group.language == devices.get(b.id)?.group.language)
+    }
+  }
+}
+
 // Places every device that's online, in rooms that are numbered from `first_room`.
 pub fn plan(devices: [Device], part_count: Int, first_room: Room) -> List<Placement> {
+  proved require part_count > 0
+  claim every it in result { is_valid(it, devices, part_count) and it.room >= first_room }
+  claim every id, it in devices { not it.is_online or is_placed(result, id) }
+
+  claim rooms_agree(result, devices)
+
   // Dealing the parts out in this order shares them evenly within each language and each of its
   // schools, so that a power cut takes about as much from every part.
   order = device.online_ids(devices)
     .sorted_by(id => (devices[id].group.language[..], devices[id].group.school[..]))
   var classes = Map<(Text, Part), List<DeviceId>>()
   for turn, id in order {
+    invariant every key, ids in classes {
+      0 <= key.1 < part_count and every it in ids {
+        0 <= it < devices.size and devices[it].group.language == key.0
+      }
+    }
+
+    invariant every i in 0..turn {
+      classes.get((devices[order[i]].group.language, i % part_count)) is some(ids)
+        and ids.has(order[i])
+    }
+
     classes.get_or_insert((devices[id].group.language, turn % part_count), []).push(id)
   }
 
   var placements = List<Placement>(), next_room = first_room
   for (_, part), ids in classes {
+    invariant next_room >= first_room and rooms_agree(placements, devices)
+    invariant every it in placements {
+      is_valid(it, devices, part_count) and first_room <= it.room < next_room
+    }
+
+    invariant every key, done in classes {
+      _rest.has(key) or every id in done { is_placed(placements, id) }
+    }
+
     room_count = ids.size.ceil_div(max_starting_size)
+    spec earlier = placements
     for turn, id in ids {
+      invariant placements.size == earlier.size + turn and earlier.is_prefix_of(placements)
+      invariant every i in 0..turn {
+        placements[earlier.size + i].id == ids[i]
+          and placements[earlier.size + i].part == part
+          and next_room <= placements[earlier.size + i].room < next_room + room_count
+      }
+
       placements.push(Placement { id, part, room: next_room + turn % room_count })
     }
 
     next_room += room_count
   }
 
+  prove every i in 0..order.size { is_placed(placements, order[i]) }
+  prove every id, it in devices { not it.is_online or order.has(id) }
   placements
 }
 
@@ -63,6 +118,12 @@ pub fn is_alone(devices: [Device], id: DeviceId) -> Bool {
 
 // Returns the smallest room where a device could study a part with others, if one has space.
 pub fn room_with_space(devices: [Device], id: DeviceId, part: Part) -> Room? {
+  claim if result is some(room) {
+    any it in devices {
+      it.room == room and it.part() == part and it.group.language == devices[id].group.language
+    }
+  }
+
   var sizes = Map<Room, Int>()
   for other, it in devices {
     if other != id
