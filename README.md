@@ -84,12 +84,12 @@ These are proved of [src/seating.stet](src/seating.stet), which alone can move a
 - After a mix, every connected device has a room, and each such room has an expert on every part that anyone connected can teach.
 - A repair never takes a room's only expert on a part, even if devices that it's told are overdue have lost power.
 - In mixed rooms, a repair moves only an expert who fills a gap that nobody else fills, and leaves no gap that a spare expert could fill.
-- The list of gaps holds exactly the parts that occupied mixed rooms lack.
+- The list of gaps holds exactly the parts that occupied mixed rooms lack, in order. The GAPS line spells out that list and names each room once, and a teacher's news has a new one whenever the list differs from the last.
 
 ## What's only tested
 - That the parts are shared evenly, and that study rooms are repaired.
 - The preferences in a mix: language, mixing the schools, and keeping spares.
-- That each command reaches the right device and rule, and that the lines sent, including GAPS, say what the seating holds.
+- That each command reaches the right device and rule, and that the lines sent say what the seating holds.
 - That a message reaches only its room, and that newcomers get the whole conversation.
 - Sign-in, limits, noticing a power cut, and when a repair runs.
 

@@ -2,8 +2,8 @@
 // device counts once however many experts share it, since they can only move together.
 import ./device { Device, DeviceId, Overdue, Part, Room }
 import ./rules {
-  are_doubled, can_teach, has_spare, is_occupied, is_spare, is_taught, keeps_experts,
-  keeps_live_experts, lacks, moves_fill_gaps, only_rooms_differ, wastes_no_spare,
+  are_doubled, are_in_order, lists_gaps, can_teach, has_spare, is_occupied, is_spare, is_taught,
+  keeps_experts, keeps_live_experts, lacks, moves_fill_gaps, only_rooms_differ, wastes_no_spare,
 }
 
 // A room that has someone in it, and nobody to teach a part.
@@ -11,10 +11,7 @@ pub data Gap { room: Room, part: Part }
 
 // Returns them in order of room, and then of part.
 pub fn gaps(devices: [Device], part_count: Int) -> List<Gap> {
-  claim every gap: Gap {
-    result.has(gap) == lacks(devices, part_count, gap.room, gap.part)
-  }
-
+  claim lists_gaps(result, devices, part_count)
   claim result.all_distinct(gap => gap)
 
   var rooms = Set<Room>(), taught = Set<(Room, Part)>()
@@ -42,7 +39,7 @@ pub fn gaps(devices: [Device], part_count: Int) -> List<Gap> {
           and not taught.has((gap.room, gap.part)))
     }
 
-    invariant found.all_distinct(gap => gap)
+    invariant are_in_order(found)
 
     spec earlier = found
     for part in 0..part_count {
@@ -52,7 +49,7 @@ pub fn gaps(devices: [Device], part_count: Int) -> List<Gap> {
             or (gap.room == room and 0 <= gap.part < part and not taught.has((room, gap.part))))
       }
 
-      invariant found.all_distinct(gap => gap)
+      invariant are_in_order(found)
 
       if not taught.has((room, part)) { found.push(Gap { room, part }) }
     }

@@ -20,11 +20,13 @@ data Access { key: Text, session_serial: Int }
 pub type Lesson {
   pub readonly serial: Int,  // This tells it from the same teacher's other lessons.
   pub readonly parts: List<Name>,
-  pub seating: Seating,
+  pub readonly seating: Seating,
   pub repair_timer: RepairTimer = RepairTimer(),
   schools: List<School> = [],
   access: List<Frozen<Access>> = [],  // Each device has one.
 }
+  claim @parts.size == @seating.part_count and @access.size == @seating.devices.size
+  claim every method { @serial == old @serial and @parts == old @parts }
 
 pub fn Lesson.new(serial: Int, take parts: List<Name>) -> Lesson {
   if parts.size > max_parts { fail Refusal.too_many }
@@ -72,9 +74,13 @@ pub fn Lesson.resume(edit self, id: DeviceId, session_serial: Int) {
   @seating.reconnect(id)
 }
 
+pub fn Lesson.disconnect(edit self, id: DeviceId) { @seating.disconnect(id) }
+
 pub fn Lesson.is_held_by(self, id: DeviceId, session_serial: Int) -> Bool {
   @access[id].session_serial == session_serial
 }
+
+pub fn Lesson.start_study(edit self) { @seating.start_study() }
 
 pub fn Lesson.declare_ready(edit self, id: DeviceId, part_name: Name) {
   part = @parts.find_where(it => names.are_same(it, part_name)) else fail Refusal.not_studied

@@ -1,5 +1,6 @@
 // The terms that the claims are written in. They read the devices' fields and call none of the
 // code that they judge.
+import ./coverage { Gap }
 import ./device { Device, DeviceId, Overdue, Part, Room }
 
 // The device is connected, and an expert on the part.
@@ -15,6 +16,21 @@ pub spec fn is_taught(devices: [Device], room: Room, part: Part) -> Bool {
 
 pub spec fn lacks(devices: [Device], part_count: Int, room: Room, part: Part) -> Bool {
   0 <= part < part_count and is_occupied(devices, room) and not is_taught(devices, room, part)
+}
+
+// The list has exactly the parts that rooms lack, once each, in order of room and then of part.
+pub spec fn lists_gaps(gaps: [Gap], devices: [Device], part_count: Int) -> Bool {
+  are_in_order(gaps) and every gap: Gap {
+    gaps.has(gap) == lacks(devices, part_count, gap.room, gap.part)
+  }
+}
+
+pub spec fn are_in_order(gaps: [Gap]) -> Bool {
+  every j in 0..gaps.size {
+    every i in 0..j {
+      gaps[i].room < gaps[j].room or (gaps[i].room == gaps[j].room and gaps[i].part < gaps[j].part)
+    }
+  }
 }
 
 // Two different devices in one room can teach the part.

@@ -4,7 +4,7 @@ import ./device { Device, DeviceId, Group, Overdue, Part, Room }
 import ./mixing
 import ./refusal { Refusal }
 import ./rules {
-  covers_every_part, experts_studied, keeps_experts, keeps_groups, keeps_live_experts, lacks,
+  covers_every_part, experts_studied, keeps_experts, keeps_groups, keeps_live_experts, lists_gaps,
   moves_fill_gaps, keeps_seats, only_device_differs, opens_only_new_rooms, part_of,
   rooms_hold_classmates, same_experts, same_presence, wastes_no_spare,
 }
@@ -222,10 +222,8 @@ pub fn Seating.mix(edit self) {
 
 // A study room is meant to have just one part, so it has no gaps.
 pub fn Seating.gaps(self) -> List<Gap> {
-  // **Gaps.** These are exactly the parts that mixed rooms lack.
-  claim every gap: Gap {
-    result.has(gap) == (@phase is :mixed and lacks(@devices, @part_count, gap.room, gap.part))
-  }
+  // **Gaps.** These are exactly the parts that mixed rooms lack, in order.
+  claim if @phase is :mixed { lists_gaps(result, @devices, @part_count) } else { result.is_empty() }
 
   if @phase is :mixed { coverage.gaps(@devices, @part_count) } else { [] }
 }

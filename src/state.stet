@@ -112,7 +112,7 @@ pub fn State.key_of(self, teacher: Str, device: DeviceId) -> Text {
 }
 
 pub fn State.start_study(edit self, edit tx: Tx, teacher: Str) {
-  @edit_lesson(edit tx, teacher, lesson => lesson.seating.start_study())
+  @edit_lesson(edit tx, teacher, lesson => lesson.start_study())
 }
 
 pub fn State.mix(edit self, edit tx: Tx, teacher: Str, is_forced: Bool) {
@@ -203,11 +203,7 @@ pub fn State.declare_ready(edit self, edit tx: Tx, session: Session, part: Name)
 pub fn State.hang_up(edit self, edit tx: Tx, session: Session) {
   // A session that was dismissed has no device to take with it.
   _ = @lesson_for(session) catch _ { return }
-  @edit_lesson(
-    edit tx,
-    session.teacher,
-    lesson => lesson.seating.disconnect(session.device),
-  ) catch _ {
+  @edit_lesson(edit tx, session.teacher, lesson => lesson.disconnect(session.device)) catch _ {
     panic("the lesson was just found")
   }
 }
