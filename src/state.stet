@@ -3,7 +3,7 @@
 import codec
 import shared_state { SharedState, Table, Tx, Visitor }
 import tasks
-import ./conversations { Conversations, Message }
+import ./conversations { Conversations, Message, appends }
 import ./device { Device, DeviceId, Group, Overdue, Room }
 import ./lesson { Lesson }
 import ./names { Name }
@@ -189,6 +189,21 @@ pub fn State.hear_from(edit self, session: Session) {
 }
 
 pub fn State.say(edit self, edit tx: Tx, session: Session, text: Str) {
+  // **Saying.** A message is added to the room that its device is in, in that device's lesson.
+  claim if succeeds {
+    @lessons.get(session.teacher) is some(lesson)
+      and lesson.seating.devices[session.device].room is some(room)
+      and (old @conversations).get(session.teacher) is some(before)
+      and @conversations.get(session.teacher) is some(after)
+      and appends(before, after, room, session.device, text)
+  }
+
+  claim identical(@lessons, old @lessons)
+  claim every other: Text {
+    other == session.teacher
+      or identical(@conversations.get(other), (old @conversations).get(other))
+  }
+
   lesson = @lesson_for(session)
   room = lesson.seating.devices[session.device].room else fail Refusal.wrong_phase
   wake_rooms(edit tx, session.teacher, lesson, Set.of([room]))
