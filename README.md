@@ -85,12 +85,13 @@ These are proved of [src/seating.stet](src/seating.stet), which alone can move a
 - A repair never takes a room's only expert on a part, even if devices that it's told are overdue have lost power.
 - In mixed rooms, a repair moves only an expert who fills a gap that nobody else fills, and leaves no gap that a spare expert could fill.
 - The list of gaps holds exactly the parts that occupied mixed rooms lack, in order. The GAPS line spells out that list and names each room once, and a teacher's news has a new one whenever the list differs from the last.
+- A message is added once, to the room that its device is in, and is never lost or changed. A device's news has its own room's messages and no others, in order: from the first when it enters, and then from where its last news stopped.
 
 ## What's only tested
 - That the parts are shared evenly, and that study rooms are repaired.
 - The preferences in a mix: language, mixing the schools, and keeping spares.
 - That each command reaches the right device and rule, and that the lines sent say what the seating holds.
-- That a message reaches only its room, and that newcomers get the whole conversation.
+- That each connection is woken for its news, and sends it.
 - Sign-in, limits, noticing a power cut, and when a repair runs.
 
 src/main.tests runs the real server on a simulated network. test/largest_lesson.py takes 2,000 real connections through a lesson and the loss of a school, which takes up to about 450 MB.

@@ -1,7 +1,7 @@
 // What a device is told without asking. Its connection remembers what it has been told, and sends
 // what's missing, so nothing queues up for a slow device and nobody waits for it.
 import ./conversations { Conversations }
-import ./device { DeviceId, Role, Room }
+import ./device { Device, DeviceId, Role, Room }
 import ./lesson { Lesson }
 import ./wording
 
@@ -11,29 +11,67 @@ const batch_size = 16 << 10
 pub type Told {
   room: Room? = none,
   members: Map<DeviceId, Role> = Map(),
-  message_count: Int = 0,
+  message_count: Size = 0,
   past_count: Int = 0,  // How many of the room's messages came before this device did.
 }
 
 pub fn Told.new() -> Told { Told {} }
 
-// Returns the next batch of lines, which is empty once the device is up to date.
+// Returns the next batch of lines, which is empty once the device is up to date, and what the
+// device will then have been told.
 pub fn Told.catch_up(
-  edit self,
+  self,
   lesson: Lesson,
   conversations: Conversations,
   id: DeviceId,
-) -> Text {
-  room = lesson.seating.devices[id].room else return ""
-  var lines = ""
+) -> (Text, Told) {
+  // **Hearing.** After the news of who is in its room, a device gets that room's messages and
+  // nothing else. They start from the first if it has just entered, and otherwise from where the
+  // last batch stopped. A batch only stops short of the latest message if it's full.
+  spec lines = result.0
+  spec told = result.1
+  claim if lesson.seating.devices[id].room is some(room) {
+    count = conversations.count(room)
+    first = if @room == room { @message_count } else { 0 }
+    past_count = if @room == room { @past_count } else { count }
+    told.room == room
+      and told.past_count == past_count
+      and first <= told.message_count <= max(count, first)
+      and (told.message_count >= count or lines.size >= batch_size)
+      and lines.bytes
+        == @room_news(lesson, id, room, count).0.bytes + transcript(
+          lesson.seating.devices, conversations, room, past_count, first, told.message_count,
+        )
+  } else {
+    lines.is_empty() and identical(told, self)
+  }
+
+  room = lesson.seating.devices[id].room else return ("", self)
+  var (news, next) = @room_news(lesson, id, room, conversations.count(room))
+  next.add_messages(edit news, lesson, conversations, room)
+  (news, next)
+}
+
+// Returns the ROOM, GONE and HERE lines. It's given no messages, and so can't send any.
+fn Told.room_news(
+  self,
+  lesson: Lesson,
+  id: DeviceId,
+  room: Room,
+  message_count: Int,
+) -> (Text, Told) {
+  claim if @room != room {
+    result.0.bytes.starts_with("ROOM ".bytes + signed_decimal(room) + " ".bytes)
+  }
+
+  var lines = "", told = copy self
   if @room != room {
-    self = Told { room, past_count: conversations.count(room) }
+    told = Told { room, past_count: message_count }
     lines.add(room_line(lesson, id, room))
   }
 
-  @add_members(edit lines, lesson, room)
-  @add_messages(edit lines, lesson, conversations, room)
-  lines
+  told.add_members(edit lines, lesson, room)
+  (lines, told)
 }
 
 fn room_line(lesson: Lesson, id: DeviceId, room: Room) -> Text {
@@ -67,10 +105,52 @@ fn Told.add_messages(
   room: Room,
 ) {
   while lines.size < batch_size {
+    invariant old @message_count
+      <= @message_count
+      <= max(conversations.count(room), old @message_count)
+    invariant lines.bytes
+      == (old lines).bytes + transcript(
+        lesson.seating.devices,
+        conversations,
+        room,
+        @past_count,
+        old @message_count,
+        @message_count,
+      )
+
     message = conversations.get(room, @message_count) else return
     word = if @message_count < @past_count { "PAST" } else { "SAID" }
     who = wording.who(message.speaker, lesson.seating.devices[message.speaker].group)
     lines.add("{word} {who} {message.text}\n")
     @message_count += 1
   }
+}
+
+// The lines for a room's messages from `first` up to `end`: each once, and in order.
+spec fn transcript(
+  devices: [Device],
+  conversations: Conversations,
+  room: Room,
+  past_count: Int,
+  first: Int,
+  end: Int,
+) -> [u8] {
+  decreases end - first
+
+  if end <= first { return [] }
+  earlier = transcript(devices, conversations, room, past_count, first, end - 1)
+  index = Size.of(end - 1) else return earlier
+  message = conversations.get(room, index) else return earlier
+  speaker = devices.get(message.speaker) else return earlier
+  word = if index < past_count { "PAST " } else { "SAID " }
+  earlier
+    + word.bytes
+    + signed_decimal(message.speaker + 1)
+    + " ".bytes
+    + speaker.group.school.bytes
+    + " ".bytes
+    + speaker.group.pupils.join(",").bytes
+    + " ".bytes
+    + message.text.bytes
+    + "\n".bytes
 }

@@ -53,10 +53,7 @@ fn converse(edit connection: listener.Connection, session: Session) {
 // Returns the lines to send, and what the device will then have been told.
 fn next_news(session: Session, told: Told) -> (Text, Told) {
   shared_state.read(Shared, state => {
-    var now_told = copy told
-    lines =
-      now_told.catch_up(state.lesson_for(session), state.conversations_for(session), session.device)
-    (lines, now_told)
+    told.catch_up(state.lesson_for(session), state.conversations_for(session), session.device)
   })
 }
 

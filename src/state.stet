@@ -169,8 +169,18 @@ fn State.start_session(
   Session { teacher, device, key, serial, lesson_serial }
 }
 
+// The session's lesson is still on, and no newer session has its device.
+spec fn State.is_live(self, session: Session) -> Bool {
+  @lessons.get(session.teacher) is some(lesson)
+    and lesson.serial == session.lesson_serial
+    and lesson.is_held_by(session.device, session.serial)
+}
+
 // Fails if the session no longer holds its device.
 pub fn State.lesson_for(self, session: Session) -> read Lesson fails Dismissal {
+  claim succeeds == @is_live(session)
+  claim if succeeds { identical(@lessons.get(session.teacher), some(result)) }
+
   lesson = @lessons.get(session.teacher) else fail Dismissal.ended
   if lesson.serial != session.lesson_serial { fail Dismissal.ended }
   if not lesson.is_held_by(session.device, session.serial) { fail Dismissal.replaced }
@@ -178,6 +188,9 @@ pub fn State.lesson_for(self, session: Session) -> read Lesson fails Dismissal {
 }
 
 pub fn State.conversations_for(self, session: Session) -> read Conversations fails Dismissal {
+  claim succeeds == @is_live(session)
+  claim if succeeds { identical(@conversations.get(session.teacher), some(result)) }
+
   _ = @lesson_for(session)
   @conversations.at(session.teacher)
 }
