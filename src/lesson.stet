@@ -45,6 +45,8 @@ pub fn Lesson.link(edit self, name: Name, new_code: Str) -> Text {
 }
 
 pub fn Lesson.school_with_code(self, code: Str) -> Name? {
+  claim if result is some(name) { @schools.has(School { name, code }) }
+
   @schools.first_where(school => school.code == code)?.name
 }
 

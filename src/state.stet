@@ -9,6 +9,7 @@ import ./lesson { Lesson }
 import ./names { Name }
 import ./refusal { Refusal }
 import ./repair_timer
+import ./rules { only_device_differs }
 
 const news = tasks.Notify.new()
 
@@ -134,6 +135,16 @@ pub fn State.end(edit self, edit tx: Tx, teacher: Str) {
 // ## For devices
 
 pub fn State.join(edit self, edit tx: Tx, code: Str, language: Name, pupils: [Name]) -> Session {
+  // **Joining.** It takes the school's code, and the session holds the device that was added.
+  claim if succeeds {
+    @is_live(result)
+      and only_device_changed(old self, self, result)
+      and (old @lessons).get(result.teacher) is some(before)
+      and result.device == before.seating.devices.size
+      and @lessons.get(result.teacher) is some(after)
+      and before.school_with_code(code) == after.seating.devices[result.device].group.school
+  }
+
   for teacher in @lessons.keys() {
     school = @lessons.at(teacher).school_with_code(code) else continue
     (key, serial) = (new_secret(), @new_serial())
@@ -146,6 +157,14 @@ pub fn State.join(edit self, edit tx: Tx, code: Str, language: Name, pupils: [Na
 }
 
 pub fn State.resume(edit self, edit tx: Tx, key: Str) -> Session {
+  // **Coming back.** It takes the device's own key, and the new session holds that device.
+  claim if succeeds {
+    @is_live(result)
+      and only_device_changed(old self, self, result)
+      and (old @lessons).get(result.teacher) is some(before)
+      and before.key_of(result.device) == key
+  }
+
   for teacher in @lessons.keys() {
     device = @lessons.at(teacher).device_with_key(key) else continue
     serial = @new_serial()
@@ -176,6 +195,16 @@ spec fn State.is_live(self, session: Session) -> Bool {
     and lesson.is_held_by(session.device, session.serial)
 }
 
+// No other device has changed, in the session's lesson or in any other.
+spec fn only_device_changed(before: State, after: State, session: Session) -> Bool {
+  before.lessons.get(session.teacher) is some(was)
+    and after.lessons.get(session.teacher) is some(now)
+    and only_device_differs(was.seating.devices, now.seating.devices, session.device)
+    and every other: Text {
+      other == session.teacher or identical(after.lessons.get(other), before.lessons.get(other))
+    }
+}
+
 // Fails if the session no longer holds its device.
 pub fn State.lesson_for(self, session: Session) -> read Lesson fails Dismissal {
   claim succeeds == @is_live(session)
@@ -204,7 +233,8 @@ pub fn State.hear_from(edit self, session: Session) {
 pub fn State.say(edit self, edit tx: Tx, session: Session, text: Str) {
   // **Saying.** A message is added to the room that its device is in, in that device's lesson.
   claim if succeeds {
-    @lessons.get(session.teacher) is some(lesson)
+    @is_live(session)
+      and @lessons.get(session.teacher) is some(lesson)
       and lesson.seating.devices[session.device].room is some(room)
       and (old @conversations).get(session.teacher) is some(before)
       and @conversations.get(session.teacher) is some(after)
@@ -224,12 +254,25 @@ pub fn State.say(edit self, edit tx: Tx, session: Session, text: Str) {
 }
 
 pub fn State.declare_ready(edit self, edit tx: Tx, session: Session, part: Name) {
+  // Pupils can only say that they themselves are ready.
+  claim if succeeds {
+    (old self).is_live(session) and only_device_changed(old self, self, session)
+  }
+
   _ = @lesson_for(session)
   @edit_lesson(edit tx, session.teacher, lesson => lesson.declare_ready(session.device, part))
 }
 
 pub fn State.hang_up(edit self, edit tx: Tx, session: Session) {
-  // A session that was dismissed has no device to take with it.
+  // **Leaving.** A session that was dismissed has no device to take with it.
+  claim if (old self).is_live(session) {
+    only_device_changed(old self, self, session)
+      and @lessons.get(session.teacher) is some(lesson)
+      and not lesson.seating.devices[session.device].is_online
+  } else {
+    identical(self, old self)
+  }
+
   _ = @lesson_for(session) catch _ { return }
   @edit_lesson(edit tx, session.teacher, lesson => lesson.disconnect(session.device)) catch _ {
     panic("the lesson was just found")
