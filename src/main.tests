@@ -1,6 +1,7 @@
 // These tests run the real main on a simulated network and clock.
 import tasks
 import server/scenarios { checkpoint, close, send_sigterm, wait, write_bytes }
+import ./screens { DeviceScreen, TeacherScreen }
 
 with scenarios
 
@@ -518,5 +519,153 @@ test "a device that loses power in a busy room is missed after 30 seconds too" {
     expect receive("kim").is_empty()
     _ = keep_alive(["ann bo", "cy"], 10)
     expect receive("kim") == ["DEVICE 3 oak di en student:roots 1 away"]
+  })
+}
+
+// ## Random lessons, judged only by what the clients are told
+
+const parts: List<Text> = ["roots", "leaves"]
+
+type Pupil = ann | bo | cy | di | ed | flo | gus
+type Start = lobby | study | mixed
+
+type Step =
+  | dial(Pupil)
+  | hang_up(Pupil)
+  | lose_power(Pupil)
+  | say(Pupil)
+  | ready(Pupil)
+  | study
+  | mix
+  | pause
+
+type Steps = List<Step> where it.size <= 16
+
+// A device, which has no connection once it has hung up or lost power.
+data Dialer { number: Text, key: Text, connection: Text?, screen: DeviceScreen = DeviceScreen {} }
+
+type Classroom {
+  code: Text,
+  teacher: TeacherScreen = TeacherScreen {},
+  dialers: Map<Pupil, Dialer> = Map(),
+  said: Map<Text, List<Text>> = Map(),  // By room.
+  step_count: Int = 0,
+}
+
+fn Classroom.connected(self) -> List<Pupil> {
+  @dialers.keys().filter(pupil => @dialers[pupil].connection is not none)
+}
+
+// Returns the room that the device was in when it was told OK, if it was.
+fn Classroom.send_from(edit self, pupil: Pupil, line: Str) -> ignorable Text? {
+  edit dialer = try @dialers.get(pupil)
+  var room: Text? = none
+  for answer in send(try dialer.connection, line) {
+    dialer.screen.read(answer)
+    if answer == "OK" { room = dialer.screen.room }
+  }
+
+  room
+}
+
+// Each call uses a new connection, so the last one may still be open.
+fn Classroom.dial(edit self, pupil: Pupil) {
+  connection = "{pupil.name}{@step_count}"
+  language = if pupil is :ed | :flo { "cy" } else { "en" }
+  lines = match @dialers.get(pupil) {
+    some(known) => send(connection, "RESUME {known.key}")
+    none => send(connection, "JOIN {@code} {language} {pupil.name}")
+  }
+
+  ["OK", number, key] = lines[0].words().list()[..] else panic("the device was refused")
+  var dialer = Dialer { number, key, connection }
+  for line in lines[1..] { dialer.screen.read(line) }
+  @dialers[pupil] = dialer
+}
+
+fn Classroom.take_step(edit self, step: Step) {
+  @step_count += 1
+  match step {
+    :dial(pupil) => @dial(pupil)
+    :hang_up(pupil) | :lose_power(pupil) => if edit @dialers.get(pupil) is some(dialer) {
+      if dialer.connection.take() is some(connection) and step is :hang_up(_) { close(connection) }
+    }
+    :say(pupil) => if @send_from(pupil, "SAY step {@step_count}") is some(room) {
+      message = "{@dialers[pupil].number} oak {pupil.name} step {@step_count}"
+      @said.get_or_insert(room, []).push(message)
+    }
+    :ready(pupil) => for part in parts { @send_from(pupil, "READY {part}") }
+    :study => for line in send("kim", "STUDY") { @teacher.read(line) }
+    :mix => for line in send("kim", "MIX anyway") { @teacher.read(line) }
+    :pause => wait(8s)
+  }
+
+  @listen()
+  @check()
+  for pupil in @connected() { @send_from(pupil, "PING") }
+}
+
+// Reads until nobody has news. It sends nothing, so a connection that wasn't woken stays behind.
+fn Classroom.listen(edit self) {
+  var has_news = true
+  while has_news {
+    news = receive("kim")
+    for line in news { @teacher.read(line) }
+    has_news = not news.is_empty()
+    for _, edit dialer in @dialers {
+      for line in receive(dialer.connection else continue) {
+        dialer.screen.read(line)
+        has_news = true
+      }
+    }
+  }
+}
+
+fn Classroom.check(self) {
+  expect @teacher.gaps == @teacher.true_gaps(parts)
+  for pupil in @connected() {
+    Dialer { number, screen, .. } = @dialers[pupil]
+    row = @teacher.rows[number]
+    expect row.who == "{number} oak {pupil.name}" and row.is_online and row.room == screen.room
+    expect screen.messages == (@said.get(screen.room) else [])
+    if @teacher.phase == "lobby" { continue }
+
+    part = row.role.cut(':').1 else ""
+    expect screen.topic == if @teacher.phase == "mixed" { "mixed" } else { "study {part}" }
+    members = @teacher.members(row.room).map(it => "HERE {it.who} {it.language} {it.role}")
+    expect screen.members.values().sorted() == members.sorted()
+  }
+}
+
+test "every client has its own room's news and no other, and losses end in a repair" (
+  start: Start,
+  steps: Steps,
+) {
+  set_time_limit(120s)
+  with_server(() => {
+    // Another lesson has the same school, pupil and room numbers.
+    open_lesson("lee")
+    join(link("lee", "oak"), "ann")
+    expect send("lee", "STUDY").has("OK") and send("ann", "SAY elsewhere").has("OK")
+
+    open_lesson("kim")
+    var class = Classroom { code: link("kim", "oak"), teacher: TeacherScreen { phase: "lobby" } }
+    first_six = Pupil.all[..6]
+    var opening: List<Step> = first_six.map(pupil => Step.dial(pupil))
+    if start is not :lobby { opening += [:study, :say(:ann)] }
+    if start is :mixed {
+      opening += first_six.map(pupil => Step.ready(pupil)) + [:mix, :say(:ann), :say(:bo)]
+    }
+
+    // The pauses are long enough to miss a device, and then to repair.
+    for step in opening + steps + List.filled(6, Step.pause) { class.take_step(step) }
+
+    screen = class.teacher
+    expect screen.rows.count((_, row) => row.is_online) == class.connected().size
+    if screen.phase != "mixed" { return }
+    for part in parts {
+      counts = screen.rooms().map(room => screen.expert_count(room, part))
+      expect not (counts.has(0) and counts.any(count => count > 1))
+    }
   })
 }
