@@ -8,9 +8,19 @@ import net
 import tasks
 import server/config
 import server/listener
+import ./conversations { Conversations }
+import ./device_news { Told }
+import ./lesson { Lesson }
 import ./repairs
 import ./state { Shared }
 import ./talk
+import ./teacher_talk
+
+// A message can only be read back as a device's news, so no reply or refusal can give one away.
+claim never uses Conversations.get except [Told.catch_up]
+
+// Only a teacher's command can look up a device's key.
+claim never uses Lesson.key_of except [teacher_talk.run]
 
 data Options is cli.Cli {
   listen: net.Address,  // where teachers and pupils connect

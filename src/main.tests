@@ -263,6 +263,32 @@ test "a message reaches its own room and no other" {
   })
 }
 
+test "what another room says, or whether it speaks at all, changes nothing that an outsider is sent" {
+  with_server(() => {
+    oak = start_small_study()
+    key = send("kim", "KEY 2").last()?.trim_prefix("OK ") else panic("no key")
+    _ = receive("cy")
+
+    // The last of these uses up the speaker's allowance.
+    (secret, times) = each(("", 0), ("SAY secret", 1), ("SAY {"x".repeat(1984)}", 65))
+    for _ in 0..times { _ = send("ann bo", secret) + receive("di") }
+
+    expect send("cy", "PING\nREADY roots\nKEY 1\nSAY\nSAY hi")
+      == ["PONG", "ERR not_studied", "ERR bad_line", "ERR bad_text", "OK", "SAID 2 oak cy hi"]
+    expect send("again", "RESUME {key}") == [
+      "OK 2 {key}",
+      "ROOM 2 study leaves",
+      "HERE 2 oak cy en student:leaves",
+      "PAST 2 oak cy hi",
+    ]
+    expect send("twin", "JOIN {oak} en ann") == ["ERR name_taken"]
+    expect send("stranger", "RESUME {key[1..]}") == ["ERR denied"]
+    expect send("kim", "PING\nMIX") == ["PONG", "ERR not_ready"]
+    sign_in("lee")
+    expect send("lee", "KEY 1\nSTUDY") == ["ERR no_lesson", "ERR no_lesson"]
+  })
+}
+
 test "a message is refused in the lobby, when blank, or if it could pass for another line" {
   with_server(() => {
     open_lesson("kim")

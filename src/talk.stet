@@ -28,6 +28,13 @@ pub fn handle_connection(edit connection: listener.Connection, teachers: config.
 }
 
 fn serve(edit connection: listener.Connection, first_line: [u8], teachers: config.Tokens) {
+  // A connection only acts as the teacher whose token it gave.
+  claim before teacher_talk.serve(_, teacher) {
+    last auth_throttle.verify_token_text returned verdict
+      and verdict is :valid(name)
+      and name == teacher
+  }
+
   match protocol.parse_greeting(first_line) {
     :teach(token) => match auth_throttle.verify_token_text(connection.socket, token, teachers) {
       :valid(teacher) => teacher_talk.serve(edit connection, teacher)
