@@ -533,6 +533,46 @@ test "a repair that was held up by a late device goes ahead as soon as it sends 
   })
 }
 
+test "an expert who comes back frees a spare, and the room that it leaves is told without asking" {
+  with_server(() => {
+    mix_five_devices()
+    key = send("kim", "KEY 1").last()?.trim_prefix("OK ") else panic("no key")
+    for name in ["ann", "cy"] { close(name) }
+    _ = keep_alive(["bo", "di", "ed"], 20)
+    expect receive("kim").last() == "GAPS 4:roots"
+
+    _ = send("ann", "RESUME {key}")
+    _ = receive("kim")
+    _ = keep_alive(["ann", "bo", "di", "ed"], 10)
+    for name in ["ann", "bo", "di", "ed"] { _ = send(name, "PING") }
+    wait(6s)
+    expect receive("kim") == ["DEVICE 5 oak ed en expert:roots 4 online", "GAPS none"]
+    expect receive("di") == ["GONE 5"]
+  })
+}
+
+test "a student who is away doesn't hold up the mix" {
+  with_server(() => {
+    start_small_study()
+    expect send("ann bo", "READY roots").has("OK") and send("cy", "READY leaves").has("OK")
+    expect send("kim", "MIX").last() == "ERR not_ready"
+
+    close("di")
+    _ = receive("kim")
+    expect send("kim", "MIX").last() == "GAPS none"
+  })
+}
+
+test "a device that falls behind for a while in a busy room stays connected" {
+  with_server(() => {
+    start_small_study()
+    _ = keep_alive(["ann bo", "cy", "di"], 60)
+    for _ in 0..40 { expect send("ann bo", "SAY {"x".repeat(2000)}").has("OK") }
+    wait(10s)
+    expect messages_in(send("di", "PING")).size == 40
+  })
+}
+
 test "a device that loses power in a busy room is missed after 30 seconds too" {
   with_server(() => {
     start_small_study()

@@ -70,6 +70,14 @@ fn State.edit_lesson<R: Owned>(
 fn online_count(devices: [Device]) -> Int { devices.count(it => it.is_online) }
 
 fn changed_rooms(before: [Device], after: [Device]) -> Set<Room> {
+  // It has the room that each changed device was in, and the one that it's in now.
+  claim every id, it in after {
+    if before.get(id) != it {
+      (it.room is not some(room) or result.has(room))
+        and (before.get(id)?.room is not some(left) or result.has(left))
+    }
+  }
+
   var rooms = Set<Room>()
   for id, it in after {
     if before.get(id) == it { continue }

@@ -1,0 +1,20 @@
+test "an ended lesson leaves nothing behind, and its sessions can't touch the next one" {
+  var state = State {}, tx = Tx.for_test()
+  state.open(edit tx, "kim", ["roots", "leaves"])
+  code = state.link(edit tx, "kim", "oak")
+  session = state.join(edit tx, code, "en", ["ann"])
+  state.end(edit tx, "kim")
+  expect state.lessons.is_empty() and state.conversations.is_empty() and state.last_heard.is_empty()
+
+  // The old connection hasn't run yet, and by now another device has its number.
+  state.open(edit tx, "kim", ["roots", "leaves"])
+  new_code = state.link(edit tx, "kim", "oak")
+  expect state.join(edit tx, new_code, "en", ["bo"]).device == session.device
+  state.start_study(edit tx, "kim")
+
+  expect state.hear_from(session) fails :ended
+  expect state.say(edit tx, session, "hello") fails :ended
+  expect state.declare_ready(edit tx, session, "roots") fails :ended
+  state.hang_up(edit tx, session)
+  expect state.lessons.at("kim").seating.devices[0].is_studying()
+}
