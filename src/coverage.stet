@@ -2,8 +2,8 @@
 // device counts once however many experts share it, since they can only move together.
 import ./device { Device, DeviceId, Overdue, Part, Room }
 import ./rules {
-  are_doubled, are_in_order, lists_gaps, can_teach, has_spare, is_occupied, is_spare, is_taught,
-  keeps_experts, keeps_live_experts, lacks, moves_fill_gaps, only_rooms_differ, wastes_no_spare,
+  are_doubled, are_in_order, can_teach, has_spare, is_occupied, is_spare, is_taught, keeps_experts,
+  keeps_live_experts, lacks, lists_gaps, moves_fill_gaps, only_rooms_differ, wastes_no_spare,
 }
 
 // A room that has someone in it, and nobody to teach a part.

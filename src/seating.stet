@@ -4,8 +4,8 @@ import ./device { Device, DeviceId, Group, Overdue, Part, Room }
 import ./mixing
 import ./refusal { Refusal }
 import ./rules {
-  covers_every_part, experts_studied, keeps_experts, keeps_groups, keeps_live_experts, lists_gaps,
-  moves_fill_gaps, keeps_seats, only_device_differs, opens_only_new_rooms, part_of,
+  covers_every_part, experts_studied, keeps_experts, keeps_groups, keeps_live_experts, keeps_seats,
+  lists_gaps, moves_fill_gaps, only_device_differs, opens_only_new_rooms, part_of,
   rooms_hold_classmates, same_experts, same_presence, wastes_no_spare,
 }
 import ./study

@@ -79,6 +79,7 @@ fn gaps_line(gaps: [Gap], parts: [Name]) -> Text {
   if gaps.is_empty() { return "GAPS none\n" }
   var line = "GAPS", last_room: Room? = none
   for done, gap in gaps {
+    // So far, the line spells out the gaps that are done.
     invariant line.bytes == "GAPS".bytes + spelled(gaps[..done], parts)
     invariant last_room == gaps[..done].last()?.room
 
