@@ -8,6 +8,8 @@
 - **Must a lesson outlast the relay itself?** SPEC.md only cuts a school's power. Lessons and pupils' conversations are kept in memory, and a restart ends them.
 
 ## Rules that must always hold
+These go by the devices that the relay believes are connected. A power cut takes up to 30 s to show.
+
 1. Pupils who share a device are always in the same room.
 2. Nobody is labeled an expert on a part that they didn't study.
 3. When the teacher mixes the rooms, each gets an expert on every part that has one connected.

@@ -61,7 +61,7 @@ It's lines of UTF-8 over TCP. Each command gets one reply, in order: `OK …`, `
 |-|-|
 | `SAY text` | Speaks to its room |
 | `READY part` | Its pupils have studied the part that they were given, and become its experts |
-| `PING` | **Send this every 10 s.** A device that's silent for 30 s is taken to have lost power |
+| `PING` | **Send this every 10 s.** A repair doesn't count on a device that's been silent for 12 s, and after 30 s it's taken to have lost power |
 
 | A device is told | |
 |-|-|
@@ -76,28 +76,48 @@ A role is `listener`, `student:part` or `expert:part`. Before the relay hangs up
 A line may have 2,048 bytes, and a name 64, with no space, comma or colon. A lesson may have 16 parts and 20 schools, a school 100 devices, and a device 8 pupils. Each device may say 128 KB in a lesson, counting 64 bytes extra for each message. [NOTES.md](NOTES.md) says how rooms are chosen, and when they're repaired.
 
 ## What's proved
-These are proved of [src/seating.stet](src/seating.stet), which alone can move a device or change its role. They go by the devices that the relay believes are connected, and a power cut takes up to 30 s to show.
+"Connected" means that the relay believes so, and a power cut takes up to 30 s to show. The proofs cover calls that return, and stop at the text that a connection is given to send.
+
+**Seats** ([src/seating.stet](src/seating.stet), which alone can move a device or change its role)
 - A device's pupils never change, and rooms are given only to whole devices.
-- A device becomes an expert only by declaring itself ready, during study, on the part that it was then a student of.
-- Once study has begun, every connected device has a room. A study room has one part and one language, and keeps them. No room's number is used again.
-- Joining, leaving, coming back and getting ready change no other device. A device that comes back has the room and the role that it left with, unless a mix came between.
-- After a mix, every connected device has a room, and each such room has an expert on every part that anyone connected can teach.
-- A repair never takes a room's only expert on a part, even if devices that it's told are overdue have lost power.
-- In mixed rooms, a repair moves only an expert who fills a gap that nobody else fills, and leaves no gap that a spare expert could fill.
-- The list of gaps holds exactly the parts that occupied mixed rooms lack, in order. The GAPS line spells out that list and names each room once, and a teacher's news has a new one whenever the list differs from the last.
-- A message is added once, to the room that its device is in, and is never lost or changed. A device's news has its own room's messages and no others, in order: from the first when it enters, and then from where its last news stopped.
+- Once study has begun, every connected device has a room. No room's number is used again in a lesson.
+- A study room has one part and one language, and keeps them.
+- A device becomes an expert only by declaring itself ready, in a study room, on that room's part.
+- Only a mix or a repair takes a device out of its room. Joining, leaving, coming back and getting ready change no other device.
+- A device that had a room comes back to it with the same role, unless there has been a mix since.
+- After a mix, each room with someone connected has an expert on every part that anyone connected can teach.
+- A repair never takes a room's only expert on a part, even if some or all of the overdue devices have lost power. Finding those, which have been silent for 12 s, is only tested. A device that lost power more recently can still be counted on ([NOTES.md](NOTES.md)).
+- In mixed rooms, a repair moves only an expert who fills a gap that nobody else fills. It leaves no gap while some room has two experts on that part who are connected and not overdue.
+
+**The teacher's report** ([src/teacher_news.stet](src/teacher_news.stet))
+- The GAPS line has exactly the parts that occupied mixed rooms lack, and names each such room once, in order.
+- Once the rooms are mixed, a teacher's news ends with that line, and there's always news if the gaps differ from those last shown.
+
+**Conversations** ([src/conversations.stet](src/conversations.stet) and [src/device_news.stet](src/device_news.stet))
+- A message is added once, to the room that its device is in, and isn't lost or changed while the lesson lasts.
+- A device's news has its own room's messages and no others, each once and in order: from the first when it enters, and then from where its last news stopped. It stops short of the latest only when it has filled a batch.
+- No other code reads a message back, so no reply or refusal can hold one.
+
+**Callers** ([src/state.stet](src/state.stet) and [src/talk.stet](src/talk.stet))
+- Joining takes a school's code, and coming back takes the device's own key. A connection acts as a teacher only if the library accepted its token as theirs, and only a teacher's command looks up a key.
+- A device's connection changes no other device and no other lesson. Once it no longer holds its device, it can't speak, get ready, be given news or mark the device as away.
 
 ## What's only tested
+- That each connection is woken for its news, sends it, and remembers what it sent.
+- The wording of the lines other than GAPS, PAST and SAID, and that they say what the seating holds.
+- That each command is parsed and reaches the right rule, that a valid one is accepted, and that a device's new connection replaces its old one.
+- Noticing that a device is overdue or has lost power, and when a repair runs.
 - That the parts are shared evenly, and that study rooms are repaired.
 - The preferences in a mix: language, mixing the schools, and keeping spares.
-- That each command reaches the right device and rule, and that the lines sent say what the seating holds.
-- That each connection is woken for its news, and sends it.
-- Sign-in, limits, noticing a power cut, and when a repair runs.
+- The limits, and that no pupil joins on two devices.
 
-src/main.tests runs the real server on a simulated network. test/largest_lesson.py takes 2,000 real connections through a lesson and the loss of a school, which takes up to about 450 MB.
+src/main.tests runs the real server on a simulated network. That includes random lessons, in which each client's lines are checked against the others' after every step. test/largest_lesson.py takes 2,000 real connections through a lesson and the loss of a school, which takes up to about 470 MB. No test loses real packets.
+
+## What's checked at run time
+Each name is checked as it's read. Indexes and arithmetic aren't all proved safe, and one that went wrong would end that connection or that repair, and drop the change that it was making.
 
 ## The code
 - **talk**, **teacher_talk** and **device_talk** handle connections, and **protocol** parses their lines.
 - **teacher_news** and **device_news** work out what a connection has yet to be told.
-- **state** holds each **lesson** and its **conversations**, and **repairs** watches their timers.
+- **state** holds each **lesson**, its **conversations** and when its devices were last heard from, and **repairs** watches their timers.
 - **seating** makes every move, as **study**, **mixing** and **coverage** choose. **rules** has the terms of the claims.
