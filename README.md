@@ -100,10 +100,10 @@ A line may have 2,048 bytes, and a name 64, with no space, comma or colon. A les
 
 **Callers** ([src/state.stet](src/state.stet) and [src/talk.stet](src/talk.stet))
 - Joining takes a school's code, and coming back takes the device's own key. A connection acts as a teacher only if the library accepted its token as theirs, and only a teacher's command looks up a key.
-- A device's connection changes no other device and no other lesson. Once it no longer holds its device, it can't speak, get ready, be given news or mark the device as away.
+- What a device sends changes no other device's seat, in its lesson or another, though its coming or going may lead to a repair. A connection that no longer holds its device can't speak, get ready, count as heard from or mark the device as away.
 
 ## What's only tested
-- That each connection is woken for its news, sends it, and remembers what it sent.
+- That each connection is woken for its news, asks for its own, sends it, and remembers what it sent.
 - The wording of the lines other than GAPS, PAST and SAID, and that they say what the seating holds.
 - That each command is parsed and reaches the right rule, that a valid one is accepted, and that a device's new connection replaces its old one.
 - Noticing that a device is overdue or has lost power, and when a repair runs.

@@ -234,6 +234,10 @@ pub fn State.conversations_for(self, session: Session) -> read Conversations fai
 
 // Call this for each line from a device, since any line shows that it still has power.
 pub fn State.hear_from(edit self, session: Session) {
+  // An old connection can't vouch for a device.
+  claim succeeds == (old self).is_live(session)
+  claim identical(self, State { ..old self, last_heard: @last_heard })
+
   _ = @lesson_for(session)
   @last_heard.put((session.lesson_serial, session.device), Clock.monotonic())
 }
