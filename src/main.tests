@@ -519,6 +519,32 @@ test "a repair doesn't take a room's expert when the other has lost power and is
   })
 }
 
+test "a repair doesn't send a spare to a room where everyone has fallen silent" {
+  with_server(() => {
+    mix_five_devices()
+    close("cy")
+    _ = send("bo", "PING")
+    expect receive("kim").last() == "GAPS 4:roots"
+
+    _ = keep_alive(["ann", "di", "ed"], 60)
+    expect receive("kim") == ["DEVICE 2 oak bo en expert:leaves 4 away", "GAPS none"]
+  })
+}
+
+test "a room that had fallen silent gets its spare as soon as it's heard from" {
+  with_server(() => {
+    mix_five_devices()
+    close("cy")
+    _ = receive("kim")
+    _ = keep_alive(["ann", "di", "ed"], 20)
+    expect receive("kim").is_empty()
+
+    for name in ["ann", "ed", "bo"] { _ = send(name, "PING") }
+    wait(1s)
+    expect receive("kim") == ["DEVICE 5 oak ed en expert:roots 4 online", "GAPS none"]
+  })
+}
+
 test "a repair that was held up by a late device goes ahead as soon as it sends any line" {
   with_server(() => {
     mix_five_devices()
