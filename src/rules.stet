@@ -10,6 +10,11 @@ pub spec fn is_occupied(devices: [Device], room: Room) -> Bool {
   any it in devices { it.is_online and it.room == room }
 }
 
+// Someone there is connected and isn't overdue.
+pub spec fn is_surely_occupied(devices: [Device], overdue: Overdue, room: Room) -> Bool {
+  any id, it in devices { it.is_online and it.room == room and not overdue.has(id) }
+}
+
 pub spec fn is_taught(devices: [Device], room: Room, part: Part) -> Bool {
   any it in devices { can_teach(it, part) and it.room == room }
 }
@@ -102,6 +107,14 @@ pub spec fn moves_fill_gaps(before: [Device], after: [Device], part_count: Int) 
         and after[id].room is some(room)
         and lacks(before, part_count, room, part)
         and every other in 0..after.size { not are_doubled(after, id, other, part) })
+  }
+}
+
+// Whoever moved went to a room that had someone, whichever overdue devices have lost power.
+pub spec fn strands_nobody(before: [Device], after: [Device], overdue: Overdue) -> Bool {
+  after.size == before.size and every id in 0..before.size {
+    after[id].room == before[id].room
+      or (after[id].room is some(room) and is_surely_occupied(before, overdue, room))
   }
 }
 

@@ -6,7 +6,7 @@ import ./refusal { Refusal }
 import ./rules {
   covers_every_part, experts_studied, keeps_experts, keeps_groups, keeps_live_experts, keeps_seats,
   lists_gaps, moves_fill_gaps, only_device_differs, opens_only_new_rooms, part_of,
-  rooms_hold_classmates, same_experts, same_presence, wastes_no_spare,
+  rooms_hold_classmates, same_experts, same_presence, strands_nobody, wastes_no_spare,
 }
 import ./study
 
@@ -239,6 +239,7 @@ pub fn Seating.repair(edit self, overdue: Overdue) {
   claim same_presence(old @devices, @devices)
   claim every id, it in old @devices { it.is_online or @devices[id] == it }
   claim if @phase is :mixed { moves_fill_gaps(old @devices, @devices, @part_count) }
+  claim if @phase is :mixed { strands_nobody(old @devices, @devices, overdue) }
   claim if @phase is :mixed { wastes_no_spare(@devices, overdue, @part_count) }
 
   match @phase {
