@@ -14,7 +14,7 @@ These go by the devices that the relay believes are connected. A power cut takes
 2. Nobody is labeled an expert on a part that they didn't study.
 3. When the teacher mixes the rooms, each gets an expert on every part that has one connected.
 4. A repair never takes a room's only expert on a part. Two experts on one device count as one. The expert who stays has to be connected, and heard from in the last 12 s (see the first question).
-5. A repair fills every gap that a spare expert can fill, and moves nobody else out of a mixed room. An expert is spare if their room has another on that part, and both have been heard from in the last 12 s.
+5. A repair fills every gap that a spare expert can fill, and moves nobody else out of a mixed room. An expert is spare if their room has another on that part, and both have been heard from in the last 12 s. A room where nobody has been heard from in that time gets no spare until someone is.
 6. The teacher is told exactly which rooms lack which parts.
 7. Whoever enters a room gets its conversation so far, in order and once, and nobody hears a room that they aren't in.
 

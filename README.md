@@ -87,7 +87,7 @@ A line may have 2,048 bytes, and a name 64, with no space, comma or colon. A les
 - A device that had a room comes back to it with the same role, unless there has been a mix since.
 - After a mix, each room with someone connected has an expert on every part that anyone connected can teach.
 - A repair never takes a room's only expert on a part, even if some or all of the overdue devices have lost power. Finding those, which have been silent for 12 s, is only tested. A device that lost power more recently can still be counted on ([NOTES.md](NOTES.md)).
-- In mixed rooms, a repair moves only an expert who fills a gap that nobody else fills. It leaves no gap while some room has two experts on that part who are connected and not overdue.
+- In mixed rooms, a repair moves only an expert who fills a gap that nobody else fills, and never to a room where everyone is overdue. It leaves no other room with a gap while some room has two experts on that part who are connected and not overdue.
 
 **The teacher's report** ([src/teacher_news.stet](src/teacher_news.stet))
 - The GAPS line has exactly the parts that occupied mixed rooms lack, and names each such room once, in order.

@@ -2,8 +2,9 @@
 // device counts once however many experts share it, since they can only move together.
 import ./device { Device, DeviceId, Overdue, Part, Room }
 import ./rules {
-  are_doubled, are_in_order, can_teach, has_spare, is_occupied, is_spare, is_taught, keeps_experts,
-  keeps_live_experts, lacks, lists_gaps, moves_fill_gaps, only_rooms_differ, wastes_no_spare,
+  are_doubled, are_in_order, can_teach, has_spare, is_occupied, is_spare, is_surely_occupied,
+  is_taught, keeps_experts, keeps_live_experts, lacks, lists_gaps, moves_fill_gaps,
+  only_rooms_differ, strands_nobody, wastes_no_spare,
 }
 
 // A room that has someone in it, and nobody to teach a part.
@@ -64,6 +65,7 @@ pub fn repair(edit devices: List<Device>, overdue: Overdue, part_count: Int) {
   claim keeps_experts(old devices, devices)
   claim keeps_live_experts(old devices, devices, overdue)
   claim moves_fill_gaps(old devices, devices, part_count)
+  claim strands_nobody(old devices, devices, overdue)
   claim wastes_no_spare(devices, overdue, part_count)
 
   // Spares go first to the rooms where somebody speaks their language.
@@ -76,15 +78,19 @@ fn fill_gaps(edit devices: List<Device>, overdue: Overdue, part_count: Int, need
   claim keeps_experts(old devices, devices)
   claim keeps_live_experts(old devices, devices, overdue)
   claim moves_fill_gaps(old devices, devices, part_count)
+  claim strands_nobody(old devices, devices, overdue)
+  claim same_rooms_answer(old devices, devices, overdue)
   claim needs_language or wastes_no_spare(devices, overdue, part_count)
 
   queue = nearly_whole_first(gaps(devices, part_count))
   for done, gap in queue {
     invariant every room: Room { is_occupied(devices, room) == is_occupied(old devices, room) }
+    invariant same_rooms_answer(old devices, devices, overdue)
     invariant every i in done..queue.size { not is_taught(devices, queue[i].room, queue[i].part) }
     invariant needs_language or every i in 0..done {
       is_taught(devices, queue[i].room, queue[i].part)
         or not has_spare(devices, overdue, queue[i].part)
+        or not is_surely_occupied(devices, overdue, queue[i].room)
     }
 
     if best_spare(devices, overdue, gap, needs_language) is some(id) {
@@ -93,15 +99,23 @@ fn fill_gaps(edit devices: List<Device>, overdue: Overdue, part_count: Int, need
   }
 }
 
+spec fn same_rooms_answer(before: [Device], after: [Device], overdue: Overdue) -> Bool {
+  every room: Room {
+    is_surely_occupied(after, overdue, room) == is_surely_occupied(before, overdue, room)
+  }
+}
+
 fn move_spare(edit devices: List<Device>, overdue: Overdue, id: DeviceId, gap: Gap) {
   proved require is_spare(devices, overdue, id, gap.part)
-  proved require is_occupied(devices, gap.room) and not is_taught(devices, gap.room, gap.part)
+  proved require is_surely_occupied(devices, overdue, gap.room)
+  proved require not is_taught(devices, gap.room, gap.part)
   claim only_rooms_differ(old devices, devices)
   claim every other in 0..devices.size {
     devices[other].room == if other == id { gap.room } else { (old devices)[other].room }
   }
 
   claim keeps_live_experts(old devices, devices, overdue)
+  claim same_rooms_answer(old devices, devices, overdue)
   claim every room: Room { is_occupied(devices, room) == is_occupied(old devices, room) }
   claim every room: Room {
     every part: Part {
@@ -130,21 +144,32 @@ fn nearly_whole_first(all: [Gap]) -> List<Gap> {
   all.sorted_by(gap => counts[gap.room])
 }
 
-// Chooses the one that disturbs the fewest pupils.
+// Chooses the one that disturbs the fewest pupils. A room where everyone is overdue gets none yet,
+// since the spare might be left there alone, and could never be taken back.
 fn best_spare(devices: [Device], overdue: Overdue, gap: Gap, needs_language: Bool) -> DeviceId? {
-  claim if result is some(id) { is_spare(devices, overdue, id, gap.part) }
-  claim if result is none { needs_language or not has_spare(devices, overdue, gap.part) }
+  claim if is_surely_occupied(devices, overdue, gap.room) {
+    if result is some(id) {
+      is_spare(devices, overdue, id, gap.part)
+    } else {
+      needs_language or not has_spare(devices, overdue, gap.part)
+    }
+  } else {
+    result is none
+  }
 
-  languages = languages_in(devices, gap.room)
+  languages = languages_heard_in(devices, overdue, gap.room)
+  if languages.is_empty() { return none }
   spares(devices, overdue, gap.part)
     .filter(id => not needs_language or languages.has(devices[id].group.language))
     .min_by(id => devices[id].group.pupils.size)
 }
 
-fn languages_in(devices: [Device], room: Room) -> Set<Text> {
+fn languages_heard_in(devices: [Device], overdue: Overdue, room: Room) -> Set<Text> {
+  claim result.is_empty() == not is_surely_occupied(devices, overdue, room)
+
   var languages = Set<Text>()
-  for it in devices {
-    if it.is_in(room) { languages.add(it.group.language) }
+  for id, it in devices {
+    if it.is_in(room) and not overdue.has(id) { languages.add(it.group.language) }
   }
 
   languages

@@ -31,8 +31,14 @@ test "an expert who is away is no cover, and a room with nobody in it lacks noth
 test "an overdue expert is neither moved nor counted on, and holds up no other spare" {
   pair: List<Device> = [expert(1, 0), expert(1, 0), expert(2, 1)]
   expect rooms_after_repair(pair, 2, overdue: [each(0, 1)]) == [1, 1, 2]
-  expect rooms_after_repair(pair, 2, overdue: [2]) == [1, 2, 2]
   expect rooms_after_repair(pair + [expert(1, 0)], 2, overdue: [1]) == [1, 1, 2, 2]
+}
+
+test "a room where everyone is overdue gets no spare, and leaves it for one that's heard from" {
+  devices: List<Device> = [expert(1, 0), expert(1, 0), expert(2, 1)]
+  expect rooms_after_repair(devices, 2, overdue: [2]) == [1, 1, 2]
+  expect rooms_after_repair(devices + [expert(3, 1)], 2, overdue: [2]) == [1, 3, 2, 3]
+  expect rooms_after_repair(devices + [expert(2, 1)], 2, overdue: [2]) == [1, 2, 2, 2]
 }
 
 test "the spare with the fewest pupils moves" {

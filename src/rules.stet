@@ -118,11 +118,13 @@ pub spec fn strands_nobody(before: [Device], after: [Device], overdue: Overdue) 
   }
 }
 
-// Wherever a room lacks a part, no room has an expert on it to spare.
+// Wherever a room that has been heard from lacks a part, no room has an expert on it to spare.
 pub spec fn wastes_no_spare(devices: [Device], overdue: Overdue, part_count: Int) -> Bool {
   every room: Room {
     every part: Part {
-      if lacks(devices, part_count, room, part) { not has_spare(devices, overdue, part) }
+      if lacks(devices, part_count, room, part) and is_surely_occupied(devices, overdue, room) {
+        not has_spare(devices, overdue, part)
+      }
     }
   }
 }

@@ -233,7 +233,7 @@ pub fn Seating.gaps(self) -> List<Gap> {
 pub fn Seating.repair(edit self, overdue: Overdue) {
   // **Repairs.** No room loses its only expert on a part, even if overdue devices have lost power.
   // In mixed rooms, each move fills a gap of its own, and every gap that a spare could fill is
-  // filled. A device that's away keeps its place.
+  // filled, unless everyone in that room is overdue. A device that's away keeps its place.
   claim keeps_experts(old @devices, @devices)
   claim keeps_live_experts(old @devices, @devices, overdue)
   claim same_presence(old @devices, @devices)
