@@ -577,6 +577,36 @@ test "an expert who comes back frees a spare, and the room that it leaves is tol
   })
 }
 
+test "a repair doesn't switch a part's student when the other has lost power and isn't yet missed" {
+  with_server(() => {
+    start_small_study()
+    (silent, other, report) = each(
+      ("ann bo", "di", "DEVICE 1 oak ann,bo en student:roots 1 away"),
+      ("di", "ann bo", "DEVICE 3 oak di en student:roots 1 away"),
+    )
+    close("cy")
+    _ = send(silent, "PING")
+    _ = receive("kim")
+
+    _ = keep_alive([other], 60)
+    expect receive("kim") == [report]
+  })
+}
+
+test "a switch that was held up by a late student goes ahead as soon as they're heard from" {
+  with_server(() => {
+    start_small_study()
+    close("cy")
+    _ = receive("kim")
+    _ = keep_alive(["di"], 20)
+    expect receive("kim").is_empty()
+
+    for name in ["di", "ann bo"] { _ = send(name, "PING") }
+    wait(1s)
+    expect receive("kim") == ["DEVICE 3 oak di en student:leaves 3 online"]
+  })
+}
+
 test "a student who is away doesn't hold up the mix" {
   with_server(() => {
     start_small_study()

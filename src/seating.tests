@@ -170,3 +170,14 @@ test "a student who is left alone joins another room, but an expert stays" {
   seating.repair(overdue: Set())
   expect seating.devices.filter_map(it => it.room) == [2, 3, 2, 4, 1, 3, 2, 4, 1, 3, 2, 4]
 }
+
+test "a lone student isn't moved while overdue, or to a room where everyone is" {
+  var seating = seating_of(2, classes([(:oak, :en, 12)]))
+  seating.start_study()
+  for id in [4, 8] { seating.disconnect(id) }
+
+  seating.repair(overdue: each(Set.of([0]), Set.of([2, 6, 10])))
+  expect seating.devices[0].room == 1
+  seating.repair(overdue: Set.of([2, 6]))
+  expect seating.devices[0].room == 2
+}
