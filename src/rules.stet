@@ -98,6 +98,17 @@ pub spec fn keeps_live_experts(before: [Device], after: [Device], overdue: Overd
     }
 }
 
+pub spec fn is_surely_staffed(devices: [Device], overdue: Overdue, part: Part) -> Bool {
+  any id, it in devices { it.is_online and part_of(it) == part and not overdue.has(id) }
+}
+
+// No part loses the last device that's on it, whichever overdue devices have really lost power.
+pub spec fn keeps_parts_staffed(before: [Device], after: [Device], overdue: Overdue) -> Bool {
+  every part: Part {
+    if is_surely_staffed(before, overdue, part) { is_surely_staffed(after, overdue, part) }
+  }
+}
+
 // Whoever moved is now the only expert on their part, in a room that lacked it.
 pub spec fn moves_fill_gaps(before: [Device], after: [Device], part_count: Int) -> Bool {
   after.size == before.size and every id in 0..before.size {
@@ -110,11 +121,16 @@ pub spec fn moves_fill_gaps(before: [Device], after: [Device], part_count: Int) 
   }
 }
 
-// Whoever moved went to a room that had someone, whichever overdue devices have lost power.
+// Someone is connected there, but all of them are overdue, so it may really be empty.
+pub spec fn has_fallen_silent(devices: [Device], overdue: Overdue, room: Room) -> Bool {
+  is_occupied(devices, room) and not is_surely_occupied(devices, overdue, room)
+}
+
+// Nobody is moved to a room that has fallen silent.
 pub spec fn strands_nobody(before: [Device], after: [Device], overdue: Overdue) -> Bool {
   after.size == before.size and every id in 0..before.size {
     after[id].room == before[id].room
-      or (after[id].room is some(room) and is_surely_occupied(before, overdue, room))
+      or (after[id].room is some(room) and not has_fallen_silent(before, overdue, room))
   }
 }
 

@@ -4,9 +4,10 @@ import ./device { Device, DeviceId, Group, Overdue, Part, Room }
 import ./mixing
 import ./refusal { Refusal }
 import ./rules {
-  covers_every_part, experts_studied, keeps_experts, keeps_groups, keeps_live_experts, keeps_seats,
-  lists_gaps, moves_fill_gaps, only_device_differs, opens_only_new_rooms, part_of,
-  rooms_hold_classmates, same_experts, same_presence, strands_nobody, wastes_no_spare,
+  covers_every_part, experts_studied, keeps_experts, keeps_groups, keeps_live_experts,
+  keeps_parts_staffed, keeps_seats, lists_gaps, moves_fill_gaps, only_device_differs,
+  opens_only_new_rooms, part_of, rooms_hold_classmates, same_experts, same_presence, strands_nobody,
+  wastes_no_spare,
 }
 import ./study
 
@@ -231,15 +232,20 @@ pub fn Seating.gaps(self) -> List<Gap> {
 // ## Repairing
 
 pub fn Seating.repair(edit self, overdue: Overdue) {
-  // **Repairs.** No room loses its only expert on a part, even if overdue devices have lost power.
-  // In mixed rooms, each move fills a gap of its own, and every gap that a spare could fill is
-  // filled, unless everyone in that room is overdue. A device that's away keeps its place.
+  // **Repairs.** Even if overdue devices have lost power, no room loses its only expert on a part,
+  // no part loses its last student, and nobody is sent to a room that they've left empty. In mixed
+  // rooms, each move fills a gap of its own, and every other gap that a spare could fill is filled.
+  // A device that's away or overdue keeps its place.
   claim keeps_experts(old @devices, @devices)
   claim keeps_live_experts(old @devices, @devices, overdue)
+  claim keeps_parts_staffed(old @devices, @devices, overdue)
+  claim strands_nobody(old @devices, @devices, overdue)
   claim same_presence(old @devices, @devices)
-  claim every id, it in old @devices { it.is_online or @devices[id] == it }
+  claim every id, it in old @devices {
+    (it.is_online and not overdue.has(id)) or @devices[id] == it
+  }
+
   claim if @phase is :mixed { moves_fill_gaps(old @devices, @devices, @part_count) }
-  claim if @phase is :mixed { strands_nobody(old @devices, @devices, overdue) }
   claim if @phase is :mixed { wastes_no_spare(@devices, overdue, @part_count) }
 
   match @phase {
