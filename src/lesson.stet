@@ -99,7 +99,7 @@ pub fn Lesson.mix(edit self, is_forced: Bool) {
 pub fn Lesson.repair(edit self, overdue: Overdue) {
   @seating.repair(overdue)
 
-  // An overdue device may only be late, and then there may be a spare for a gap that's left.
-  is_unfinished = not overdue.is_empty() and not @seating.gaps().is_empty()
-  @repair_timer.restart(is_unfinished)
+  // An overdue device may only be late, and then a move that it held up can go ahead.
+  may_need_moves = @seating.phase is :study or not @seating.gaps().is_empty()
+  @repair_timer.restart(is_unfinished: may_need_moves and not overdue.is_empty())
 }

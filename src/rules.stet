@@ -126,6 +126,12 @@ pub spec fn has_fallen_silent(devices: [Device], overdue: Overdue, room: Room) -
   is_occupied(devices, room) and not is_surely_occupied(devices, overdue, room)
 }
 
+pub spec fn silent_rooms_stay_silent(before: [Device], after: [Device], overdue: Overdue) -> Bool {
+  every room: Room {
+    if has_fallen_silent(before, overdue, room) { not is_surely_occupied(after, overdue, room) }
+  }
+}
+
 // Nobody is moved to a room that has fallen silent.
 pub spec fn strands_nobody(before: [Device], after: [Device], overdue: Overdue) -> Bool {
   after.size == before.size and every id in 0..before.size {

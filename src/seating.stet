@@ -6,8 +6,8 @@ import ./refusal { Refusal }
 import ./rules {
   covers_every_part, experts_studied, keeps_experts, keeps_groups, keeps_live_experts,
   keeps_parts_staffed, keeps_seats, lists_gaps, moves_fill_gaps, only_device_differs,
-  opens_only_new_rooms, part_of, rooms_hold_classmates, same_experts, same_presence, strands_nobody,
-  wastes_no_spare,
+  opens_only_new_rooms, part_of, rooms_hold_classmates, same_experts, same_presence,
+  silent_rooms_stay_silent, strands_nobody, wastes_no_spare,
 }
 import ./study
 
@@ -116,7 +116,7 @@ fn Seating.seat_latecomer(edit self, id: DeviceId) {
     :lobby => {}
     :study => {
       part = study.part_for_latecomer(@devices, @part_count, @devices[id].group.language)
-      @send_to_study(id, part)
+      @send_to_study(id, part, overdue: Set())
     }
     :mixed => {
       room = mixing.room_for_latecomer(@devices, id) else @new_room()
@@ -155,13 +155,13 @@ pub fn Seating.start_study(edit self) {
   }
 }
 
-fn Seating.send_to_study(edit self, id: DeviceId, part: Part) {
+fn Seating.send_to_study(edit self, id: DeviceId, part: Part, overdue: Overdue) {
   proved require @phase is :study
     and 0 <= id < @devices.size
     and @devices[id].role is not :expert(_)
     and 0 <= part < @part_count
 
-  room = study.room_with_space(@devices, id, part) else @new_room()
+  room = study.room_with_space(@devices, overdue, id, part) else @new_room()
   @devices[id].room = room
   @devices[id].role = :student(part)
 }
@@ -250,25 +250,39 @@ pub fn Seating.repair(edit self, overdue: Overdue) {
 
   match @phase {
     :lobby => {}
-    :study => @repair_study_rooms()
+    :study => @repair_study_rooms(overdue)
     :mixed => coverage.repair(edit @devices, overdue, @part_count)
   }
 }
 
 // Sees that every part is being studied, and that nobody studies alone who needn't. It only moves
-// students, and never an expert.
-fn Seating.repair_study_rooms(edit self) {
+// students who aren't overdue, and never an expert.
+fn Seating.repair_study_rooms(edit self, overdue: Overdue) {
   proved require @phase is :study
   claim @phase is :study and @devices.size == old @devices.size
-  claim every id, it in old @devices { it.is_studying() or @devices[id] == it }
+  claim every id, it in old @devices {
+    (it.is_studying() and not overdue.has(id)) or @devices[id] == it
+  }
+
+  claim keeps_parts_staffed(old @devices, @devices, overdue)
+  claim strands_nobody(old @devices, @devices, overdue)
 
   for part in 0..@part_count {
-    if study.substitute_for(@devices, @part_count, part) is some(id) { @send_to_study(id, part) }
+    invariant silent_rooms_stay_silent(old @devices, @devices, overdue)
+
+    if study.substitute_for(@devices, overdue, part) is some(id) {
+      @send_to_study(id, part, overdue)
+    }
   }
 
   for id in 0..@devices.size {
+    invariant silent_rooms_stay_silent(old @devices, @devices, overdue)
+
     :student(part) = @devices[id].role else continue
-    if not @devices[id].is_online or not study.is_alone(@devices, id) { continue }
-    if study.room_with_space(@devices, id, part) is some(room) { @devices[id].room = room }
+    if not @devices[id].is_online or overdue.has(id) or not study.is_alone(@devices, id) {
+      continue
+    }
+
+    if study.room_with_space(@devices, overdue, id, part) is some(room) { @devices[id].room = room }
   }
 }

@@ -1,5 +1,6 @@
 // Chooses who studies which part, and in which room. A study room has one part and one language.
-import ./device { Device, DeviceId, Part, Room }
+import ./device { Device, DeviceId, Overdue, Part, Room }
+import ./rules { is_surely_occupied, part_of }
 
 // In devices. Latecomers may fill a room beyond its starting size, so as not to study alone.
 const max_starting_size = 5
@@ -101,39 +102,65 @@ fn head_count(devices: [Device], part: Part) -> Int {
 }
 
 // If nobody is on a part, returns a student to switch to it, from the part that has most to spare.
-pub fn substitute_for(devices: [Device], part_count: Int, part: Part) -> DeviceId? {
-  claim if result is some(id) { 0 <= id < devices.size and devices[id].is_studying() }
+// A device that's overdue is neither switched nor counted on to stay.
+pub fn substitute_for(devices: [Device], overdue: Overdue, part: Part) -> DeviceId? {
+  claim if result is some(id) {
+    0 <= id < devices.size
+      and devices[id].is_studying()
+      and not overdue.has(id)
+      and any other, it in devices {
+        other != id
+          and it.is_online
+          and part_of(it) == part_of(devices[id])
+          and not overdue.has(other)
+      }
+  }
 
-  counts = List.filled_by(part_count, it => head_count(devices, it))
-  if counts[part] > 0 { return none }
-  most =
-    try devices.filter_map(it => if it.is_studying() { counts[try it.part()] } else { none }).max()
-  if most < 2 { return none }
-  devices.find_last_where(it => it.is_studying() and it.part() is some(own) and counts[own] == most)
+  if head_count(devices, part) > 0 { return none }
+  heard = device.online_ids(devices).filter(id => not overdue.has(id))
+  students = heard.filter(id => devices[id].is_studying()).reversed()
+  id = try students.max_by(it => count_others_on_part(devices, heard, it))
+  if count_others_on_part(devices, heard, id) > 0 { id } else { none }
+}
+
+fn count_others_on_part(devices: [Device], among: [DeviceId], id: DeviceId) -> Int {
+  among.count(other => other != id and devices[other].part() == devices[id].part())
 }
 
 pub fn is_alone(devices: [Device], id: DeviceId) -> Bool {
   devices[id].room is some(room) and devices.count(it => it.is_in(room)) == 1
 }
 
-// Returns the smallest room where a device could study a part with others, if one has space.
-pub fn room_with_space(devices: [Device], id: DeviceId, part: Part) -> Room? {
+// Returns the smallest room where a device could study a part with others, if one has space. Those
+// who are overdue take up space, but may be no company.
+pub fn room_with_space(devices: [Device], overdue: Overdue, id: DeviceId, part: Part) -> Room? {
+  claim if result is some(room) { is_surely_occupied(devices, overdue, room) }
   claim if result is some(room) {
     any it in devices {
       it.room == room and it.part() == part and it.group.language == devices[id].group.language
     }
   }
 
-  var sizes = Map<Room, Int>()
+  var sizes = Map<Room, Int>(), heard = Set<Room>()
   for other, it in devices {
+    invariant every room in heard { is_surely_occupied(devices, overdue, room) }
+    invariant every room, _ in sizes {
+      any mate in devices {
+        mate.room == room and is_classmate(mate, part, devices[id].group.language)
+      }
+    }
+
     if other != id
         and is_classmate(it, part, devices[id].group.language)
         and it.room is some(room) {
       sizes.increment(room)
+      if not overdue.has(other) { heard.add(room) }
     }
   }
 
-  sizes.entry_list().filter(entry => entry.value < max_size).min_by(entry => entry.value)?.key
+  sizes.entry_list()
+    .filter(entry => entry.value < max_size and heard.has(entry.key))
+    .min_by(entry => entry.value)?.key
 }
 
 fn is_classmate(it: Device, part: Part, language: Str) -> Bool {
