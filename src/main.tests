@@ -545,6 +545,14 @@ test "a room that had fallen silent gets its spare as soon as it's heard from" {
   })
 }
 
+test "a latecomer isn't put in a mixed room where everyone has fallen silent" {
+  with_server(() => {
+    mix_five_devices()
+    _ = keep_alive(["ann", "di", "ed"], 20)
+    expect send("flo", "JOIN {link("kim", "oak")} en flo")[1] == "ROOM 3 mixed"
+  })
+}
+
 test "a repair that was held up by a late device goes ahead as soon as it sends any line" {
   with_server(() => {
     mix_five_devices()
