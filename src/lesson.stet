@@ -50,7 +50,13 @@ pub fn Lesson.school_with_code(self, code: Str) -> Name? {
   @schools.first_where(school => school.code == code)?.name
 }
 
-pub fn Lesson.join(edit self, take group: Group, key: Str, session_serial: Int) -> DeviceId {
+pub fn Lesson.join(
+  edit self,
+  take group: Group,
+  key: Str,
+  session_serial: Int,
+  overdue: Overdue,
+) -> DeviceId {
   schoolmates = @seating.devices.filter(device => device.group.school == group.school)
   if schoolmates.size >= max_devices_per_school or group.pupils.size > max_pupils_per_device {
     fail Refusal.too_many
@@ -60,7 +66,7 @@ pub fn Lesson.join(edit self, take group: Group, key: Str, session_serial: Int) 
   pupils = schoolmates.flat_map(device => device.group.pupils)
   if names.has_repeat(pupils + group.pupils) { fail Refusal.name_taken }
   @access.push(Frozen.of(Access { key, session_serial }))
-  @seating.join(group)
+  @seating.join(group, overdue)
 }
 
 pub fn Lesson.key_of(self, id: DeviceId) -> Text {
@@ -71,9 +77,9 @@ pub fn Lesson.device_with_key(self, key: Str) -> DeviceId? {
   @access.find_where(access => access.key == key)
 }
 
-pub fn Lesson.resume(edit self, id: DeviceId, session_serial: Int) {
+pub fn Lesson.resume(edit self, id: DeviceId, session_serial: Int, overdue: Overdue) {
   @access[id].edit_value(access => { access.session_serial = session_serial })
-  @seating.reconnect(id)
+  @seating.reconnect(id, overdue)
 }
 
 pub fn Lesson.disconnect(edit self, id: DeviceId) { @seating.disconnect(id) }

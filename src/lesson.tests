@@ -16,9 +16,12 @@ test "a lesson has up to 20 schools" {
 
 test "a device has up to 8 pupils, and a full school doesn't keep another out" {
   var lesson = empty_lesson()
-  expect lesson.join(group("oak", "a b c d e f g h i"), "key", 1) fails :too_many
-  expect lesson.join(group("oak", "a b c d e f g h"), "key", 1) == 0
-  for n in 1..100 { expect lesson.join(group("oak", "pupil{n}"), "key", 1) == n }
-  expect lesson.join(group("oak", "zed"), "key", 1) fails :too_many
-  expect lesson.join(group("elm", "zed"), "key", 1) == 100
+  expect lesson.join(group("oak", "a b c d e f g h i"), "key", 1, overdue: Set()) fails :too_many
+  expect lesson.join(group("oak", "a b c d e f g h"), "key", 1, overdue: Set()) == 0
+  for n in 1..100 {
+    expect lesson.join(group("oak", "pupil{n}"), "key", 1, overdue: Set()) == n
+  }
+
+  expect lesson.join(group("oak", "zed"), "key", 1, overdue: Set()) fails :too_many
+  expect lesson.join(group("elm", "zed"), "key", 1, overdue: Set()) == 100
 }

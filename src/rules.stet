@@ -132,6 +132,12 @@ pub spec fn silent_rooms_stay_silent(before: [Device], after: [Device], overdue:
   }
 }
 
+// The room has only fallen silent if every room with someone in it has.
+pub spec fn avoids_silence(devices: [Device], overdue: Overdue, room: Room) -> Bool {
+  not has_fallen_silent(devices, overdue, room)
+    or every other: Room { not is_surely_occupied(devices, overdue, other) }
+}
+
 // Nobody is moved to a room that has fallen silent.
 pub spec fn strands_nobody(before: [Device], after: [Device], overdue: Overdue) -> Bool {
   after.size == before.size and every id in 0..before.size {

@@ -4,10 +4,10 @@ import ./device { Device, DeviceId, Group, Overdue, Part, Room }
 import ./mixing
 import ./refusal { Refusal }
 import ./rules {
-  covers_every_part, experts_studied, keeps_experts, keeps_groups, keeps_live_experts,
-  keeps_parts_staffed, keeps_seats, lists_gaps, moves_fill_gaps, only_device_differs,
-  opens_only_new_rooms, part_of, rooms_hold_classmates, same_experts, same_presence,
-  silent_rooms_stay_silent, strands_nobody, wastes_no_spare,
+  avoids_silence, covers_every_part, experts_studied, keeps_experts, keeps_groups,
+  keeps_live_experts, keeps_parts_staffed, keeps_seats, lists_gaps, moves_fill_gaps,
+  only_device_differs, opens_only_new_rooms, part_of, rooms_hold_classmates, same_experts,
+  same_presence, silent_rooms_stay_silent, strands_nobody, wastes_no_spare,
 }
 import ./study
 
@@ -75,15 +75,16 @@ pub fn Seating.new(part_count: Int) -> Seating {
 
 // ## Coming and going
 
-pub fn Seating.join(edit self, take group: Group) -> DeviceId {
+pub fn Seating.join(edit self, take group: Group, overdue: Overdue) -> DeviceId {
   // **Joining.** It adds one device, which gets a room once there are any, and affects no other.
   claim result == old @devices.size and only_device_differs(old @devices, @devices, result)
   claim @devices[result].group == group and @devices[result].is_online
   claim (@devices[result].room is none) == (@phase is :lobby)
+  claim if @devices[result].room is some(room) { avoids_silence(old @devices, overdue, room) }
 
   id = @devices.size
   @devices.push(Device { group: Frozen.of(group), is_online: false })
-  @reconnect(id)
+  @reconnect(id, overdue)
   id
 }
 
@@ -95,12 +96,14 @@ pub fn Seating.disconnect(edit self, id: DeviceId) {
   @devices[id].is_online = false
 }
 
-pub fn Seating.reconnect(edit self, id: DeviceId) {
+pub fn Seating.reconnect(edit self, id: DeviceId, overdue: Overdue) {
   // **Coming back.** The device returns to its own room and role, or gets a room if it had none.
   // No other is affected.
   claim only_device_differs(old @devices, @devices, id) and @devices[id].is_online
   claim if (old @devices)[id].room is not none {
     @devices[id] == Device { ..(old @devices)[id], is_online: true }
+  } else {
+    @devices[id].room is not some(room) or avoids_silence(old @devices, overdue, room)
   }
 
   claim (@devices[id].room is none) == (@phase is :lobby)

@@ -7,7 +7,7 @@ type Language = en | cy | pl
 fn seating_of(part_count: Int, devices: [(School, Language)]) -> Seating {
   var seating = Seating(part_count)
   for (school, language) in devices {
-    _ = seating.join(group(school.name, language: language.name))
+    _ = seating.join(group(school.name, language: language.name), overdue: Set())
   }
 
   seating
@@ -49,7 +49,7 @@ test "a large class is split into even rooms of up to five, which latecomers fil
   seating.start_study()
   expect rooms_of(seating.devices).map(room => room.size).sorted() == [3, 3, 4, 4, 4, 4]
 
-  for _ in 0..27 { _ = seating.join(group("oak")) }
+  for _ in 0..27 { _ = seating.join(group("oak"), overdue: Set()) }
   expect rooms_of(seating.devices).map(room => room.size).sorted() == [1, 8, 8, 8, 8, 8, 8]
   expect_one_part_and_language_in_each_room(seating)
 }
@@ -60,7 +60,7 @@ test "a device that was away when study began gets a part when it's back" {
   seating.start_study()
   expect seating.devices[1].role == :listener
 
-  seating.reconnect(1)
+  seating.reconnect(1, overdue: Set())
   expect seating.devices[1].role == :student(1)
   expect seating.start_study() fails :wrong_phase
 }
@@ -120,7 +120,7 @@ test "whoever wasn't ready, or joins after the mix, is a listener" {
   seating.start_study()
   seating.declare_ready(0, 0)
   seating.mix()
-  _ = seating.join(group("elm"))
+  _ = seating.join(group("elm"), overdue: Set())
 
   expect seating.declare_ready(each(1, 2), 1) fails :not_studied
   expect seating.devices.map(it => it.role) == [:expert(0), :listener, :listener]
@@ -132,11 +132,11 @@ test "an expert who missed the mix goes to a room that lacks their part" {
   var seating = mixed_seating(2, classes([(:oak, :en, 6)]))
   seating.disconnect(5)
   seating.mix()
-  _ = seating.join(group("oak"))
+  _ = seating.join(group("oak"), overdue: Set())
   seating.disconnect(each(1, 3))
   expect seating.gaps().size == 1
 
-  seating.reconnect(5)
+  seating.reconnect(5, overdue: Set())
   expect seating.gaps().is_empty()
 }
 

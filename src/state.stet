@@ -157,7 +157,8 @@ pub fn State.join(edit self, edit tx: Tx, code: Str, language: Name, pupils: [Na
     school = @lessons.at(teacher).school_with_code(code) else continue
     (key, serial) = (new_secret(), @new_serial())
     group = Group { school, language, pupils }
-    device = @edit_lesson(edit tx, teacher, lesson => lesson.join(group, key, serial))
+    overdue = @overdue_in(@lessons.at(teacher), Clock.monotonic())
+    device = @edit_lesson(edit tx, teacher, lesson => lesson.join(group, key, serial, overdue))
     return @start_session(teacher, device, key, serial)
   }
 
@@ -176,7 +177,8 @@ pub fn State.resume(edit self, edit tx: Tx, key: Str) -> Session {
   for teacher in @lessons.keys() {
     device = @lessons.at(teacher).device_with_key(key) else continue
     serial = @new_serial()
-    @edit_lesson(edit tx, teacher, lesson => lesson.resume(device, serial))
+    overdue = @overdue_in(@lessons.at(teacher), Clock.monotonic())
+    @edit_lesson(edit tx, teacher, lesson => lesson.resume(device, serial, overdue))
     tx.wake_all(device_news(teacher, device))  // An earlier session has to end.
     return @start_session(teacher, device, key, serial)
   }

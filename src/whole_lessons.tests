@@ -19,13 +19,16 @@ fn taught(devices: [Device]) -> Set<Int> {
 fn set_power(edit seating: Seating, school: Str, is_on: Bool) {
   for id, it in copy seating.devices {
     if it.group.school != school or it.is_online == is_on { continue }
-    if is_on { seating.reconnect(id) } else { seating.disconnect(id) }
+    if is_on { seating.reconnect(id, overdue: Set()) } else { seating.disconnect(id) }
   }
 }
 
 fn join_some(edit seating: Seating, count: Int) {
   for _ in 0..count {
-    _ = seating.join(group(schools[Sim.below(3)], language: ["en", "en", "cy", "pl"][Sim.below(4)]))
+    _ = seating.join(
+      group(schools[Sim.below(3)], language: ["en", "en", "cy", "pl"][Sim.below(4)]),
+      overdue: Set(),
+    )
   }
 }
 
@@ -86,7 +89,7 @@ test "three schools of any likely size can lose any one, and a repair makes ever
   sizes = [each(9, 14), each(10, 16), each(12, 15)]
   for n, school in schools {
     for k in 0..sizes[n] {
-      _ = seating.join(group(school, language: if k < 3 { "cy" } else { "en" }))
+      _ = seating.join(group(school, language: if k < 3 { "cy" } else { "en" }), overdue: Set())
     }
   }
 
