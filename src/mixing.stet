@@ -1,7 +1,7 @@
 // Chooses how many mixed rooms there are, and who goes to each. These are only preferences, and
 // it's coverage.repair that then sees to every room's having every part.
-import ./device { Device, DeviceId, Part, Room }
-import ./rules { has_enough_experts }
+import ./device { Device, DeviceId, Overdue, Part, Room }
+import ./rules { avoids_silence, has_enough_experts, is_surely_occupied }
 
 // There are never more rooms than any part has experts, unless it has none at all.
 pub fn room_count(devices: [Device], part_count: Int) -> Int {
@@ -106,22 +106,31 @@ fn rooms_by_language(speakers: Map<Text, Int>, room_count: Int) -> List<Makeup> 
   rooms
 }
 
-// Chooses among the rooms that have someone in them. An expert goes to one that lacks their part.
-pub fn room_for_latecomer(devices: [Device], id: DeviceId) -> Room? {
+// Chooses among the rooms that have someone in them, and passes over those that have fallen silent
+// unless all have. An expert goes to one that lacks their part.
+pub fn room_for_latecomer(devices: [Device], overdue: Overdue, id: DeviceId) -> Room? {
   claim if result is some(room) {
-    any it in devices { it.room == room }
+    avoids_silence(devices, overdue, room) and any it in devices { it.room == room }
   }
 
-  var rooms = Map<Room, Makeup>()
-  for it in devices {
+  var rooms = Map<Room, Makeup>(), heard = Set<Room>()
+  for other, it in devices {
     invariant every room, _ in rooms {
-      any other in devices { other.room == room }
+      any mate in devices { mate.room == room }
     }
 
-    if it.is_online and it.room is some(room) { rooms.get_or_insert(room, Makeup {}).add(it) }
+    invariant every room: Room {
+      heard.has(room) == is_surely_occupied(devices[..other], overdue, room)
+    }
+
+    if it.is_online and it.room is some(room) {
+      rooms.get_or_insert(room, Makeup {}).add(it)
+      if not overdue.has(other) { heard.add(room) }
+    }
   }
 
   rooms.entry_list()
+    .filter(room => heard.is_empty() or heard.has(room.key))
     .min_by(
       room => (room.value.experts_like(devices[id]) > 0, room.value.rank_for(devices[id]))
     )?.key

@@ -108,21 +108,21 @@ pub fn Seating.reconnect(edit self, id: DeviceId, overdue: Overdue) {
 
   claim (@devices[id].room is none) == (@phase is :lobby)
 
-  if @devices[id].room is none { @seat_latecomer(id) }
+  if @devices[id].room is none { @seat_latecomer(id, overdue) }
   @devices[id].is_online = true
 }
 
-fn Seating.seat_latecomer(edit self, id: DeviceId) {
+fn Seating.seat_latecomer(edit self, id: DeviceId, overdue: Overdue) {
   proved require 0 <= id < @devices.size and @devices[id].room is none
 
   match @phase {
     :lobby => {}
     :study => {
       part = study.part_for_latecomer(@devices, @part_count, @devices[id].group.language)
-      @send_to_study(id, part, overdue: Set())
+      @send_to_study(id, part, overdue)
     }
     :mixed => {
-      room = mixing.room_for_latecomer(@devices, id) else @new_room()
+      room = mixing.room_for_latecomer(@devices, overdue, id) else @new_room()
       @devices[id].room = room
     }
   }

@@ -140,6 +140,15 @@ test "an expert who missed the mix goes to a room that lacks their part" {
   expect seating.gaps().is_empty()
 }
 
+test "a latecomer passes over a room where everyone is overdue, unless every room is like that" {
+  var seating = mixed_seating(2, classes([(:oak, :en, 5)]))
+  expect seating.devices.filter_map(it => it.room) == [3, 4, 4, 3, 3]
+
+  (late, room) = each((Set.of([1]), 4), (Set.of([1, 2]), 3), (Set.of([0, 1, 2, 3, 4]), 4))
+  id = seating.join(group("oak"), overdue: late)
+  expect seating.devices[id].room == room
+}
+
 test "a part that loses all its students gets one from the part with most, but never an expert" {
   var seating = seating_of(3, classes([(:oak, :en, 7)]))
   seating.start_study()
