@@ -108,6 +108,12 @@ test "mixed rooms keep to a language when they can, and mix the schools" {
   }
 }
 
+test "two languages that each cover every part aren't split up to make one more room" {
+  seating = mixed_seating(2, classes([(:oak, :en, 3), (:oak, :cy, 3)]))
+  expect rooms_of(seating.devices).map(room => room.map(it => "{it.group.language}").join(" "))
+    == ["en en en", "cy cy cy"]
+}
+
 test "speakers who are too few for a room of their own share one that covers every part" {
   seating = mixed_seating(4, classes([(:oak, :pl, 2), (:oak, :en, 12)]))
   expect seating.gaps().is_empty()
