@@ -114,6 +114,27 @@ test "two languages that each cover every part aren't split up to make one more 
     == ["en en en", "cy cy cy"]
 }
 
+type ClassSize = Int where 0 <= it <= 12
+type Classes = List<(School, Language, ClassSize)> where it.size <= 6
+
+fn covers_every_part_in(devices: [Device], language: Str, part_count: Int) -> Bool {
+  speakers = devices.filter(it => it.group.language == language)
+  Set.of(speakers.filter_map(it => it.part())).size == part_count
+}
+
+test "when all are ready, a mix teaches everyone in their own language if it covers every part" (
+  part_count: PartCount,
+  sizes: Classes,
+) {
+  seating = mixed_seating(part_count, classes(sizes.map(it => (it.0, it.1, Int(it.2)))))
+  for room in rooms_of(seating.devices) {
+    for it in room {
+      expect covers_every_part_in(room, it.group.language, part_count)
+        == covers_every_part_in(seating.devices, it.group.language, part_count)
+    }
+  }
+}
+
 test "speakers who are too few for a room of their own share one that covers every part" {
   seating = mixed_seating(4, classes([(:oak, :pl, 2), (:oak, :en, 12)]))
   expect seating.gaps().is_empty()
