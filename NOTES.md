@@ -22,7 +22,7 @@ These go by the devices that the relay believes are connected. A power cut takes
 - A device has one language, and all its pupils study the same part. The relay chooses the parts, evenly within each language and school.
 - A study room starts with up to 5 devices, and latecomers may fill it to 8. A device studies alone if nobody else has its part and language.
 - A device that isn't ready by the mix, or joins after it, is a listener for the rest of the lesson.
-- A mix makes as many rooms as the scarcest part has experts, or as few as half that, so as to keep enough spares to make up for any one school. So if very few are ready, the rooms are very large. It never makes so many that they average fewer devices than there are parts. A part that nobody connected can teach doesn't stop a mix, and is reported as lacking.
+- A mix makes as many rooms as the scarcest part has experts, or as few as half that, so as to keep enough spares to make up for any one school, and to split up no language whose own experts cover every part. So if very few are ready, the rooms are very large. It never makes so many that they average fewer devices than there are parts. A part that nobody connected can teach doesn't stop a mix, and is reported as lacking.
 - A repair runs once nobody has come or gone for 15 s, and within about a minute in any case. While a device has missed its PING, it's tried again every second, during study or while a gap is left. The teacher is told of a gap as soon as it's known.
 - Spares go first to rooms that speak their language, and among those to the rooms that lack least. The spare with the fewest pupils moves.
 - During study, a repair switches a student to a part that nobody is left on, if their own part has someone else, and moves a student who is alone to another room on their part and language, if one has space. It never moves an expert. A device that has been silent for 12 s isn't moved either, and doesn't count as that someone else, or as company.

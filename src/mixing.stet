@@ -19,9 +19,42 @@ pub fn room_count(devices: [Device], part_count: Int) -> Int {
     after_power_cut = min(after_power_cut, fewest_survivors(devices, part, experts))
   }
 
-  // A repair can only move spare experts. So keep enough to make up for any one school, as long as
-  // that no more than doubles the size of the rooms.
-  max(after_power_cut, scarcest.ceil_div(2))
+  // A repair can only move spare experts. So keep enough to make up for any one school, and split
+  // up no language to make more rooms, as long as that no more than doubles the size of the rooms.
+  max(min(after_power_cut, rooms_within_languages(devices)), scarcest.ceil_div(2))
+}
+
+// How many rooms there can be, if each language that covers every part keeps to itself.
+fn rooms_within_languages(devices: [Device]) -> Int {
+  limits = room_limits(devices)
+  others = devices.filter(it => not limits.has(it.group.language))
+  limits.values().sum() + rooms_covered(others, taught_parts(devices))
+}
+
+// For each language whose own experts cover every part, how many rooms they can cover.
+fn room_limits(devices: [Device]) -> Map<Text, Int> {
+  parts = taught_parts(devices)
+  var limits = Map<Text, Int>()
+  for language, speakers in devices.group_by(it => it.group.language) {
+    count = rooms_covered(speakers, parts)
+    if count > 0 { limits[language] = count }
+  }
+
+  limits
+}
+
+fn taught_parts(devices: [Device]) -> List<Part> {
+  var parts = Set<Part>()
+  for it in devices {
+    if it.is_online and it.role is :expert(part) { parts.add(part) }
+  }
+
+  parts.keys()
+}
+
+// How many rooms these devices could give an expert on each of the parts.
+fn rooms_covered(devices: [Device], parts: [Part]) -> Int {
+  parts.map(part => devices.count(it => it.teaches(part))).min() else devices.size
 }
 
 // How many of a part's experts are left if the school with most of them goes. No reserve would help
@@ -78,7 +111,8 @@ pub fn plan(devices: [Device], room_count: Int) -> List<Int> {
     (-speakers[it.group.language], it.role is not :expert(_), it.part() else 0)
   })
 
-  var rooms = rooms_by_language(speakers, room_count), chosen = List.filled(devices.size, 0)
+  var rooms = rooms_by_language(speakers, room_limits(devices), room_count)
+  var chosen = List.filled(devices.size, 0)
   for id in order {
     best = rooms.find_min_by(room => room.rank_for(devices[id])) else panic("there is a room")
     rooms[best].add(devices[id])
@@ -88,17 +122,24 @@ pub fn plan(devices: [Device], room_count: Int) -> List<Int> {
   chosen
 }
 
-// Returns empty rooms, shared among the languages in proportion to their speakers.
-fn rooms_by_language(speakers: Map<Text, Int>, room_count: Int) -> List<Makeup> {
+// Returns empty rooms, shared among the languages in proportion to their speakers. One that has a
+// limit only goes over it if every language has reached its own.
+fn rooms_by_language(
+  speakers: Map<Text, Int>,
+  limits: Map<Text, Int>,
+  room_count: Int,
+) -> List<Makeup> {
   claim result.size == room_count
 
   languages = speakers.entry_list()
   var rooms = List.filled(room_count, Makeup {}), shares = List.filled(languages.size, 0)
   for edit room in rooms {
-    next = List
-        .filled_by(languages.size, i => F64(languages[i].value) / F64(shares[i] + 1))
-        .find_max_by(size => size)
-      else break
+    ranks = List.filled_by(languages.size, i => {
+      is_full = limits.get(languages[i].key) is some(limit) and shares[i] >= limit
+      (not is_full, F64(languages[i].value) / F64(shares[i] + 1))
+    })
+
+    next = ranks.find_max_by(rank => rank) else break
     shares[next] += 1
     room.languages.add(languages[next].key)
   }
