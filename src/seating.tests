@@ -54,6 +54,13 @@ test "a large class is split into even rooms of up to five, which latecomers fil
   expect_one_part_and_language_in_each_room(seating)
 }
 
+test "two schools that arrive together after study has begun each get both parts" {
+  var seating = Seating(2)
+  seating.start_study()
+  for school in ["oak", "elm", "oak", "elm"] { _ = seating.join(group(school), overdue: Set()) }
+  expect seating.devices.filter_map(it => it.part()) == [0, 1, 1, 0]
+}
+
 test "a device that was away when study began gets a part when it's back" {
   var seating = seating_of(2, [(:oak, :en), (:elm, :cy)])
   seating.disconnect(1)
