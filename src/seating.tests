@@ -44,6 +44,25 @@ test "study rooms go by part and language, and the parts are shared evenly" (
   }
 }
 
+test "whenever they join, a school's speakers of a language share the parts evenly" (
+  part_count: PartCount,
+  early: List<(School, Language)>,
+  late: List<(School, Language)>,
+) {
+  var seating = seating_of(part_count, early)
+  seating.start_study()
+  for (school, language) in late {
+    _ = seating.join(group(school.name, language: language.name), overdue: Set())
+    speakers = seating.devices.filter(it => it.group.language == language.name)
+    expect is_shared_evenly(speakers.filter(it => it.group.school == school.name), part_count)
+
+    // No part is doubled while another has nobody, in the language or in the whole lesson.
+    for devices in [speakers, seating.devices] {
+      expect Set.of(devices.filter_map(it => it.part())).size == min(devices.size, part_count)
+    }
+  }
+}
+
 test "a large class is split into even rooms of up to five, which latecomers fill to eight" {
   var seating = seating_of(2, List.filled(22, (School.oak, Language.en)))
   seating.start_study()
