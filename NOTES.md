@@ -19,7 +19,7 @@ These go by the devices that the relay believes are connected. A power cut takes
 7. Whoever enters a room gets its conversation so far, in order and once, and nobody hears a room that they aren't in.
 
 ## Other rules
-- A device has one language, and all its pupils study the same part. The relay chooses the parts, evenly within each language and school.
+- A device has one language, and all its pupils study the same part. The relay shares the parts evenly among each school's speakers of a language. They're even across the whole language too when study begins, though latecomers can tip that a little.
 - A study room starts with up to 5 devices, and latecomers may fill it to 8. A device studies alone if nobody else has its part and language.
 - A device that isn't ready by the mix, or joins after it, is a listener for the rest of the lesson.
 - A mix makes as many rooms as the scarcest part has experts, or as few as half that, so as to keep enough spares to make up for any one school, and to split up no language whose own experts cover every part. So if very few are ready, the rooms are very large. It never makes so many that they average fewer devices than there are parts. A part that nobody connected can teach doesn't stop a mix, and is reported as lacking.

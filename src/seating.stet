@@ -118,7 +118,7 @@ fn Seating.seat_latecomer(edit self, id: DeviceId, overdue: Overdue) {
   match @phase {
     :lobby => {}
     :study => {
-      part = study.part_for_latecomer(@devices, @part_count, @devices[id].group.language)
+      part = study.part_for_latecomer(@devices, @part_count, @devices[id].group)
       @send_to_study(id, part, overdue)
     }
     :mixed => {

@@ -1,5 +1,5 @@
 // Chooses who studies which part, and in which room. A study room has one part and one language.
-import ./device { Device, DeviceId, Overdue, Part, Room }
+import ./device { Device, DeviceId, Group, Overdue, Part, Room }
 import ./rules { is_surely_occupied, part_of }
 
 // In devices. Latecomers may fill a room beyond its starting size, so as not to study alone.
@@ -87,12 +87,14 @@ pub fn plan(devices: [Device], part_count: Int, first_room: Room) -> List<Placem
   placements
 }
 
-// A latecomer studies a part that nobody is on, or else the one that their language has least of.
-pub fn part_for_latecomer(devices: [Device], part_count: Int, language: Str) -> Part {
+// A latecomer studies a part that nobody is on, or else the one that their language has least of,
+// first in their own school and then in all.
+pub fn part_for_latecomer(devices: [Device], part_count: Int, group: Group) -> Part {
   List.filled_by(part_count, part => part).min_by(part => {
     total = head_count(devices, part)
-    speakers = devices.count(it => is_classmate(it, part, language))
-    (total > 0, speakers, total)
+    speakers = devices.filter(it => is_classmate(it, part, group.language))
+    schoolmates = speakers.count(it => it.group.school == group.school)
+    (total > 0, schoolmates, speakers.size, total)
   }) else panic("a lesson has parts")
 }
 
