@@ -11,6 +11,7 @@ import subprocess
 import time
 
 SCHOOLS, DEVICES, PUPILS, PARTS = 20, 100, 8, 16
+RELAY_FILES = 4096  # This is Linux's own default for `ulimit -Hn`.
 TOKEN = "0123456789abcdef0123456789abcdef"
 PORT = int(os.environ["PORT"])
 parts = [f"part{n}".ljust(64, "-") for n in range(PARTS)]
@@ -152,6 +153,7 @@ def main():
         [os.environ["PROGRAM"], "--listen", f"127.0.0.1:{PORT}"],
         env={**os.environ, "TEACHERS": f"kim:{TOKEN}"},
         stdout=subprocess.PIPE,
+        preexec_fn=lambda: resource.setrlimit(resource.RLIMIT_NOFILE, (1024, RELAY_FILES)),
     )
     try:
         assert server.stdout.readline().startswith(b"listening")
