@@ -23,6 +23,10 @@ pub type State {
   last_heard: Table<(Int, DeviceId), MonotonicTime> = Table(),  // The Int is a lesson's serial.
   last_serial: Int = 0,
 }
+  // **Kept.** Between a lesson's opening and its end, only saying changes its conversations.
+  claim every method except [visit_tables, open, end, say] {
+    identical(@conversations, old @conversations)
+  }
 
 // One connection's hold on a device.
 pub data Session { serial: Int, teacher: Text, lesson_serial: Int, device: DeviceId, key: Text }
@@ -104,6 +108,12 @@ fn new_secret() -> Text { codec.hex(Random.bytes(16)) }
 // ## For teachers
 
 pub fn State.open(edit self, edit tx: Tx, teacher: Str, parts: [Name]) {
+  // It can't wipe the conversations of a lesson that's on.
+  claim every other: Text {
+    not (old @lessons).has(other)
+      or identical(@conversations.get(other), (old @conversations).get(other))
+  }
+
   if @lessons.has(teacher) { fail Refusal.lesson_open }
   serial = @new_serial()
   @lessons.put(teacher, Lesson(serial, parts))
@@ -129,6 +139,10 @@ pub fn State.mix(edit self, edit tx: Tx, teacher: Str, is_forced: Bool) {
 }
 
 pub fn State.end(edit self, edit tx: Tx, teacher: Str) {
+  claim every other: Text {
+    other == teacher or identical(@conversations.get(other), (old @conversations).get(other))
+  }
+
   lesson = @lessons.get(teacher) else fail Refusal.no_lesson
   for id in 0..lesson.seating.devices.size {
     tx.wake_all(device_news(teacher, id))
