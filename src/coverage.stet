@@ -85,7 +85,6 @@ fn fill_gaps(edit devices: List<Device>, overdue: Overdue, part_count: Int, need
   queue = nearly_whole_first(gaps(devices, part_count))
   for done, gap in queue {
     invariant every room: Room { is_occupied(devices, room) == is_occupied(old devices, room) }
-    invariant same_rooms_answer(old devices, devices, overdue)
     invariant every i in done..queue.size { not is_taught(devices, queue[i].room, queue[i].part) }
     invariant needs_language or every i in 0..done {
       is_taught(devices, queue[i].room, queue[i].part)

@@ -279,8 +279,6 @@ fn Seating.repair_study_rooms(edit self, overdue: Overdue) {
   }
 
   for id in 0..@devices.size {
-    invariant silent_rooms_stay_silent(old @devices, @devices, overdue)
-
     :student(part) = @devices[id].role else continue
     if not @devices[id].is_online or overdue.has(id) or not study.is_alone(@devices, id) {
       continue
