@@ -79,7 +79,7 @@ fn fill_gaps(edit devices: List<Device>, overdue: Overdue, part_count: Int, need
   claim keeps_live_experts(old devices, devices, overdue)
   claim moves_fill_gaps(old devices, devices, part_count)
   claim strands_nobody(old devices, devices, overdue)
-  claim same_rooms_answer(old devices, devices, overdue)
+  claim same_rooms_heard_from(old devices, devices, overdue)
   claim needs_language or wastes_no_spare(devices, overdue, part_count)
 
   queue = nearly_whole_first(gaps(devices, part_count))
@@ -98,7 +98,7 @@ fn fill_gaps(edit devices: List<Device>, overdue: Overdue, part_count: Int, need
   }
 }
 
-spec fn same_rooms_answer(before: [Device], after: [Device], overdue: Overdue) -> Bool {
+spec fn same_rooms_heard_from(before: [Device], after: [Device], overdue: Overdue) -> Bool {
   every room: Room {
     is_surely_occupied(after, overdue, room) == is_surely_occupied(before, overdue, room)
   }
@@ -114,7 +114,7 @@ fn move_spare(edit devices: List<Device>, overdue: Overdue, id: DeviceId, gap: G
   }
 
   claim keeps_live_experts(old devices, devices, overdue)
-  claim same_rooms_answer(old devices, devices, overdue)
+  claim same_rooms_heard_from(old devices, devices, overdue)
   claim every room: Room { is_occupied(devices, room) == is_occupied(old devices, room) }
   claim every room: Room {
     every part: Part {
