@@ -73,10 +73,10 @@ It's lines of UTF-8 over TCP. Each command gets one reply, in order: `OK …`, `
 
 A role is `listener`, `student:part` or `expert:part`. Before the relay hangs up, it may send `BYE` with `ended`, `replaced`, `silent`, `too_long`, `full` or `shutdown`.
 
-A line may have 2,048 bytes, and a name 64, with no space, comma or colon. A lesson may have 16 parts and 20 schools, a school 100 devices, and a device 8 pupils. Each device may say 128 KB in a lesson, counting 64 bytes extra for each message. [NOTES.md](NOTES.md) says how rooms are chosen, and when they're repaired.
+A client's line may have 2,048 bytes, and a name 64, with no space, comma or colon. The relay's own lines can be longer. A lesson may have 16 parts and 20 schools, a school 100 devices, and a device 8 pupils. Each device may say 128 KB in a lesson, counting 64 bytes extra for each message. [NOTES.md](NOTES.md) says how rooms are chosen, and when they're repaired.
 
 ## What's proved
-"Connected" means that the relay believes so, and a power cut takes up to 30 s to show. The proofs cover calls that return, and stop at the text that a connection is given to send.
+"Connected" means that the relay believes so, and a power cut takes up to 30 s to show. A connected device is "overdue" once it has been silent for 12 s, and finding those is only tested. The proofs cover calls that return, and stop at the text that a connection is given to send.
 
 **Seats** ([src/seating.stet](src/seating.stet), which alone can move a device or change its role)
 - A device's pupils never change, and rooms are given only to whole devices.
@@ -85,9 +85,10 @@ A line may have 2,048 bytes, and a name 64, with no space, comma or colon. A les
 - A device becomes an expert only by declaring itself ready, in a study room, on that room's part.
 - Only a mix or a repair takes a device out of its room. Joining, leaving, coming back and getting ready change no other device.
 - A device that had a room comes back to it with the same role, unless there has been a mix since.
-- After a mix, each room with someone connected has an expert on every part that anyone connected can teach.
-- A repair never takes a room's only expert on a part, even if some or all of the overdue devices have lost power. Finding those, which have been silent for 12 s, is only tested. A device that lost power more recently can still be counted on ([NOTES.md](NOTES.md)).
-- In mixed rooms, a repair moves only an expert who fills a gap that nobody else fills, and never to a room where everyone is overdue. It leaves no other room with a gap while some room has two experts on that part who are connected and not overdue.
+- Straight after a mix, each room with someone connected has an expert on every part that anyone connected can teach.
+- A repair never takes a room's only expert on a part, even if some or all of the overdue devices have lost power. Nor does it take the last device off a part during study. A device that lost power too recently to be overdue can still be counted on ([NOTES.md](NOTES.md)).
+- A repair never moves an overdue device, and sends nobody to a room where everyone is overdue. A latecomer is only put in such a room if nobody in any room has been heard from.
+- In mixed rooms, a repair moves only an expert who fills a gap that nobody else fills. It only leaves a gap if everyone in that room is overdue, or no room has two experts on the part who are connected and not overdue.
 
 **The teacher's report** ([src/teacher_news.stet](src/teacher_news.stet))
 - The GAPS line has exactly the parts that occupied mixed rooms lack, and names each such room once, in order.
@@ -107,8 +108,8 @@ A line may have 2,048 bytes, and a name 64, with no space, comma or colon. A les
 - The wording of the lines other than GAPS, PAST and SAID, and that they say what the seating holds.
 - That each command is parsed and reaches the right rule, that a valid one is accepted, and that a device's new connection replaces its old one.
 - Noticing that a device is overdue or has lost power, and when a repair runs.
-- That the parts are shared evenly, and that study rooms are repaired.
-- The preferences in a mix: language, mixing the schools, and keeping spares.
+- That the parts are shared evenly, and that a repair restaffs an empty part and finds a lone student company.
+- The preferences in a mix: how many rooms, keeping to a language, mixing the schools, and keeping spares.
 - The limits, and that no pupil joins on two devices.
 
 src/main.tests runs the real server on a simulated network. That includes random lessons, in which each client's lines are checked against the others' after every step. test/largest_lesson.py takes 2,000 real connections through a lesson and the loss of a school, which takes up to about 470 MB. No test loses real packets.
