@@ -615,18 +615,6 @@ test "a switch that was held up by a late student goes ahead as soon as they're 
   })
 }
 
-test "a student who is away doesn't hold up the mix" {
-  with_server(() => {
-    start_small_study()
-    expect send("ann bo", "READY roots").has("OK") and send("cy", "READY leaves").has("OK")
-    expect send("kim", "MIX").last() == "ERR not_ready"
-
-    close("di")
-    _ = receive("kim")
-    expect send("kim", "MIX").last() == "GAPS none"
-  })
-}
-
 test "a device that falls behind for a while in a busy room stays connected" {
   with_server(() => {
     start_small_study()
@@ -649,6 +637,111 @@ test "a device that loses power in a busy room is missed after 30 seconds too" {
     expect receive("kim").is_empty()
     _ = keep_alive(["ann bo", "cy"], 10)
     expect receive("kim") == ["DEVICE 3 oak di en student:roots 1 away"]
+  })
+}
+
+// ## What holds up a plain MIX
+
+// These devices join from one school, in order. Returns their keys.
+fn join_lesson(names: [Text]) -> ignorable Map<Text, Text> {
+  open_lesson("kim")
+  oak = link("kim", "oak")
+  Map.of(names, name => (name, join(oak, name)))
+}
+
+// Each device says that it's ready on the part that it has just been given.
+fn get_ready(names: [Text]) {
+  for name in names {
+    ["ROOM", _, "study", part] = receive(name)[0].words().list()[..] else panic("it has no part")
+    expect send(name, "READY {part}").has("OK")
+  }
+}
+
+// Returns the reply and the news that follows it, without any earlier news.
+fn send_as_teacher(line: Str) -> List<Text> {
+  _ = receive("kim")
+  send("kim", line)
+}
+
+// Ann and Bo are ready, and Cy hangs up while studying roots in room 1. Returns Cy's key.
+fn lose_a_student() -> ignorable Text {
+  keys = join_lesson(["ann", "bo", "cy"])
+  expect send("kim", "STUDY").has("OK")
+  get_ready(["ann", "bo"])
+  close("cy")
+  keys["cy"]
+}
+
+test "a student who is away holds up the mix, and still has their part when they're back" {
+  with_server(() => {
+    key = lose_a_student()
+    expect send_as_teacher("MIX") == ["ERR student_away"]
+    expect send("again", "TEACH kim-0123456789abcdef")[1] == "LESSON study roots,leaves"
+
+    expect send("cy", "RESUME {key}")[1] == "ROOM 1 study roots"
+    expect receive("kim") == ["DEVICE 3 oak cy en student:roots 1 online"]
+    expect send_as_teacher("MIX") == ["ERR not_ready"]
+    expect send("cy", "READY roots").has("OK")
+    expect send_as_teacher("MIX")[0] == "OK"
+  })
+}
+
+test "the teacher can insist on mixing without a student who is away, who then holds nothing up" {
+  with_server(() => {
+    lose_a_student()
+    expect send_as_teacher("MIX") == ["ERR student_away"]
+    mixed = send_as_teacher("MIX anyway")
+    expect mixed[0] == "OK" and mixed.has("DEVICE 3 oak cy en listener - away")
+    expect send_as_teacher("MIX")[0] == "OK"
+  })
+}
+
+test "a student who loses power holds up the mix both before and after they're missed" {
+  with_server(() => {
+    join_lesson(["ann", "bo", "cy"])
+    expect send("kim", "STUDY").has("OK")
+    get_ready(["ann", "bo"])
+    for refusal in ["not_ready", "not_ready", "student_away", "student_away", "student_away"] {
+      _ = keep_alive(["ann", "bo"], 10)
+      expect send_as_teacher("MIX") == ["ERR {refusal}"]
+    }
+  })
+}
+
+test "a refusal names those who aren't ready, and then those who are away, before a silent expert" {
+  with_server(() => {
+    join_lesson(["ann", "bo", "cy", "di"])
+    expect send("kim", "STUDY").has("OK")
+    get_ready(["ann", "bo"])
+    close("cy")
+    wait(3s)
+    _ = keep_alive(["ann", "di"], 10)
+    expect send_as_teacher("MIX") == ["ERR not_ready"]
+
+    expect send("di", "READY leaves").has("OK")
+    expect send_as_teacher("MIX") == ["ERR student_away"]
+  })
+}
+
+test "a MIX that crosses with a student's READY and hanging up never costs them their part" {
+  with_server(() => {
+    join_lesson(["ann", "bo", "cy"])
+    expect send("kim", "STUDY").has("OK")
+    get_ready(["ann", "bo"])
+    _ = receive("kim")
+    is_ready = each(false, true)
+    (_, lines) = simulate(
+      only: [],
+      () => tasks.all(
+        () => {
+          if is_ready { expect send("cy", "READY roots").has("OK") }
+          close("cy")
+        },
+        () => send("kim", "MIX") + receive("kim"),
+      ),
+    )
+    expect not lines.any(line => line.contains("listener"))
+    expect is_ready or not lines.has("OK")
   })
 }
 
