@@ -12,7 +12,8 @@ import ./conversations { Conversations }
 import ./device_news { Told }
 import ./lesson { Lesson }
 import ./repairs
-import ./state { Shared }
+import ./seating { Seating }
+import ./state { Shared, State }
 import ./talk
 import ./teacher_talk
 
@@ -21,6 +22,9 @@ claim never uses Conversations.get except [Told.catch_up]
 
 // Only a teacher's command can look up a device's key.
 claim never uses Lesson.key_of except [teacher_talk.run]
+
+// There's no way to mix the rooms that skips the checks on a plain MIX.
+claim never uses Seating.mix except [State.mix]
 
 data Options is cli.Cli {
   listen: net.Address,  // where teachers and pupils connect

@@ -167,6 +167,11 @@ pub spec fn same_presence(before: [Device], after: [Device]) -> Bool {
     and every id in 0..before.size { after[id].is_online == before[id].is_online }
 }
 
+// Whoever was studying a part, or had finished it, is still on that part.
+pub spec fn keeps_parts(before: [Device], after: [Device]) -> Bool {
+  after.size == before.size and every id, it in before { part_of(after[id]) == part_of(it) }
+}
+
 // Whoever has a room is still in it, with the same role.
 pub spec fn keeps_seats(before: [Device], after: [Device]) -> Bool {
   before.size <= after.size and every id, it in before {

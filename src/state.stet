@@ -9,7 +9,7 @@ import ./lesson { Lesson }
 import ./names { Name }
 import ./refusal { Refusal }
 import ./repair_timer
-import ./rules { only_device_differs }
+import ./rules { keeps_parts, only_device_differs }
 
 const news = tasks.Notify.new()
 
@@ -135,6 +135,13 @@ pub fn State.start_study(edit self, edit tx: Tx, teacher: Str) {
 }
 
 pub fn State.mix(edit self, edit tx: Tx, teacher: Str, is_forced: Bool) {
+  // **Mixing.** Unless the teacher insists, nobody loses their part, whether they're here or away.
+  claim if succeeds and not is_forced {
+    (old @lessons).get(teacher) is some(before)
+      and @lessons.get(teacher) is some(after)
+      and keeps_parts(before.seating.devices, after.seating.devices)
+  }
+
   @edit_lesson(edit tx, teacher, lesson => lesson.mix(is_forced))
 }
 
