@@ -3,7 +3,6 @@
 ## Open questions
 - **How sure must a repair be that the expert who stays has power?** SPEC.md says that it never takes a room's only expert, but a power cut shows only as silence. A repair counts on an expert only if their device has been heard from in the last 12 s, and it normally waits 15 s after a loss, so it isn't fooled by a device that went at the same time. One that loses power in the last 12 s before a repair can still be counted on. The room then lacks the part, as if the power had failed just after the move, and the teacher is told. Asking the device first would shorten that time, but needs a new line in the protocol.
 - **Must a mixed room share a language?** SPEC.md asks that only of study rooms. Here a mix tries to teach everyone in their own language, if its experts cover every part. A small language may still share a room with a larger one, with its own experts. Covering every part comes first, so an expert may be sent to a room that speaks another language, and the teacher is told of no gap there.
-- **Should a mix wait for a school that has lost power?** It doesn't. Students who are away don't hold up a plain `MIX`, and come back as listeners for good. A mix also counts on devices that have fallen silent but aren't yet missed, so gaps can show up to 30 s later. It could be refused in both cases, unless the teacher says `MIX anyway`.
 - **Should a teacher be able to remove a device?** They can't. So a pupil with the school's code can take a classmate's name, or one that looks the same, or use up the school's 100 places, and the only cure is a new lesson. It would need a new command.
 - **What counts as having studied a part?** Being put in a study room isn't enough, since the power may fail a second later. The pupils have to say, from that room, that they're ready to teach its part. They're believed, even if they say so at once.
 - **May a repair merge two rooms?** That would take the only experts of the room that closes, so it doesn't. Where there's no spare expert the gap stays, the teacher is told, and may mix again. Until then, a pupil whose whole room has gone stays there alone.
@@ -19,11 +18,13 @@ These go by the devices that the relay believes are connected. A power cut takes
 5. A repair fills every gap that a spare expert can fill, and moves nobody else out of a mixed room. An expert is spare if their room has another on that part, and both have been heard from in the last 12 s. A room where nobody has been heard from in that time gets no spare until someone is.
 6. The teacher is told exactly which rooms lack which parts.
 7. Whoever enters a room gets its conversation so far, in order and once, and nobody hears a room that they aren't in.
+8. No pupil loses the part that they were studying to a mix, unless the teacher said `anyway`. That includes those who are away.
+9. `MIX anyway` always works once study has begun.
 
 ## Other rules
 - A device has one language, and all its pupils study the same part. The relay shares the parts evenly among each school's speakers of a language. They're even across the whole language too when study begins, though latecomers can tip that a little. A school with very few speakers of each language may still get mostly one part.
 - A study room starts with up to 5 devices, and latecomers may fill it to 8. A device studies alone if nobody else has its part and language.
-- A device that isn't ready by the mix, or joins after it, is a listener for the rest of the lesson.
+- A device that isn't ready at a `MIX anyway`, has no part when the rooms are mixed, or joins after that, is a listener for the rest of the lesson.
 - A mix makes as many rooms as the scarcest part has experts, or as few as half that, so as to keep enough spares to make up for any one school, and to split up no language whose own experts cover every part. So if very few are ready, the rooms are very large. It never makes so many that they average fewer devices than there are parts. A part that nobody connected can teach doesn't stop a mix, and is reported as lacking.
 - A repair runs once nobody has come or gone for 15 s, and within about a minute in any case. While a device has missed its PING, it's tried again every second, during study or while a gap is left. The teacher is told of a gap as soon as it's known.
 - Spares go first to rooms that speak their language, and among those to the rooms that lack least. The spare with the fewest pupils moves.

@@ -44,8 +44,8 @@ It's lines of UTF-8 over TCP. Each command gets one reply, in order: `OK …`, `
 | `OPEN part part…` | Opens a lesson. A teacher has one at a time |
 | `LINK school` | Replies `OK code`, for that school's pupils to join with |
 | `STUDY` | Shares out the parts, and forms the study rooms |
-| `MIX` | Forms mixed rooms, or new ones. It's refused while anyone connected isn't ready |
-| `MIX anyway` | The same, and whoever isn't ready becomes a listener |
+| `MIX` | Forms mixed rooms, or new ones. It [may be refused](#when-a-mix-is-refused) |
+| `MIX anyway` | The same, whatever holds up a plain `MIX`. Whoever isn't ready becomes a listener for good, even if they're away |
 | `KEY device` | Replies `OK key`, for a device that has lost its own |
 | `END` | Ends the lesson, and forgets it |
 | `PING` | Optional for a teacher |
@@ -74,6 +74,16 @@ It's lines of UTF-8 over TCP. Each command gets one reply, in order: `OK …`, `
 A role is `listener`, `student:part` or `expert:part`. Before the relay hangs up, it may send `BYE` with `ended`, `replaced`, `silent`, `too_long`, `full` or `shutdown`.
 
 A client's line may have 2,048 bytes, and a name 64, with no space, comma or colon. The relay's own lines can be longer. A lesson may have 16 parts and 20 schools, a school 100 devices, and a device 8 pupils. Each device may say 128 KB in a lesson, counting 64 bytes extra for each message. [NOTES.md](NOTES.md) says how rooms are chosen, and when they're repaired.
+
+## When a MIX is refused
+A refused `MIX` changes nothing, so it's safe to try again. The reply gives the first of these reasons that applies.
+
+| Reply | Why | What to do |
+|-|-|-|
+| `ERR not_ready` | A connected device is still `student:part` | Wait for its pupils to send `READY`. If it has lost power, it shows as `away` within 30 s |
+| `ERR student_away` | A device that's `away` is still `student:part` | Find it in the DEVICE lines, and ask its school. Wait for it to come back and get ready (`KEY` replaces a lost key). If it won't be back, send `MIX anyway` |
+
+A device that's away as an expert, or that was never given a part, holds nothing up.
 
 ## What's proved
 "Connected" means that the relay believes so, and a power cut takes up to 30 s to show. A connected device is "overdue" once it has been silent for 12 s, and finding those is only tested. The proofs cover calls that return, and stop at the text that a connection is given to send.

@@ -1,5 +1,5 @@
 // One teacher's lesson: its parts, its schools, and who may join it.
-import ./device { DeviceId, Group, Overdue }
+import ./device { Device, DeviceId, Group, Overdue }
 import ./names { Name }
 import ./refusal { Refusal }
 import ./repair_timer { RepairTimer }
@@ -97,9 +97,13 @@ pub fn Lesson.declare_ready(edit self, id: DeviceId, part_name: Name) {
 
 // Whoever is still studying can never be an expert after this, so the teacher has to mean it.
 pub fn Lesson.mix(edit self, is_forced: Bool) {
-  is_early = @seating.devices.any(device => device.is_studying())
-  if is_early and not is_forced { fail Refusal.not_ready }
+  if not is_forced { check_ready_to_mix(@seating.devices) }
   @seating.mix()
+}
+
+fn check_ready_to_mix(devices: [Device]) {
+  if devices.any(it => it.is_studying()) { fail Refusal.not_ready }
+  if devices.any(it => not it.is_online and it.role is :student(_)) { fail Refusal.student_away }
 }
 
 pub fn Lesson.repair(edit self, overdue: Overdue) {
