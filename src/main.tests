@@ -745,6 +745,67 @@ test "a MIX that crosses with a student's READY and hanging up never costs them 
   })
 }
 
+// Four devices are ready. Cy, an expert on roots, then says nothing for 20 s.
+fn silence_an_expert() {
+  names: List<Text> = ["ann", "bo", "cy", "di"]
+  join_lesson(names)
+  expect send("kim", "STUDY").has("OK")
+  get_ready(names)
+  _ = keep_alive(["ann", "bo", "di"], 20)
+}
+
+// The numbers of the connected devices in each room that these lines mention, as in "3: 1 2".
+fn rooms_in(lines: [Text]) -> List<Text> {
+  var screen = TeacherScreen {}
+  for line in lines { screen.read(line) }
+  screen.rooms().map(room => {
+    numbers = screen.members("{room}").map(row => "{row.who.cut(' ').0}")
+    "{room}: {numbers.join(" ")}"
+  })
+}
+
+test "a silent expert holds up the mix until they're heard from, or the teacher insists" {
+  with_server(() => {
+    silence_an_expert()
+    expect send_as_teacher("MIX") == ["ERR unheard"]
+
+    is_heard = each(true, false)
+    if is_heard { expect send("cy", "PING").has("PONG") }
+    mixed = send_as_teacher(if is_heard { "MIX" } else { "MIX anyway" })
+    expect mixed[0] == "OK" and mixed.last() == "GAPS none"
+    expect rooms_in(mixed) == ["3: 1 2", "4: 3 4"]
+  })
+}
+
+test "an expert who stays silent holds up the mix until they're missed, and is then left out" {
+  with_server(() => {
+    silence_an_expert()
+    expect send_as_teacher("MIX") == ["ERR unheard"]
+
+    _ = keep_alive(["ann", "bo", "di"], 10)
+    wait(1s)
+    mixed = send_as_teacher("MIX")
+    expect mixed[0] == "OK" and mixed.last() == "GAPS none"
+    expect rooms_in(mixed) == ["3: 1 2 4"]
+  })
+}
+
+test "12 seconds of an expert's silence hold up a later mix too, and a listener's silence doesn't" {
+  with_server(() => {
+    join_lesson(["ann", "bo", "cy"])
+    expect send("kim", "STUDY").has("OK")
+    get_ready(["ann", "bo"])
+    expect send_as_teacher("MIX anyway").has("DEVICE 3 oak cy en listener 3 online")
+
+    (silence, reply) = each((11_999ms, "OK"), (12s, "ERR unheard"))
+    wait(5s)
+    pinged_at = checkpoint().at
+    for name in ["ann", "bo"] { _ = send(name, "PING") }
+    wait(silence - Duration.from_ms(checkpoint().at - pinged_at))
+    expect send("kim", "MIX")[0] == reply
+  })
+}
+
 // ## Random lessons, judged only by what the clients are told
 
 const parts: List<Text> = ["roots", "leaves"]
