@@ -142,6 +142,16 @@ pub fn State.mix(edit self, edit tx: Tx, teacher: Str, is_forced: Bool) {
       and keeps_parts(before.seating.devices, after.seating.devices)
   }
 
+  // Nor do the new rooms count on an expert who has been silent for 12 s.
+  claim if succeeds and not is_forced {
+    @lessons.get(teacher) is some(after)
+      and any Clock.monotonic() returned now {
+        every id, it in after.seating.devices {
+          if it.is_online and it.role is :expert(_) { @was_heard_lately(after, id, now) }
+        }
+      }
+  }
+
   @edit_lesson(edit tx, teacher, lesson => lesson.mix(is_forced))
 }
 
@@ -335,4 +345,8 @@ fn State.overdue_in(self, lesson: Lesson, now: MonotonicTime) -> Overdue {
   }
 
   overdue
+}
+
+spec fn State.was_heard_lately(self, lesson: Lesson, id: DeviceId, now: MonotonicTime) -> Bool {
+  @last_heard.get((lesson.serial, id)) is some(heard_at) and now - heard_at < 12s
 }
