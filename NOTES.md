@@ -19,7 +19,8 @@ These go by the devices that the relay believes are connected. A power cut takes
 6. The teacher is told exactly which rooms lack which parts.
 7. Whoever enters a room gets its conversation so far, in order and once, and nobody hears a room that they aren't in.
 8. No pupil loses the part that they were studying to a mix, unless the teacher said `anyway`. That includes those who are away.
-9. `MIX anyway` always works once study has begun.
+9. A plain `MIX` never counts on an expert who has been silent for 12 s.
+10. `MIX anyway` always works once study has begun.
 
 ## Other rules
 - A device has one language, and all its pupils study the same part. The relay shares the parts evenly among each school's speakers of a language. They're even across the whole language too when study begins, though latecomers can tip that a little. A school with very few speakers of each language may still get mostly one part.

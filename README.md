@@ -61,7 +61,7 @@ It's lines of UTF-8 over TCP. Each command gets one reply, in order: `OK …`, `
 |-|-|
 | `SAY text` | Speaks to its room |
 | `READY part` | Its pupils have studied the part that they were given, and become its experts |
-| `PING` | **Send this every 10 s.** A repair doesn't count on a device that's been silent for 12 s, and after 30 s it's taken to have lost power |
+| `PING` | **Send this every 10 s.** A repair or a plain `MIX` doesn't count on a device that's been silent for 12 s, and after 30 s it's taken to have lost power |
 
 | A device is told | |
 |-|-|
@@ -82,8 +82,13 @@ A refused `MIX` changes nothing, so it's safe to try again. The reply gives the 
 |-|-|-|
 | `ERR not_ready` | A connected device is still `student:part` | Wait for its pupils to send `READY`. If it has lost power, it shows as `away` within 30 s |
 | `ERR student_away` | A device that's `away` is still `student:part` | Find it in the DEVICE lines, and ask its school. Wait for it to come back and get ready (`KEY` replaces a lost key). If it won't be back, send `MIX anyway` |
+| `ERR unheard` | A connected expert has been silent for 12 s, and may have lost power | Try again in a few seconds. It clears once each such device is heard from, or shows as `away`, which takes at most 18 s more |
 
-A device that's away as an expert, or that was never given a part, holds nothing up.
+These apply to a later mix too. A silent listener holds nothing up, and nor does a device that's away as an expert, or that was never given a part.
+
+`MIX anyway` overrides all three at once, so it counts on silent experts too. If gaps show soon afterwards, send a plain `MIX` for new rooms.
+
+**A power cut in the last 12 s can't be seen.** A plain `MIX` in that time still counts on the experts that it took, and the gaps are reported up to 30 s after the cut.
 
 ## What's proved
 "Connected" means that the relay believes so, and a power cut takes up to 30 s to show. A connected device is "overdue" once it has been silent for 12 s, and finding those is only tested. The proofs cover calls that return, and stop at the text that a connection is given to send.

@@ -11,7 +11,7 @@ test "news that takes many batches has every member, and then every message, onc
   // With just one expert, everyone is mixed into one room.
   lesson.start_study()
   lesson.declare_ready(0, lesson.parts[lesson.seating.devices[0].part() else panic("no part")])
-  lesson.mix(is_forced: true)
+  lesson.mix(is_forced: true, overdue: Set())
   room = lesson.seating.devices[0].room else panic("no room")
   for id in 0..100 {
     conversations.add(room, Message { speaker: id, text: "hello" })

@@ -95,15 +95,17 @@ pub fn Lesson.declare_ready(edit self, id: DeviceId, part_name: Name) {
   @seating.declare_ready(id, part)
 }
 
-// Whoever is still studying can never be an expert after this, so the teacher has to mean it.
-pub fn Lesson.mix(edit self, is_forced: Bool) {
-  if not is_forced { check_ready_to_mix(@seating.devices) }
+// Whoever is still studying can never be an expert after this, and an expert who is overdue may
+// have lost power. So in either case the teacher has to mean it.
+pub fn Lesson.mix(edit self, is_forced: Bool, overdue: Overdue) {
+  if not is_forced { check_ready_to_mix(@seating.devices, overdue) }
   @seating.mix()
 }
 
-fn check_ready_to_mix(devices: [Device]) {
+fn check_ready_to_mix(devices: [Device], overdue: Overdue) {
   if devices.any(it => it.is_studying()) { fail Refusal.not_ready }
   if devices.any(it => not it.is_online and it.role is :student(_)) { fail Refusal.student_away }
+  if overdue.any(id => devices[id].role is :expert(_)) { fail Refusal.unheard }
 }
 
 pub fn Lesson.repair(edit self, overdue: Overdue) {

@@ -797,11 +797,10 @@ test "12 seconds of an expert's silence hold up a later mix too, and a listener'
     get_ready(["ann", "bo"])
     expect send_as_teacher("MIX anyway").has("DEVICE 3 oak cy en listener 3 online")
 
-    (silence, reply) = each((11_999ms, "OK"), (12s, "ERR unheard"))
+    (silence, reply) = each((11s, "OK"), (12s, "ERR unheard"))
     wait(5s)
-    pinged_at = checkpoint().at
     for name in ["ann", "bo"] { _ = send(name, "PING") }
-    wait(silence - Duration.from_ms(checkpoint().at - pinged_at))
+    wait(silence)
     expect send("kim", "MIX")[0] == reply
   })
 }

@@ -16,3 +16,4 @@ pub type Refusal =
   | full          // The relay is short of memory.
   | not_ready     // Someone who is connected is still studying.
   | student_away  // Someone who is away was still studying.
+  | unheard       // An expert who is connected has been silent for 12 s, and may have lost power.

@@ -152,7 +152,8 @@ pub fn State.mix(edit self, edit tx: Tx, teacher: Str, is_forced: Bool) {
       }
   }
 
-  @edit_lesson(edit tx, teacher, lesson => lesson.mix(is_forced))
+  overdue = @overdue_in(@lessons.get(teacher) else fail Refusal.no_lesson, Clock.monotonic())
+  @edit_lesson(edit tx, teacher, lesson => lesson.mix(is_forced, overdue))
 }
 
 pub fn State.end(edit self, edit tx: Tx, teacher: Str) {
@@ -338,6 +339,11 @@ pub fn State.repair(edit self, edit tx: Tx, teacher: Str) {
 }
 
 fn State.overdue_in(self, lesson: Lesson, now: MonotonicTime) -> Overdue {
+  // **Overdue.** These are exactly the connected devices that have been silent for 12 s.
+  claim every id, it in lesson.seating.devices {
+    result.has(id) == (it.is_online and not @was_heard_lately(lesson, id, now))
+  }
+
   var overdue = Set<DeviceId>()
   for id, it in lesson.seating.devices {
     silence = now - @last_heard.at((lesson.serial, id))

@@ -1,3 +1,5 @@
+import tasks
+
 test "an ended lesson leaves nothing behind, and its sessions can't touch the next one" {
   var state = State {}, tx = Tx.for_test()
   state.open(edit tx, "kim", ["roots", "leaves"])
@@ -17,4 +19,18 @@ test "an ended lesson leaves nothing behind, and its sessions can't touch the ne
   expect state.declare_ready(edit tx, session, "roots") fails :ended
   state.hang_up(edit tx, session)
   expect state.lessons.at("kim").seating.devices[0].is_studying()
+}
+
+test "an expert holds up a plain mix from exactly 12 seconds of silence" {
+  var state = State {}, tx = Tx.for_test()
+  state.open(edit tx, "kim", ["roots", "leaves"])
+  code = state.link(edit tx, "kim", "oak")
+  session = state.join(edit tx, code, "en", ["ann"])
+  state.start_study(edit tx, "kim")
+  state.declare_ready(edit tx, session, "roots")
+
+  _ = tasks.sleep(11_999ms)
+  expect state.mix(edit tx, "kim", is_forced: false) succeeds
+  _ = tasks.sleep(1ms)
+  expect state.mix(edit tx, "kim", is_forced: false) fails :unheard
 }

@@ -5,7 +5,7 @@ fn mixed_lesson(serial: Int, parts: [Name]) -> Lesson {
   var lesson = Lesson(serial, parts)
   _ = lesson.join(group("oak"), "key", 1, overdue: Set())
   lesson.start_study()
-  lesson.mix(is_forced: true)
+  lesson.mix(is_forced: true, overdue: Set())
   lesson
 }
 
