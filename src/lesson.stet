@@ -98,6 +98,23 @@ pub fn Lesson.declare_ready(edit self, id: DeviceId, part_name: Name) {
 // Whoever is still studying can never be an expert after this, and an expert who is overdue may
 // have lost power. So in either case the teacher has to mean it.
 pub fn Lesson.mix(edit self, is_forced: Bool, overdue: Overdue) {
+  // **Refusals.** It gives the first reason that applies, has no others, and changes nothing.
+  claim if old @seating.phase is :lobby {
+    fails :wrong_phase
+  } else if is_forced {
+    succeeds
+  } else if any it in old @seating.devices { it.role is :student(_) and it.is_online } {
+    fails :not_ready
+  } else if any it in old @seating.devices { it.role is :student(_) } {
+    fails :student_away
+  } else if any id, it in old @seating.devices { it.role is :expert(_) and overdue.has(id) } {
+    fails :unheard
+  } else {
+    succeeds
+  }
+
+  claim if fails { identical(self, old self) }
+
   if not is_forced { check_ready_to_mix(@seating.devices, overdue) }
   @seating.mix()
 }

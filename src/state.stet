@@ -152,6 +152,11 @@ pub fn State.mix(edit self, edit tx: Tx, teacher: Str, is_forced: Bool) {
       }
   }
 
+  // Once study has begun, a teacher who insists is never refused.
+  claim if is_forced {
+    succeeds == ((old @lessons).get(teacher) is some(before) and before.seating.phase is not :lobby)
+  }
+
   overdue = @overdue_in(@lessons.get(teacher) else fail Refusal.no_lesson, Clock.monotonic())
   @edit_lesson(edit tx, teacher, lesson => lesson.mix(is_forced, overdue))
 }
