@@ -805,6 +805,22 @@ test "12 seconds of an expert's silence hold up a later mix too, and a listener'
   })
 }
 
+// ## Coming back without a room
+
+test "a device that comes back without a room isn't put in one where everyone has fallen silent" {
+  with_server(() => {
+    keys = join_lesson(["ann", "bo", "cy", "di", "ed", "flo"])
+    close("flo")
+    expect send_as_teacher("STUDY")[0] == "OK"
+    get_ready(keys.keys()[..5])
+    expect rooms_in(send_as_teacher("MIX")) == ["3: 1 4 5", "4: 2 3"]
+
+    _ = keep_alive(["ann", "di", "ed"], 20)
+    expect send("flo", "RESUME {keys["flo"]}")[1] == "ROOM 3 mixed"
+    expect send_as_teacher("MIX") == ["ERR unheard"]
+  })
+}
+
 // ## Random lessons, judged only by what the clients are told
 
 const parts: List<Text> = ["roots", "leaves"]

@@ -9,7 +9,7 @@ import ./lesson { Lesson }
 import ./names { Name }
 import ./refusal { Refusal }
 import ./repair_timer
-import ./rules { keeps_parts, only_device_differs }
+import ./rules { avoids_silence, keeps_parts, only_device_differs }
 
 const news = tasks.Notify.new()
 
@@ -209,6 +209,17 @@ pub fn State.resume(edit self, edit tx: Tx, key: Str) -> Session {
       and only_device_changed(old self, self, result)
       and (old @lessons).get(result.teacher) is some(before)
       and before.key_of(result.device) == key
+  }
+
+  // If it had no room, it isn't put in one that has fallen silent, unless every room has.
+  claim if succeeds {
+    (old @lessons).get(result.teacher) is some(before)
+      and @lessons.get(result.teacher) is some(after)
+      and (before.seating.devices[result.device].room is not none
+        or after.seating.devices[result.device].room is not some(room)
+        or any Clock.monotonic() returned now {
+          avoids_silence(before.seating.devices, (old self).overdue_in(before, now), room)
+        })
   }
 
   for teacher in @lessons.keys() {
