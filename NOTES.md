@@ -32,6 +32,7 @@ These go by the devices that the relay believes are connected. A power cut takes
 - During study, a repair switches a student to a part that nobody is left on, if their own part has someone else, and moves a student who is alone to another room on their part and language, if one has space. It never moves an expert. A device that has been silent for 12 s isn't moved either, and doesn't count as that someone else, or as company.
 - A room with nobody connected isn't reported as lacking anything.
 - A device that comes back returns to its room. If the rooms were formed while it was away, it's placed as a latecomer.
+- An expert who missed the mix comes back to a room that lacks their part, if there is one where someone has been heard from in the last 12 s, whatever its language.
 - A latecomer isn't put in a room where everyone has been silent for 12 s, unless the rooms are mixed and all are like that.
 - A message goes to the room that its device is in when it arrives. A device that's moved isn't sent the rest of its old room's messages.
 - A device that stops reading its news is taken to be silent, once its connection can hold no more.

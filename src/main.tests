@@ -35,8 +35,8 @@ fn link(teacher: Str, school: Str) -> Text {
 }
 
 // Joins on a connection that's named after the pupils, and returns the device's key.
-fn join(code: Str, pupils: Str) -> ignorable Text {
-  reply = send(pupils, "JOIN {code} en {pupils}")
+fn join(code: Str, pupils: Str, language: Str = "en") -> ignorable Text {
+  reply = send(pupils, "JOIN {code} {language} {pupils}")
   ["OK", _, key] = reply[0].words().list()[..] else panic("the pupils were refused")
   key
 }
@@ -818,6 +818,22 @@ test "a device that comes back without a room isn't put in one where everyone ha
     _ = keep_alive(["ann", "di", "ed"], 20)
     expect send("flo", "RESUME {keys["flo"]}")[1] == "ROOM 3 mixed"
     expect send_as_teacher("MIX") == ["ERR unheard"]
+  })
+}
+
+test "an expert who missed the mix comes back to a room that lacks their part, in any language" {
+  with_server(() => {
+    keys = join_lesson(["ann", "bo", "cy"])
+    for name in ["di", "ed"] { join(link("kim", "oak"), name, language: "fr") }
+    expect send_as_teacher("STUDY")[0] == "OK"
+    get_ready(["ann", "bo", "cy", "di", "ed"])
+    close("cy")
+    expect rooms_in(send_as_teacher("MIX")) == ["5: 1 2", "6: 4 5"]
+
+    close("ed")
+    expect receive("kim").last() == "GAPS 6:roots"
+    expect send("cy", "RESUME {keys["cy"]}")[1] == "ROOM 6 mixed"
+    expect receive("kim") == ["DEVICE 3 oak cy en expert:roots 6 online", "GAPS none"]
   })
 }
 

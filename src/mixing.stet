@@ -1,7 +1,9 @@
 // Chooses how many mixed rooms there are, and who goes to each. These are only preferences, and
 // it's coverage.repair that then sees to every room's having every part.
 import ./device { Device, DeviceId, Overdue, Part, Room }
-import ./rules { avoids_silence, has_enough_experts, is_surely_occupied }
+import ./rules {
+  avoids_silence, goes_where_needed, has_enough_experts, is_surely_occupied, is_taught,
+}
 
 // There are never more rooms than any part has experts, unless it has none at all.
 pub fn room_count(devices: [Device], part_count: Int) -> Int {
@@ -154,6 +156,12 @@ pub fn room_for_latecomer(devices: [Device], overdue: Overdue, id: DeviceId) -> 
     avoids_silence(devices, overdue, room) and any it in devices { it.room == room }
   }
 
+  claim if result is some(room) {
+    goes_where_needed(devices, overdue, id, room)
+  } else {
+    every room: Room { not is_surely_occupied(devices, overdue, room) }
+  }
+
   var rooms = Map<Room, Makeup>(), heard = Set<Room>()
   for other, it in devices {
     invariant every room, _ in rooms {
@@ -162,6 +170,14 @@ pub fn room_for_latecomer(devices: [Device], overdue: Overdue, id: DeviceId) -> 
 
     invariant every room: Room {
       heard.has(room) == is_surely_occupied(devices[..other], overdue, room)
+    }
+
+    invariant every room in heard { rooms.has(room) }
+    invariant every room: Room {
+      every part: Part {
+        experts = rooms.get(room)?.experts.get(part) else 0
+        experts >= 0 and (experts > 0) == is_taught(devices[..other], room, part)
+      }
     }
 
     if it.is_online and it.room is some(room) {

@@ -138,6 +138,23 @@ pub spec fn avoids_silence(devices: [Device], overdue: Overdue, room: Room) -> B
     or every other: Room { not is_surely_occupied(devices, overdue, other) }
 }
 
+// The room has been heard from, and has nobody to teach the part.
+pub spec fn needs_expert(devices: [Device], overdue: Overdue, room: Room, part: Part) -> Bool {
+  is_surely_occupied(devices, overdue, room) and not is_taught(devices, room, part)
+}
+
+// If the device is an expert that any room needs, this is such a room.
+pub spec fn goes_where_needed(
+  devices: [Device],
+  overdue: Overdue,
+  id: DeviceId,
+  room: Room,
+) -> Bool {
+  devices[id].role is not :expert(part)
+    or needs_expert(devices, overdue, room, part)
+    or every other: Room { not needs_expert(devices, overdue, other, part) }
+}
+
 // Nobody is moved to a room that has fallen silent.
 pub spec fn strands_nobody(before: [Device], after: [Device], overdue: Overdue) -> Bool {
   after.size == before.size and every id in 0..before.size {

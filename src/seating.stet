@@ -4,8 +4,8 @@ import ./device { Device, DeviceId, Group, Overdue, Part, Room }
 import ./mixing
 import ./refusal { Refusal }
 import ./rules {
-  avoids_silence, covers_every_part, experts_studied, keeps_experts, keeps_groups,
-  keeps_live_experts, keeps_parts_staffed, keeps_seats, lists_gaps, moves_fill_gaps,
+  avoids_silence, covers_every_part, experts_studied, goes_where_needed, keeps_experts,
+  keeps_groups, keeps_live_experts, keeps_parts_staffed, keeps_seats, lists_gaps, moves_fill_gaps,
   only_device_differs, opens_only_new_rooms, part_of, rooms_hold_classmates, same_experts,
   same_presence, silent_rooms_stay_silent, strands_nobody, wastes_no_spare,
 }
@@ -107,6 +107,11 @@ pub fn Seating.reconnect(edit self, id: DeviceId, overdue: Overdue) {
   }
 
   claim (@devices[id].room is none) == (@phase is :lobby)
+
+  // An expert who missed the mix fills a gap, if a room that has been heard from has one.
+  claim if (old @devices)[id].room is none and @devices[id].room is some(room) {
+    goes_where_needed(old @devices, overdue, id, room)
+  }
 
   if @devices[id].room is none { @seat_latecomer(id, overdue) }
   @devices[id].is_online = true
