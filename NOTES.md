@@ -1,20 +1,15 @@
 # Notes
 
 ## Open questions
-- **How sure must a repair be that the expert who stays has power?** SPEC.md says that it never takes a room's only expert, but a power cut shows only as silence. A repair counts on an expert only if their device has been heard from in the last 12 s, and it normally waits 15 s after a loss, so it isn't fooled by a device that went at the same time. One that loses power in the last 12 s before a repair can still be counted on. The room then lacks the part, as if the power had failed just after the move, and the teacher is told. Asking the device first would shorten that time, but needs a new line in the protocol.
-- **Must a mixed room share a language?** SPEC.md asks that only of study rooms. Here a mix tries to teach everyone in their own language, if its experts cover every part. A small language may still share a room with a larger one, with its own experts. Covering every part comes first, so an expert may be sent to a room that speaks another language, and the teacher is told of no gap there.
-- **Should a teacher be able to remove a device?** They can't. So a pupil with the school's code can take a classmate's name, or one that looks the same, or use up the school's 100 places, and the only cure is a new lesson. It would need a new command.
-- **What counts as having studied a part?** Being put in a study room isn't enough, since the power may fail a second later. The pupils have to say, from that room, that they're ready to teach its part. They're believed, even if they say so at once.
-- **May a repair merge two rooms?** That would take the only experts of the room that closes, so it doesn't. Where there's no spare expert the gap stays, the teacher is told, and may mix again. Until then, a pupil whose whole room has gone stays there alone.
-- **Must a lesson outlast the relay itself?** SPEC.md only cuts a school's power. Lessons and pupils' conversations are kept in memory, and a restart ends them.
+None.
 
 ## Rules that must always hold
 These go by the devices that the relay believes are connected. A power cut takes up to 30 s to show.
 
 1. Pupils who share a device are always in the same room.
-2. Nobody is labeled an expert on a part that they didn't study.
-3. When the teacher mixes the rooms, each gets an expert on every part that has one connected.
-4. A repair never takes a room's only expert on a part. Two experts on one device count as one. The expert who stays has to be connected, and heard from in the last 12 s (see the first question).
+2. Nobody is labeled an expert on a part that they didn't study. `READY`, sent from that part's study room, is what counts as having studied, and it's believed even if it comes at once.
+3. When the teacher mixes the rooms, each gets an expert on every part that has one connected. Covering every part comes before sharing a language.
+4. A repair never takes a room's only expert on a part. Two experts on one device count as one. The expert who stays has to be connected, and heard from in the last 12 s.
 5. A repair fills every gap that a spare expert can fill, and moves nobody else out of a mixed room. An expert is spare if their room has another on that part, and both have been heard from in the last 12 s. A room where nobody has been heard from in that time gets no spare until someone is.
 6. The teacher is told exactly which rooms lack which parts.
 7. Whoever enters a room gets its conversation so far, in order and once, and nobody hears a room that they aren't in.
@@ -27,7 +22,10 @@ These go by the devices that the relay believes are connected. A power cut takes
 - A study room starts with up to 5 devices, and latecomers may fill it to 8. A device studies alone if nobody else has its part and language.
 - A device that isn't ready at a `MIX anyway`, has no part when the rooms are mixed, or joins after that, is a listener for the rest of the lesson.
 - A mix makes as many rooms as the scarcest part has experts, or as few as half that, so as to keep enough spares to make up for any one school, and to split up no language whose own experts cover every part. So if very few are ready, the rooms are very large. It never makes so many that they average fewer devices than there are parts. A part that nobody connected can teach doesn't stop a mix, and is reported as lacking.
+- A mix tries to teach everyone in their own language, if its experts cover every part. A small language may still share a room with a larger one, with its own experts. An expert may be sent to a room that speaks another language, and the teacher is told of no gap there.
 - A repair runs once nobody has come or gone for 15 s, and within about a minute in any case. While a device has missed its PING, it's tried again every second, during study or while a gap is left. The teacher is told of a gap as soon as it's known.
+- A repair goes by silence, and doesn't ask a device whether it has power. So an expert who lost power in the last 12 s can still be counted on. The room then lacks the part, as if the power had failed just after the move, and the teacher is told.
+- A repair never merges rooms by itself. Where there's no spare expert the gap stays, and the teacher may mix again. Until then, a pupil whose whole room has gone stays there alone.
 - Spares go first to rooms that speak their language, and among those to the rooms that lack least. The spare with the fewest pupils moves.
 - During study, a repair switches a student to a part that nobody is left on, if their own part has someone else, and moves a student who is alone to another room on their part and language, if one has space. It never moves an expert. A device that has been silent for 12 s isn't moved either, and doesn't count as that someone else, or as company.
 - A room with nobody connected isn't reported as lacking anything.
@@ -38,4 +36,5 @@ These go by the devices that the relay believes are connected. A power cut takes
 - A device that stops reading its news is taken to be silent, once its connection can hold no more.
 - A teacher doesn't hear the rooms.
 - No two pupils of one school may join under the same name, whatever its case. Anyone with the school's code may join under any free name.
-- A lesson, its codes and its keys last until the teacher ends it, even while the teacher is away.
+- A teacher can't remove a device yet, which is left for a later ticket. So if a pupil takes a classmate's name, or one that looks the same, or uses up the school's 100 places, the only cure is a new lesson.
+- A lesson, its codes and its keys last until the teacher ends it, even while the teacher is away. Lessons live in memory, and a restart ends them.
