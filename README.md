@@ -91,7 +91,7 @@ These apply to a later mix too. A silent listener holds nothing up, and nor does
 **A power cut in the last 12 s can't be seen.** A plain `MIX` in that time still counts on the experts that it took, and the gaps are reported up to 30 s after the cut.
 
 ## What's proved
-"Connected" means that the relay believes so, and a power cut takes up to 30 s to show. A connected device is "overdue" once it has been silent for 12 s, and finding those is only tested. The proofs cover calls that return, and stop at the text that a connection is given to send.
+"Connected" means that the relay believes so, and a power cut takes up to 30 s to show. A connected device is "overdue" once it has been silent for 12 s. The search for those is proved to find exactly them, given when each was last heard from. The proofs cover calls that return, and stop at the text that a connection is given to send.
 
 **Seats** ([src/seating.stet](src/seating.stet), which alone can move a device or change its role)
 - A device's pupils never change, and rooms are given only to whole devices.
@@ -103,7 +103,12 @@ These apply to a later mix too. A silent listener holds nothing up, and nor does
 - Straight after a mix, each room with someone connected has an expert on every part that anyone connected can teach.
 - A repair never takes a room's only expert on a part, even if some or all of the overdue devices have lost power. Nor does it take the last device off a part during study. A device that lost power too recently to be overdue can still be counted on ([NOTES.md](NOTES.md)).
 - A repair never moves an overdue device, and sends nobody to a room where everyone is overdue. A latecomer is only put in such a room if nobody in any room has been heard from.
+- An expert who missed the mix comes back to a room that lacks their part, if there's one with someone connected who isn't overdue.
 - In mixed rooms, a repair moves only an expert who fills a gap that nobody else fills. It only leaves a gap if everyone in that room is overdue, or no room has two experts on the part who are connected and not overdue.
+
+**The teacher's MIX** ([src/state.stet](src/state.stet) and [src/lesson.stet](src/lesson.stet))
+- A plain `MIX` takes nobody's part, whether they're connected or away, and only goes ahead if no connected expert is overdue. There's no other way to mix the rooms.
+- Once study has begun, `MIX anyway` is never refused. Given who is overdue, a plain `MIX` is refused for just the three reasons above, in that order, and a refusal leaves the lesson as it was.
 
 **The teacher's report** ([src/teacher_news.stet](src/teacher_news.stet))
 - The GAPS line has exactly the parts that occupied mixed rooms lack, and names each such room once, in order.
@@ -122,7 +127,8 @@ These apply to a later mix too. A silent listener holds nothing up, and nor does
 - That each connection is woken for its news, asks for its own, sends it, and remembers what it sent.
 - The wording of the lines other than GAPS, PAST and SAID, and that they say what the seating holds.
 - That each command is parsed and reaches the right rule, that a valid one is accepted, and that a device's new connection replaces its old one.
-- Noticing that a device is overdue or has lost power, and when a repair runs.
+- That each line from a device is noted as hearing from it, that a repair and a device that joins go by who is overdue at that moment, and that a plain `MIX` isn't refused for an expert who has been heard from.
+- Noticing that a device has lost power, and when a repair runs.
 - That the parts are shared evenly, and that a repair restaffs an empty part and finds a lone student company.
 - The preferences in a mix: how many rooms, keeping to a language, mixing the schools, and keeping spares.
 - The limits, and that no pupil joins on two devices.
