@@ -13,7 +13,7 @@ These go by the devices that the relay believes are connected. A power cut takes
 5. A repair fills every gap that a spare expert can fill, and moves nobody else out of a mixed room. An expert is spare if their room has another on that part, and both have been heard from in the last 12 s. A room where nobody has been heard from in that time gets no spare until someone is.
 6. The teacher is told exactly which rooms lack which parts.
 7. Whoever enters a room gets its conversation so far, in order and once, and nobody hears a room that they aren't in.
-8. No pupil loses the part that they were studying to a mix, unless the teacher said `anyway`. That includes those who are away.
+8. No pupil loses the part that they were studying to a mix, unless the teacher said `anyway`. So a plain `MIX` waits for a school that lost power while it was studying.
 9. A plain `MIX` never counts on an expert who has been silent for 12 s.
 10. `MIX anyway` always works once study has begun.
 

@@ -61,7 +61,7 @@ It's lines of UTF-8 over TCP. Each command gets one reply, in order: `OK …`, `
 |-|-|
 | `SAY text` | Speaks to its room |
 | `READY part` | Its pupils have studied the part that they were given, and become its experts |
-| `PING` | **Send this every 10 s.** A repair or a plain `MIX` doesn't count on a device that's been silent for 12 s, and after 30 s it's taken to have lost power |
+| `PING` | **Send this every 10 s.** After 12 s of silence a repair doesn't count on a device, and an expert holds up a plain `MIX`. After 30 s it's taken to have lost power |
 
 | A device is told | |
 |-|-|
@@ -82,7 +82,7 @@ A refused `MIX` changes nothing, so it's safe to try again. The reply gives the 
 |-|-|-|
 | `ERR not_ready` | A connected device is still `student:part` | Wait for its pupils to send `READY`. If it has lost power, it shows as `away` within 30 s |
 | `ERR student_away` | A device that's `away` is still `student:part` | Find it in the DEVICE lines, and ask its school. Wait for it to come back and get ready (`KEY` replaces a lost key). If it won't be back, send `MIX anyway` |
-| `ERR unheard` | A connected expert has been silent for 12 s, and may have lost power | Try again in a few seconds. It clears once each such device is heard from, or shows as `away`, which takes at most 18 s more |
+| `ERR unheard` | A connected expert has been silent for 12 s, and may have lost power | Try again in a few seconds. It clears once each such device is heard from, or shows as `away`, which takes about 18 s more after a power cut |
 
 These apply to a later mix too. A silent listener holds nothing up, and nor does a device that's away as an expert, or that was never given a part.
 
