@@ -1,18 +1,15 @@
 // What a device is told without asking. Its connection remembers what it has been told, and sends
 // what's missing, so nothing queues up for a slow device and nobody waits for it.
 import ./conversations { Conversations }
-import ./device { Device, DeviceId, Role, Room }
+import ./device { DeviceId, Role, Room }
 import ./lesson { Lesson }
+import ./playback { Playback, batch_size, transcript }
 import ./wording
-
-// Long news goes out in batches of about this many bytes, and commands are read between them.
-const batch_size = 16 << 10
 
 pub type Told {
   room: Room? = none,
   members: Map<DeviceId, Role> = Map(),
-  message_count: Size = 0,
-  past_count: Int = 0,  // How many of the room's messages came before this device did.
+  playback: Playback = Playback {},
 }
 
 pub fn Told.new() -> Told { Told {} }
@@ -32,23 +29,23 @@ pub fn Told.catch_up(
   spec told = result.1
   claim if lesson.seating.devices[id].room is some(room) {
     count = conversations.count(room)
-    first = if @room == room { @message_count } else { 0 }
-    past_count = if @room == room { @past_count } else { count }
+    first = if @room == room { @playback.sent_count } else { 0 }
+    past_count = if @room == room { @playback.past_count } else { count }
+    end = told.playback.sent_count
     told.room == room
-      and told.past_count == past_count
-      and first <= told.message_count <= max(count, first)
-      and (told.message_count >= count or lines.size >= batch_size)
+      and told.playback.past_count == past_count
+      and first <= end <= max(count, first)
+      and (end >= count or lines.size >= batch_size)
       and lines.bytes
-        == @room_news(lesson, id, room, count).0.bytes + transcript(
-          lesson.seating.devices, conversations, room, past_count, first, told.message_count,
-        )
+        == @room_news(lesson, id, room, count).0.bytes
+          + transcript(lesson.seating.devices, conversations, room, past_count, first, end)
   } else {
     lines.is_empty() and identical(told, self)
   }
 
   room = lesson.seating.devices[id].room else return ("", self)
   var (news, next) = @room_news(lesson, id, room, conversations.count(room))
-  next.add_messages(edit news, lesson, conversations, room)
+  next.playback.add_messages(edit news, lesson, conversations, room)
   (news, next)
 }
 
@@ -66,7 +63,7 @@ fn Told.room_news(
 
   var lines = "", told = copy self
   if @room != room {
-    told = Told { room, past_count: message_count }
+    told = Told { room, playback: Playback { past_count: message_count } }
     lines.add(room_line(lesson, id, room))
   }
 
@@ -95,62 +92,4 @@ fn Told.add_members(edit self, edit lines: Text, lesson: Lesson, room: Room) {
     role = wording.role(it.role, lesson.parts)
     lines.add("HERE {wording.who(id, it.group)} {it.group.language} {role}\n")
   }
-}
-
-fn Told.add_messages(
-  edit self,
-  edit lines: Text,
-  lesson: Lesson,
-  conversations: Conversations,
-  room: Room,
-) {
-  while lines.size < batch_size {
-    invariant old @message_count
-      <= @message_count
-      <= max(conversations.count(room), old @message_count)
-    invariant lines.bytes
-      == (old lines).bytes + transcript(
-        lesson.seating.devices,
-        conversations,
-        room,
-        @past_count,
-        old @message_count,
-        @message_count,
-      )
-
-    message = conversations.get(room, @message_count) else return
-    word = if @message_count < @past_count { "PAST" } else { "SAID" }
-    who = wording.who(message.speaker, lesson.seating.devices[message.speaker].group)
-    lines.add("{word} {who} {message.text}\n")
-    @message_count += 1
-  }
-}
-
-// The lines for a room's messages from `first` up to `end`: each once, and in order.
-spec fn transcript(
-  devices: [Device],
-  conversations: Conversations,
-  room: Room,
-  past_count: Int,
-  first: Int,
-  end: Int,
-) -> [u8] {
-  decreases end - first
-
-  if end <= first { return [] }
-  earlier = transcript(devices, conversations, room, past_count, first, end - 1)
-  index = Size.of(end - 1) else return earlier
-  message = conversations.get(room, index) else return earlier
-  speaker = devices.get(message.speaker) else return earlier
-  word = if index < past_count { "PAST " } else { "SAID " }
-  earlier
-    + word.bytes
-    + signed_decimal(message.speaker + 1)
-    + " ".bytes
-    + speaker.group.school.bytes
-    + " ".bytes
-    + speaker.group.pupils.join(",").bytes
-    + " ".bytes
-    + message.text.bytes
-    + "\n".bytes
 }
