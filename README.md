@@ -47,6 +47,8 @@ It's lines of UTF-8 over TCP. Each command gets one reply, in order: `OK …`, `
 | `MIX` | Forms mixed rooms, or new ones. It [may be refused](#when-a-mix-is-refused) |
 | `MIX anyway` | The same, whatever holds up a plain `MIX`. Whoever isn't ready becomes a listener for good, even if they're away |
 | `KEY device` | Replies `OK key`, for a device that has lost its own |
+| `WATCH room` | Shows a room's conversation, and follows it. It takes any room that the lesson has had, even a study room after the mix, or else gets `ERR no_room`. Each connection watches one room, until its next accepted `WATCH` or the lesson's end |
+| `WATCH none` | Stops watching |
 | `END` | Ends the lesson, and forgets it |
 | `PING` | Optional for a teacher |
 
@@ -55,7 +57,10 @@ It's lines of UTF-8 over TCP. Each command gets one reply, in order: `OK …`, `
 | `LESSON phase parts` | The phase is `lobby`, `study` or `mixed` |
 | `DEVICE device school pupils language role room presence` | For each device at sign-in, and whenever it changes. The room is `-` if it has none, and the presence is `online` or `away` |
 | `GAPS 5:leaves 7:roots,stem`, or `GAPS none` | Every part that each mixed room lacks. It follows each change, and replaces the last report |
+| `WATCHING room` | That room's whole conversation follows as `PAST` lines, and then each new message as `SAID`. Replies and other news don't wait for a long one to finish |
 | `ENDED` | The lesson is over |
+
+**The teacher can read every room,** including all that was said before they looked. Pupils aren't told when the teacher is watching.
 
 | A device sends | |
 |-|-|

@@ -1,6 +1,7 @@
 // A device, and the pupils who share it. Rooms hold devices and never single pupils, which is what
 // keeps those pupils together.
 import ./names { Name }
+import ./rules { is_open }
 
 // A position in a lesson's list of devices. None is ever removed.
 pub type DeviceId = Int
@@ -46,4 +47,10 @@ pub fn online_ids(devices: [Device]) -> List<DeviceId> {
   }
 
   List.filled_by(devices.size, id => id).filter(id => devices[id].is_online)
+}
+
+pub fn open_rooms(devices: [Device]) -> Set<Room> {
+  claim every room: Room { result.has(room) == is_open(devices, room) }
+
+  Set.of(devices.filter_map(it => it.room))
 }

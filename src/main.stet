@@ -17,8 +17,9 @@ import ./state { Shared, State }
 import ./talk
 import ./teacher_talk
 
-// A message can only be read back as a device's news, so no reply or refusal can give one away.
-claim never uses Conversations.get except [Told.catch_up]
+// A message can only be read back as the news of a device or of a teacher who is watching, so no
+// reply or refusal can give one away.
+claim never uses Conversations.get except [Told.catch_up, State.watched_messages]
 
 // Only a teacher's command can look up a device's key.
 claim never uses Lesson.key_of except [teacher_talk.run]

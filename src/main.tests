@@ -1,6 +1,6 @@
 // These tests run the real main on a simulated network and clock.
 import tasks
-import server/scenarios { checkpoint, close, send_sigterm, wait, write_bytes }
+import server/scenarios { checkpoint, close, send_sigterm, wait, write_bytes, write_bytes_until }
 import ./screens { DeviceScreen, TeacherScreen }
 
 with scenarios
@@ -834,6 +834,126 @@ test "an expert who missed the mix comes back to a room that lacks their part, i
     expect receive("kim").last() == "GAPS 6:roots"
     expect send("cy", "RESUME {keys["cy"]}")[1] == "ROOM 6 mixed"
     expect receive("kim") == ["DEVICE 3 oak cy en expert:roots 6 online", "GAPS none"]
+  })
+}
+
+// ## Watching a room
+
+const six: List<Text> = ["ann", "bo", "cy", "di", "ed", "flo"]
+
+fn skip_news(connections: [Text]) {
+  for connection in connections { _ = receive(connection) }
+}
+
+// Room 1 has devices 1, 3 and 5 on roots, and room 2 has 2, 4 and 6 on leaves. All the news has
+// been read.
+fn study_six() {
+  expect rooms_in(send_as_teacher("STUDY")) == ["1: 1 3 5", "2: 2 4 6"]
+  skip_news(six)
+}
+
+// Follows study_six. Room 3 has devices 1 and 2, room 4 has 3 and 4, and room 5 has 5 and 6.
+fn mix_six() {
+  for n, name in six { expect send(name, "READY {parts[n % 2]}").has("OK") }
+  expect rooms_in(send_as_teacher("MIX")) == ["3: 1 2", "4: 3 4", "5: 5 6"]
+  skip_news(six)
+}
+
+// Returns the devices' keys.
+fn six_in(phase: Start) -> ignorable Map<Text, Text> {
+  keys = join_lesson(six)
+  skip_news(["kim"])
+  if phase is not :lobby { study_six() }
+  if phase is :mixed { mix_six() }
+  keys
+}
+
+fn say(name: Str, text: Str) { expect send(name, "SAY {text}").has("OK") }
+
+test "a teacher hears the room that they watch, and can read a study room after the mix" {
+  with_server(() => {
+    six_in(:study)
+    say("ann", "one")
+    say("bo", "two")
+    skip_news(six)
+    expect send("kim", "WATCH 1") == ["OK", "WATCHING 1", "PAST 1 oak ann one"]
+    expect six.all(name => receive(name).is_empty())
+    expect send("kim", "WATCH {each("9", "0", "3", "99999999999999999999")}") == ["ERR no_room"]
+
+    say("di", "four")
+    say("cy", "three")
+    expect receive("kim") == ["SAID 3 oak cy three"]
+
+    mix_six()
+    expect send("kim", "WATCH 2") == ["OK", "WATCHING 2", "PAST 2 oak bo two", "PAST 4 oak di four"]
+    open_lesson("lee")
+    expect send("lee", "WATCH 1") == ["ERR no_room"]
+  })
+}
+
+test "each of a teacher's connections watches one room, until it asks for another or for none" {
+  with_server(() => {
+    six_in(:study)
+    _ = send("tablet", "TEACH kim-0123456789abcdef")
+    expect send("tablet", "WATCH 1") == ["OK", "WATCHING 1"]
+    expect send("kim", "WATCH 1\nWATCH 2") == ["OK", "WATCHING 1", "OK", "WATCHING 2"]
+    say("ann", "one")
+    say("bo", "two")
+    expect receive("tablet") == ["SAID 1 oak ann one"]
+    expect receive("kim") == ["SAID 2 oak bo two"]
+
+    expect send("tablet", "WATCH 1") == ["OK", "WATCHING 1", "PAST 1 oak ann one"]
+    expect send("kim", "WATCH none") == ["OK"]
+    say("bo", "again")
+    expect receive("kim").is_empty()
+  })
+}
+
+test "a watch doesn't reach another teacher's room of that number, or outlast its lesson" {
+  with_server(() => {
+    six_in(:study)
+    say("ann", "one")
+    open_lesson("lee")
+    join(link("lee", "oak"), "gus")
+    _ = send("lee", "STUDY")
+    expect send("lee", "WATCH 1") == ["OK", "WATCHING 1"]
+    say("ann", "two")
+    expect send("lee", "END\nWATCH 1\nWATCH none")
+      == ["OK", "ENDED", "ERR no_lesson", "ERR no_lesson"]
+
+    _ = send("lee", "OPEN seeds fruit")
+    join(link("lee", "oak"), "hal")
+    _ = send("lee", "STUDY")
+    say("hal", "three")
+    expect receive("lee").is_empty()
+  })
+}
+
+test "a connection that's watching is told when another ends the lesson" {
+  with_server(() => {
+    six_in(:study)
+    _ = send("tablet", "TEACH kim-0123456789abcdef\nWATCH 1")
+    _ = send("kim", "END")
+    expect receive("tablet") == ["ENDED"]
+  })
+}
+
+test "a long conversation holds up neither a teacher's replies nor their other news" {
+  with_server(() => {
+    six_in(:mixed)
+    texts = List.filled_by(120, n => "{n}".pad_end(1984, 'x'))
+    for n, text in texts { say(six[n % 2], text) }
+
+    // The teacher doesn't read yet, and their connection can't hold it all.
+    (early, late) = each(("", "PING\n"), ("PI", "NG\n"), ("PING\n", ""))
+    start = write_bytes_until("kim", "WATCH 3\n{early}", 0s, _ => true)
+    close("flo")
+    wait(1s)
+    rest = write_bytes("kim", late, 1s)
+    lines = concat([start.bytes(), rest.bytes()]).utf8_lossy().lines().map(line => "{line}")
+    expect messages_in(lines).map(line => "{line.last_bytes(1984)}") == texts
+    expect lines[..80].filter(line => not is_message(line)).sorted()
+      == ["DEVICE 6 oak flo en expert:leaves 5 away", "GAPS 5:leaves", "OK", "PONG", "WATCHING 3"]
   })
 }
 

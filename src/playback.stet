@@ -4,7 +4,7 @@ import ./device { Device, Room }
 import ./lesson { Lesson }
 import ./wording
 
-// Long news goes out in batches of about this many bytes, and commands are read between them.
+// Long news goes out in batches of about this many bytes, and other lines can go between them.
 pub const batch_size = 16 << 10
 
 // How far one connection has got through a room's conversation.

@@ -1,6 +1,6 @@
 // Parses the lines that clients send. README.md lists the commands.
 import unicode
-import ./device { DeviceId }
+import ./device { DeviceId, Room }
 import ./names { Name }
 import ./refusal { Refusal }
 
@@ -18,6 +18,7 @@ pub type TeacherCommand =
   | key(DeviceId)
   | study
   | mix(is_forced: Bool)
+  | watch(Room?)
   | end
   | ping
 
@@ -43,6 +44,8 @@ pub fn parse_teacher_command(line: [u8]) -> TeacherCommand {
     ["STUDY"] => :study
     ["MIX"] => :mix(false)
     ["MIX", "anyway"] => :mix(true)
+    ["WATCH", "none"] => :watch(none)
+    ["WATCH", room] => :watch(parse_room(room))
     ["END"] => :end
     ["PING"] => :ping
     else => fail Refusal.bad_line
@@ -71,6 +74,9 @@ fn parse_message(line: [u8]) -> Text {
 
 // People count devices from 1.
 fn parse_device(word: Str) -> DeviceId { (word.parse_digits(10) else fail Refusal.bad_line) - 1 }
+
+// A number that's too large for an Int is just one more that no room has.
+fn parse_room(word: Str) -> Room { word.bytes.parse_size_clamped() else fail Refusal.bad_line }
 
 fn parse_name(word: Str) -> Name { Name.of(word) else fail Refusal.bad_name }
 

@@ -6,6 +6,11 @@ import ./device { Device, DeviceId, Overdue, Part, Room }
 // The device is connected, and an expert on the part.
 pub spec fn can_teach(it: Device, part: Part) -> Bool { it.is_online and it.role == :expert(part) }
 
+// Some device belongs to the room, whether it's connected or away.
+pub spec fn is_open(devices: [Device], room: Room) -> Bool {
+  any it in devices { it.room == room }
+}
+
 pub spec fn is_occupied(devices: [Device], room: Room) -> Bool {
   any it in devices { it.is_online and it.room == room }
 }

@@ -18,6 +18,7 @@ pub type Seating {
   pub readonly phase: Phase = :lobby,
   pub readonly devices: List<Device> = [],
   next_room: Room = 1,
+  skipped_rooms: List<Room> = [],  // The numbers that a mix set aside, and gave to nobody.
 }
   // **Together.** A device's pupils never change, and it has just one room.
   claim every method { keeps_groups(old @devices, @devices) }
@@ -71,6 +72,11 @@ pub fn Seating.new(part_count: Int) -> Seating {
   require part_count > 0
 
   Seating { part_count }
+}
+
+// Whether the room is open, or ever was.
+pub fn Seating.has_had(self, room: Room) -> Bool {
+  1 <= room < @next_room and not @skipped_rooms.has(room)
 }
 
 // ## Coming and going
@@ -217,6 +223,7 @@ pub fn Seating.mix(edit self) {
     if it.is_online { it.room = @next_room + plan[id] }
   }
 
+  @skipped_rooms += unused_rooms(@devices, @next_room, room_count)
   @next_room += room_count
   coverage.repair(edit @devices, Set(), @part_count)
 
@@ -227,6 +234,11 @@ pub fn Seating.mix(edit self) {
     @next_room - room_count,
     @next_room,
   )
+}
+
+fn unused_rooms(devices: [Device], first: Room, count: Int) -> List<Room> {
+  open = device.open_rooms(devices)
+  List.filled_by(count, n => first + n).filter(room => not open.has(room))
 }
 
 // A study room is meant to have just one part, so it has no gaps.

@@ -243,3 +243,11 @@ test "a lone student isn't moved while overdue, or to a room where everyone is" 
   seating.repair(overdue: Set.of([2, 6]))
   expect seating.devices[0].room == 2
 }
+
+test "a lesson hasn't had a room whose number a mix gave to nobody" {
+  var seating = mixed_seating(2, classes([(:oak, :en, 2)]))
+  for id in 0..2 { seating.disconnect(id) }
+  seating.mix()
+  seating.reconnect(0, overdue: Set())
+  expect List.filled_by(8, room => room).filter(room => seating.has_had(room)) == [1, 2, 3, 5]
+}

@@ -7,9 +7,11 @@ import ./conversations { Conversations, Message, appends }
 import ./device { Device, DeviceId, Group, Overdue, Room }
 import ./lesson { Lesson }
 import ./names { Name }
+import ./playback { Playback }
 import ./refusal { Refusal }
 import ./repair_timer
 import ./rules { avoids_silence, keeps_parts, only_device_differs }
+import ./watch { Watch, is_next_batch }
 
 const news = tasks.Notify.new()
 
@@ -45,6 +47,11 @@ pub fn new() -> SharedState<State> { shared_state.new(State {}, State.visit_tabl
 // This is woken when there may be something to tell the teacher.
 pub fn teacher_news(teacher: Str) -> tasks.Notify { news.derive_from_text(teacher) }
 
+// This is woken along with teacher_news, and also for each message.
+pub fn watcher_news(teacher: Str) -> tasks.Notify {
+  teacher_news(teacher).derive_from_text("watching")
+}
+
 pub fn device_news(teacher: Str, device: DeviceId) -> tasks.Notify {
   teacher_news(teacher).derive(device)
 }
@@ -66,7 +73,7 @@ fn State.edit_lesson<R: Owned>(
     lesson.repair_timer.disturb(Clock.monotonic())
   }
 
-  tx.wake_all(teacher_news(teacher))
+  wake_teacher(edit tx, teacher)
   wake_rooms(edit tx, teacher, lesson, changed_rooms(before, lesson.seating.devices))
   answer
 }
@@ -90,6 +97,11 @@ fn changed_rooms(before: [Device], after: [Device]) -> Set<Room> {
   }
 
   rooms
+}
+
+fn wake_teacher(edit tx: Tx, teacher: Str) {
+  tx.wake_all(teacher_news(teacher))
+  tx.wake_all(watcher_news(teacher))
 }
 
 fn wake_rooms(edit tx: Tx, teacher: Str, lesson: Lesson, rooms: Set<Room>) {
@@ -118,7 +130,7 @@ pub fn State.open(edit self, edit tx: Tx, teacher: Str, parts: [Name]) {
   serial = @new_serial()
   @lessons.put(teacher, Lesson(serial, parts))
   @conversations.put(teacher, Conversations())
-  tx.wake_all(teacher_news(teacher))
+  wake_teacher(edit tx, teacher)
 }
 
 // Returns the school's code.
@@ -161,6 +173,46 @@ pub fn State.mix(edit self, edit tx: Tx, teacher: Str, is_forced: Bool) {
   @edit_lesson(edit tx, teacher, lesson => lesson.mix(is_forced, overdue))
 }
 
+// Returns a connection's new watch, which is none if it asked for no room.
+pub fn State.watch(self, teacher: Str, wanted: Room?) -> Watch? {
+  // A watch starts from the room's first message, and all that has been said so far is the past.
+  claim if succeeds { result?.room == wanted }
+  claim if succeeds and result is some(it) {
+    @lessons.get(teacher)?.serial == it.lesson_serial
+      and it.playback.sent_count == 0
+      and @conversations.get(teacher)?.count(it.room) == it.playback.past_count
+  }
+
+  lesson = @lessons.get(teacher) else fail Refusal.no_lesson
+  room = try wanted
+  if not lesson.seating.has_had(room) { fail Refusal.no_room }
+  past_count = @conversations.at(teacher).count(room)
+  Watch { lesson_serial: lesson.serial, room, playback: Playback { past_count } }
+}
+
+// Returns the next batch of messages, and the watch to go on with.
+pub fn State.watched_messages(self, teacher: Str, watching: Watch?) -> (Text, Watch?) {
+  // **Watching.** A teacher hears the watched room of their own lesson, until that lesson ends.
+  claim if watching is some(before)
+      and @lessons.get(teacher) is some(lesson)
+      and lesson.serial == before.lesson_serial {
+    result.1 is some(after)
+      and @conversations.get(teacher) is some(said)
+      and is_next_batch(result.0, before, after, lesson, said)
+  } else {
+    result.0.is_empty() and result.1 is none
+  }
+
+  if watching is some(it)
+      and @lessons.get(teacher) is some(lesson)
+      and lesson.serial == it.lesson_serial {
+    (lines, next) = it.catch_up(lesson, @conversations.at(teacher))
+    return (lines, next)
+  }
+
+  ("", none)
+}
+
 pub fn State.end(edit self, edit tx: Tx, teacher: Str) {
   claim every other: Text {
     other == teacher or identical(@conversations.get(other), (old @conversations).get(other))
@@ -172,7 +224,7 @@ pub fn State.end(edit self, edit tx: Tx, teacher: Str) {
     @last_heard.remove((lesson.serial, id))
   }
 
-  tx.wake_all(teacher_news(teacher))
+  wake_teacher(edit tx, teacher)
   @lessons.remove(teacher)
   @conversations.remove(teacher)
 }
@@ -312,6 +364,7 @@ pub fn State.say(edit self, edit tx: Tx, session: Session, text: Str) {
   lesson = @lesson_for(session)
   room = lesson.seating.devices[session.device].room else fail Refusal.wrong_phase
   wake_rooms(edit tx, session.teacher, lesson, Set.of([room]))
+  tx.wake_all(watcher_news(session.teacher))
   @conversations.at_to_edit(session.teacher).add(room, Message { speaker: session.device, text })
 }
 

@@ -1,48 +1,79 @@
 // A teacher's connection, once they've signed in.
 import shared_state
+import tasks
 import server/listener
 import ./protocol { TeacherCommand }
 import ./state { Shared }
 import ./teacher_news { View }
+import ./watch { Watch }
 
 pub fn serve(edit connection: listener.Connection, teacher: Str) {
   // A teacher may only watch, and no room depends on their being there.
   connection.idle_timeout = forever
   connection.send("OK\n")
-  var shown: View? = none
+  var shown: View? = none, watching: Watch? = none
   loop {
-    latest = current_view(teacher)
-    connection.send(teacher_news.between(shown, latest))
+    // A turn sends just one batch of messages, so a long conversation holds nothing else up.
+    (latest, (messages, now_watching)) = next_news(teacher, watching)
+    connection.send(teacher_news.between(shown, latest) + messages)
     shown = latest
+    watching = now_watching
 
     connection.mark_idle()
+    news = if watching is none { state.teacher_news(teacher) } else { state.watcher_news(teacher) }
+    if not messages.is_empty() { poll_for_command(edit connection, news) }
     line = connection.read_line_or(
       protocol.max_line_size,
-      state.teacher_news(teacher),
-      () => current_view(teacher) != shown,
+      news,
+      () => has_news(teacher, shown, watching),
     ) else continue
-    reply = run(teacher, protocol.parse_teacher_command(line)) catch why { "ERR {why.name}" }
+    (reply, next_watch) = run(teacher, watching, protocol.parse_teacher_command(line)) catch why {
+      ("ERR {why.name}", watching)
+    }
+
+    watching = next_watch
     connection.send("{reply}\n")
   }
 }
 
-fn current_view(teacher: Str) -> View? {
-  shared_state.read(Shared, state => state.lesson(teacher).map(it => teacher_news.view_of(it)))
+// While there's news, read_line_or only looks at input that's already buffered. So without this, a
+// command would wait for the end of the conversation. A wait of 0 wouldn't read anything.
+fn poll_for_command(edit connection: listener.Connection, news: tasks.Notify) {
+  if connection.buffered().has('\n') { return }
+  _ = connection.wait_for_more_input_or(news, 1ms, () => false)
 }
 
-// Returns the reply.
-fn run(teacher: Str, command: TeacherCommand) -> Text {
+// Returns the lesson as it is now, the next batch of messages, and the watch to go on with.
+fn next_news(teacher: Str, watching: Watch?) -> (View?, (Text, Watch?)) {
+  shared_state.read(Shared, state => {
+    view = state.lesson(teacher).map(it => teacher_news.view_of(it))
+    (view, state.watched_messages(teacher, watching))
+  })
+}
+
+fn has_news(teacher: Str, shown: View?, watching: Watch?) -> Bool {
+  (latest, (messages, _)) = next_news(teacher, watching)
+  latest != shown or not messages.is_empty()
+}
+
+// Returns the reply, and the watch to go on with.
+fn run(teacher: Str, watching: Watch?, command: TeacherCommand) -> (Text, Watch?) {
   shared_state.change(Shared, (state, tx) => {
+    var reply = "OK", next_watch = watching
     match command {
       :open(parts) => state.open(edit tx, teacher, parts)
-      :link(school) => return "OK {state.link(edit tx, teacher, school)}"
-      :key(device) => return "OK {state.key_of(teacher, device)}"
+      :link(school) => reply = "OK {state.link(edit tx, teacher, school)}"
+      :key(device) => reply = "OK {state.key_of(teacher, device)}"
       :study => state.start_study(edit tx, teacher)
       :mix(is_forced) => state.mix(edit tx, teacher, is_forced)
+      :watch(wanted) => {
+        next_watch = state.watch(teacher, wanted)
+        if wanted is some(room) { reply = "OK\nWATCHING {room}" }
+      }
       :end => state.end(edit tx, teacher)
-      :ping => return "PONG"
+      :ping => reply = "PONG"
     }
 
-    "OK"
+    (reply, next_watch)
   })
 }

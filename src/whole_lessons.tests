@@ -57,7 +57,7 @@ fn repair_and_check(edit seating: Seating) {
 
 test "the rules hold after every step of a lesson" {
   simulate(() => {
-    var seating = Seating(part_count), studied = Map<Int, Int>()
+    var seating = Seating(part_count), studied = Map<Int, Int>(), rooms_seen = Set<Int>()
     join_some(edit seating, Sim.below(30))
     for _ in 0..30 {
       match Sim.below(8) {
@@ -73,6 +73,9 @@ test "the rules hold after every step of a lesson" {
         expect (if it.role is :expert(part) { part } else { none }) == studied.get(id)
         if it.is_online { expect (it.room is none) == (seating.phase is :lobby) }
       }
+
+      rooms_seen.extend(seating.devices.filter_map(it => it.room))
+      for room in 0..100 { expect seating.has_had(room) == rooms_seen.has(room) }
 
       if seating.phase is not :study { continue }
       for room in rooms_of(seating.devices) {
