@@ -49,8 +49,11 @@ It's lines of UTF-8 over TCP. Each command gets one reply, in order: `OK …`, `
 | `KEY device` | Replies `OK key`, for a device that has lost its own |
 | `WATCH room` | Shows a room's conversation, and follows it. It takes any room that the lesson has had, even a study room after the mix, or else gets `ERR no_room`. Each connection watches one room, until its next accepted `WATCH` or the lesson's end |
 | `WATCH none` | Stops watching |
+| `TELL room text`, or `TELL all text` | Adds a message to an open room's conversation, or once to every open room's. It gets `ERR wrong_phase` in the lobby, and otherwise `ERR no_room` if the room isn't open |
 | `END` | Ends the lesson, and forgets it |
 | `PING` | Optional for a teacher |
+
+A room is *open* while any device, connected or away, belongs to it. A command that's refused changes nothing.
 
 | A teacher is told | |
 |-|-|
@@ -74,11 +77,11 @@ It's lines of UTF-8 over TCP. Each command gets one reply, in order: `OK …`, `
 | `HERE device school pupils language role` | A device is in the room, or has a new role |
 | `GONE device` | It has left the room |
 | `PAST device school pupils text` | A message from before this device entered |
-| `SAID device school pupils text` | A new message, which may be its own |
+| `SAID device school pupils text` | A new message, which may be its own. The teacher's is `SAID 0 - teacher text`, and likewise for `PAST` |
 
 A role is `listener`, `student:part` or `expert:part`. Before the relay hangs up, it may send `BYE` with `ended`, `replaced`, `silent`, `too_long`, `full` or `shutdown`.
 
-A client's line may have 2,048 bytes, and a name 64, with no space, comma or colon. The relay's own lines can be longer. A lesson may have 16 parts and 20 schools, a school 100 devices, and a device 8 pupils. Each device may say 128 KB in a lesson, counting 64 bytes extra for each message. [NOTES.md](NOTES.md) says how rooms are chosen, and when they're repaired.
+A client's line may have 2,048 bytes, and a name 64, with no space, comma or colon. The relay's own lines can be longer. A lesson may have 16 parts and 20 schools, a school 100 devices, and a device 8 pupils. Each device may say 128 KB in a lesson, counting 64 bytes extra for each message. So may the teacher, whose `TELL all` counts once. [NOTES.md](NOTES.md) says how rooms are chosen, and when they're repaired.
 
 ## When a MIX is refused
 A refused `MIX` changes nothing, so it's safe to try again. The reply gives the first of these reasons that applies.

@@ -12,6 +12,9 @@ pub type Part = Int
 // Rooms are numbered from 1, and a lesson never uses a number twice.
 pub type Room = Int
 
+// Who a teacher speaks to: one room, or all that are open.
+pub type Audience = room(Room) | all_rooms
+
 // Who is at a device. It's fixed when they join.
 pub data Group { school: Name, language: Name, pupils: List<Name> }
 

@@ -14,7 +14,7 @@ test "news that takes many batches has every member, and then every message, onc
   lesson.mix(is_forced: true, overdue: Set())
   room = lesson.seating.devices[0].room else panic("no room")
   for id in 0..100 {
-    conversations.add(room, Message { speaker: id, text: "hello" })
+    conversations.add(Set.of([room]), Message { speaker: :device(id), text: "hello" })
   }
 
   // Someone speaks after each of the first two batches, while the device is still behind.
@@ -25,7 +25,7 @@ test "news that takes many batches has every member, and then every message, onc
     heard.extend(lines.lines().map(line => line.words().list()[..2].join(" ")))
     told = now_told
     if turn < 2 {
-      conversations.add(room, Message { speaker: turn, text: "again" })
+      conversations.add(Set.of([room]), Message { speaker: :device(turn), text: "again" })
     }
   }
 

@@ -957,6 +957,56 @@ test "a long conversation holds up neither a teacher's replies nor their other n
   })
 }
 
+// ## Telling a room
+
+test "a teacher speaks to one open room or to all, and whoever is away gets it when they're back" {
+  with_server(() => {
+    keys = six_in(:lobby)
+    expect send("kim", "TELL {each("all", "1")} Hello") == ["ERR wrong_phase"]
+
+    study_six()
+    for name in ["bo", "di", "flo"] { close(name) }
+    expect send_as_teacher("TELL all Five minutes") == ["OK"]
+    for name in ["ann", "cy", "ed"] { expect receive(name) == ["SAID 0 - teacher Five minutes"] }
+    expect messages_in(send("bo", "RESUME {keys["bo"]}")) == ["PAST 0 - teacher Five minutes"]
+
+    expect send_as_teacher("TELL 1 Well done") == ["OK"]
+    for name in ["ann", "cy", "ed"] { expect receive(name) == ["SAID 0 - teacher Well done"] }
+    expect receive("bo").is_empty()
+    expect send("kim", "TELL 1\nTELL all a\rb") == ["ERR bad_text", "ERR bad_text"]
+
+    for name in ["di", "flo"] { _ = send(name, "RESUME {keys[name]}") }
+    mix_six()
+    expect send("kim", "TELL 1 Hello") == ["ERR no_room"]
+  })
+}
+
+test "a teacher has one allowance on all their connections, and TELL all counts once" {
+  with_server(() => {
+    six_in(:mixed)
+    line = "TELL all {"x".repeat(1984)}"  // This costs 2 KB.
+    for _ in 0..64 { expect send("kim", line) == ["OK"] }
+    expect send("tablet", "TEACH kim-0123456789abcdef\nTELL 3 x").last() == "ERR too_many"
+
+    expect messages_in(receive("ann")).size == 64
+    expect send("ann", "SAY x") == ["OK", "SAID 1 oak ann x"]
+  })
+}
+
+test "a teacher who watches and speaks while others speak hears just what the room does" {
+  with_server(() => {
+    six_in(:study)
+    connections = ["ann", "cy", "kim"]
+    lines = ["SAY a\nSAY b", "SAY c\nSAY d", "TELL 1 e\nWATCH 1\nTELL 2 elsewhere\nTELL all f"]
+    heard = simulate(only: [], () => tasks.map_index(3, i => {
+      messages_in(send(connections[i], lines[i]) + receive(connections[i]))
+        .map(line => "{line[5..]}")
+    }))
+
+    expect heard[0].size == 6 and heard[1] == heard[0] and heard[2] == heard[0]
+  })
+}
+
 // ## Random lessons, judged only by what the clients are told
 
 const parts: List<Text> = ["roots", "leaves"]

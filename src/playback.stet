@@ -1,5 +1,5 @@
 // Turns a room's conversation into PAST and SAID lines, a batch at a time.
-import ./conversations { Conversations }
+import ./conversations { Conversations, Speaker }
 import ./device { Device, Room }
 import ./lesson { Lesson }
 import ./wording
@@ -35,7 +35,11 @@ pub fn Playback.add_messages(
 
     message = conversations.get(room, @sent_count) else return
     word = if @sent_count < @past_count { "PAST" } else { "SAID" }
-    who = wording.who(message.speaker, lesson.seating.devices[message.speaker].group)
+    who: Text = match message.speaker {
+      :teacher => "0 - teacher"
+      :device(id) => wording.who(id, lesson.seating.devices[id].group)
+    }
+
     lines.add("{word} {who} {message.text}\n")
     @sent_count += 1
   }
@@ -56,16 +60,21 @@ pub spec fn transcript(
   earlier = transcript(devices, conversations, room, past_count, first, end - 1)
   index = Size.of(end - 1) else return earlier
   message = conversations.get(room, index) else return earlier
-  speaker = devices.get(message.speaker) else return earlier
   word = if index < past_count { "PAST " } else { "SAID " }
   earlier
     + word.bytes
-    + signed_decimal(message.speaker + 1)
-    + " ".bytes
-    + speaker.group.school.bytes
-    + " ".bytes
-    + speaker.group.pupils.join(",").bytes
+    + byline(devices, message.speaker)
     + " ".bytes
     + message.text.bytes
     + "\n".bytes
+}
+
+spec fn byline(devices: [Device], speaker: Speaker) -> [u8] {
+  :device(id) = speaker else return "0 - teacher".bytes
+  it = devices.get(id) else return []
+  signed_decimal(id + 1)
+    + " ".bytes
+    + it.group.school.bytes
+    + " ".bytes
+    + it.group.pupils.join(",").bytes
 }

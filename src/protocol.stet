@@ -1,6 +1,6 @@
 // Parses the lines that clients send. README.md lists the commands.
 import unicode
-import ./device { DeviceId, Room }
+import ./device { Audience, DeviceId, Room }
 import ./names { Name }
 import ./refusal { Refusal }
 
@@ -19,6 +19,7 @@ pub type TeacherCommand =
   | study
   | mix(is_forced: Bool)
   | watch(Room?)
+  | tell(audience: Audience, text: Text)
   | end
   | ping
 
@@ -46,6 +47,8 @@ pub fn parse_teacher_command(line: [u8]) -> TeacherCommand {
     ["MIX", "anyway"] => :mix(true)
     ["WATCH", "none"] => :watch(none)
     ["WATCH", room] => :watch(parse_room(room))
+    ["TELL", "all", ..] => :tell(:all_rooms, parse_message(line, words[..2]))
+    ["TELL", room, ..] => :tell(:room(parse_room(room)), parse_message(line, words[..2]))
     ["END"] => :end
     ["PING"] => :ping
     else => fail Refusal.bad_line
@@ -54,7 +57,7 @@ pub fn parse_teacher_command(line: [u8]) -> TeacherCommand {
 
 pub fn parse_device_command(line: [u8]) -> DeviceCommand {
   match words_of(line)[..] {
-    ["SAY", ..] => :say(parse_message(line))
+    ["SAY", ..] => :say(parse_message(line, ["SAY"]))
     ["READY", part] => :ready(parse_name(part))
     ["PING"] => :ping
     else => fail Refusal.bad_line
@@ -65,9 +68,12 @@ fn text_of(line: [u8]) -> Str { line.utf8() else fail Refusal.bad_line }
 
 fn words_of(line: [u8]) -> List<Str> { text_of(line).words().list() }
 
-// With a control character, such as CR, a message could pass for someone else's.
-fn parse_message(line: [u8]) -> Text {
-  text = text_of(line).trim().trim_prefix("SAY").trim()
+// Returns what follows the line's first words.
+fn parse_message(line: [u8], first_words: [Str]) -> Text {
+  var text = text_of(line).trim()
+  for word in first_words { text = text.trim_prefix(word).trim() }
+
+  // With a control character, such as CR, a message could pass for someone else's.
   if text.is_empty() or text.chars.any(c => c.is_unsafe_to_print()) { fail Refusal.bad_text }
   text
 }

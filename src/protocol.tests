@@ -1,4 +1,4 @@
-type Verb = teach | join | resume | open | link | key | mix | watch | say | ready
+type Verb = teach | join | resume | open | link | key | mix | watch | tell | say | ready
 
 test "no line makes a parser panic" (verb: Verb, rest: List<u8>) {
   line = concat([verb.name.upper_ascii(), " ", rest])
@@ -13,3 +13,7 @@ expect parse_greeting("JOIN code en") fails :bad_line
 expect parse_greeting("JOIN code CY Siân") == :join("code", "cy", ["Siân"])
 expect parse_device_command(concat(["SAY ", [0xff]])) fails :bad_line
 expect parse_device_command(" SAY  SAY it ") == :say("SAY it")
+expect parse_teacher_command(" TELL  1  1 more  minute ") == :tell(:room(1), "1 more  minute")
+expect parse_teacher_command("TELL all all done") == :tell(:all_rooms, "all done")
+expect parse_teacher_command("TELL everyone Hello") fails :bad_line
+expect parse_teacher_command("TELL") fails :bad_line

@@ -1,10 +1,10 @@
 // Where each of a lesson's devices is, and what it has studied. No other module can change that.
 import ./coverage { Gap }
-import ./device { Device, DeviceId, Group, Overdue, Part, Room }
+import ./device { Audience, Device, DeviceId, Group, Overdue, Part, Room }
 import ./mixing
 import ./refusal { Refusal }
 import ./rules {
-  avoids_silence, covers_every_part, experts_studied, goes_where_needed, keeps_experts,
+  avoids_silence, covers_every_part, experts_studied, goes_where_needed, is_open, keeps_experts,
   keeps_groups, keeps_live_experts, keeps_parts_staffed, keeps_seats, lists_gaps, moves_fill_gaps,
   only_device_differs, opens_only_new_rooms, part_of, rooms_hold_classmates, same_experts,
   same_presence, silent_rooms_stay_silent, strands_nobody, wastes_no_spare,
@@ -77,6 +77,25 @@ pub fn Seating.new(part_count: Int) -> Seating {
 // Whether the room is open, or ever was.
 pub fn Seating.has_had(self, room: Room) -> Bool {
   1 <= room < @next_room and not @skipped_rooms.has(room)
+}
+
+pub fn Seating.rooms_for(self, audience: Audience) -> Set<Room> {
+  claim if @phase is :lobby {
+    fails :wrong_phase
+  } else if audience is :room(room) and not is_open(@devices, room) {
+    fails :no_room
+  } else {
+    succeeds and every room: Room {
+      result.has(room)
+        == (is_open(@devices, room) and (audience is :all_rooms or audience == :room(room)))
+    }
+  }
+
+  if @phase is :lobby { fail Refusal.wrong_phase }
+  open = device.open_rooms(@devices)
+  :room(room) = audience else return open
+  if not open.has(room) { fail Refusal.no_room }
+  Set.of([room])
 }
 
 // ## Coming and going

@@ -4,7 +4,7 @@ import codec
 import shared_state { SharedState, Table, Tx, Visitor }
 import tasks
 import ./conversations { Conversations, Message, appends }
-import ./device { Device, DeviceId, Group, Overdue, Room }
+import ./device { Audience, Device, DeviceId, Group, Overdue, Room }
 import ./lesson { Lesson }
 import ./names { Name }
 import ./playback { Playback }
@@ -25,8 +25,8 @@ pub type State {
   last_heard: Table<(Int, DeviceId), MonotonicTime> = Table(),  // The Int is a lesson's serial.
   last_serial: Int = 0,
 }
-  // **Kept.** Between a lesson's opening and its end, only saying changes its conversations.
-  claim every method except [visit_tables, open, end, say] {
+  // **Kept.** Between a lesson's opening and its end, only SAY and TELL change its conversations.
+  claim every method except [visit_tables, open, end, say, tell] {
     identical(@conversations, old @conversations)
   }
 
@@ -108,6 +108,12 @@ fn wake_rooms(edit tx: Tx, teacher: Str, lesson: Lesson, rooms: Set<Room>) {
   for id, it in lesson.seating.devices {
     if it.room is some(room) and rooms.has(room) { tx.wake_all(device_news(teacher, id)) }
   }
+}
+
+// Call this for a message to these rooms.
+fn wake_hearers(edit tx: Tx, teacher: Str, lesson: Lesson, rooms: Set<Room>) {
+  wake_rooms(edit tx, teacher, lesson, rooms)
+  tx.wake_all(watcher_news(teacher))
 }
 
 fn State.new_serial(edit self) -> Int {
@@ -211,6 +217,26 @@ pub fn State.watched_messages(self, teacher: Str, watching: Watch?) -> (Text, Wa
   }
 
   ("", none)
+}
+
+pub fn State.tell(edit self, edit tx: Tx, teacher: Str, audience: Audience, text: Str) {
+  // **Telling.** A message is added once to each room that it's for, in the teacher's own lesson.
+  claim if succeeds {
+    @lessons.get(teacher) is some(lesson)
+      and (old @conversations).get(teacher) is some(before)
+      and @conversations.get(teacher) is some(after)
+      and appends(before, after, lesson.seating.rooms_for(audience), :teacher, text)
+  }
+
+  claim identical(@lessons, old @lessons)
+  claim every other: Text {
+    other == teacher or identical(@conversations.get(other), (old @conversations).get(other))
+  }
+
+  lesson = @lessons.get(teacher) else fail Refusal.no_lesson
+  rooms = lesson.seating.rooms_for(audience)
+  wake_hearers(edit tx, teacher, lesson, rooms)
+  @conversations.at_to_edit(teacher).add(rooms, Message { speaker: :teacher, text })
 }
 
 pub fn State.end(edit self, edit tx: Tx, teacher: Str) {
@@ -352,7 +378,7 @@ pub fn State.say(edit self, edit tx: Tx, session: Session, text: Str) {
       and lesson.seating.devices[session.device].room is some(room)
       and (old @conversations).get(session.teacher) is some(before)
       and @conversations.get(session.teacher) is some(after)
-      and appends(before, after, room, session.device, text)
+      and appends(before, after, Set.of([room]), :device(session.device), text)
   }
 
   claim identical(@lessons, old @lessons)
@@ -363,9 +389,9 @@ pub fn State.say(edit self, edit tx: Tx, session: Session, text: Str) {
 
   lesson = @lesson_for(session)
   room = lesson.seating.devices[session.device].room else fail Refusal.wrong_phase
-  wake_rooms(edit tx, session.teacher, lesson, Set.of([room]))
-  tx.wake_all(watcher_news(session.teacher))
-  @conversations.at_to_edit(session.teacher).add(room, Message { speaker: session.device, text })
+  (rooms, message) = (Set.of([room]), Message { speaker: :device(session.device), text })
+  wake_hearers(edit tx, session.teacher, lesson, rooms)
+  @conversations.at_to_edit(session.teacher).add(rooms, message)
 }
 
 pub fn State.declare_ready(edit self, edit tx: Tx, session: Session, part: Name) {

@@ -1,8 +1,10 @@
 // A teacher's connection, once they've signed in.
 import shared_state
 import tasks
+import server/config
 import server/listener
 import ./protocol { TeacherCommand }
+import ./refusal { Refusal }
 import ./state { Shared }
 import ./teacher_news { View }
 import ./watch { Watch }
@@ -58,6 +60,7 @@ fn has_news(teacher: Str, shown: View?, watching: Watch?) -> Bool {
 
 // Returns the reply, and the watch to go on with.
 fn run(teacher: Str, watching: Watch?, command: TeacherCommand) -> (Text, Watch?) {
+  if command is :tell(_, _) and not config.has_memory_for_growth() { fail Refusal.full }
   shared_state.change(Shared, (state, tx) => {
     var reply = "OK", next_watch = watching
     match command {
@@ -70,6 +73,7 @@ fn run(teacher: Str, watching: Watch?, command: TeacherCommand) -> (Text, Watch?
         next_watch = state.watch(teacher, wanted)
         if wanted is some(room) { reply = "OK\nWATCHING {room}" }
       }
+      :tell(audience, text) => state.tell(edit tx, teacher, audience, text)
       :end => state.end(edit tx, teacher)
       :ping => reply = "PONG"
     }
