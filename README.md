@@ -50,6 +50,7 @@ It's lines of UTF-8 over TCP. Each command gets one reply, in order: `OK …`, `
 | `WATCH room` | Shows a room's conversation, and follows it. It takes any room that the lesson has had, even a study room after the mix, or else gets `ERR no_room`. Each connection watches one room, until its next accepted `WATCH` or the lesson's end |
 | `WATCH none` | Stops watching |
 | `TELL room text`, or `TELL all text` | Adds a message to an open room's conversation, or once to every open room's. It gets `ERR wrong_phase` in the lobby, and otherwise `ERR no_room` if the room isn't open |
+| `MERGE from into` | Closes a mixed room, and [moves its devices](#merging-rooms) to another |
 | `END` | Ends the lesson, and forgets it |
 | `PING` | Optional for a teacher |
 
@@ -97,6 +98,16 @@ These apply to a later mix too. A silent listener holds nothing up, and nor does
 `MIX anyway` overrides all three at once, so it counts on silent experts too. If gaps show soon afterwards, send a plain `MIX` for new rooms.
 
 **A power cut in the last 12 s can't be seen.** A plain `MIX` in that time still counts on the experts that it took, and the gaps are reported up to 30 s after the cut.
+
+## Merging rooms
+When a repair has no spares, `MERGE from into` can make one whole room out of two, and every other room keeps its conversation. The connected devices of `from` move to `into` with their roles, and get its conversation. Those that are away lose their room, and come back as if they had missed the mix. What was said in `from` isn't carried over, though the teacher can still `WATCH` it. `GAPS` is right at once, and a repair follows about 15 s later.
+
+| Reply, the first that applies | Why |
+|-|-|
+| `ERR wrong_phase` | The rooms aren't mixed yet |
+| `ERR no_room` | One of the two isn't open |
+| `ERR repeated` | They're the same room |
+| `ERR unheard` | Nobody connected in `into` has been heard from in the last 12 s. Try merging the other way |
 
 ## What's proved
 "Connected" means that the relay believes so, and a power cut takes up to 30 s to show. A connected device is "overdue" once it has been silent for 12 s. The search for those is proved to find exactly them, given when each was last heard from. The proofs cover calls that return, and stop at the text that a connection is given to send.

@@ -163,6 +163,10 @@ fn best_spare(devices: [Device], overdue: Overdue, gap: Gap, needs_language: Boo
     .min_by(id => devices[id].group.pupils.size)
 }
 
+pub fn is_heard_from(devices: [Device], overdue: Overdue, room: Room) -> Bool {
+  not languages_heard_in(devices, overdue, room).is_empty()
+}
+
 fn languages_heard_in(devices: [Device], overdue: Overdue, room: Room) -> Set<Text> {
   claim result.is_empty() == not is_surely_occupied(devices, overdue, room)
 

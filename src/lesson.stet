@@ -1,5 +1,5 @@
 // One teacher's lesson: its parts, its schools, and who may join it.
-import ./device { Device, DeviceId, Group, Overdue }
+import ./device { Device, DeviceId, Group, Overdue, Room }
 import ./names { Name }
 import ./refusal { Refusal }
 import ./repair_timer { RepairTimer }
@@ -123,6 +123,11 @@ fn check_ready_to_mix(devices: [Device], overdue: Overdue) {
   if devices.any(it => it.is_studying()) { fail Refusal.not_ready }
   if devices.any(it => not it.is_online and it.role is :student(_)) { fail Refusal.student_away }
   if overdue.any(id => devices[id].role is :expert(_)) { fail Refusal.unheard }
+}
+
+pub fn Lesson.merge(edit self, from: Room, into: Room, overdue: Overdue, now: MonotonicTime) {
+  @seating.merge(from, into, overdue)
+  @repair_timer.disturb(now)
 }
 
 pub fn Lesson.repair(edit self, overdue: Overdue) {

@@ -20,6 +20,7 @@ pub type TeacherCommand =
   | mix(is_forced: Bool)
   | watch(Room?)
   | tell(audience: Audience, text: Text)
+  | merge(from: Room, into: Room)
   | end
   | ping
 
@@ -49,6 +50,7 @@ pub fn parse_teacher_command(line: [u8]) -> TeacherCommand {
     ["WATCH", room] => :watch(parse_room(room))
     ["TELL", "all", ..] => :tell(:all_rooms, parse_message(line, words[..2]))
     ["TELL", room, ..] => :tell(:room(parse_room(room)), parse_message(line, words[..2]))
+    ["MERGE", from, into] => :merge(parse_room(from), parse_room(into))
     ["END"] => :end
     ["PING"] => :ping
     else => fail Refusal.bad_line

@@ -4,7 +4,7 @@ pub type Refusal =
   | bad_name      // A word isn't a valid name.
   | denied        // The token, code or key is wrong.
   | try_later     // This address has sent too many wrong tokens.
-  | repeated      // The same name is listed twice.
+  | repeated      // The same name or room is listed twice.
   | too_many      // It would go over a limit.
   | lesson_open   // The teacher already has a lesson.
   | no_lesson     // The teacher has no lesson.
@@ -17,4 +17,4 @@ pub type Refusal =
   | full          // The relay is short of memory.
   | not_ready     // Someone who is connected is still studying.
   | student_away  // Someone who is away was still studying.
-  | unheard       // An expert who is connected has been silent for 12 s, and may have lost power.
+  | unheard       // A connected expert, or the room to merge into, has been silent for 12 s.

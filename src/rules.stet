@@ -207,6 +207,20 @@ pub spec fn only_device_differs(before: [Device], after: [Device], id: DeviceId)
     and every other, it in before { other == id or after[other] == it }
 }
 
+// The closed room's connected devices are in the other, and its away devices have no room. Nothing
+// else has changed.
+pub spec fn merges(before: [Device], after: [Device], from: Room, into: Room) -> Bool {
+  after.size == before.size and every id, it in before {
+    if it.room != from {
+      after[id] == it
+    } else if it.is_online {
+      after[id] == Device { ..it, room: into }
+    } else {
+      after[id] == Device { ..it, room: none }
+    }
+  }
+}
+
 // They speak one language, and are on one part.
 pub spec fn are_classmates(a: Device, b: Device) -> Bool {
   a.group.language == b.group.language and part_of(a) is some(part) and part_of(b) == part

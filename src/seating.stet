@@ -4,10 +4,11 @@ import ./device { Audience, Device, DeviceId, Group, Overdue, Part, Room }
 import ./mixing
 import ./refusal { Refusal }
 import ./rules {
-  avoids_silence, covers_every_part, experts_studied, goes_where_needed, is_open, keeps_experts,
-  keeps_groups, keeps_live_experts, keeps_parts_staffed, keeps_seats, lists_gaps, moves_fill_gaps,
-  only_device_differs, opens_only_new_rooms, part_of, rooms_hold_classmates, same_experts,
-  same_presence, silent_rooms_stay_silent, strands_nobody, wastes_no_spare,
+  avoids_silence, covers_every_part, experts_studied, goes_where_needed, is_open,
+  is_surely_occupied, is_taught, keeps_experts, keeps_groups, keeps_live_experts,
+  keeps_parts_staffed, keeps_seats, lists_gaps, merges, moves_fill_gaps, only_device_differs,
+  opens_only_new_rooms, part_of, rooms_hold_classmates, same_experts, same_presence,
+  silent_rooms_stay_silent, strands_nobody, wastes_no_spare,
 }
 import ./study
 
@@ -47,13 +48,13 @@ pub type Seating {
     if part_of(it) is some(part) { 0 <= part < @part_count }
   }
 
-  // **Staying put.** Only a mix or a repair takes a device out of its room. Only a mix, or the
-  // expert's own leaving, can cost a room its only expert on a part. (Private helpers count as
-  // methods, so those that a repair uses are let off too.)
-  claim every method except [declare_ready, mix, repair, repair_study_rooms, send_to_study] {
+  // **Staying put.** Only a mix, a merge or a repair takes a device out of its room. Only a mix, a
+  // merge that closes it, or the expert's own leaving, can cost a room its only expert on a part.
+  // (Private helpers count as methods, so those that a repair uses are let off too.)
+  claim every method except [declare_ready, mix, merge, repair, repair_study_rooms, send_to_study] {
     keeps_seats(old @devices, @devices)
   }
-  claim every method except [disconnect, mix] { keeps_experts(old @devices, @devices) }
+  claim every method except [disconnect, mix, merge] { keeps_experts(old @devices, @devices) }
 
   // **Experts.** Only declare_ready makes one, out of a student of that part, and only in a study
   // room.
@@ -258,6 +259,46 @@ pub fn Seating.mix(edit self) {
 fn unused_rooms(devices: [Device], first: Room, count: Int) -> List<Room> {
   open = device.open_rooms(devices)
   List.filled_by(count, n => first + n).filter(room => not open.has(room))
+}
+
+// Closes a mixed room, and moves whoever is connected there to another.
+pub fn Seating.merge(edit self, from: Room, into: Room, overdue: Overdue) {
+  // **Merging.** It moves just the closed room's devices, and costs no other room an expert.
+  claim if succeeds {
+    merges(old @devices, @devices, from, into) and not is_open(@devices, from)
+  } else {
+    identical(self, old self)
+  }
+
+  claim every room: Room {
+    every part: Part {
+      if room != from and is_taught(old @devices, room, part) { is_taught(@devices, room, part) }
+    }
+  }
+
+  // It's refused for the first reason that applies, and for no other.
+  claim if old @phase is not :mixed {
+    fails :wrong_phase
+  } else if not is_open(old @devices, from) or not is_open(old @devices, into) {
+    fails :no_room
+  } else if from == into {
+    fails :repeated
+  } else if not is_surely_occupied(old @devices, overdue, into) {
+    fails :unheard
+  } else {
+    succeeds
+  }
+
+  if @phase is not :mixed { fail Refusal.wrong_phase }
+  open = device.open_rooms(@devices)
+  if not (open.has(from) and open.has(into)) { fail Refusal.no_room }
+  if from == into { fail Refusal.repeated }
+  if not coverage.is_heard_from(@devices, overdue, into) { fail Refusal.unheard }
+  for edit it in @devices {
+    if it.room == from {
+      it.room = if it.is_online { into } else { none }
+    }
+  }
 }
 
 // A study room is meant to have just one part, so it has no gaps.

@@ -10,7 +10,7 @@ import ./names { Name }
 import ./playback { Playback }
 import ./refusal { Refusal }
 import ./repair_timer
-import ./rules { avoids_silence, keeps_parts, only_device_differs }
+import ./rules { avoids_silence, keeps_parts, merges, only_device_differs }
 import ./watch { Watch, is_next_batch }
 
 const news = tasks.Notify.new()
@@ -237,6 +237,24 @@ pub fn State.tell(edit self, edit tx: Tx, teacher: Str, audience: Audience, text
   rooms = lesson.seating.rooms_for(audience)
   wake_hearers(edit tx, teacher, lesson, rooms)
   @conversations.at_to_edit(teacher).add(rooms, Message { speaker: :teacher, text })
+}
+
+pub fn State.merge(edit self, edit tx: Tx, teacher: Str, from: Room, into: Room) {
+  // Nobody is sent to a room where everyone has been silent for 12 s.
+  claim if succeeds {
+    (old @lessons).get(teacher) is some(before)
+      and @lessons.get(teacher) is some(after)
+      and merges(before.seating.devices, after.seating.devices, from, into)
+      and any Clock.monotonic() returned now {
+        any id, it in before.seating.devices {
+          it.is_online and it.room == into and @was_heard_lately(before, id, now)
+        }
+      }
+  }
+
+  now = Clock.monotonic()
+  overdue = @overdue_in(@lessons.get(teacher) else fail Refusal.no_lesson, now)
+  @edit_lesson(edit tx, teacher, lesson => lesson.merge(from, into, overdue, now))
 }
 
 pub fn State.end(edit self, edit tx: Tx, teacher: Str) {

@@ -74,6 +74,7 @@ fn run(teacher: Str, watching: Watch?, command: TeacherCommand) -> (Text, Watch?
         if wanted is some(room) { reply = "OK\nWATCHING {room}" }
       }
       :tell(audience, text) => state.tell(edit tx, teacher, audience, text)
+      :merge(from, into) => state.merge(edit tx, teacher, from, into)
       :end => state.end(edit tx, teacher)
       :ping => reply = "PONG"
     }
