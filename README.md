@@ -51,6 +51,7 @@ It's lines of UTF-8 over TCP. Each command gets one reply, in order: `OK …`, `
 | `WATCH none` | Stops watching |
 | `TELL room text`, or `TELL all text` | Adds a message to an open room's conversation, or once to every open room's. It gets `ERR wrong_phase` in the lobby, and otherwise `ERR no_room` if the room isn't open |
 | `MERGE from into` | Closes a mixed room, and [moves its devices](#merging-rooms) to another |
+| `REMOVE device` | [Puts a device out](#removing-a-device) for good |
 | `END` | Ends the lesson, and forgets it |
 | `PING` | Optional for a teacher |
 
@@ -60,6 +61,7 @@ A room is *open* while any device, connected or away, belongs to it. A command t
 |-|-|
 | `LESSON phase parts` | The phase is `lobby`, `study` or `mixed` |
 | `DEVICE device school pupils language role room presence` | For each device at sign-in, and whenever it changes. The room is `-` if it has none, and the presence is `online` or `away` |
+| `REMOVED device` | There will be no more DEVICE lines for it. A later sign-in doesn't mention it at all |
 | `GAPS 5:leaves 7:roots,stem`, or `GAPS none` | Every part that each mixed room lacks. It follows each change, and replaces the last report |
 | `WATCHING room` | That room's whole conversation follows as `PAST` lines, and then each new message as `SAID`. Replies and other news don't wait for a long one to finish |
 | `ENDED` | The lesson is over |
@@ -80,7 +82,7 @@ A room is *open* while any device, connected or away, belongs to it. A command t
 | `PAST device school pupils text` | A message from before this device entered |
 | `SAID device school pupils text` | A new message, which may be its own. The teacher's is `SAID 0 - teacher text`, and likewise for `PAST` |
 
-A role is `listener`, `student:part` or `expert:part`. Before the relay hangs up, it may send `BYE` with `ended`, `replaced`, `silent`, `too_long`, `full` or `shutdown`.
+A role is `listener`, `student:part` or `expert:part`. Before the relay hangs up, it may send `BYE` with `ended`, `removed`, `replaced`, `silent`, `too_long`, `full` or `shutdown`.
 
 A client's line may have 2,048 bytes, and a name 64, with no space, comma or colon. The relay's own lines can be longer. A lesson may have 16 parts and 20 schools, a school 100 devices, and a device 8 pupils. Each device may say 128 KB in a lesson, counting 64 bytes extra for each message. So may the teacher, whose `TELL all` counts once. [NOTES.md](NOTES.md) says how rooms are chosen, and when they're repaired.
 
@@ -90,7 +92,7 @@ A refused `MIX` changes nothing, so it's safe to try again. The reply gives the 
 | Reply | Why | What to do |
 |-|-|-|
 | `ERR not_ready` | A connected device is still `student:part` | Wait for its pupils to send `READY`. If it has lost power, it shows as `away` within 30 s |
-| `ERR student_away` | A device that's `away` is still `student:part` | Find it in the DEVICE lines, and ask its school. Wait for it to come back and get ready (`KEY` replaces a lost key). If it won't be back, send `MIX anyway` |
+| `ERR student_away` | A device that's `away` is still `student:part` | Find it in the DEVICE lines, and ask its school. Wait for it to come back and get ready (`KEY` replaces a lost key). If it won't be back, `REMOVE` it, or send `MIX anyway` |
 | `ERR unheard` | A connected expert has been silent for 12 s, and may have lost power | Try again in a few seconds. It clears once each such device is heard from, or shows as `away`, which takes about 18 s more after a power cut |
 
 These apply to a later mix too. A silent listener holds nothing up, and nor does a device that's away as an expert, or that was never given a part.
@@ -108,6 +110,11 @@ When a repair has no spares, `MERGE from into` can make one whole room out of tw
 | `ERR no_room` | One of the two isn't open |
 | `ERR repeated` | They're the same room |
 | `ERR unheard` | Nobody connected in `into` has been heard from in the last 12 s. Try merging the other way |
+
+## Removing a device
+`REMOVE device` works in any phase, whether the device is connected or away. It gets `BYE removed` and is hung up on, and its room sees `GONE`. From then on its key gets `ERR denied`, and `KEY` or `REMOVE` for it gets `ERR no_device`. It no longer counts in sharing out parts, a mix, a repair or `GAPS`, and holds up no `MIX`. A repair follows, as when a device leaves. What it said stays, under its own name.
+
+Its pupils' names and its place in the school are free again, and whoever joins with them is a new device that has studied nothing.
 
 ## What's proved
 "Connected" means that the relay believes so, and a power cut takes up to 30 s to show. A connected device is "overdue" once it has been silent for 12 s. The search for those is proved to find exactly them, given when each was last heard from. The proofs cover calls that return, and stop at the text that a connection is given to send.

@@ -3,7 +3,8 @@
 import ./names { Name }
 import ./rules { is_open }
 
-// A position in a lesson's list of devices. None is ever removed.
+// A position in a lesson's list of devices. One that's removed stays in the list, so that its
+// number isn't used again and its messages keep their speaker.
 pub type DeviceId = Int
 
 // A position in a lesson's list of parts.
@@ -20,10 +21,12 @@ pub data Group { school: Name, language: Name, pupils: List<Name> }
 
 pub type Role = listener | student(Part) | expert(Part)
 
-// A device that's away keeps its room and its role, for when it comes back.
+// A device that's away keeps its room and its role, for when it comes back. One that's removed has
+// neither, and is never online again.
 pub data Device {
   group: Frozen<Group>,
   is_online: Bool = true,
+  is_removed: Bool = false,
   room: Room? = none,
   role: Role = :listener,
 }

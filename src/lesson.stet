@@ -57,7 +57,7 @@ pub fn Lesson.join(
   session_serial: Int,
   overdue: Overdue,
 ) -> DeviceId {
-  schoolmates = @seating.devices.filter(device => device.group.school == group.school)
+  schoolmates = @seating.devices.filter(it => it.group.school == group.school and not it.is_removed)
   if schoolmates.size >= max_devices_per_school or group.pupils.size > max_pupils_per_device {
     fail Refusal.too_many
   }
@@ -70,19 +70,29 @@ pub fn Lesson.join(
 }
 
 pub fn Lesson.key_of(self, id: DeviceId) -> Text {
-  @access.get(id)?.key else fail Refusal.no_device
+  if not @seating.has_device(id) { fail Refusal.no_device }
+  @access[id].key
 }
 
 pub fn Lesson.device_with_key(self, key: Str) -> DeviceId? {
-  @access.find_where(access => access.key == key)
+  id = try @access.find_where(access => access.key == key)
+  if @seating.has_device(id) { id } else { none }
 }
 
 pub fn Lesson.resume(edit self, id: DeviceId, session_serial: Int, overdue: Overdue) {
+  proved require @seating.has_device(id)
+
   @access[id].edit_value(access => { access.session_serial = session_serial })
   @seating.reconnect(id, overdue)
 }
 
 pub fn Lesson.disconnect(edit self, id: DeviceId) { @seating.disconnect(id) }
+
+pub fn Lesson.remove(edit self, id: DeviceId, now: MonotonicTime) {
+  if not @seating.has_device(id) { fail Refusal.no_device }
+  @seating.remove(id)
+  @repair_timer.disturb(now)
+}
 
 pub fn Lesson.is_held_by(self, id: DeviceId, session_serial: Int) -> Bool {
   @access[id].session_serial == session_serial

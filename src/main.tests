@@ -1099,6 +1099,94 @@ test "a message that crosses with a merge is in just one of the two conversation
   })
 }
 
+// ## Removing a device
+
+test "a removed device is out for good, what it said stays, and its pupil can only start afresh" {
+  with_server(() => {
+    keys = six_in(:mixed)
+    say("ann", "one")
+    skip_news(["bo"])
+    expect send("kim", "REMOVE 1") == ["OK", "REMOVED 1", "GAPS 3:roots"]
+    goodbye = write_bytes("ann", "", 1s)
+    expect goodbye.bytes() == "BYE removed\n" and goodbye.is_closed()
+    expect receive("bo") == ["GONE 1"]
+
+    expect send("old key", "RESUME {keys["ann"]}") == ["ERR denied"]
+    for line in ["KEY 1", "REMOVE 1", "REMOVE 0", "REMOVE 7"] {
+      expect send("kim", line) == ["ERR no_device"]
+    }
+
+    expect send("kim", "WATCH 3") == ["OK", "WATCHING 3", "PAST 1 oak ann one"]
+    expect send("new device", "JOIN {link("kim", "oak")} en ann")[0].starts_with("OK 7 ")
+    expect receive("kim") == ["DEVICE 7 oak ann en listener 3 online", "GAPS 3:roots"]
+    expect send("tablet", "TEACH kim-0123456789abcdef") == [
+      "OK",
+      "LESSON mixed roots,leaves",
+      "DEVICE 2 oak bo en expert:leaves 3 online",
+      "DEVICE 3 oak cy en expert:roots 4 online",
+      "DEVICE 4 oak di en expert:leaves 4 online",
+      "DEVICE 5 oak ed en expert:roots 5 online",
+      "DEVICE 6 oak flo en expert:leaves 5 online",
+      "DEVICE 7 oak ann en listener 3 online",
+      "GAPS 3:roots",
+    ]
+  })
+}
+
+test "a device can be removed in the lobby, by its own teacher, whose every connection is told" {
+  with_server(() => {
+    six_in(:lobby)
+    sign_in("lee")
+    for line in ["REMOVE 1", "MERGE 3 4", "TELL all Hello"] {
+      expect send("lee", line) == ["ERR no_lesson"]
+      expect send("bo", line) == ["ERR bad_line"]
+    }
+
+    _ = send("tablet", "TEACH kim-0123456789abcdef")
+    expect send("kim", "REMOVE 1") == ["OK", "REMOVED 1"]
+    expect receive("tablet") == ["REMOVED 1"]
+    expect receive("ann") == ["BYE removed"]
+  })
+}
+
+test "a student who is away holds up no mix once they're removed" {
+  with_server(() => {
+    keys = six_in(:study)
+    for n, name in six[..5] { expect send(name, "READY {parts[n % 2]}").has("OK") }
+    close("flo")
+    expect send_as_teacher("MIX") == ["ERR student_away"]
+    expect send("kim", "REMOVE 6") == ["OK", "REMOVED 6"]
+    expect send("kim", "MIX")[0] == "OK"
+    expect send("flo", "RESUME {keys["flo"]}") == ["ERR denied"]
+  })
+}
+
+test "a repair follows a removal, and a room closes when its last device is removed" {
+  with_server(() => {
+    mix_five_devices()
+    expect send("kim", "REMOVE 3").last() == "GAPS 4:roots"
+    _ = keep_alive(["ann", "bo", "di", "ed"], 20)
+    expect receive("kim") == ["DEVICE 5 oak ed en expert:roots 4 online", "GAPS none"]
+    expect send("kim", "REMOVE 2\nREMOVE 5\nTELL 4 Hello").last() == "ERR no_room"
+  })
+}
+
+test "a device that speaks and comes back as it's removed is still out, and hears nothing later" {
+  with_server(() => {
+    keys = six_in(:mixed)
+    connections = ["ann", "again", "kim"]
+    lines = ["SAY one\nSAY two", "RESUME {keys["ann"]}\nSAY three", "REMOVE 1\nTELL 3 later"]
+    heard = simulate(only: [], () => tasks.map_index(3, i => send(connections[i], lines[i])))
+    expect heard[1].last() == "BYE removed" or heard[1] == ["ERR denied"]
+    told = heard[0] + heard[1]
+    expect not told.any(line => line.contains("later"))
+
+    said = messages_in(receive("bo"))
+    expect said.size == told.count(line => line == "OK") + 1
+    expect said.last() == "SAID 0 - teacher later"
+  })
+}
+
 // ## Random lessons, judged only by what the clients are told
 
 const parts: List<Text> = ["roots", "leaves"]

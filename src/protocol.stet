@@ -21,6 +21,7 @@ pub type TeacherCommand =
   | watch(Room?)
   | tell(audience: Audience, text: Text)
   | merge(from: Room, into: Room)
+  | remove(DeviceId)
   | end
   | ping
 
@@ -51,6 +52,7 @@ pub fn parse_teacher_command(line: [u8]) -> TeacherCommand {
     ["TELL", "all", ..] => :tell(:all_rooms, parse_message(line, words[..2]))
     ["TELL", room, ..] => :tell(:room(parse_room(room)), parse_message(line, words[..2]))
     ["MERGE", from, into] => :merge(parse_room(from), parse_room(into))
+    ["REMOVE", number] => :remove(parse_device(number))
     ["END"] => :end
     ["PING"] => :ping
     else => fail Refusal.bad_line

@@ -1,4 +1,17 @@
-type Verb = teach | join | resume | open | link | key | mix | watch | tell | merge | say | ready
+type Verb =
+  | teach
+  | join
+  | resume
+  | open
+  | link
+  | key
+  | mix
+  | watch
+  | tell
+  | merge
+  | remove
+  | say
+  | ready
 
 test "no line makes a parser panic" (verb: Verb, rest: List<u8>) {
   line = concat([verb.name.upper_ascii(), " ", rest])

@@ -17,7 +17,7 @@ pub type RepairTimer { unrest: Unrest? = none, is_unfinished: Bool = false }
 
 pub fn RepairTimer.new() -> RepairTimer { RepairTimer {} }
 
-// Call this when a device comes or goes, or rooms are merged.
+// Call this when a device comes, goes or is removed, or rooms are merged.
 pub fn RepairTimer.disturb(edit self, now: MonotonicTime) {
   @unrest = Unrest { began: @unrest?.began else now, latest: now }
 }

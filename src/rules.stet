@@ -69,6 +69,7 @@ pub spec fn only_rooms_differ(before: [Device], after: [Device]) -> Bool {
   after.size == before.size and every id in 0..before.size {
     after[id].group == before[id].group
       and after[id].is_online == before[id].is_online
+      and after[id].is_removed == before[id].is_removed
       and after[id].role == before[id].role
   }
 }
@@ -179,9 +180,14 @@ pub spec fn wastes_no_spare(devices: [Device], overdue: Overdue, part_count: Int
   }
 }
 
-// No device is removed, and each has the same pupils as before.
+// No device leaves the list, and each has the same pupils as before.
 pub spec fn keeps_groups(before: [Device], after: [Device]) -> Bool {
   before.size <= after.size and every id in 0..before.size { after[id].group == before[id].group }
+}
+
+// Whoever had been removed still is.
+pub spec fn keeps_removed_out(before: [Device], after: [Device]) -> Bool {
+  before.size <= after.size and every id, it in before { not it.is_removed or after[id].is_removed }
 }
 
 pub spec fn same_presence(before: [Device], after: [Device]) -> Bool {

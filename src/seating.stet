@@ -6,9 +6,9 @@ import ./refusal { Refusal }
 import ./rules {
   avoids_silence, covers_every_part, experts_studied, goes_where_needed, is_open,
   is_surely_occupied, is_taught, keeps_experts, keeps_groups, keeps_live_experts,
-  keeps_parts_staffed, keeps_seats, lists_gaps, merges, moves_fill_gaps, only_device_differs,
-  opens_only_new_rooms, part_of, rooms_hold_classmates, same_experts, same_presence,
-  silent_rooms_stay_silent, strands_nobody, wastes_no_spare,
+  keeps_parts_staffed, keeps_removed_out, keeps_seats, lists_gaps, merges, moves_fill_gaps,
+  only_device_differs, opens_only_new_rooms, part_of, rooms_hold_classmates, same_experts,
+  same_presence, silent_rooms_stay_silent, strands_nobody, wastes_no_spare,
 }
 import ./study
 
@@ -48,17 +48,25 @@ pub type Seating {
     if part_of(it) is some(part) { 0 <= part < @part_count }
   }
 
-  // **Staying put.** Only a mix, a merge or a repair takes a device out of its room. Only a mix, a
-  // merge that closes it, or the expert's own leaving, can cost a room its only expert on a part.
-  // (Private helpers count as methods, so those that a repair uses are let off too.)
-  claim every method except [declare_ready, mix, merge, repair, repair_study_rooms, send_to_study] {
-    keeps_seats(old @devices, @devices)
+  // **Staying put.** Only a mix, a merge, a repair or its removal takes a device out of its room.
+  // Only a mix, a merge that closes it, or the expert's own leaving or removal, can cost a room its
+  // only expert on a part. (Private helpers count as methods, so a repair's are let off too.)
+  claim every method except [
+    declare_ready,
+    mix,
+    merge,
+    remove,
+    repair,
+    repair_study_rooms,
+    send_to_study,
+  ] { keeps_seats(old @devices, @devices) }
+  claim every method except [disconnect, mix, merge, remove] {
+    keeps_experts(old @devices, @devices)
   }
-  claim every method except [disconnect, mix, merge] { keeps_experts(old @devices, @devices) }
 
   // **Experts.** Only declare_ready makes one, out of a student of that part, and only in a study
-  // room.
-  claim every method except [declare_ready] { same_experts(old @devices, @devices) }
+  // room. Only its removal unmakes one.
+  claim every method except [declare_ready, remove] { same_experts(old @devices, @devices) }
   claim every method { experts_studied(old @devices, @devices) }
   claim every it in @devices {
     if it.role is :student(_) { @phase is :study and it.room is not none }
@@ -69,10 +77,22 @@ pub type Seating {
     }
   }
 
+  // **Removed.** It's for good, and the device is never connected, in a room or on a part again.
+  claim every method { keeps_removed_out(old @devices, @devices) }
+  claim every it in @devices {
+    if it.is_removed {
+      not it.is_online and it.room is none and it.role is :listener
+    }
+  }
+
 pub fn Seating.new(part_count: Int) -> Seating {
   require part_count > 0
 
   Seating { part_count }
+}
+
+pub fn Seating.has_device(self, id: DeviceId) -> Bool {
+  @devices.get(id) is some(it) and not it.is_removed
 }
 
 // Whether the room is open, or ever was.
@@ -122,7 +142,16 @@ pub fn Seating.disconnect(edit self, id: DeviceId) {
   @devices[id].is_online = false
 }
 
+pub fn Seating.remove(edit self, id: DeviceId) {
+  // **Removing.** No other device is affected.
+  claim only_device_differs(old @devices, @devices, id) and @devices[id].is_removed
+
+  @devices[id] = Device { group: @devices[id].group, is_online: false, is_removed: true }
+}
+
 pub fn Seating.reconnect(edit self, id: DeviceId, overdue: Overdue) {
+  proved require @has_device(id)
+
   // **Coming back.** The device returns to its own room and role, or gets a room if it had none.
   // No other is affected.
   claim only_device_differs(old @devices, @devices, id) and @devices[id].is_online
@@ -144,7 +173,7 @@ pub fn Seating.reconnect(edit self, id: DeviceId, overdue: Overdue) {
 }
 
 fn Seating.seat_latecomer(edit self, id: DeviceId, overdue: Overdue) {
-  proved require 0 <= id < @devices.size and @devices[id].room is none
+  proved require @has_device(id) and @devices[id].room is none
 
   match @phase {
     :lobby => {}
@@ -191,7 +220,7 @@ pub fn Seating.start_study(edit self) {
 
 fn Seating.send_to_study(edit self, id: DeviceId, part: Part, overdue: Overdue) {
   proved require @phase is :study
-    and 0 <= id < @devices.size
+    and @has_device(id)
     and @devices[id].role is not :expert(_)
     and 0 <= part < @part_count
 

@@ -251,3 +251,23 @@ test "a lesson hasn't had a room whose number a mix gave to nobody" {
   seating.reconnect(0, overdue: Set())
   expect List.filled_by(8, room => room).filter(room => seating.has_had(room)) == [1, 2, 3, 5]
 }
+
+test "removed devices make no difference to who studies what, or to a mix" (
+  part_count: PartCount,
+  removed: List<(School, Language)>,
+  kept: List<(School, Language)>,
+  are_ready: Bool,
+) {
+  var seatings = [seating_of(part_count, kept), seating_of(part_count, removed + kept)]
+  for id in 0..removed.size { seatings[1].remove(id) }
+  for edit seating in seatings {
+    seating.start_study()
+    for id, it in copy seating.devices {
+      if are_ready and it.part() is some(part) { seating.declare_ready(id, part) }
+    }
+
+    seating.mix()
+  }
+
+  expect seatings[1].devices[removed.size..] == seatings[0].devices
+}

@@ -33,8 +33,9 @@ pub type State {
 // One connection's hold on a device.
 pub data Session { serial: Int, teacher: Text, lesson_serial: Int, device: DeviceId, key: Text }
 
-// Why a session lost its device: the lesson is over, or a newer session has it.
-pub type Dismissal = ended | replaced
+// Why a session lost its device: the lesson is over, the teacher removed the device, or a newer
+// session has it.
+pub type Dismissal = ended | removed | replaced
 
 fn State.visit_tables(edit self, edit visitor: Visitor) {
   @lessons.visit(edit visitor)
@@ -257,6 +258,21 @@ pub fn State.merge(edit self, edit tx: Tx, teacher: Str, from: Room, into: Room)
   @edit_lesson(edit tx, teacher, lesson => lesson.merge(from, into, overdue, now))
 }
 
+pub fn State.remove(edit self, edit tx: Tx, teacher: Str, device: DeviceId) {
+  // **Removing.** Any device that's still in the lesson can be, and then no session holds it.
+  claim succeeds == ((old @lessons).get(teacher)?.seating.devices.get(device)?.is_removed == false)
+  claim if succeeds {
+    @lessons.get(teacher) is some(lesson) and lesson.seating.devices[device].is_removed
+  }
+
+  claim every session: Session {
+    if session.teacher == teacher and session.device == device { not @is_live(session) }
+  }
+
+  @edit_lesson(edit tx, teacher, lesson => lesson.remove(device, Clock.monotonic()))
+  tx.wake_all(device_news(teacher, device))  // Its session has to end.
+}
+
 pub fn State.end(edit self, edit tx: Tx, teacher: Str) {
   claim every other: Text {
     other == teacher or identical(@conversations.get(other), (old @conversations).get(other))
@@ -342,10 +358,11 @@ fn State.start_session(
   Session { teacher, device, key, serial, lesson_serial }
 }
 
-// The session's lesson is still on, and no newer session has its device.
+// The session's lesson is still on, its device wasn't removed, and no newer session has it.
 spec fn State.is_live(self, session: Session) -> Bool {
   @lessons.get(session.teacher) is some(lesson)
     and lesson.serial == session.lesson_serial
+    and lesson.seating.devices.get(session.device)?.is_removed == false
     and lesson.is_held_by(session.device, session.serial)
 }
 
@@ -366,6 +383,7 @@ pub fn State.lesson_for(self, session: Session) -> read Lesson fails Dismissal {
 
   lesson = @lessons.get(session.teacher) else fail Dismissal.ended
   if lesson.serial != session.lesson_serial { fail Dismissal.ended }
+  if not lesson.seating.has_device(session.device) { fail Dismissal.removed }
   if not lesson.is_held_by(session.device, session.serial) { fail Dismissal.replaced }
   lesson
 }

@@ -60,7 +60,11 @@ fn changes(shown: View?, latest: View?) -> Text {
       continue
     }
 
-    lines.add(device_line(id, device, now.parts))
+    if not device.is_removed {
+      lines.add(device_line(id, device, now.parts))
+    } else if shown is not none {
+      lines.add("REMOVED {wording.device_number(id)}\n")
+    }
   }
 
   has_news = not lines.is_empty() or shown?.gaps != now.gaps

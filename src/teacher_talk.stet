@@ -75,6 +75,7 @@ fn run(teacher: Str, watching: Watch?, command: TeacherCommand) -> (Text, Watch?
       }
       :tell(audience, text) => state.tell(edit tx, teacher, audience, text)
       :merge(from, into) => state.merge(edit tx, teacher, from, into)
+      :remove(device) => state.remove(edit tx, teacher, device)
       :end => state.end(edit tx, teacher)
       :ping => reply = "PONG"
     }
