@@ -43,6 +43,7 @@ It's lines of UTF-8 over TCP. Each command gets one reply, in order: `OK …`, `
 |-|-|
 | `OPEN part part…` | Opens a lesson. A teacher has one at a time |
 | `LINK school` | Replies `OK code`, for that school's pupils to join with |
+| `RELINK school` | Replies `OK code` with a new code, which `LINK` gives from then on. The old one gets `ERR denied`, and devices that have joined keep their places and keys. A school that isn't linked gets `ERR no_school` |
 | `STUDY` | Shares out the parts, and forms the study rooms |
 | `MIX` | Forms mixed rooms, or new ones. It [may be refused](#when-a-mix-is-refused) |
 | `MIX anyway` | The same, whatever holds up a plain `MIX`. Whoever isn't ready becomes a listener for good, even if they're away |
@@ -114,7 +115,7 @@ When a repair has no spares, `MERGE from into` can make one whole room out of tw
 ## Removing a device
 `REMOVE device` works in any phase, whether the device is connected or away. It gets `BYE removed` and is hung up on, and its room sees `GONE`. From then on its key gets `ERR denied`, and `KEY` or `REMOVE` for it gets `ERR no_device`. It no longer counts in sharing out parts, a mix, a repair or `GAPS`, and holds up no `MIX`. A repair follows, as when a device leaves. What it said stays, under its own name.
 
-Its pupils' names and its place in the school are free again, and whoever joins with them is a new device that has studied nothing.
+Its pupils' names and its place in the school are free again, and whoever joins with them is a new device that has studied nothing. To stop them from joining again, send `RELINK school` first.
 
 ## What's proved
 "Connected" means that the relay believes so, and a power cut takes up to 30 s to show. A connected device is "overdue" once it has been silent for 12 s. The search for those is proved to find exactly them, given when each was last heard from. The proofs cover calls that return, and stop at the text that a connection is given to send.

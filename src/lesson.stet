@@ -44,6 +44,22 @@ pub fn Lesson.link(edit self, name: Name, new_code: Str) -> Text {
   new_code
 }
 
+pub fn Lesson.relink(edit self, name: Name, new_code: Str) {
+  // **Relinking.** That school's code is replaced, and no other code, key or place changes.
+  claim identical(self, Lesson { ..old self, schools: @schools })
+  claim @schools.size == old @schools.size
+  claim if succeeds {
+    any at, was in old @schools {
+      names.are_same(was.name, name)
+        and @schools[at] == School { name: was.name, code: new_code }
+        and every other, it in old @schools { other == at or @schools[other] == it }
+    }
+  }
+
+  at = @schools.find_where(school => names.are_same(school.name, name)) else fail Refusal.no_school
+  @schools[at].code = new_code
+}
+
 pub fn Lesson.school_with_code(self, code: Str) -> Name? {
   claim if result is some(name) { @schools.has(School { name, code }) }
 

@@ -1187,6 +1187,47 @@ test "a device that speaks and comes back as it's removed is still out, and hear
   })
 }
 
+// ## Giving a school a new code
+
+// Returns the school's new code.
+fn relink(school: Str) -> Text {
+  [reply] = send_as_teacher("RELINK {school}")[..] else panic("there was more than a reply")
+  reply.strip_prefix("OK ") else panic("the school wasn't relinked")
+}
+
+test "a removal frees a place in a full school, and after a RELINK it takes the new code" {
+  with_server(() => {
+    keys = six_in(:lobby)
+    old_code = link("kim", "oak")
+    for n in 7..=100 { join(old_code, "pupil{n}") }
+    expect send("one too many", "JOIN {old_code} en zed") == ["ERR too_many"]
+
+    expect send_as_teacher("REMOVE 100") == ["OK", "REMOVED 100"]
+    new_code = relink("oak")
+    expect send("old code", "JOIN {old_code} en zed") == ["ERR denied"]
+    expect send("new code", "JOIN {new_code} en zed")[0].starts_with("OK 101 ")
+
+    close("ann")
+    expect send("ann", "RESUME {keys["ann"]}") == ["OK 1 {keys["ann"]}"]
+    expect link("kim", "oak") == new_code
+    expect send("kim", "RELINK elm") == ["ERR no_school"]
+  })
+}
+
+test "a RELINK needs a lesson, ignores the name's case, and leaves other schools their codes" {
+  with_server(() => {
+    sign_in("lee")
+    expect send("lee", "RELINK oak") == ["ERR no_lesson"]
+
+    open_lesson("kim")
+    (oak, elm) = (link("kim", "oak"), link("kim", "elm"))
+    new_elm = relink("ELM")
+    expect new_elm != elm and link("kim", "oak") == oak
+    join(new_elm, "ann")
+    expect receive("kim") == ["DEVICE 1 elm ann en listener - online"]
+  })
+}
+
 // ## Random lessons, judged only by what the clients are told
 
 const parts: List<Text> = ["roots", "leaves"]

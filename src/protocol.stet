@@ -15,6 +15,7 @@ pub type Greeting =
 pub type TeacherCommand =
   | open(parts: List<Name>)
   | link(school: Name)
+  | relink(school: Name)
   | key(DeviceId)
   | study
   | mix(is_forced: Bool)
@@ -43,6 +44,7 @@ pub fn parse_teacher_command(line: [u8]) -> TeacherCommand {
   match words[..] {
     ["OPEN", _, _, ..] => :open(parse_names(words[1..]))
     ["LINK", school] => :link(parse_name(school))
+    ["RELINK", school] => :relink(parse_name(school))
     ["KEY", number] => :key(parse_device(number))
     ["STUDY"] => :study
     ["MIX"] => :mix(false)

@@ -4,6 +4,7 @@ type Verb =
   | resume
   | open
   | link
+  | relink
   | key
   | mix
   | watch

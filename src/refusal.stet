@@ -9,6 +9,7 @@ pub type Refusal =
   | lesson_open   // The teacher already has a lesson.
   | no_lesson     // The teacher has no lesson.
   | name_taken    // A pupil of that name has already joined from that school.
+  | no_school     // No school of that name is linked.
   | no_device     // The lesson has no device with that number, or it was removed.
   | no_room       // The lesson has had no room with that number, or it has to be open and isn't.
   | wrong_phase   // It's too early or too late in the lesson for that.

@@ -145,6 +145,13 @@ pub fn State.link(edit self, edit tx: Tx, teacher: Str, school: Name) -> Text {
   @edit_lesson(edit tx, teacher, lesson => lesson.link(school, new_secret()))
 }
 
+// Returns the school's new code.
+pub fn State.relink(edit self, edit tx: Tx, teacher: Str, school: Name) -> Text {
+  code = new_secret()
+  @edit_lesson(edit tx, teacher, lesson => lesson.relink(school, code))
+  code
+}
+
 pub fn State.key_of(self, teacher: Str, device: DeviceId) -> Text {
   (@lessons.get(teacher) else fail Refusal.no_lesson).key_of(device)
 }

@@ -66,6 +66,7 @@ fn run(teacher: Str, watching: Watch?, command: TeacherCommand) -> (Text, Watch?
     match command {
       :open(parts) => state.open(edit tx, teacher, parts)
       :link(school) => reply = "OK {state.link(edit tx, teacher, school)}"
+      :relink(school) => reply = "OK {state.relink(edit tx, teacher, school)}"
       :key(device) => reply = "OK {state.key_of(teacher, device)}"
       :study => state.start_study(edit tx, teacher)
       :mix(is_forced) => state.mix(edit tx, teacher, is_forced)
