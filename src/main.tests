@@ -1235,6 +1235,9 @@ const parts: List<Text> = ["roots", "leaves"]
 type Pupil = ann | bo | cy | di | ed | flo | gus
 type Start = lobby | study | mixed
 
+// A position among the rooms that are open at the time.
+type RoomChoice = Int where 0 <= it <= 2
+
 type Step =
   | dial(Pupil)
   | hang_up(Pupil)
@@ -1243,6 +1246,11 @@ type Step =
   | ready(Pupil)
   | study
   | mix
+  | watch(RoomChoice)
+  | tell(RoomChoice)
+  | tell_all
+  | merge(from: RoomChoice, into: RoomChoice)
+  | remove(Pupil)
   | pause
 
 type Steps = List<Step> where it.size <= 16
@@ -1255,6 +1263,7 @@ type Classroom {
   teacher: TeacherScreen = TeacherScreen {},
   dialers: Map<Pupil, Dialer> = Map(),
   said: Map<Text, List<Text>> = Map(),  // By room.
+  watched_room: Text = "-",
   step_count: Int = 0,
 }
 
@@ -1289,8 +1298,48 @@ fn Classroom.dial(edit self, pupil: Pupil) {
   @dialers[pupil] = dialer
 }
 
+// Returns the reply.
+fn Classroom.ask(edit self, command: Str) -> Text {
+  var reply = ""
+  for line in send("kim", command) {
+    if line == "OK" or line.starts_with("ERR ") { reply.add(line) } else { @teacher.read(line) }
+  }
+
+  reply
+}
+
+fn Classroom.tell(edit self, audience: Str, rooms: [Int]) {
+  reply = @ask("TELL {audience} step {@step_count}")
+  expect reply == if @teacher.phase == "lobby" { "ERR wrong_phase" } else { "OK" }
+  for room in rooms {
+    @said.get_or_insert("{room}", []).push("0 - teacher step {@step_count}")
+  }
+}
+
+fn Classroom.merge(edit self, from: Int, into: Int) {
+  reply = @ask("MERGE {from} {into}")
+  if @teacher.phase != "mixed" {
+    expect reply == "ERR wrong_phase"
+  } else if from == into {
+    expect reply == "ERR repeated"
+  } else if reply == "ERR unheard" {
+    expect @connected().all(pupil => @dialers[pupil].screen.room != "{into}")
+  } else {
+    expect reply == "OK" and @teacher.rooms().has(into) and not @teacher.open_rooms().has(from)
+  }
+}
+
+// If the pupil dials again, it's as a new device.
+fn Classroom.remove(edit self, pupil: Pupil) {
+  dialer = @dialers.swap_remove(pupil) else return
+  expect @ask("REMOVE {dialer.number}") == "OK"
+  if dialer.connection is some(connection) { expect receive(connection).last() == "BYE removed" }
+  expect send("removed{@step_count}", "RESUME {dialer.key}") == ["ERR denied"]
+}
+
 fn Classroom.take_step(edit self, step: Step) {
   @step_count += 1
+  rooms = @teacher.open_rooms()
   match step {
     :dial(pupil) => @dial(pupil)
     :hang_up(pupil) | :lose_power(pupil) => if edit @dialers.get(pupil) is some(dialer) {
@@ -1303,6 +1352,14 @@ fn Classroom.take_step(edit self, step: Step) {
     :ready(pupil) => for part in parts { @send_from(pupil, "READY {part}") }
     :study => for line in send("kim", "STUDY") { @teacher.read(line) }
     :mix => for line in send("kim", "MIX anyway") { @teacher.read(line) }
+    :watch(choice) => if rooms.get(choice) is some(room) {
+      expect @ask("WATCH {room}") == "OK"
+      @watched_room = "{room}"
+    }
+    :tell(choice) => if rooms.get(choice) is some(room) { @tell("{room}", [room]) }
+    :tell_all => @tell("all", rooms)
+    :merge(from, into) => if max(from, into) < rooms.size { @merge(rooms[from], rooms[into]) }
+    :remove(pupil) => @remove(pupil)
     :pause => wait(8s)
   }
 
@@ -1329,6 +1386,8 @@ fn Classroom.listen(edit self) {
 
 fn Classroom.check(self) {
   expect @teacher.gaps == @teacher.true_gaps(parts)
+  expect @teacher.rows.size == @dialers.size
+  expect @teacher.messages == (@said.get(@watched_room) else [])
   for pupil in @connected() {
     Dialer { number, screen, .. } = @dialers[pupil]
     row = @teacher.rows[number]

@@ -4,7 +4,12 @@
 // A teacher's line about one device. `who` is its number, school and pupils.
 pub data Row { who: Text, language: Text, role: Text, room: Text, is_online: Bool }
 
-pub data TeacherScreen { phase: Text = "", rows: Map<Text, Row> = Map(), gaps: Text = "" }
+pub data TeacherScreen {
+  phase: Text = "",
+  rows: Map<Text, Row> = Map(),
+  gaps: Text = "",
+  messages: List<Text> = [],  // What followed each PAST or SAID since the last WATCHING.
+}
 
 pub fn TeacherScreen.read(edit self, line: Str) {
   match line.words().list()[..] {
@@ -14,12 +19,20 @@ pub fn TeacherScreen.read(edit self, line: Str) {
       @rows[number] = Row { who, language, role, room, is_online: presence == "online" }
     }
     ["GAPS", ..] => @gaps = line
+    ["REMOVED", number] => expect @rows.swap_remove(number) is not none
+    ["WATCHING", _] => @messages.clear()
+    ["PAST" | "SAID", ..] => @messages.push(line[5..])
     else => expect line == "OK" or line == "ERR wrong_phase"
   }
 }
 
 pub fn TeacherScreen.members(self, room: Str) -> List<Row> {
   @rows.values().filter(row => row.is_online and row.room == room)
+}
+
+// The rooms that some device belongs to, even one that's away, in order.
+pub fn TeacherScreen.open_rooms(self) -> List<Int> {
+  Set.of(@rows.values().filter_map(row => row.room.to_int())).keys().sorted()
 }
 
 // The rooms that have someone in them, in order.

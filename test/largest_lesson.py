@@ -2,6 +2,7 @@
 """Runs the largest lesson through the built relay, on real sockets.
 
 20 schools of 100 devices, each with 8 long names, study 16 parts, are mixed, and lose a school.
+The teacher then speaks to every room, removes that school, and merges rooms while watching.
 The teacher's report is checked against what the devices themselves were told.
 """
 import asyncio
@@ -99,6 +100,24 @@ async def join(code, n):
     return device
 
 
+async def step_in(teacher, devices, lost, said):
+    into, *others = said
+    start = time.monotonic()
+    await teacher.ask(f"WATCH {into}")
+    await teacher.ask("TELL all " + "x" * 2039)
+    await teacher.ask("RELINK school0")
+    for device in lost:
+        await teacher.ask(f"REMOVE {device.number}")
+    for room in others[:10]:
+        await teacher.ask(f"MERGE {room} {into}")
+    print(f"stepped in: {time.monotonic() - start:.1f} s")
+
+    left = {into, *others[10:]}
+    await until("merged", lambda: set(rooms_of(devices)) == left and know_their_rooms(devices))
+    await until("told", lambda: all(it.messages == said[it.room] + ["0"] for it in devices))
+    await until("watched", lambda: teacher.messages == said[into] + ["0"])
+
+
 async def run_lesson(server):
     teacher = await Client.dial()
     await teacher.ask(f"TEACH {TOKEN}")
@@ -125,7 +144,7 @@ async def run_lesson(server):
 
     await asyncio.gather(*(device.ask("SAY " + "x" * 2044) for device in devices))
     await until("all heard", lambda: all(len(it.messages) == len(it.members) for it in devices))
-    said = {number: room[0].messages for number, room in rooms_of(devices).items()}
+    said = {number: list(room[0].messages) for number, room in rooms_of(devices).items()}
 
     lost, devices = devices[:DEVICES], devices[DEVICES:]
     gaps, old_rooms = gaps_among(devices), [device.room for device in devices]
@@ -139,6 +158,7 @@ async def run_lesson(server):
     assert moves == len(gaps), (moves, len(gaps))
     print(f"{moves} moves among {len(said)} rooms")
 
+    await step_in(teacher, devices, lost, said)
     await teacher.ask("END")
     for device in devices:
         assert await device.replies.get() == ["BYE", "ended"]
