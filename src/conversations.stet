@@ -60,6 +60,14 @@ pub fn Conversations.add(edit self, rooms: Set<Room>, message: Message) {
   if spent > allowance { fail Refusal.too_many }
   @spent.put(message.speaker, spent)
   for room in rooms {
+    invariant every it: Room {
+      count = (old self).count(it)
+      is_done = rooms.has(it) and not _rest.has(it)
+      (@counts.get(it) else 0) == count + Int(is_done)
+        and (not is_done or @messages.get((it, count)) == message)
+        and every index in 0..count { @messages.get((it, index)) == (old self).get(it, index) }
+    }
+
     index = @count(room)
     @messages.put((room, index), message)
     @counts.put(room, index + 1)

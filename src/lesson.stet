@@ -91,12 +91,14 @@ pub fn Lesson.key_of(self, id: DeviceId) -> Text {
 }
 
 pub fn Lesson.device_with_key(self, key: Str) -> DeviceId? {
+  claim if result is some(id) { @seating.devices.get(id)?.is_removed == false }
+
   id = try @access.find_where(access => access.key == key)
   if @seating.has_device(id) { id } else { none }
 }
 
 pub fn Lesson.resume(edit self, id: DeviceId, session_serial: Int, overdue: Overdue) {
-  proved require @seating.has_device(id)
+  require @seating.has_device(id)
 
   @access[id].edit_value(access => { access.session_serial = session_serial })
   @seating.reconnect(id, overdue)

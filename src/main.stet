@@ -21,8 +21,15 @@ import ./teacher_talk
 // reply or refusal can give one away.
 claim never uses Conversations.get except [Told.catch_up, State.watched_messages]
 
+// Only a teacher's connection gets the messages of a watch.
+claim never uses State.watched_messages except [teacher_talk.serve]
+
 // Only a teacher's command can look up a device's key.
 claim never uses Lesson.key_of except [teacher_talk.run]
+
+// Nor can anything else merge rooms or remove a device.
+claim never uses Seating.merge except [teacher_talk.run]
+claim never uses Seating.remove except [teacher_talk.run]
 
 // There's no way to mix the rooms that skips the checks on a plain MIX.
 claim never uses Seating.mix except [State.mix]

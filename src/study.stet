@@ -9,7 +9,7 @@ const max_size = 8
 pub data Placement { id: DeviceId, part: Part, room: Room }
 
 spec fn is_valid(it: Placement, devices: [Device], part_count: Int) -> Bool {
-  0 <= it.id < devices.size and 0 <= it.part < part_count
+  0 <= it.id < devices.size and devices[it.id].is_online and 0 <= it.part < part_count
 }
 
 spec fn is_placed(placements: [Placement], id: DeviceId) -> Bool {
@@ -43,7 +43,7 @@ pub fn plan(devices: [Device], part_count: Int, first_room: Room) -> List<Placem
   for turn, id in order {
     invariant every key, ids in classes {
       0 <= key.1 < part_count and every it in ids {
-        0 <= it < devices.size and devices[it].group.language == key.0
+        0 <= it < devices.size and devices[it].is_online and devices[it].group.language == key.0
       }
     }
 
