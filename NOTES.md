@@ -38,9 +38,9 @@ These go by the devices that the relay believes are connected. A power cut takes
 - A message goes to the room that its device is in when it arrives. A device that's moved isn't sent the rest of its old room's messages.
 - A device that stops reading its news is taken to be silent, once its connection can hold no more.
 - `WATCH none` gets just `OK`, even if no room was being watched. A `WATCH` of the room that's being watched starts it again from its first message. What a watch hadn't yet sent when it ended isn't sent.
-- A mix may skip a room's number, as when nobody is connected. The lesson hasn't had that room, so it can't be watched.
+- A mix may skip a room's number, as when nobody is connected. The lesson hasn't had that room, so it can't be watched. A room's number is written in digits alone, like a device's, so `WATCH -1` gets `ERR bad_line`.
 - A teacher has one allowance for a lesson, over all their connections. `TELL all` is accepted, and counts, even if no room is open. As with `SAY`, `bad_text` and `full` come before the other refusals.
 - A merge takes no account of language or of a room's size, and moves a connected device even if it's silent.
 - No two pupils of one school may join under the same name, whatever its case. Anyone with the school's code may join under any free name.
-- Each of a teacher's open connections gets `REMOVED`, and a later sign-in doesn't. A device that's removed while away has already been `GONE`, so its room isn't told again.
+- Each of a teacher's open connections gets `REMOVED`, and a later sign-in doesn't. A device that's removed while away has already been `GONE`, so its room isn't told again. One that has stopped reading is out at once, though its connection may take up to 30 s to close.
 - A lesson, its codes and its keys last until the teacher ends it, relinks that school or removes that device, even while the teacher is away. Lessons live in memory, and a restart ends them.

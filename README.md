@@ -1,5 +1,5 @@
 # Jigsaw classroom rooms
-A relay for a jigsaw lesson across several schools. Pupils dial in, alone or sharing a device, and study one part of the lesson in a room that speaks their language. At the teacher's signal they're regrouped, so that each room has an expert on every part. If a school loses power, the relay moves spare experts into the gaps, gives them the conversation so far, and tells the teacher what's still lacking.
+A relay for a jigsaw lesson across several schools. Pupils dial in, alone or sharing a device, and study one part of the lesson in a room that speaks their language. At the teacher's signal they're regrouped, so that each room has an expert on every part. If a school loses power, the relay moves spare experts into the gaps, gives them the conversation so far, and tells the teacher what's still lacking. The teacher can read every room, speak to it, merge rooms and put a device out.
 
 ## Running it
     stet build
@@ -125,8 +125,8 @@ Its pupils' names and its place in the school are free again, and whoever joins 
 - Once study has begun, every connected device has a room. No room's number is used again in a lesson.
 - A study room has one part and one language, and keeps them.
 - A device becomes an expert only by declaring itself ready, in a study room, on that room's part.
-- Only a mix or a repair takes a device out of its room. Joining, leaving, coming back and getting ready change no other device.
-- A device that had a room comes back to it with the same role, unless there has been a mix since.
+- Only a mix, a merge, a repair or its own removal takes a device out of its room. Joining, leaving, coming back, getting ready and being removed change no other device.
+- A device that had a room comes back to it with the same role, unless there has been a mix since, or a merge has closed that room.
 - Straight after a mix, each room with someone connected has an expert on every part that anyone connected can teach.
 - A repair never takes a room's only expert on a part, even if some or all of the overdue devices have lost power. Nor does it take the last device off a part during study. A device that lost power too recently to be overdue can still be counted on ([NOTES.md](NOTES.md)).
 - A repair never moves an overdue device, and sends nobody to a room where everyone is overdue. A latecomer is only put in such a room if nobody in any room has been heard from.
@@ -137,13 +137,21 @@ Its pupils' names and its place in the school are free again, and whoever joins 
 - A plain `MIX` takes nobody's part, whether they're connected or away, and only goes ahead if no connected expert is overdue. There's no other way to mix the rooms.
 - Once study has begun, `MIX anyway` is never refused. Given who is overdue, a plain `MIX` is refused for just the three reasons above, in that order, and a refusal leaves the lesson as it was.
 
+**Stepping in** ([src/seating.stet](src/seating.stet), [src/state.stet](src/state.stet) and [src/lesson.stet](src/lesson.stet))
+- A merge moves the closed room's connected devices to the other, and leaves its away devices without a room. It moves nobody else, changes no role, and costs no other room an expert.
+- A merge only goes ahead if someone connected in `into` has been heard from in the last 12 s. Given who is overdue, it's refused for just the four reasons above, in that order, and a refusal changes no seat.
+- Any device that's still in the lesson can be removed. It's then never connected, in a room or on a part again, and no connection holds it. So it adds no message, and its news has none.
+- Only a teacher's command merges rooms or removes a device.
+- A relink replaces one school's code, and changes no other code, key or seat in the lesson.
+
 **The teacher's report** ([src/teacher_news.stet](src/teacher_news.stet))
 - The GAPS line has exactly the parts that occupied mixed rooms lack, and names each such room once, in order.
 - Once the rooms are mixed, a teacher's news ends with that line, and there's always news if the gaps differ from those last shown.
 
-**Conversations** ([src/conversations.stet](src/conversations.stet) and [src/device_news.stet](src/device_news.stet))
-- A message is added once, to the room that its device is in, and isn't lost or changed while the lesson lasts.
+**Conversations** ([src/conversations.stet](src/conversations.stet), [src/device_news.stet](src/device_news.stet) and [src/watch.stet](src/watch.stet))
+- A device's message is added once, to the room that it's in. A teacher's is added once to the open room that they name, or to every open room, in their own lesson. None is lost or changed while the lesson lasts.
 - A device's news has its own room's messages and no others, each once and in order: from the first when it enters, and then from where its last news stopped. It stops short of the latest only when it has filled a batch.
+- A teacher's watch gives that room's messages and no others, in the same way, and from their own lesson alone. It gives nothing once that lesson has ended.
 - No other code reads a message back, so no reply or refusal can hold one.
 
 **Callers** ([src/state.stet](src/state.stet) and [src/talk.stet](src/talk.stet))
@@ -152,6 +160,9 @@ Its pupils' names and its place in the school are free again, and whoever joins 
 
 ## What's only tested
 - That each connection is woken for its news, asks for its own, sends it, and remembers what it sent.
+- That a long conversation doesn't hold up a teacher's replies or other news, and that `WATCH` takes just the rooms that the lesson has had.
+- That a removed device is hung up on, frees its names and its place, and makes no difference to how the others are placed.
+- That `RELINK` replies with the new code, and that the old one is then refused.
 - The wording of the lines other than GAPS, PAST and SAID, and that they say what the seating holds.
 - That each command is parsed and reaches the right rule, that a valid one is accepted, and that a device's new connection replaces its old one.
 - That each line from a device is noted as hearing from it, that a repair and a device that joins go by who is overdue at that moment, and that a plain `MIX` isn't refused for an expert who has been heard from.
@@ -167,6 +178,6 @@ Each name is checked as it's read. Indexes and arithmetic aren't all proved safe
 
 ## The code
 - **talk**, **teacher_talk** and **device_talk** handle connections, and **protocol** parses their lines.
-- **teacher_news** and **device_news** work out what a connection has yet to be told.
+- **teacher_news**, **watch** and **device_news** work out what a connection has yet to be told, and **playback** writes out the messages.
 - **state** holds each **lesson**, its **conversations** and when its devices were last heard from, and **repairs** watches their timers.
 - **seating** makes every move, as **study**, **mixing** and **coverage** choose. **rules** has the terms of the claims.
