@@ -1,13 +1,13 @@
 # Notes
 
 ## Open questions
-None.
+- **What should `ADD` do at a device that's already an expert?** A role belongs to a whole device, so the late pupil would be labeled an expert on a part that they didn't study, which SPEC.md and rule 2 forbid. So for now it gets `ERR not_studied`, though the ticket for `ADD` makes no such exception. After the mix that leaves only listeners' devices, and a school may have none. To allow it, either the lines have to show which of a device's pupils studied, or the device has to stop being an expert (which could cost its room the part), or rule 2 has to be about devices.
 
 ## Rules that must always hold
 These go by the devices that the relay believes are connected. A power cut takes up to 30 s to show.
 
 1. Pupils who share a device are always in the same room.
-2. Nobody is labeled an expert on a part that they didn't study. `READY`, sent from that part's study room, is what counts as having studied, and it's believed even if it comes at once.
+2. Nobody is labeled an expert on a part that they didn't study. `READY`, sent from that part's study room, is what counts as having studied, and it's believed even if it comes at once. It counts for the pupils who are at the device then, so nobody can be added to an expert's device.
 3. When the teacher mixes the rooms, each gets an expert on every part that has one connected. Covering every part comes before sharing a language.
 4. A repair never takes a room's only expert on a part. Two experts on one device count as one. The expert who stays has to be connected, and heard from in the last 12 s.
 5. A repair fills every gap that a spare expert can fill, and moves nobody else out of a mixed room. An expert is spare if their room has another on that part, and both have been heard from in the last 12 s. A room where nobody has been heard from in that time gets no spare until someone is.
@@ -19,6 +19,9 @@ These go by the devices that the relay believes are connected. A power cut takes
 11. A removed device never gets back in, adds no message, and hears nothing that's said afterwards.
 12. A teacher hears just the room that they're watching, each message once and in order, and never a room of another teacher's lesson.
 13. A merge moves nobody but the closed room's devices, changes no role, and costs no other room an expert.
+14. No pupil is ever on two devices, or twice on one. A pupil is a name in a school, whatever its case, and a removed device doesn't count.
+15. Adding a pupil moves nobody, and changes no other device.
+16. A message always carries the names of those who were at the device when it was said.
 
 ## Other rules
 - A device has one language, and all its pupils study the same part. The relay shares the parts evenly among each school's speakers of a language. They're even across the whole language too when study begins, though latecomers can tip that a little. A school with very few speakers of each language may still get mostly one part.
@@ -41,6 +44,7 @@ These go by the devices that the relay believes are connected. A power cut takes
 - A mix may skip a room's number, as when nobody is connected. The lesson hasn't had that room, so it can't be watched. A room's number is written in digits alone, like a device's, so `WATCH -1` gets `ERR bad_line`.
 - A teacher has one allowance for a lesson, over all their connections. `TELL all` is accepted, and counts, even if no room is open. As with `SAY`, `bad_text` and `full` come before the other refusals.
 - A merge takes no account of language or of a room's size, and moves a connected device even if it's silent.
-- No two pupils of one school may join under the same name, whatever its case. Anyone with the school's code may join under any free name.
+- Anyone with the school's code may join under any free name, and a device may add any.
+- An `ADD` leaves the device's role as it was. Like any line, it counts as hearing from the device, even if it's refused. Several in quick succession may be told as one `HERE` or `DEVICE` line, with all the names.
 - Each of a teacher's open connections gets `REMOVED`, and a later sign-in doesn't. A device that's removed while away has already been `GONE`, so its room isn't told again. One that has stopped reading is out at once, though its connection may take up to 30 s to close.
 - A lesson, its codes and its keys last until the teacher ends it, relinks that school or removes that device, even while the teacher is away. Lessons live in memory, and a restart ends them.
