@@ -1,13 +1,21 @@
 // What has been said in each of a lesson's rooms. All of it is kept, for whoever enters later.
 import shared_state { Table, Visitor }
-import ./device { DeviceId, Room }
+import ./device { DeviceId, Group, Room }
 import ./refusal { Refusal }
 
 // In bytes. Each speaker has their own allowance, so that one can't silence the others.
 const allowance = 128 << 10
 const cost_per_message = 64
 
-pub type Speaker = teacher | device(DeviceId)
+// The group is who was at the device when it spoke.
+pub type Speaker = teacher | device(id: DeviceId, group: Frozen<Group>)
+
+fn Speaker.device_id(self) -> DeviceId? {
+  match self {
+    :teacher => none
+    :device(id, _) => id
+  }
+}
 
 pub data Message { speaker: Speaker, text: Text }
 
@@ -15,7 +23,7 @@ pub data Message { speaker: Speaker, text: Text }
 pub type Conversations {
   messages: Table<(Room, Int), Message> = Table(),
   counts: Table<Room, Int> = Table(),
-  spent: Table<Speaker, Int> = Table(),
+  spent: Table<DeviceId?, Int> = Table(),  // By device, whoever is at it. None is the teacher.
 }
   claim every room: Room {
     (@counts.get(room) else 0) >= 0 and every index: Int {
@@ -49,16 +57,16 @@ pub fn Conversations.add(edit self, rooms: Set<Room>, message: Message) {
   }
 
   // Whether it's refused depends only on what the speaker has said.
-  spec total = (old @spent.get(message.speaker) else 0) + cost_per_message + message.text.size
+  spec own = message.speaker.device_id()
+  spec total = ((old @spent).get(own) else 0) + cost_per_message + message.text.size
   claim succeeds == (total <= allowance)
-  claim if succeeds { @spent.get(message.speaker) == total }
-  claim every other: Speaker {
-    other == message.speaker or @spent.get(other) == (old @spent).get(other)
-  }
+  claim if succeeds { @spent.get(own) == total }
+  claim every other: DeviceId? { other == own or @spent.get(other) == (old @spent).get(other) }
 
-  spent = (@spent.get(message.speaker) else 0) + cost_per_message + message.text.size
+  id = message.speaker.device_id()
+  spent = (@spent.get(id) else 0) + cost_per_message + message.text.size
   if spent > allowance { fail Refusal.too_many }
-  @spent.put(message.speaker, spent)
+  @spent.put(id, spent)
   for room in rooms {
     invariant every it: Room {
       count = (old self).count(it)

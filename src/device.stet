@@ -4,7 +4,7 @@ import ./names { Name }
 import ./rules { is_open }
 
 // A position in a lesson's list of devices. One that's removed stays in the list, so that its
-// number isn't used again and its messages keep their speaker.
+// number isn't used again.
 pub type DeviceId = Int
 
 // A position in a lesson's list of parts.

@@ -38,14 +38,14 @@ pub fn Told.catch_up(
       and (end >= count or lines.size >= batch_size)
       and lines.bytes
         == @room_news(lesson, id, room, count).0.bytes
-          + transcript(lesson.seating.devices, conversations, room, past_count, first, end)
+          + transcript(conversations, room, past_count, first, end)
   } else {
     lines.is_empty() and identical(told, self)
   }
 
   room = lesson.seating.devices[id].room else return ("", self)
   var (news, next) = @room_news(lesson, id, room, conversations.count(room))
-  next.playback.add_messages(edit news, lesson, conversations, room)
+  next.playback.add_messages(edit news, conversations, room)
   (news, next)
 }
 

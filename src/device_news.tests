@@ -1,6 +1,10 @@
 import ./conversations { Message }
 import ./samples { group }
 
+fn message_from(lesson: Lesson, id: DeviceId, text: Str) -> Message {
+  Message { speaker: :device(id, lesson.seating.devices[id].group), text }
+}
+
 test "news that takes many batches has every member, and then every message, once and in order" {
   var lesson = Lesson(1, ["roots", "leaves"]), conversations = Conversations()
   for id in 0..100 {
@@ -14,7 +18,7 @@ test "news that takes many batches has every member, and then every message, onc
   lesson.mix(is_forced: true, overdue: Set())
   room = lesson.seating.devices[0].room else panic("no room")
   for id in 0..100 {
-    conversations.add(Set.of([room]), Message { speaker: :device(id), text: "hello" })
+    conversations.add(Set.of([room]), message_from(lesson, id, "hello"))
   }
 
   // Someone speaks after each of the first two batches, while the device is still behind.
@@ -25,7 +29,7 @@ test "news that takes many batches has every member, and then every message, onc
     heard.extend(lines.lines().map(line => line.words().list()[..2].join(" ")))
     told = now_told
     if turn < 2 {
-      conversations.add(Set.of([room]), Message { speaker: :device(turn), text: "again" })
+      conversations.add(Set.of([room]), message_from(lesson, turn, "again"))
     }
   }
 

@@ -1,7 +1,6 @@
 // Turns a room's conversation into PAST and SAID lines, a batch at a time.
 import ./conversations { Conversations, Speaker }
-import ./device { Device, Room }
-import ./lesson { Lesson }
+import ./device { Room }
 import ./wording
 
 // Long news goes out in batches of about this many bytes, and other lines can go between them.
@@ -17,27 +16,20 @@ pub data Playback {
 pub fn Playback.add_messages(
   edit self,
   edit lines: Text,
-  lesson: Lesson,
   conversations: Conversations,
   room: Room,
 ) {
   while lines.size < batch_size {
     invariant old @sent_count <= @sent_count <= max(conversations.count(room), old @sent_count)
     invariant lines.bytes
-      == (old lines).bytes + transcript(
-        lesson.seating.devices,
-        conversations,
-        room,
-        @past_count,
-        old @sent_count,
-        @sent_count,
-      )
+      == (old lines).bytes
+        + transcript(conversations, room, @past_count, old @sent_count, @sent_count)
 
     message = conversations.get(room, @sent_count) else return
     word = if @sent_count < @past_count { "PAST" } else { "SAID" }
     who: Text = match message.speaker {
       :teacher => "0 - teacher"
-      :device(id) => wording.who(id, lesson.seating.devices[id].group)
+      :device(id, group) => wording.who(id, group)
     }
 
     lines.add("{word} {who} {message.text}\n")
@@ -47,7 +39,6 @@ pub fn Playback.add_messages(
 
 // The lines for a room's messages from `first` up to `end`: each once, and in order.
 pub spec fn transcript(
-  devices: [Device],
   conversations: Conversations,
   room: Room,
   past_count: Int,
@@ -57,24 +48,14 @@ pub spec fn transcript(
   decreases end - first
 
   if end <= first { return [] }
-  earlier = transcript(devices, conversations, room, past_count, first, end - 1)
+  earlier = transcript(conversations, room, past_count, first, end - 1)
   index = Size.of(end - 1) else return earlier
   message = conversations.get(room, index) else return earlier
   word = if index < past_count { "PAST " } else { "SAID " }
-  earlier
-    + word.bytes
-    + byline(devices, message.speaker)
-    + " ".bytes
-    + message.text.bytes
-    + "\n".bytes
+  earlier + word.bytes + byline(message.speaker) + " ".bytes + message.text.bytes + "\n".bytes
 }
 
-spec fn byline(devices: [Device], speaker: Speaker) -> [u8] {
-  :device(id) = speaker else return "0 - teacher".bytes
-  it = devices.get(id) else return []
-  signed_decimal(id + 1)
-    + " ".bytes
-    + it.group.school.bytes
-    + " ".bytes
-    + it.group.pupils.join(",").bytes
+spec fn byline(speaker: Speaker) -> [u8] {
+  :device(id, group) = speaker else return "0 - teacher".bytes
+  signed_decimal(id + 1) + " ".bytes + group.school.bytes + " ".bytes + group.pupils.join(",").bytes
 }

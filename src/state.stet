@@ -212,7 +212,7 @@ pub fn State.watched_messages(self, teacher: Str, watching: Watch?) -> (Text, Wa
       and lesson.serial == before.lesson_serial {
     result.1 is some(after)
       and @conversations.get(teacher) is some(said)
-      and is_next_batch(result.0, before, after, lesson, said)
+      and is_next_batch(result.0, before, after, said)
   } else {
     result.0.is_empty() and result.1 is none
   }
@@ -220,7 +220,7 @@ pub fn State.watched_messages(self, teacher: Str, watching: Watch?) -> (Text, Wa
   if watching is some(it)
       and @lessons.get(teacher) is some(lesson)
       and lesson.serial == it.lesson_serial {
-    (lines, next) = it.catch_up(lesson, @conversations.at(teacher))
+    (lines, next) = it.catch_up(@conversations.at(teacher))
     return (lines, next)
   }
 
@@ -415,13 +415,15 @@ pub fn State.hear_from(edit self, session: Session) {
 
 pub fn State.say(edit self, edit tx: Tx, session: Session, text: Str) {
   // **Saying.** A message is added to the room that its device is in, in that device's lesson.
+  // It carries the names of those who are at the device now.
   claim if succeeds {
     @is_live(session)
       and @lessons.get(session.teacher) is some(lesson)
-      and lesson.seating.devices[session.device].room is some(room)
+      and lesson.seating.devices.get(session.device) is some(it)
+      and it.room is some(room)
       and (old @conversations).get(session.teacher) is some(before)
       and @conversations.get(session.teacher) is some(after)
-      and appends(before, after, Set.of([room]), :device(session.device), text)
+      and appends(before, after, Set.of([room]), :device(session.device, it.group), text)
   }
 
   claim identical(@lessons, old @lessons)
@@ -431,8 +433,9 @@ pub fn State.say(edit self, edit tx: Tx, session: Session, text: Str) {
   }
 
   lesson = @lesson_for(session)
-  room = lesson.seating.devices[session.device].room else fail Refusal.wrong_phase
-  (rooms, message) = (Set.of([room]), Message { speaker: :device(session.device), text })
+  sender = lesson.seating.devices[session.device]
+  rooms = Set.of([sender.room else fail Refusal.wrong_phase])
+  message = Message { speaker: :device(session.device, sender.group), text }
   wake_hearers(edit tx, session.teacher, lesson, rooms)
   @conversations.at_to_edit(session.teacher).add(rooms, message)
 }

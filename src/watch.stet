@@ -2,18 +2,17 @@
 // nothing that a pupil is sent can depend on it.
 import ./conversations { Conversations }
 import ./device { Room }
-import ./lesson { Lesson }
 import ./playback { Playback, batch_size, transcript }
 
 pub data Watch { lesson_serial: Int, room: Room, playback: Playback }
 
 // Returns the next batch of messages, which is empty once the teacher is up to date, and the watch
 // to go on with.
-pub fn Watch.catch_up(self, lesson: Lesson, conversations: Conversations) -> (Text, Watch) {
-  claim is_next_batch(result.0, self, result.1, lesson, conversations)
+pub fn Watch.catch_up(self, conversations: Conversations) -> (Text, Watch) {
+  claim is_next_batch(result.0, self, result.1, conversations)
 
   var lines = "", next = self
-  next.playback.add_messages(edit lines, lesson, conversations, @room)
+  next.playback.add_messages(edit lines, conversations, @room)
   (lines, next)
 }
 
@@ -23,7 +22,6 @@ pub spec fn is_next_batch(
   lines: Str,
   before: Watch,
   after: Watch,
-  lesson: Lesson,
   conversations: Conversations,
 ) -> Bool {
   count = conversations.count(before.room)
@@ -32,6 +30,5 @@ pub spec fn is_next_batch(
   after == Watch { ..before, playback: Playback { sent_count: end, past_count } }
     and first <= end <= max(count, first)
     and (end >= count or lines.size >= batch_size)
-    and lines.bytes
-      == transcript(lesson.seating.devices, conversations, before.room, past_count, first, end)
+    and lines.bytes == transcript(conversations, before.room, past_count, first, end)
 }
