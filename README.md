@@ -73,12 +73,13 @@ A room is *open* while any device, connected or away, belongs to it. A command t
 |-|-|
 | `SAY text` | Speaks to its room |
 | `READY part` | Its pupils have studied the part that they were given, and become its experts |
+| `ADD pupil` | [Seats a late pupil](#adding-a-pupil) at this device |
 | `PING` | **Send this every 10 s.** After 12 s of silence a repair doesn't count on a device, and an expert holds up a plain `MIX`. After 30 s it's taken to have lost power |
 
 | A device is told | |
 |-|-|
 | `ROOM room study part`, or `ROOM room mixed` | It has entered a room, and should forget the last one's members |
-| `HERE device school pupils language role` | A device is in the room, or has a new role |
+| `HERE device school pupils language role` | A device is in the room, or has a new role or another pupil |
 | `GONE device` | It has left the room |
 | `PAST device school pupils text` | A message from before this device entered |
 | `SAID device school pupils text` | A new message, which may be its own. The teacher's is `SAID 0 - teacher text`, and likewise for `PAST` |
@@ -111,6 +112,17 @@ When a repair has no spares, `MERGE from into` can make one whole room out of tw
 | `ERR no_room` | One of the two isn't open |
 | `ERR repeated` | They're the same room |
 | `ERR unheard` | Nobody connected in `into` has been heard from in the last 12 s. Try merging the other way |
+
+## Adding a pupil
+`ADD pupil` works in any phase, and puts one name at the end of the device's pupils. The device keeps its number, key, language, room, role and what's left of its allowance. It doesn't count as coming or going, so it neither starts a repair nor delays one. The teacher gets a new `DEVICE` line, and each connected device in its room, itself included, gets a new `HERE` line. Its later messages carry the longer list of names, and its earlier ones keep the names that they were said under. The name is taken until the device is removed.
+
+| Reply, the first that applies | Why |
+|-|-|
+| `ERR bad_line` | It takes exactly one name |
+| `ERR bad_name` | That isn't a valid name |
+| `ERR too_many` | The device has 8 pupils already |
+| `ERR name_taken` | The name is on one of the school's devices, this one or another, connected or away |
+| `ERR not_studied` | The device is already an expert, and the pupil would be labeled one without having studied. They can sit at a student's or a listener's device, or `JOIN` on another |
 
 ## Removing a device
 `REMOVE device` works in any phase, whether the device is connected or away. It gets `BYE removed` and is hung up on, and its room sees `GONE`. From then on its key gets `ERR denied`, and `KEY` or `REMOVE` for it gets `ERR no_device`. It no longer counts in sharing out parts, a mix, a repair or `GAPS`, and holds up no `MIX`. A repair follows, as when a device leaves. What it said stays, under its own name.

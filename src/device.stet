@@ -16,7 +16,7 @@ pub type Room = Int
 // Who a teacher speaks to: one room, or all that are open.
 pub type Audience = room(Room) | all_rooms
 
-// Who is at a device. It's fixed when they join.
+// Who is at a device. Pupils may be added to the end, and nothing else changes.
 pub data Group { school: Name, language: Name, pupils: List<Name> }
 
 pub type Role = listener | student(Part) | expert(Part)

@@ -6,9 +6,12 @@ import ./lesson { Lesson }
 import ./playback { Playback, batch_size, transcript }
 import ./wording
 
+// What can change in a device's HERE line. Pupils are only ever added, so a count is enough.
+data Member { role: Role, pupil_count: Int }
+
 pub type Told {
   room: Room? = none,
-  members: Map<DeviceId, Role> = Map(),
+  members: Map<DeviceId, Member> = Map(),
   playback: Playback = Playback {},
 }
 
@@ -87,8 +90,10 @@ fn Told.add_members(edit self, edit lines: Text, lesson: Lesson, room: Room) {
 
   for id, it in devices {
     if lines.size >= batch_size { return }
-    if not it.is_in(room) or @members.get(id) == it.role { continue }
-    @members[id] = it.role
+    if not it.is_in(room) { continue }
+    member = Member { role: it.role, pupil_count: it.group.pupils.size }
+    if @members.get(id) == member { continue }
+    @members[id] = member
     role = wording.role(it.role, lesson.parts)
     lines.add("HERE {wording.who(id, it.group)} {it.group.language} {role}\n")
   }

@@ -71,6 +71,8 @@ fn run(session: Session, command: DeviceCommand) -> Text {
     }
     :ready(part) =>
       shared_state.change(Shared, (state, tx) => state.declare_ready(edit tx, session, part))
+    :add(pupil) =>
+      shared_state.change(Shared, (state, tx) => state.add_pupil(edit tx, session, pupil))
     :ping => return "PONG"
   }
 

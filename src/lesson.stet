@@ -73,16 +73,33 @@ pub fn Lesson.join(
   session_serial: Int,
   overdue: Overdue,
 ) -> DeviceId {
-  schoolmates = @seating.devices.filter(it => it.group.school == group.school and not it.is_removed)
+  schoolmates = @devices_of(group.school)
   if schoolmates.size >= max_devices_per_school or group.pupils.size > max_pupils_per_device {
     fail Refusal.too_many
   }
 
-  // A pupil on two devices could be in two rooms, and away from those they share one with.
-  pupils = schoolmates.flat_map(device => device.group.pupils)
-  if names.has_repeat(pupils + group.pupils) { fail Refusal.name_taken }
+  check_names_free(schoolmates, group.pupils)
   @access.push(Frozen.of(Access { key, session_serial }))
   @seating.join(group, overdue)
+}
+
+pub fn Lesson.add_pupil(edit self, id: DeviceId, pupil: Name) {
+  require @seating.has_device(id)
+
+  group = @seating.devices[id].group
+  if group.pupils.size >= max_pupils_per_device { fail Refusal.too_many }
+  check_names_free(@devices_of(group.school), [pupil])
+  @seating.add_pupil(id, pupil)
+}
+
+fn Lesson.devices_of(self, school: Name) -> List<Device> {
+  @seating.devices.filter(it => it.group.school == school and not it.is_removed)
+}
+
+// A pupil on two devices could be in two rooms, and away from those they share one with.
+fn check_names_free(schoolmates: [Device], newcomers: [Name]) {
+  pupils = schoolmates.flat_map(device => device.group.pupils)
+  if names.has_repeat(pupils + newcomers) { fail Refusal.name_taken }
 }
 
 pub fn Lesson.key_of(self, id: DeviceId) -> Text {

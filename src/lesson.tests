@@ -25,3 +25,13 @@ test "a device has up to 8 pupils, and a full school doesn't keep another out" {
   expect lesson.join(group("oak", "zed"), "key", 1, overdue: Set()) fails :too_many
   expect lesson.join(group("elm", "zed"), "key", 1, overdue: Set()) == 100
 }
+
+test "a pupil can be added in a school that has no place for another device" {
+  var lesson = empty_lesson()
+  for n in 0..100 {
+    _ = lesson.join(group("oak", "pupil{n}"), "key", 1, overdue: Set())
+  }
+
+  lesson.add_pupil(99, "zed")
+  expect lesson.seating.devices[99].group.pupils == ["pupil99", "zed"]
+}

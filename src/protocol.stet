@@ -26,7 +26,7 @@ pub type TeacherCommand =
   | end
   | ping
 
-pub type DeviceCommand = say(text: Text) | ready(part: Name) | ping
+pub type DeviceCommand = say(text: Text) | ready(part: Name) | add(pupil: Name) | ping
 
 pub fn parse_greeting(line: [u8]) -> Greeting {
   words = words_of(line)
@@ -65,6 +65,7 @@ pub fn parse_device_command(line: [u8]) -> DeviceCommand {
   match words_of(line)[..] {
     ["SAY", ..] => :say(parse_message(line, ["SAY"]))
     ["READY", part] => :ready(parse_name(part))
+    ["ADD", pupil] => :add(parse_name(pupil))
     ["PING"] => :ping
     else => fail Refusal.bad_line
   }

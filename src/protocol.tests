@@ -13,6 +13,7 @@ type Verb =
   | remove
   | say
   | ready
+  | add
 
 test "no line makes a parser panic" (verb: Verb, rest: List<u8>) {
   line = concat([verb.name.upper_ascii(), " ", rest])

@@ -8,12 +8,12 @@ pub type Refusal =
   | too_many      // It would go over a limit.
   | lesson_open   // The teacher already has a lesson.
   | no_lesson     // The teacher has no lesson.
-  | name_taken    // A pupil of that name has already joined from that school.
+  | name_taken    // A pupil of that name is already on one of that school's devices.
   | no_school     // No school of that name is linked.
   | no_device     // The lesson has no device with that number, or it was removed.
   | no_room       // The lesson has had no room with that number, or it has to be open and isn't.
   | wrong_phase   // It's too early or too late in the lesson for that.
-  | not_studied   // That isn't the part that the device was given to study.
+  | not_studied   // The device wasn't given that part, or an added pupil would pass for an expert.
   | bad_text      // A message is blank, or has a character that could disturb a screen.
   | full          // The relay is short of memory.
   | not_ready     // Someone who is connected is still studying.

@@ -2,6 +2,7 @@
 // code that they judge.
 import ./coverage { Gap }
 import ./device { Device, DeviceId, Overdue, Part, Room }
+import ./names { Name }
 
 // The device is connected, and an expert on the part.
 pub spec fn can_teach(it: Device, part: Part) -> Bool { it.is_online and it.role == :expert(part) }
@@ -211,6 +212,17 @@ pub spec fn keeps_seats(before: [Device], after: [Device]) -> Bool {
 pub spec fn only_device_differs(before: [Device], after: [Device], id: DeviceId) -> Bool {
   after.size == max(before.size, id + 1)
     and every other, it in before { other == id or after[other] == it }
+}
+
+// The pupil is now the last of this device's pupils. Nothing else has changed, on any device.
+pub spec fn adds_pupil(before: [Device], after: [Device], id: DeviceId, pupil: Name) -> Bool {
+  only_device_differs(before, after, id)
+    and before.get(id) is some(was)
+    and after.get(id) is some(now)
+    and now == Device { ..was, group: now.group }
+    and now.group.school == was.group.school
+    and now.group.language == was.group.language
+    and now.group.pupils == was.group.pupils + [pupil]
 }
 
 // The closed room's connected devices are in the other, and its away devices have no room. Nothing

@@ -4,13 +4,14 @@ import ./device { Audience, Device, DeviceId, Group, Overdue, Part, Room }
 import ./mixing
 import ./refusal { Refusal }
 import ./rules {
-  avoids_silence, covers_every_part, experts_studied, goes_where_needed, is_open,
+  adds_pupil, avoids_silence, covers_every_part, experts_studied, goes_where_needed, is_open,
   is_surely_occupied, is_taught, keeps_experts, keeps_groups, keeps_live_experts,
   keeps_parts_staffed, keeps_removed_out, keeps_seats, lists_gaps, merges, moves_fill_gaps,
   only_device_differs, opens_only_new_rooms, part_of, rooms_hold_classmates, same_experts,
   same_presence, silent_rooms_stay_silent, strands_nobody, wastes_no_spare,
 }
 import ./study
+import ./names { Name }
 
 pub type Phase = lobby | study | mixed
 
@@ -21,8 +22,8 @@ pub type Seating {
   next_room: Room = 1,
   skipped_rooms: List<Room> = [],  // The numbers that a mix set aside, and gave to nobody.
 }
-  // **Together.** A device's pupils never change, and it has just one room.
-  claim every method { keeps_groups(old @devices, @devices) }
+  // **Together.** Only add_pupil changes who is at a device, and a device has just one room.
+  claim every method except [add_pupil] { keeps_groups(old @devices, @devices) }
 
   // **Phases.** Only the teacher's two signals move the lesson on, and its parts never change.
   claim every method except [start_study, mix] { @phase == old @phase }
@@ -191,6 +192,21 @@ fn Seating.seat_latecomer(edit self, id: DeviceId, overdue: Overdue) {
 fn Seating.new_room(edit self) -> Room {
   @next_room += 1
   @next_room - 1
+}
+
+// ## Adding a pupil
+
+pub fn Seating.add_pupil(edit self, id: DeviceId, pupil: Name) {
+  // **Adding.** The name goes at the end of that device's pupils, and nothing else changes.
+  claim if succeeds {
+    adds_pupil(old @devices, @devices, id, pupil)
+  } else {
+    identical(self, old self)
+  }
+
+  // A device's pupils share its role, and this one wasn't there to study the part.
+  if @devices[id].role is :expert(_) { fail Refusal.not_studied }
+  @devices[id].group.edit_value(group => group.pupils.push(pupil))
 }
 
 // ## Studying

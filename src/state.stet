@@ -450,6 +450,11 @@ pub fn State.declare_ready(edit self, edit tx: Tx, session: Session, part: Name)
   @edit_lesson(edit tx, session.teacher, lesson => lesson.declare_ready(session.device, part))
 }
 
+pub fn State.add_pupil(edit self, edit tx: Tx, session: Session, pupil: Name) {
+  _ = @lesson_for(session)
+  @edit_lesson(edit tx, session.teacher, lesson => lesson.add_pupil(session.device, pupil))
+}
+
 pub fn State.hang_up(edit self, edit tx: Tx, session: Session) {
   // **Leaving.** A session that was dismissed has no device to take with it.
   claim if (old self).is_live(session) {

@@ -17,6 +17,7 @@ test "an ended lesson leaves nothing behind, and its sessions can't touch the ne
   expect state.hear_from(session) fails :ended
   expect state.say(edit tx, session, "hello") fails :ended
   expect state.declare_ready(edit tx, session, "roots") fails :ended
+  expect state.add_pupil(edit tx, session, "gus") fails :ended
   state.hang_up(edit tx, session)
   expect state.lessons.at("kim").seating.devices[0].is_studying()
 }
@@ -33,4 +34,20 @@ test "an expert holds up a plain mix from exactly 12 seconds of silence" {
   expect state.mix(edit tx, "kim", is_forced: false) succeeds
   _ = tasks.sleep(1ms)
   expect state.mix(edit tx, "kim", is_forced: false) fails :unheard
+}
+
+test "adding a pupil neither delays a repair nor starts one" {
+  var state = State {}, tx = Tx.for_test()
+  state.open(edit tx, "kim", ["roots", "leaves"])
+  code = state.link(edit tx, "kim", "oak")
+  session = state.join(edit tx, code, "en", ["ann"])
+  state.start_study(edit tx, "kim")
+
+  _ = tasks.sleep(10s)
+  state.add_pupil(edit tx, session, "gus")
+  expect state.lessons_due(Clock.monotonic() + 5s) == ["kim"]
+
+  state.repair(edit tx, "kim")
+  state.add_pupil(edit tx, session, "hal")
+  expect state.lessons_due(Clock.monotonic() + 1h).is_empty()
 }
