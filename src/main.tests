@@ -1385,6 +1385,7 @@ test "a pupil who sits down at two devices and joins on a third, all at once, ge
 const parts: List<Text> = ["roots", "leaves"]
 
 type Pupil = ann | bo | cy | di | ed | flo | gus
+type Latecomer = hal | ivy | jo
 type Start = lobby | study | mixed
 
 // A position among the rooms that are open at the time.
@@ -1396,6 +1397,7 @@ type Step =
   | lose_power(Pupil)
   | say(Pupil)
   | ready(Pupil)
+  | add(beside: Pupil, latecomer: Latecomer)
   | study
   | mix
   | watch(RoomChoice)
@@ -1408,7 +1410,15 @@ type Step =
 type Steps = List<Step> where it.size <= 16
 
 // A device, which has no connection once it has hung up or lost power.
-data Dialer { number: Text, key: Text, connection: Text?, screen: DeviceScreen = DeviceScreen {} }
+data Dialer {
+  number: Text,
+  key: Text,
+  pupils: List<Text>,
+  connection: Text?,
+  screen: DeviceScreen = DeviceScreen {},
+}
+
+fn Dialer.who(self) -> Text { "{@number} oak {@pupils.join(",")}" }
 
 type Classroom {
   code: Text,
@@ -1445,9 +1455,28 @@ fn Classroom.dial(edit self, pupil: Pupil) {
   }
 
   ["OK", number, key] = lines[0].words().list()[..] else panic("the device was refused")
-  var dialer = Dialer { number, key, connection }
+  pupils: List<Text> = @dialers.get(pupil)?.pupils else [pupil.name]
+  var dialer = Dialer { number, key, pupils, connection }
   for line in lines[1..] { dialer.screen.read(line) }
   @dialers[pupil] = dialer
+}
+
+fn Classroom.add(edit self, beside: Pupil, name: Str) {
+  is_taken = @dialers.any((_, it) => it.pupils.has(name))
+  edit dialer = @dialers.get(beside) else return
+  is_expert = @teacher.rows[dialer.number].role.starts_with("expert:")
+  var reply = ""
+  for line in send(dialer.connection else return, "ADD {name}") {
+    if line == "OK" or line.starts_with("ERR ") {
+      reply.add(line)
+    } else {
+      dialer.screen.read(line)
+    }
+  }
+
+  expect reply
+    == if is_taken { "ERR name_taken" } else if is_expert { "ERR not_studied" } else { "OK" }
+  if reply == "OK" { dialer.pupils.push(name) }
 }
 
 // Returns the reply.
@@ -1498,10 +1527,11 @@ fn Classroom.take_step(edit self, step: Step) {
       if dialer.connection.take() is some(connection) and step is :hang_up(_) { close(connection) }
     }
     :say(pupil) => if @send_from(pupil, "SAY step {@step_count}") is some(room) {
-      message = "{@dialers[pupil].number} oak {pupil.name} step {@step_count}"
+      message = "{@dialers[pupil].who()} step {@step_count}"
       @said.get_or_insert(room, []).push(message)
     }
     :ready(pupil) => for part in parts { @send_from(pupil, "READY {part}") }
+    :add(beside, latecomer) => @add(beside, latecomer.name)
     :study => for line in send("kim", "STUDY") { @teacher.read(line) }
     :mix => for line in send("kim", "MIX anyway") { @teacher.read(line) }
     :watch(choice) => if rooms.get(choice) is some(room) {
@@ -1543,7 +1573,7 @@ fn Classroom.check(self) {
   for pupil in @connected() {
     Dialer { number, screen, .. } = @dialers[pupil]
     row = @teacher.rows[number]
-    expect row.who == "{number} oak {pupil.name}" and row.is_online and row.room == screen.room
+    expect row.who == @dialers[pupil].who() and row.is_online and row.room == screen.room
     expect screen.messages == (@said.get(screen.room) else [])
     if @teacher.phase == "lobby" { continue }
 

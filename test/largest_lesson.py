@@ -2,6 +2,7 @@
 """Runs the largest lesson through the built relay, on real sockets.
 
 20 schools of 100 devices, each with 8 long names, study 16 parts, are mixed, and lose a school.
+One school's devices join with one pupil each, and add the rest during study.
 The teacher then speaks to every room, removes that school, and merges rooms while watching.
 The teacher's report is checked against what the devices themselves were told.
 """
@@ -27,6 +28,7 @@ class Client:
         self.reader, self.writer = await asyncio.open_connection("127.0.0.1", PORT, limit=1 << 20)
         self.replies = asyncio.Queue()
         self.room, self.members, self.messages, self.gaps = None, {}, [], None
+        self.pupils = {}  # By device, from the HERE or DEVICE lines.
         self.tasks = [asyncio.create_task(self.listen()), asyncio.create_task(self.ping())]
         return self
 
@@ -39,6 +41,9 @@ class Client:
                 self.room, self.topic, self.members, self.messages = rest[0], rest[1:], {}, []
             elif word == "HERE":
                 self.members[rest[0]] = rest[4]
+                self.pupils[rest[0]] = rest[2]
+            elif word == "DEVICE":
+                self.pupils[rest[0]] = rest[2]
             elif word == "GONE":
                 del self.members[rest[0]]
             elif word in ("PAST", "SAID"):
@@ -93,11 +98,22 @@ async def until(what, condition):
     print(f"{what}: {time.monotonic() - start:.1f} s")
 
 
-async def join(code, n):
+async def join(code, n, on_time):
     device = await Client.dial()
-    names = " ".join(f"pupil{n}.{k}".ljust(64, "-") for k in range(PUPILS))
+    device.names = [f"pupil{n}.{k}".ljust(64, "-") for k in range(PUPILS)]
+    names, device.latecomers = " ".join(device.names[:on_time]), device.names[on_time:]
     device.number, _ = await device.ask(f"JOIN {code} {'cy' if n < 20 else 'en'} {names}")
     return device
+
+
+async def add_latecomers(teacher, devices):
+    start = time.monotonic()
+    await asyncio.gather(*(it.ask(f"ADD {name}") for it in devices for name in it.latecomers))
+    print(f"added: {time.monotonic() - start:.1f} s")
+
+    register = {it.number: ",".join(it.names) for it in devices}
+    await until("registered", lambda: teacher.pupils == register)
+    await until("seen", lambda: all(it.pupils[n] == register[n] for it in devices for n in it.members))
 
 
 async def step_in(teacher, devices, lost, said):
@@ -125,11 +141,13 @@ async def run_lesson(server):
     start, devices = time.monotonic(), []
     for school in range(SCHOOLS):
         [code] = await teacher.ask(f"LINK school{school}")
-        devices += await asyncio.gather(*(join(code, n) for n in range(DEVICES)))
+        on_time = 1 if school == 1 else PUPILS
+        devices += await asyncio.gather(*(join(code, n, on_time) for n in range(DEVICES)))
     print(f"joined: {time.monotonic() - start:.1f} s")
 
     await teacher.ask("STUDY")
     await until("in study rooms", lambda: know_their_rooms(devices))
+    await add_latecomers(teacher, devices)
     start = time.monotonic()
     for device in devices:
         device.part = device.topic[1]
