@@ -3,6 +3,7 @@ import ./device { Device, DeviceId, Group, Overdue, Room }
 import ./names { Name }
 import ./refusal { Refusal }
 import ./repair_timer { RepairTimer }
+import ./rules { is_taken, seats_each_pupil_once }
 import ./seating { Seating }
 
 const max_parts = 16
@@ -27,6 +28,9 @@ pub type Lesson {
 }
   claim @parts.size == @seating.part_count and @access.size == @seating.devices.size
   claim every method { @serial == old @serial and @parts == old @parts }
+
+  // **Once.** No pupil is ever on two devices, or twice on one.
+  claim seats_each_pupil_once(@seating.devices)
 
 pub fn Lesson.new(serial: Int, take parts: List<Name>) -> Lesson {
   if parts.size > max_parts { fail Refusal.too_many }
@@ -78,7 +82,7 @@ pub fn Lesson.join(
     fail Refusal.too_many
   }
 
-  check_names_free(schoolmates, group.pupils)
+  @check_names_free(group.school, group.pupils)
   @access.push(Frozen.of(Access { key, session_serial }))
   @seating.join(group, overdue)
 }
@@ -86,9 +90,23 @@ pub fn Lesson.join(
 pub fn Lesson.add_pupil(edit self, id: DeviceId, pupil: Name) {
   require @seating.has_device(id)
 
+  // **Refusals.** It gives the first reason that applies, has no others, and changes nothing.
+  spec was = (old @seating.devices)[id]
+  claim if was.group.pupils.size >= 8 {
+    fails :too_many
+  } else if is_taken(old @seating.devices, was.group.school, pupil) {
+    fails :name_taken
+  } else if was.role is :expert(_) {
+    fails :not_studied
+  } else {
+    succeeds
+  }
+
+  claim if fails { identical(self, old self) }
+
   group = @seating.devices[id].group
   if group.pupils.size >= max_pupils_per_device { fail Refusal.too_many }
-  check_names_free(@devices_of(group.school), [pupil])
+  @check_names_free(group.school, [pupil])
   @seating.add_pupil(id, pupil)
 }
 
@@ -97,9 +115,16 @@ fn Lesson.devices_of(self, school: Name) -> List<Device> {
 }
 
 // A pupil on two devices could be in two rooms, and away from those they share one with.
-fn check_names_free(schoolmates: [Device], newcomers: [Name]) {
-  pupils = schoolmates.flat_map(device => device.group.pupils)
-  if names.has_repeat(pupils + newcomers) { fail Refusal.name_taken }
+fn Lesson.check_names_free(self, school: Name, newcomers: [Name]) {
+  claim if names.has_repeat(newcomers)
+      or any name in newcomers { is_taken(@seating.devices, school, name) } {
+    fails :name_taken
+  } else {
+    succeeds
+  }
+
+  pupils = @devices_of(school).flat_map(device => device.group.pupils)
+  if names.has_repeat(newcomers) or names.overlap(newcomers, pupils) { fail Refusal.name_taken }
 }
 
 pub fn Lesson.key_of(self, id: DeviceId) -> Text {

@@ -16,7 +16,20 @@ fn is_name(text: Str) -> Bool {
 pub fn are_same(a: Str, b: Str) -> Bool { unicode.name_key(a) == unicode.name_key(b) }
 
 pub fn has_repeat(names: [Name]) -> Bool {
+  claim result == any j, name in names {
+    any i in 0..j { unicode.name_key(names[i]) == unicode.name_key(name) }
+  }
+
   Set.of(names.map(name => unicode.name_key(name))).size < names.size
+}
+
+pub fn overlap(these: [Name], those: [Name]) -> Bool {
+  claim result == any a in these {
+    any b in those { unicode.name_key(a) == unicode.name_key(b) }
+  }
+
+  keys = Set.of(these.map(name => unicode.name_key(name)))
+  those.any(name => keys.has(unicode.name_key(name)))
 }
 
 expect ["Zoë", "李明", "O'Neil", "x".repeat(64)].all(word => is_name(word))

@@ -1,5 +1,6 @@
 // The terms that the claims are written in. They read the devices' fields and call none of the
 // code that they judge.
+import unicode
 import ./coverage { Gap }
 import ./device { Device, DeviceId, Overdue, Part, Room }
 import ./names { Name }
@@ -186,6 +187,30 @@ pub spec fn keeps_groups(before: [Device], after: [Device]) -> Bool {
   before.size <= after.size and every id in 0..before.size { after[id].group == before[id].group }
 }
 
+// The name is on one of the school's devices, whether that's connected or away.
+pub spec fn is_taken(devices: [Device], school: Name, name: Name) -> Bool {
+  any it in devices {
+    not it.is_removed
+      and it.group.school == school
+      and any pupil in it.group.pupils { unicode.name_key(pupil) == unicode.name_key(name) }
+  }
+}
+
+// No name is on two of a school's devices, or twice on one. A removed device doesn't count.
+pub spec fn seats_each_pupil_once(devices: [Device]) -> Bool {
+  every a, one in devices {
+    every b, other in devices {
+      if not one.is_removed and not other.is_removed and one.group.school == other.group.school {
+        every i, name in one.group.pupils {
+          every j, other_name in other.group.pupils {
+            (a == b and i == j) or unicode.name_key(name) != unicode.name_key(other_name)
+          }
+        }
+      }
+    }
+  }
+}
+
 // Whoever had been removed still is.
 pub spec fn keeps_removed_out(before: [Device], after: [Device]) -> Bool {
   before.size <= after.size and every id, it in before { not it.is_removed or after[id].is_removed }
@@ -268,12 +293,14 @@ pub spec fn opens_only_new_rooms(before: [Device], after: [Device], first_new: R
   }
 }
 
-// Each expert already was one, or was that part's student. A device that has just joined is
-// neither.
+// Each expert already was one, or was that part's student, and with the same pupils. A device that
+// has just joined is neither.
 pub spec fn experts_studied(before: [Device], after: [Device]) -> Bool {
   every id in 0..after.size {
     if after[id].role is :expert(part) {
-      id < before.size and (before[id].role == :expert(part) or before[id].role == :student(part))
+      id < before.size
+        and after[id].group == before[id].group
+        and (before[id].role == :expert(part) or before[id].role == :student(part))
     }
   }
 }

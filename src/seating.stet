@@ -66,7 +66,7 @@ pub type Seating {
   }
 
   // **Experts.** Only declare_ready makes one, out of a student of that part, and only in a study
-  // room. Only its removal unmakes one.
+  // room. Nobody is added to one, and only its removal unmakes one.
   claim every method except [declare_ready, remove] { same_experts(old @devices, @devices) }
   claim every method { experts_studied(old @devices, @devices) }
   claim every it in @devices {
@@ -203,6 +203,8 @@ pub fn Seating.add_pupil(edit self, id: DeviceId, pupil: Name) {
   } else {
     identical(self, old self)
   }
+
+  claim if (old @devices)[id].role is :expert(_) { fails :not_studied } else { succeeds }
 
   // A device's pupils share its role, and this one wasn't there to study the part.
   if @devices[id].role is :expert(_) { fail Refusal.not_studied }

@@ -10,7 +10,7 @@ import ./names { Name }
 import ./playback { Playback }
 import ./refusal { Refusal }
 import ./repair_timer
-import ./rules { avoids_silence, keeps_parts, merges, only_device_differs }
+import ./rules { adds_pupil, avoids_silence, keeps_parts, merges, only_device_differs }
 import ./watch { Watch, is_next_batch }
 
 const news = tasks.Notify.new()
@@ -451,6 +451,22 @@ pub fn State.declare_ready(edit self, edit tx: Tx, session: Session, part: Name)
 }
 
 pub fn State.add_pupil(edit self, edit tx: Tx, session: Session, pupil: Name) {
+  // **Adding.** The pupil is added to the session's own device, and no other changes.
+  claim if succeeds {
+    (old self).is_live(session)
+      and @is_live(session)
+      and only_device_changed(old self, self, session)
+      and (old @lessons).get(session.teacher) is some(before)
+      and @lessons.get(session.teacher) is some(after)
+      and adds_pupil(before.seating.devices, after.seating.devices, session.device, pupil)
+  }
+
+  // It neither starts a repair nor delays one.
+  claim identical(
+    @lessons.get(session.teacher)?.repair_timer,
+    (old @lessons).get(session.teacher)?.repair_timer,
+  )
+
   _ = @lesson_for(session)
   @edit_lesson(edit tx, session.teacher, lesson => lesson.add_pupil(session.device, pupil))
 }
