@@ -114,7 +114,7 @@ When a repair has no spares, `MERGE from into` can make one whole room out of tw
 | `ERR unheard` | Nobody connected in `into` has been heard from in the last 12 s. Try merging the other way |
 
 ## Adding a pupil
-`ADD pupil` works in any phase, and puts one name at the end of the device's pupils. The device keeps its number, key, language, room, role and what's left of its allowance. It doesn't count as coming or going, so it neither starts a repair nor delays one. The teacher gets a new `DEVICE` line, and each connected device in its room, itself included, gets a new `HERE` line. Its later messages carry the longer list of names, and its earlier ones keep the names that they were said under. The name is taken until the device is removed.
+`ADD pupil` works in any phase, unless the device is already an expert. It puts one name at the end of the device's pupils. The device keeps its number, key, language, room, role and what's left of its allowance. It doesn't count as coming or going, so it neither starts a repair nor delays one. The teacher gets a new `DEVICE` line, and each connected device in its room, itself included, gets a new `HERE` line. Its later messages carry the longer list of names, and its earlier ones keep the names that they were said under. The name is taken until the device is removed.
 
 | Reply, the first that applies | Why |
 |-|-|
@@ -133,10 +133,10 @@ Its pupils' names and its place in the school are free again, and whoever joins 
 "Connected" means that the relay believes so, and a power cut takes up to 30 s to show. A connected device is "overdue" once it has been silent for 12 s. The search for those is proved to find exactly them, given when each was last heard from. The proofs cover calls that return, and stop at the text that a connection is given to send.
 
 **Seats** ([src/seating.stet](src/seating.stet), which alone can move a device or change its role)
-- A device's pupils never change, and rooms are given only to whole devices.
+- A device's pupils change only by `ADD`, and rooms are given only to whole devices.
 - Once study has begun, every connected device has a room. No room's number is used again in a lesson.
 - A study room has one part and one language, and keeps them.
-- A device becomes an expert only by declaring itself ready, in a study room, on that room's part.
+- A device becomes an expert only by declaring itself ready, in a study room, on that room's part. Its pupils never change while it is one.
 - Only a mix, a merge, a repair or its own removal takes a device out of its room. Joining, leaving, coming back, getting ready and being removed change no other device.
 - A device that had a room comes back to it with the same role, unless there has been a mix since, or a merge has closed that room.
 - Straight after a mix, each room with someone connected has an expert on every part that anyone connected can teach.
@@ -144,6 +144,11 @@ Its pupils' names and its place in the school are free again, and whoever joins 
 - A repair never moves an overdue device, and sends nobody to a room where everyone is overdue. A latecomer is only put in such a room if nobody in any room has been heard from.
 - An expert who missed the mix comes back to a room that lacks their part, if there's one with someone connected who isn't overdue.
 - In mixed rooms, a repair moves only an expert who fills a gap that nobody else fills. It only leaves a gap if everyone in that room is overdue, or no room has two experts on the part who are connected and not overdue.
+
+**Pupils** ([src/lesson.stet](src/lesson.stet) and [src/state.stet](src/state.stet))
+- In a lesson, no name is ever on two of a school's devices, or twice on one, leaving aside removed devices. The library decides which spellings are the same name.
+- An `ADD` puts the name at the end of the sender's own pupils. It moves nobody, changes no role and no other device, and neither starts a repair nor delays one.
+- Given a valid name, it's refused for just the last three reasons in [its table](#adding-a-pupil), in that order, and a refusal leaves the lesson as it was.
 
 **The teacher's MIX** ([src/state.stet](src/state.stet) and [src/lesson.stet](src/lesson.stet))
 - A plain `MIX` takes nobody's part, whether they're connected or away, and only goes ahead if no connected expert is overdue. There's no other way to mix the rooms.
@@ -162,18 +167,20 @@ Its pupils' names and its place in the school are free again, and whoever joins 
 
 **Conversations** ([src/conversations.stet](src/conversations.stet), [src/device_news.stet](src/device_news.stet) and [src/watch.stet](src/watch.stet))
 - A device's message is added once, to the room that it's in. A teacher's is added once to the open room that they name, or to every open room, in their own lesson. None is lost or changed while the lesson lasts.
+- A device's message carries the names of those who were at the device when it was said, whenever it's played to a device or a teacher.
 - A device's news has its own room's messages and no others, each once and in order: from the first when it enters, and then from where its last news stopped. It stops short of the latest only when it has filled a batch.
 - A teacher's watch gives that room's messages and no others, in the same way, and from their own lesson alone. It gives nothing once that lesson has ended.
 - No other code reads a message back, so no reply or refusal can hold one.
 
 **Callers** ([src/state.stet](src/state.stet) and [src/talk.stet](src/talk.stet))
 - Joining takes a school's code, and coming back takes the device's own key. A connection acts as a teacher only if the library accepted its token as theirs, and only a teacher's command looks up a key.
-- What a device sends changes no other device's seat, in its lesson or another, though its coming or going may lead to a repair. A connection that no longer holds its device can't speak, get ready, count as heard from or mark the device as away.
+- What a device sends changes no other device's seat, in its lesson or another, though its coming or going may lead to a repair. A connection that no longer holds its device can't speak, get ready, add a pupil, count as heard from or mark the device as away.
 
 ## What's only tested
 - That each connection is woken for its news, asks for its own, sends it, and remembers what it sent.
 - That a long conversation doesn't hold up a teacher's replies or other news, and that `WATCH` takes just the rooms that the lesson has had.
 - That a removed device is hung up on, frees its names and its place, and makes no difference to how the others are placed.
+- That an `ADD` brings the new `HERE` and `DEVICE` lines and no replay, and leaves the device its key and its allowance.
 - That `RELINK` replies with the new code, and that the old one is then refused.
 - The wording of the lines other than GAPS, PAST and SAID, and that they say what the seating holds.
 - That each command is parsed and reaches the right rule, that a valid one is accepted, and that a device's new connection replaces its old one.
@@ -181,7 +188,7 @@ Its pupils' names and its place in the school are free again, and whoever joins 
 - Noticing that a device has lost power, and when a repair runs.
 - That the parts are shared evenly, and that a repair restaffs an empty part and finds a lone student company.
 - The preferences in a mix: how many rooms, keeping to a language, mixing the schools, and keeping spares.
-- The limits, and that no pupil joins on two devices.
+- The limits, other than the 8 pupils for an `ADD`.
 
 src/main.tests runs the real server on a simulated network. That includes random lessons, in which each client's lines are checked against the others' after every step. test/largest_lesson.py takes 2,000 real connections through a lesson and the loss of a school, which takes up to about 470 MB. No test loses real packets.
 
