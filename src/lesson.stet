@@ -123,8 +123,8 @@ fn Lesson.check_names_free(self, school: Name, newcomers: [Name]) {
     succeeds
   }
 
-  pupils = @devices_of(school).flat_map(device => device.group.pupils)
-  if names.has_repeat(newcomers) or names.overlap(newcomers, pupils) { fail Refusal.name_taken }
+  is_any_taken = @devices_of(school).any(it => names.overlap(newcomers, it.group.pupils))
+  if is_any_taken or names.has_repeat(newcomers) { fail Refusal.name_taken }
 }
 
 pub fn Lesson.key_of(self, id: DeviceId) -> Text {
