@@ -130,51 +130,59 @@ When a repair has no spares, `MERGE from into` can make one whole room out of tw
 Its pupils' names and its place in the school are free again, and whoever joins with them is a new device that has studied nothing. To stop them from joining again, send `RELINK school` first.
 
 ## What's proved
-"Connected" means that the relay believes so, and a power cut takes up to 30 s to show. A connected device is "overdue" once it has been silent for 12 s. The search for those is proved to find exactly them, given when each was last heard from. The proofs cover calls that return, and stop at the text that a connection is given to send.
+These limits apply to all the rules below.
+- **The relay can only go by what it hears.** A device counts as "connected" for up to 30 s after a power cut. It's "overdue" once the relay has read no line from it for 12 s. Noting when each device was heard from is only tested.
+- **An expert counts in any language.** A room that "has an expert" may have one that its pupils can't understand. A mix or a repair can leave it so, and `GAPS` doesn't show it.
+- **What to send is proved, and delivering it is only tested.** A slow device with a long conversation to catch up on can be taken for silent, and cut off ([REVIEWS.md](REVIEWS.md)).
+- **It isn't proved that a command finishes,** or that it's read correctly and handed to the right rule and lesson. That's only tested.
 
 **Seats** ([src/seating.stet](src/seating.stet), which alone can move a device or change its role)
 - A device's pupils change only by `ADD`, and rooms are given only to whole devices.
 - Once study has begun, every connected device has a room. No room's number is used again in a lesson.
 - A study room has one part and one language, and keeps them.
-- A device becomes an expert only by declaring itself ready, in a study room, on that room's part. Its pupils never change while it is one.
+- A device becomes an expert only by sending `READY` in a study room, and only on that room's part. The relay takes its word for it. Its pupils never change while it's an expert.
 - Only a mix, a merge, a repair or its own removal takes a device out of its room. Joining, leaving, coming back, getting ready and being removed change no other device.
 - A device that had a room comes back to it with the same role, unless there has been a mix since, or a merge has closed that room.
 - Straight after a mix, each room with someone connected has an expert on every part that anyone connected can teach.
-- A repair never takes a room's only expert on a part, even if some or all of the overdue devices have lost power. Nor does it take the last device off a part during study. A device that lost power too recently to be overdue can still be counted on ([NOTES.md](NOTES.md)).
-- A repair never moves an overdue device, and sends nobody to a room where everyone is overdue. A latecomer is only put in such a room if nobody in any room has been heard from.
+- A repair never takes a room's only expert on a part, and during study it never takes the last device off a part. It doesn't count on an overdue device to stay behind, but it may count on one that lost power in the last 12 s.
+- A repair never moves an overdue device, and sends nobody to a room where everyone is overdue. A latecomer is only put in such a room if everyone in every room is overdue.
 - An expert who missed the mix comes back to a room that lacks their part, if there's one with someone connected who isn't overdue.
-- In mixed rooms, a repair moves only an expert who fills a gap that nobody else fills. It only leaves a gap if everyone in that room is overdue, or no room has two experts on the part who are connected and not overdue.
+- In mixed rooms, a repair moves only experts, and just one for each gap that it fills.
+- A repair leaves a gap only if everyone in that room is overdue, or there's no spare. There's a spare when some room has two experts on the part, both connected and neither overdue.
 
 **Pupils** ([src/lesson.stet](src/lesson.stet) and [src/state.stet](src/state.stet))
-- In a lesson, no name is ever on two of a school's devices, or twice on one, leaving aside removed devices. The library decides which spellings are the same name.
+- In a lesson, no name is ever on two of a school's devices, or twice on one, leaving aside removed devices. Which spellings count as one name isn't proved: `Zoë` and `ZOË` do, but `Işık` and `IŞIK` don't, and nor do two that differ by a zero-width space.
 - An `ADD` puts the name at the end of the sender's own pupils. It moves nobody, changes no role and no other device, and neither starts a repair nor delays one.
-- Given a valid name, it's refused for just the last three reasons in [its table](#adding-a-pupil), in that order, and a refusal leaves the lesson as it was.
+- An `ADD` of a valid name is refused only if the device is full, the name is taken, or the device is an expert. The reply gives the first that applies, and the lesson stays as it was.
 
 **The teacher's MIX** ([src/state.stet](src/state.stet) and [src/lesson.stet](src/lesson.stet))
-- A plain `MIX` takes nobody's part, whether they're connected or away, and only goes ahead if no connected expert is overdue. There's no other way to mix the rooms.
-- Once study has begun, `MIX anyway` is never refused. Given who is overdue, a plain `MIX` is refused for just the three reasons above, in that order, and a refusal leaves the lesson as it was.
+- A plain `MIX` never turns a student or an expert into a listener, whether they're connected or away. It only goes ahead if no expert is overdue.
+- Once study has begun, a plain `MIX` is refused only for [these three reasons](#when-a-mix-is-refused). The reply gives the first that applies, and the lesson stays as it was.
+- Once study has begun, `MIX anyway` is never refused. It's the only way to mix the rooms without the checks on a plain `MIX`.
 
 **Stepping in** ([src/seating.stet](src/seating.stet), [src/state.stet](src/state.stet) and [src/lesson.stet](src/lesson.stet))
 - A merge moves the closed room's connected devices to the other, and leaves its away devices without a room. It moves nobody else, changes no role, and costs no other room an expert.
-- A merge only goes ahead if someone connected in `into` has been heard from in the last 12 s. Given who is overdue, it's refused for just the four reasons above, in that order, and a refusal changes no seat.
-- Any device that's still in the lesson can be removed. It's then never connected, in a room or on a part again, and no connection holds it. So it adds no message, and its news has none.
+- A merge only goes ahead if someone connected in `into` has been heard from in the last 12 s. It's refused only for [these four reasons](#merging-rooms). The reply gives the first that applies, and nobody moves.
+- Any device that's still in the lesson can be removed. It then never gets back in, adds no message, and is given none. Its pupils can still join as a new device, with the school's code.
 - Only a teacher's command merges rooms or removes a device.
 - A relink replaces one school's code, and changes no other code, key or seat in the lesson.
 
 **The teacher's report** ([src/teacher_news.stet](src/teacher_news.stet))
-- The GAPS line has exactly the parts that occupied mixed rooms lack, and names each such room once, in order.
-- Once the rooms are mixed, a teacher's news ends with that line, and there's always news if the gaps differ from those last shown.
+- For each mixed room with someone connected, `GAPS` lists exactly the parts that have no connected expert there. It names each room with a gap once, in order.
+- Once the rooms are mixed, each update about the lesson ends with that line, and there's always an update if the gaps have changed since the last.
 
 **Conversations** ([src/conversations.stet](src/conversations.stet), [src/device_news.stet](src/device_news.stet) and [src/watch.stet](src/watch.stet))
 - A device's message is added once, to the room that it's in. A teacher's is added once to the open room that they name, or to every open room, in their own lesson. None is lost or changed while the lesson lasts.
 - A device's message carries the names of those who were at the device when it was said, whenever it's played to a device or a teacher.
-- A device's news has its own room's messages and no others, each once and in order: from the first when it enters, and then from where its last news stopped. It stops short of the latest only when it has filled a batch.
+- A device is given its own room's messages and no others, each once and in order, starting from the first whenever it enters. A long conversation comes in batches, with nothing skipped between them.
 - A teacher's watch gives that room's messages and no others, in the same way, and from their own lesson alone. It gives nothing once that lesson has ended.
-- No other code reads a message back, so no reply or refusal can hold one.
+- Those are the only two ways to read a message, so no reply or refusal can give one away.
 
 **Callers** ([src/state.stet](src/state.stet) and [src/talk.stet](src/talk.stet))
-- Joining takes a school's code, and coming back takes the device's own key. A connection acts as a teacher only if the library accepted its token as theirs, and only a teacher's command looks up a key.
-- What a device sends changes no other device's seat, in its lesson or another, though its coming or going may lead to a repair. A connection that no longer holds its device can't speak, get ready, add a pupil, count as heard from or mark the device as away.
+- Joining takes a school's code, and coming back takes the device's own key. Each is 16 random bytes, though it isn't proved that they can't be guessed.
+- A connection acts as a teacher only if the server library accepted its token as that teacher's. Only a teacher's command can look up a device's key.
+- What a device sends changes no other device's seat, in its lesson or another, though its coming or going may lead to a repair.
+- Once a connection has been replaced, its device removed or its lesson ended, it can't speak, get ready, add a pupil, count as heard from or mark the device as away.
 
 ## What's only tested
 - That each connection is woken for its news, asks for its own, sends it, and remembers what it sent.
@@ -183,8 +191,8 @@ Its pupils' names and its place in the school are free again, and whoever joins 
 - That an `ADD` brings the new `HERE` and `DEVICE` lines and no replay, and leaves the device its key and its allowance.
 - That `RELINK` replies with the new code, and that the old one is then refused.
 - The wording of the lines other than GAPS, PAST and SAID, and that they say what the seating holds.
-- That each command is parsed and reaches the right rule, that a valid one is accepted, and that a device's new connection replaces its old one.
-- That each line from a device is noted as hearing from it, that a repair and a device that joins go by who is overdue at that moment, and that a plain `MIX` isn't refused for an expert who has been heard from.
+- That each command is parsed and reaches the right rule and the caller's own lesson, that a valid one is accepted, and that a device's new connection replaces its old one.
+- That each line from a device is noted as hearing from it, that a repair and a device that joins go by who is overdue at that moment, and that a plain `MIX` or a `MERGE` doesn't take a device that has been heard from for a silent one.
 - Noticing that a device has lost power, and when a repair runs.
 - That the parts are shared evenly, and that a repair restaffs an empty part and finds a lone student company.
 - The preferences in a mix: how many rooms, keeping to a language, mixing the schools, and keeping spares.
