@@ -1,13 +1,13 @@
 # Notes
 
 ## Open questions
-- **What should `ADD` do at a device that's already an expert?** A role belongs to a whole device, so the late pupil would be labeled an expert on a part that they didn't study, which SPEC.md and rule 2 forbid. So for now it gets `ERR not_studied`, though the ticket for `ADD` makes no such exception. After the mix that leaves only listeners' devices, and a school may have none. To allow it, either the lines have to show which of a device's pupils studied, or the device has to stop being an expert (which could cost its room the part), or rule 2 has to be about devices.
+None.
 
 ## Rules that must always hold
 These go by the devices that the relay believes are connected. A power cut takes up to 30 s to show.
 
 1. Pupils who share a device are always in the same room.
-2. Nobody is labeled an expert on a part that they didn't study. `READY`, sent from that part's study room, is what counts as having studied, and it's believed even if it comes at once. It counts for the pupils who are at the device then, so nobody can be added to an expert's device.
+2. Nobody is labeled an expert on a part that they didn't study. `READY`, sent from that part's study room, is what counts as having studied, and it's believed even if it comes at once. It counts for the pupils who are at the device then, so `ADD` at an expert's device gets `ERR not_studied`.
 3. When the teacher mixes the rooms, each gets an expert on every part that has one connected. Covering every part comes before sharing a language.
 4. A repair never takes a room's only expert on a part. Two experts on one device count as one. The expert who stays has to be connected, and heard from in the last 12 s.
 5. A repair fills every gap that a spare expert can fill, and moves nobody else out of a mixed room. An expert is spare if their room has another on that part, and both have been heard from in the last 12 s. A room where nobody has been heard from in that time gets no spare until someone is.
