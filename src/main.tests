@@ -1,6 +1,7 @@
 // These tests run the real main on a simulated network and clock.
 import tasks
 import server/scenarios { checkpoint, close, send_sigterm, wait, write_bytes, write_bytes_until }
+import ./long_room { LongRoom }
 import ./screens { DeviceScreen, TeacherScreen }
 
 with scenarios
@@ -1377,6 +1378,61 @@ test "a pupil who sits down at two devices and joins on a third, all at once, ge
     expect heard.count(told => told[0].starts_with("OK")) == 1
     expect heard.count(told => told.has("ERR name_taken")) == 2
     expect receive("kim").size == 1
+  })
+}
+
+// ## Slow links
+
+const first_is_away: List<Text> = ["DEVICE 1 oak p1 en expert:roots 3 away", "GAPS 3:roots"]
+
+test "a slow device gets the whole conversation and its PONGs, and is never taken for away" {
+  with_server(() => {
+    var room = LongRoom()
+    room.catch_up(4000)
+    room.pass(105)
+    expect room.teacher.lines.is_empty()
+    expect room.devices[0].told("PAST") == room.past
+    expect room.devices[0].told("PONG").size == 10
+  })
+}
+
+test "a slow device that's catching up is heard at once, and holds up no mix" {
+  with_server(() => {
+    var room = LongRoom()
+    room.catch_up(4000)
+    room.pass(5)
+    room.devices[0].send("SAY hello")
+    room.pass(2)
+    expect room.devices[1].told("SAID") == ["SAID 1 oak p1 hello"]
+
+    room.pass(8)
+    room.teacher.send("MIX")
+    room.pass(1)
+    expect room.teacher.lines[0] == "OK"
+  })
+}
+
+test "a device that loses power while it catches up is missed 30 seconds after its last line" {
+  with_server(() => {
+    var room = LongRoom()
+    room.catch_up(4000)
+    room.pass(15)
+    room.devices[0].lose_power()
+    room.pass(24)
+    expect room.teacher.lines.is_empty()
+    room.pass(2)
+    expect room.teacher.lines == first_is_away
+  })
+}
+
+test "a device that sends its PINGs and takes in nothing is dropped after two minutes" {
+  with_server(() => {
+    var room = LongRoom()
+    room.catch_up(0)
+    room.pass(119)
+    expect room.teacher.lines.is_empty()
+    room.pass(2)
+    expect room.teacher.lines == first_is_away
   })
 }
 
