@@ -1436,6 +1436,40 @@ test "a device that sends its PINGs and takes in nothing is dropped after two mi
   })
 }
 
+// In bytes a second, from the slowest that the relay has to keep.
+type Pace = Int where 2000 <= it <= 20_000
+type Pause = Int where 0 <= it <= 20
+type Pauses = List<Pause> where it.size <= 3
+
+test "at any pace, a device is heard within 2 s, and is only away 30 s after its last line" (
+  pace: Pace,
+  pauses: Pauses,
+  is_room_busy: Bool,
+) {
+  set_time_limit(120s)
+  with_server(() => {
+    var room = LongRoom()
+    room.catch_up(pace)
+    for n, pause in pauses {
+      if is_room_busy {
+        for _ in 0..10 { room.devices[2].send("SAY {"x".repeat(2000)}") }
+      }
+
+      room.pass(pause)
+      room.devices[0].send("SAY hello")
+      room.pass(2)
+      expect room.devices[1].told("SAID 1 ").size == n + 1
+    }
+
+    room.devices[0].send("PING")
+    room.devices[0].lose_power()
+    room.pass(29)
+    expect room.teacher.lines.is_empty()
+    room.pass(2)
+    expect room.teacher.lines == first_is_away
+  })
+}
+
 // ## Random lessons, judged only by what the clients are told
 
 const parts: List<Text> = ["roots", "leaves"]
