@@ -22,6 +22,7 @@ These go by the devices that the relay believes are connected. A power cut takes
 14. No pupil is ever on two devices, or twice on one. A pupil is a name in a school, whatever its case, and a removed device doesn't count.
 15. Adding a pupil moves nobody, and changes no other device.
 16. A message always carries the names of those who were at the device when it was said.
+17. A device that keeps reading and sending its PINGs is never taken for silent, and one that loses power shows as away about 30 s after its last line.
 
 ## Other rules
 - A device has one language, and all its pupils study the same part. The relay shares the parts evenly among each school's speakers of a language. They're even across the whole language too when study begins, though latecomers can tip that a little. A school with very few speakers of each language may still get mostly one part.
@@ -39,7 +40,8 @@ These go by the devices that the relay believes are connected. A power cut takes
 - An expert who missed the mix, or lost their room to a merge, comes back to a room that lacks their part, if there is one where someone has been heard from in the last 12 s, whatever its language.
 - A latecomer isn't put in a room where everyone has been silent for 12 s, unless the rooms are mixed and all are like that.
 - A message goes to the room that its device is in when it arrives. A device that's moved isn't sent the rest of its old room's messages.
-- A device that stops reading its news is taken to be silent, once its connection can hold no more.
+- A device that's behind may get a reply before older news. Part of a line doesn't count as hearing from it. If it lets 256 KB of replies pile up (some 50,000 PONGs), its next lines wait until it reads them, and it's silent meanwhile.
+- A device that's dropped for taking in nothing gets no `BYE`. It's away like any other, and can `RESUME`.
 - `WATCH none` gets just `OK`, even if no room was being watched. A `WATCH` of the room that's being watched starts it again from its first message. What a watch hadn't yet sent when it ended isn't sent.
 - A mix may skip a room's number, as when nobody is connected. The lesson hasn't had that room, so it can't be watched. A room's number is written in digits alone, like a device's, so `WATCH -1` gets `ERR bad_line`.
 - A teacher has one allowance for a lesson, over all their connections. `TELL all` is accepted, and counts, even if no room is open. As with `SAY`, `bad_text` and `full` come before the other refusals.

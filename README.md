@@ -74,7 +74,7 @@ A room is *open* while any device, connected or away, belongs to it. A command t
 | `SAY text` | Speaks to its room |
 | `READY part` | Its pupils have studied the part that they were given, and become its experts |
 | `ADD pupil` | [Seats a late pupil](#adding-a-pupil) at this device |
-| `PING` | **Send this every 10 s.** After 12 s of silence a repair doesn't count on a device, and an expert holds up a plain `MIX`. After 30 s it's taken to have lost power |
+| `PING` | **Send this every 10 s.** After 12 s of silence a repair doesn't count on a device, and an expert holds up a plain `MIX`. After 30 s without a line it's taken to have lost power |
 
 | A device is told | |
 |-|-|
@@ -87,6 +87,9 @@ A room is *open* while any device, connected or away, belongs to it. A command t
 A role is `listener`, `student:part` or `expert:part`. Before the relay hangs up, it may send `BYE` with `ended`, `removed`, `replaced`, `silent`, `too_long`, `full` or `shutdown`.
 
 A client's line may have 2,048 bytes, and a name 64, with no space, comma or colon. The relay's own lines can be longer. A lesson may have 16 parts and 20 schools, a school 100 devices, and a device 8 pupils. Each device may say 128 KB in a lesson, counting 64 bytes extra for each message. So may the teacher, whose `TELL all` counts once. [NOTES.md](NOTES.md) says how rooms are chosen, and when they're repaired.
+
+## Slow links
+A device's lines count as hearing from it, and take effect within 2 s, however much it has yet to be sent. One that reads 2,000 bytes a second or more, and sends its PINGs, stays online. **One that takes in nothing for two minutes is dropped,** PINGs or not. The relay only sees what a client's machine takes in, so the two minutes start once that machine's own buffer is full.
 
 ## When a MIX is refused
 A refused `MIX` changes nothing, so it's safe to try again. The reply gives the first of these reasons that applies.
@@ -133,7 +136,7 @@ Its pupils' names and its place in the school are free again, and whoever joins 
 These limits apply to all the rules below.
 - **The relay can only go by what it hears.** A device counts as "connected" for up to 30 s after a power cut. It's "overdue" once the relay has read no line from it for 12 s. Noting when each device was heard from is only tested.
 - **An expert counts in any language.** A room that "has an expert" may have one that its pupils can't understand. A mix or a repair can leave it so, and `GAPS` doesn't show it.
-- **What to send is proved, and delivering it is only tested.** A slow device with a long conversation to catch up on can be taken for silent, and cut off ([REVIEWS.md](REVIEWS.md)).
+- **What to send is proved, and delivering it is only tested.**
 - **It isn't proved that a command finishes,** or that it's read correctly and handed to the right rule and lesson. That's only tested.
 
 **Seats** ([src/seating.stet](src/seating.stet), which alone can move a device or change its role)
@@ -194,17 +197,18 @@ These limits apply to all the rules below.
 - That each command is parsed and reaches the right rule and the caller's own lesson, that a valid one is accepted, and that a device's new connection replaces its old one.
 - That each line from a device is noted as hearing from it, that a repair and a device that joins go by who is overdue at that moment, and that a plain `MIX` or a `MERGE` doesn't take a device that has been heard from for a silent one.
 - Noticing that a device has lost power, and when a repair runs.
+- All that's said about [slow links](#slow-links).
 - That the parts are shared evenly, and that a repair restaffs an empty part and finds a lone student company.
 - The preferences in a mix: how many rooms, keeping to a language, mixing the schools, and keeping spares.
 - The limits, other than the 8 pupils for an `ADD`.
 
-src/main.tests runs the real server on a simulated network. That includes random lessons, in which each client's lines are checked against the others' after every step. test/largest_lesson.py takes 2,000 real connections through a lesson and the loss of a school, which takes up to about 470 MB. No test loses real packets.
+src/main.tests runs the real server on a simulated network. That includes random lessons, in which each client's lines are checked against the others' after every step. test/largest_lesson.py takes 2,000 real connections through a lesson and the loss of a school, which takes up to about 470 MB. test/slow_links.py has clients that read slowly on real connections, and slow/slow_links.sh runs its cases that take minutes, which the gate doesn't. No test loses real packets.
 
 ## What's checked at run time
 Each name is checked as it's read. Indexes and arithmetic aren't all proved safe, and one that went wrong would end that connection or that repair, and drop the change that it was making.
 
 ## The code
-- **talk**, **teacher_talk** and **device_talk** handle connections, and **protocol** parses their lines.
+- **talk**, **teacher_talk** and **device_talk** handle connections, **link** sends and reads without either waiting for the other, and **protocol** parses the lines.
 - **teacher_news**, **watch** and **device_news** work out what a connection has yet to be told, and **playback** writes out the messages.
 - **state** holds each **lesson**, its **conversations** and when its devices were last heard from, and **repairs** watches their timers.
 - **seating** makes every move, as **study**, **mixing** and **coverage** choose. **rules** has the terms of the claims.

@@ -3,6 +3,7 @@ import shared_state
 import server/config
 import server/listener
 import ./device_news { Told }
+import ./link { Link }
 import ./protocol { DeviceCommand }
 import ./refusal { Refusal }
 import ./state { Dismissal, Session, Shared }
@@ -15,38 +16,40 @@ fn hang_up(session: Session) {
   shared_state.change(Shared, (state, tx) => state.hang_up(edit tx, session))
 }
 
+// A power cut closes nothing, and only shows as silence. News waits for room, so only replies can
+// pile up unsent.
+const limits = link.Limits { max_silence: 30s, max_unsent: 256 << 10 }
+
 pub fn serve(edit connection: listener.Connection, session: Session) {
-  presence = Presence { session }
-  connection.send("OK {wording.device_number(session.device)} {session.key}\n")
-  converse(edit connection, presence.session) catch Dismissal(why) {
-    connection.send("BYE {why.name}\n")
-  }
+  link.serve(edit connection, limits, (client, link) => {
+    presence = Presence { session }
+    link.send("OK {wording.device_number(session.device)} {session.key}\n")
+    converse(edit client, edit link, presence.session) catch Dismissal(why) {
+      link.send("BYE {why.name}\n")
+    }
+  })
 }
 
-fn converse(edit connection: listener.Connection, session: Session) {
-  var told = Told(), heard_at = Clock.monotonic()
+fn converse(edit connection: listener.Connection, edit link: Link, session: Session) {
+  var told = Told()
+  news = state.device_news(session.teacher, session.device)
   loop {
-    // In a busy room, a device with no power leaves this waiting to send, and not to read. So a
-    // send gets only the rest of the idle timeout, though always long enough to be tried.
-    connection.write_timeout = max(connection.idle_timeout - (Clock.monotonic() - heard_at), 1s)
-    (lines, now_told) = next_news(session, told)
-    connection.send(lines)
-    told = now_told
+    if link.has_room() {
+      (lines, now_told) = next_news(session, told)
+      link.send(lines)
+      told = now_told
+    } else {
+      // A dismissal doesn't wait for room.
+      shared_state.read(Shared, state => { _ = state.lesson_for(session) })
+    }
 
-    // A power cut closes nothing. It shows as the listener's idle timeout, which ends this read.
-    connection.mark_idle()
-    line = connection.read_line_or(
-      protocol.max_line_size,
-      state.device_news(session.teacher, session.device),
-      () => has_news(session, told),
-    ) else continue
-    heard_at = Clock.monotonic()
+    line = link.next_line(edit connection, news, () => has_news(session, told)) else continue
     shared_state.change(Shared, (state, _) => state.hear_from(session))
     reply = run(session, protocol.parse_device_command(line)) catch Refusal(why) {
       "ERR {why.name}"
     }
 
-    connection.send("{reply}\n")
+    link.send("{reply}\n")
   }
 }
 

@@ -1436,6 +1436,40 @@ test "a device that sends its PINGs and takes in nothing is dropped after two mi
   })
 }
 
+test "a device that's behind gets only whole lines, and then its goodbye" {
+  with_server(() => {
+    var room = LongRoom()
+    room.catch_up(0)
+    room.pass(1)
+    is_removed = each(true, false)
+    if is_removed { room.teacher.send("REMOVE 1") } else { room.devices[0].send("x".repeat(2049)) }
+    room.pass(1)
+    expect room.teacher.lines.last() == "GAPS 3:roots"
+
+    room.devices[0].bytes_per_second = long_room.full_speed
+    room.pass(1)
+    past = room.devices[0].told("PAST")
+    expect 0 < past.size < 400 and past == room.past[..past.size]
+    expect room.devices[0].lines.last() == if is_removed { "BYE removed" } else { "BYE too_long" }
+  })
+}
+
+test "a device that lets its replies pile up isn't heard until it reads them" {
+  with_server(() => {
+    var room = LongRoom()
+    room.catch_up(0)
+    room.devices[0].send("\n".repeat(30_000) + "SAY hello")
+    room.pass(5)
+    expect room.devices[1].told("SAID").is_empty()
+
+    room.devices[0].bytes_per_second = long_room.full_speed
+    room.pass(5)
+    expect room.devices[1].told("SAID") == ["SAID 1 oak p1 hello"]
+    expect room.devices[0].told("ERR bad_line").size == 30_000
+    expect room.devices[0].told("PAST") == room.past
+  })
+}
+
 // In bytes a second, from the slowest that the relay has to keep.
 type Pace = Int where 2000 <= it <= 20_000
 type Pause = Int where 0 <= it <= 20

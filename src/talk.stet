@@ -14,6 +14,7 @@ import ./teacher_talk
 pub const options: listener.Options = listener.Options {
   idle_timeout: 30s,
   read_timeout: 30s,
+  write_timeout: 30s,
   files_per_connection: 0,           // A connection opens nothing besides its socket.
   memory_per_connection: 256 << 10,  // This was measured in the largest lesson.
   shutdown_timeout: 4s,
