@@ -1504,6 +1504,24 @@ test "at any pace, a device is heard within 2 s, and is only away 30 s after its
   })
 }
 
+test "a slow teacher's watch holds up neither their commands nor the news of a gap" {
+  with_server(() => {
+    var room = LongRoom()
+    room.teacher.bytes_per_second = 10_000
+    room.teacher.send("WATCH 3")
+    room.pass(1)
+    room.teacher.send("REMOVE 8")
+    room.devices[0].hang_up()
+    room.pass(2)
+    expect room.devices[7].lines.last() == "BYE removed"
+
+    room.pass(6)
+    expect room.teacher.told("OK").size == 2 and room.teacher.told("GAPS").last() == "GAPS 3:roots"
+    room.pass(35)
+    expect room.teacher.told("PAST") == room.past
+  })
+}
+
 // ## Random lessons, judged only by what the clients are told
 
 const parts: List<Text> = ["roots", "leaves"]

@@ -19,8 +19,11 @@ PORT = int(os.environ["PORT"])
 class Client:
     """A connection that reads `rate` bytes a second, or else at full speed."""
 
-    def __init__(self, first_line, rate=None, pings=True):
+    def __init__(self, first_line, rate=None, pings=True, small_buffer=False):
         self.socket = socket.socket()
+        if small_buffer:
+            self.socket.setsockopt(socket.SOL_SOCKET, socket.SO_RCVBUF, 8 << 10)
+            self.socket.setsockopt(socket.IPPROTO_TCP, socket.TCP_MAXSEG, 1400)
         self.socket.connect(("127.0.0.1", PORT))
         self.rate, self.pings, self.ping_count, self.lines = rate, pings, 0, []
         self.send(first_line)
@@ -80,8 +83,8 @@ class LongRoom:
     """Eight devices in room 3, where 1 teaches roots and 2 leaves, and each has said 50 KB."""
 
     def __init__(self, token):
-        self.teacher = Client(f"TEACH {token}", pings=False)
-        self.teacher.expect("OK", 5)
+        self.token = token
+        self.teacher = self.sign_in()
         self.teacher.ask("OPEN roots leaves")
         code = self.teacher.ask("LINK oak")
         self.devices, self.keys, self.past = {}, {}, []
@@ -98,6 +101,11 @@ class LongRoom:
             self.past.append(f"PAST {speaker} oak p{speaker} {text}")
         for client in self.devices.values():
             client.expect("SAID", 5, 400)
+
+    def sign_in(self, rate=None, small_buffer=False):
+        teacher = Client(f"TEACH {self.token}", rate, pings=False, small_buffer=small_buffer)
+        teacher.expect("OK", 5)
+        return teacher
 
     def catch_up(self, rate):
         """Device 1 hangs up and comes back, and the teacher forgets the news so far."""
@@ -146,7 +154,40 @@ def takes_in_nothing(room):
     room.teacher.expect("GAPS 3:roots", 35)
 
 
-SHORT = [is_heard_while_catching_up, loses_power_while_catching_up]
+def removes_while_watching(room, small_buffer=False):
+    teacher = room.sign_in(10_000, small_buffer)
+    teacher.send("WATCH 3")
+    time.sleep(1)
+    teacher.send("REMOVE 8")
+    room.devices[1].hang_up()
+    room.devices[8].expect("BYE removed", 2)
+    return teacher
+
+
+def gets_news_while_watching(room):
+    teacher = removes_while_watching(room, small_buffer=True)
+    teacher.expect("GAPS 3:roots", 6)
+    teacher.expect("OK", 1, 3)
+    teacher.rate = None
+    teacher.expect("PAST", 5, 400)
+    assert teacher.told("PAST") == room.past
+
+
+def watches_at_full_speed(room):
+    for small_buffer in (False, True):
+        teacher = room.sign_in(small_buffer=small_buffer)
+        teacher.send("WATCH 3")
+        teacher.expect("PAST", 2, 400)
+        assert teacher.told("PAST") == room.past
+
+
+SHORT = [
+    is_heard_while_catching_up,
+    loses_power_while_catching_up,
+    removes_while_watching,
+    gets_news_while_watching,
+    watches_at_full_speed,
+]
 LONG = [catches_up, catches_up_at_the_slowest_pace, takes_in_nothing]
 
 
