@@ -1522,6 +1522,38 @@ test "a slow teacher's watch holds up neither their commands nor the news of a g
   })
 }
 
+// The simulated machine at a client's end takes in this many bytes that the client hasn't read.
+const receive_buffer = 32 << 10
+
+type TeacherPace = Int where 0 <= it <= 20_000
+
+test "at any pace, a teacher is obeyed within 2 s, and news waits behind at most 48 KB" (
+  pace: TeacherPace,
+  pause: Pause,
+) {
+  set_time_limit(120s)
+  with_server(() => {
+    var room = LongRoom()
+    room.teacher.bytes_per_second = pace
+    room.teacher.send("WATCH 3")
+    room.pass(pause)
+    already_read = room.teacher.lines.size
+    room.devices[0].hang_up()
+    room.teacher.send("REMOVE 8")
+    room.pass(2)
+    expect room.devices[7].lines.last() == "BYE removed"
+
+    room.teacher.bytes_per_second = long_room.full_speed
+    room.pass(2)
+    expect room.teacher.told("PAST") == room.past
+    later = room.teacher.lines[already_read..]
+    expect ["OK", "REMOVED 8", "GAPS 3:roots"].all(line => later.has(line))
+    last_news = later.find_last_where(line => not is_message(line)) else panic("there was news")
+    ahead = messages_in(later[..last_news]).sum(line => line.size + 1)
+    expect ahead <= receive_buffer + (48 << 10)
+  })
+}
+
 // ## Random lessons, judged only by what the clients are told
 
 const parts: List<Text> = ["roots", "leaves"]
