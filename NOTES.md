@@ -42,6 +42,7 @@ These go by the devices that the relay believes are connected. A power cut takes
 - A message goes to the room that its device is in when it arrives. A device that's moved isn't sent the rest of its old room's messages.
 - A device that's behind may get a reply before older news. Part of a line doesn't count as hearing from it. If it lets 256 KB of replies pile up (some 50,000 PONGs), its next lines wait until it reads them, and it's silent meanwhile.
 - A device that's dropped for taking in nothing gets no `BYE`. It's away like any other, and can `RESUME`.
+- A teacher's reply comes after all their earlier news, other than messages. If they let 8 MB of replies and news pile up, their next commands wait until they read it.
 - `WATCH none` gets just `OK`, even if no room was being watched. A `WATCH` of the room that's being watched starts it again from its first message. What a watch hadn't yet sent when it ended isn't sent.
 - A mix may skip a room's number, as when nobody is connected. The lesson hasn't had that room, so it can't be watched. A room's number is written in digits alone, like a device's, so `WATCH -1` gets `ERR bad_line`.
 - A teacher has one allowance for a lesson, over all their connections. `TELL all` is accepted, and counts, even if no room is open. As with `SAY`, `bad_text` and `full` come before the other refusals.

@@ -64,7 +64,7 @@ A room is *open* while any device, connected or away, belongs to it. A command t
 | `DEVICE device school pupils language role room presence` | For each device at sign-in, and whenever it changes. The room is `-` if it has none, and the presence is `online` or `away` |
 | `REMOVED device` | There will be no more DEVICE lines for it. A later sign-in doesn't mention it at all |
 | `GAPS 5:leaves 7:roots,stem`, or `GAPS none` | Every part that each mixed room lacks. It follows each change, and replaces the last report |
-| `WATCHING room` | That room's whole conversation follows as `PAST` lines, and then each new message as `SAID`. Replies and other news don't wait for a long one to finish |
+| `WATCHING room` | That room's whole conversation follows as `PAST` lines, and then each new message as `SAID`. Replies and other news [don't wait](#slow-links) for a long one to finish |
 | `ENDED` | The lesson is over |
 
 **The teacher can read every room,** including all that was said before they looked. Pupils aren't told when the teacher is watching.
@@ -89,7 +89,9 @@ A role is `listener`, `student:part` or `expert:part`. Before the relay hangs up
 A client's line may have 2,048 bytes, and a name 64, with no space, comma or colon. The relay's own lines can be longer. A lesson may have 16 parts and 20 schools, a school 100 devices, and a device 8 pupils. Each device may say 128 KB in a lesson, counting 64 bytes extra for each message. So may the teacher, whose `TELL all` counts once. [NOTES.md](NOTES.md) says how rooms are chosen, and when they're repaired.
 
 ## Slow links
-A device's lines count as hearing from it, and take effect within 2 s, however much it has yet to be sent. One that reads 2,000 bytes a second or more, and sends its PINGs, stays online. **One that takes in nothing for two minutes is dropped,** PINGs or not. The relay only sees what a client's machine takes in, so the two minutes start once that machine's own buffer is full.
+A device's lines count as hearing from it, and take effect within 2 s, however much it has yet to be sent. One that reads 2,000 bytes a second or more, and sends its PINGs, stays online. **One that takes in nothing for two minutes is dropped,** PINGs or not. The relay only sees what a client's machine takes in, so the two minutes start once that machine's own buffer is full. The same goes for a teacher's connection.
+
+A teacher's commands take effect within 2 s, even during a `WATCH`. Replies and other news wait behind no more than about 48 KB of conversation, beyond what the teacher's own machine has already taken in.
 
 ## When a MIX is refused
 A refused `MIX` changes nothing, so it's safe to try again. The reply gives the first of these reasons that applies.
@@ -189,7 +191,7 @@ These limits apply to all the rules below.
 
 ## What's only tested
 - That each connection is woken for its news, asks for its own, sends it, and remembers what it sent.
-- That a long conversation doesn't hold up a teacher's replies or other news, and that `WATCH` takes just the rooms that the lesson has had.
+- That `WATCH` takes just the rooms that the lesson has had.
 - That a removed device is hung up on, frees its names and its place, and makes no difference to how the others are placed.
 - That an `ADD` brings the new `HERE` and `DEVICE` lines and no replay, and leaves the device its key and its allowance.
 - That `RELINK` replies with the new code, and that the old one is then refused.

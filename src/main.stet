@@ -11,6 +11,7 @@ import server/listener
 import ./conversations { Conversations }
 import ./device_news { Told }
 import ./lesson { Lesson }
+import ./link { Link }
 import ./repairs
 import ./seating { Seating }
 import ./state { Shared, State }
@@ -33,6 +34,9 @@ claim never uses Seating.remove except [teacher_talk.run]
 
 // There's no way to mix the rooms that skips the checks on a plain MIX.
 claim never uses Seating.mix except [State.mix]
+
+// A send waits for the client, and reads nothing meanwhile. So it's only for a connection's end.
+claim never uses listener.Connection.send except [talk.refuse, Link.finish]
 
 data Options is cli.Cli {
   listen: net.Address,  // where teachers and pupils connect

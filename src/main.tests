@@ -1522,6 +1522,21 @@ test "a slow teacher's watch holds up neither their commands nor the news of a g
   })
 }
 
+test "a teacher who is behind still gets each command's news before the next reply" {
+  with_server(() => {
+    var room = LongRoom()
+    room.teacher.bytes_per_second = 0
+    room.teacher.send("WATCH 3")
+    room.pass(1)
+    room.teacher.send("END\nOPEN seeds fruit\nPING")
+    room.pass(1)
+    room.teacher.bytes_per_second = long_room.full_speed
+    room.pass(1)
+    expect room.teacher.lines.last_items(5)
+      == ["OK", "ENDED", "OK", "LESSON lobby seeds,fruit", "PONG"]
+  })
+}
+
 // The simulated machine at a client's end takes in this many bytes that the client hasn't read.
 const receive_buffer = 32 << 10
 

@@ -26,7 +26,11 @@ pub fn handle_connection(edit connection: listener.Connection, teachers: config.
   line = connection.read_line(protocol.max_line_size)
 
   // A refusal that gets this far closes the connection.
-  serve(edit connection, line, teachers) catch Refusal(why) { connection.send("ERR {why.name}\n") }
+  serve(edit connection, line, teachers) catch Refusal(why) { refuse(edit connection, why) }
+}
+
+fn refuse(edit connection: listener.Connection, why: Refusal) {
+  connection.send("ERR {why.name}\n")
 }
 
 fn serve(edit connection: listener.Connection, first_line: [u8], teachers: config.Tokens) {

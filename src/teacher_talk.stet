@@ -1,48 +1,53 @@
 // A teacher's connection, once they've signed in.
 import shared_state
-import tasks
 import server/config
 import server/listener
+import ./link { Link }
 import ./protocol { TeacherCommand }
 import ./refusal { Refusal }
 import ./state { Shared }
 import ./teacher_news { View }
 import ./watch { Watch }
 
+// A teacher may only watch, and no room depends on their being there. A mix of the largest lesson
+// brings 1.5 MB of news, which mustn't hold up the next few commands.
+const limits = link.Limits { max_silence: forever, max_unsent: 8 << 20 }
+
 pub fn serve(edit connection: listener.Connection, teacher: Str) {
-  // A teacher may only watch, and no room depends on their being there.
-  connection.idle_timeout = forever
-  connection.send("OK\n")
+  link.serve(edit connection, limits, (client, link) => converse(edit client, edit link, teacher))
+}
+
+fn converse(edit connection: listener.Connection, edit link: Link, teacher: Str) {
+  link.send("OK\n")
   var shown: View? = none, watching: Watch? = none
   loop {
-    // A turn sends just one batch of messages, so a long conversation holds nothing else up.
-    (latest, (messages, now_watching)) = next_news(teacher, watching)
-    connection.send(teacher_news.between(shown, latest) + messages)
-    shown = latest
-    watching = now_watching
+    // A turn sends at most one batch of messages, so a long conversation holds nothing else up.
+    had_room = link.has_room()
+    if had_room {
+      (latest, (messages, now_watching)) = next_news(teacher, watching)
+      link.send(teacher_news.between(shown, latest) + messages)
+      shown = latest
+      watching = now_watching
+    }
 
-    connection.mark_idle()
     news = if watching is none { state.teacher_news(teacher) } else { state.watcher_news(teacher) }
-    if not messages.is_empty() { poll_for_command(edit connection, news) }
-    line = connection.read_line_or(
-      protocol.max_line_size,
-      news,
-      () => has_news(teacher, shown, watching),
-    ) else continue
+    line =
+      link.next_line(edit connection, news, () => has_news(teacher, shown, watching)) else continue
+
+    // A reply may only overtake messages. A late ENDED, say, would seem to end the next lesson.
+    if not had_room {
+      (latest, _) = next_news(teacher, none)
+      link.send(teacher_news.between(shown, latest))
+      shown = latest
+    }
+
     (reply, next_watch) = run(teacher, watching, protocol.parse_teacher_command(line)) catch why {
       ("ERR {why.name}", watching)
     }
 
     watching = next_watch
-    connection.send("{reply}\n")
+    link.send("{reply}\n")
   }
-}
-
-// While there's news, read_line_or only looks at input that's already buffered. So without this, a
-// command would wait for the end of the conversation. A wait of 0 wouldn't read anything.
-fn poll_for_command(edit connection: listener.Connection, news: tasks.Notify) {
-  if connection.buffered().has('\n') { return }
-  _ = connection.wait_for_more_input_or(news, 1ms, () => false)
 }
 
 // Returns the lesson as it is now, the next batch of messages, and the watch to go on with.
