@@ -1569,6 +1569,45 @@ test "at any pace, a teacher is obeyed within 2 s, and news waits behind at most
   })
 }
 
+// ## Languages
+
+test "a repair leaves a room its only expert in a language, when another spare would do as well" {
+  with_server(() => {
+    open_lesson("kim")
+    (oak, elm) = (link("kim", "oak"), link("kim", "elm"))
+    names: List<Text> = List.filled_by(14, id => if id == 6 { "a7" } else { "a{id + 1} b{id + 1}" })
+    for id, name in names {
+      join(if 6 <= id < 12 { elm } else { oak }, name, language: if id < 12 { "en" } else { "cy" })
+    }
+
+    expect send_as_teacher("STUDY")[0] == "OK"
+    get_ready(names)
+    expect rooms_in(send_as_teacher("MIX"))
+      == ["7: 1 6 9", "8: 3 8 11", "9: 4 5 10", "10: 2 7 12 13 14"]
+
+    close(names[4])
+    expect receive("kim").last() == "GAPS 9:roots"
+    _ = keep_alive(names.filter(name => name != names[4]), 20)
+    expect receive("kim") == ["DEVICE 9 elm a9,b9 en expert:roots 9 online", "GAPS none"]
+  })
+}
+
+test "a repair takes a room's only expert in a language, if no other spare speaks it" {
+  with_server(() => {
+    join_lesson(four)
+    for name in ["ed", "flo"] { join(link("kim", "oak"), name, language: "cy") }
+    expect send_as_teacher("STUDY")[0] == "OK"
+    get_ready(six)
+    expect rooms_in(send_as_teacher("MIX")) == ["5: 1 2", "6: 3 4", "7: 5 6"]
+    expect send("kim", "MERGE 7 5")[0] == "OK"
+
+    close("cy")
+    expect receive("kim").last() == "GAPS 6:roots"
+    _ = keep_alive(six.filter(name => name != "cy"), 20)
+    expect receive("kim") == ["DEVICE 1 oak ann en expert:roots 6 online", "GAPS none"]
+  })
+}
+
 // ## Random lessons, judged only by what the clients are told
 
 const parts: List<Text> = ["roots", "leaves"]
