@@ -2,9 +2,9 @@
 // device counts once however many experts share it, since they can only move together.
 import ./device { Device, DeviceId, Overdue, Part, Room }
 import ./rules {
-  are_doubled, are_in_order, can_teach, has_spare, is_occupied, is_spare, is_surely_occupied,
-  is_taught, keeps_experts, keeps_live_experts, lacks, lists_gaps, moves_fill_gaps,
-  only_rooms_differ, strands_nobody, wastes_no_spare,
+  are_doubled, are_in_order, can_teach, has_spare, is_needless_loss, is_occupied, is_spare,
+  is_surely_occupied, is_taught, keeps_experts, keeps_live_experts, lacks, lists_gaps,
+  moves_fill_gaps, only_rooms_differ, strands_nobody, wastes_no_spare,
 }
 
 // A room that has someone in it, and nobody to teach a part.
@@ -108,6 +108,9 @@ fn move_spare(edit devices: List<Device>, overdue: Overdue, id: DeviceId, gap: G
   proved require is_spare(devices, overdue, id, gap.part)
   proved require is_surely_occupied(devices, overdue, gap.room)
   proved require not is_taught(devices, gap.room, gap.part)
+
+  // **Language.** No move takes a room's only expert in its pupils' language, if another would do.
+  proved require not is_needless_loss(devices, overdue, id, gap)
   claim only_rooms_differ(old devices, devices)
   claim every other in 0..devices.size {
     devices[other].room == if other == id { gap.room } else { (old devices)[other].room }

@@ -67,6 +67,50 @@ pub spec fn has_spare(devices: [Device], overdue: Overdue, part: Part) -> Bool {
   any id in 0..devices.size { is_spare(devices, overdue, id, part) }
 }
 
+// The two are different devices, connected in one room, and speak one language.
+pub spec fn can_talk(devices: [Device], a: DeviceId, b: DeviceId) -> Bool {
+  a != b
+    and devices.get(a) is some(one)
+    and devices.get(b) is some(other)
+    and one.is_online
+    and other.is_online
+    and one.room == other.room
+    and one.group.language == other.group.language
+}
+
+// Without this expert, someone in its room would have nobody to teach them the part in their
+// language, other than experts who are overdue.
+pub spec fn would_be_missed(devices: [Device], overdue: Overdue, id: DeviceId, part: Part) -> Bool {
+  (any other in 0..devices.size { can_talk(devices, id, other) }) and not any other, it in devices {
+    can_talk(devices, id, other) and can_teach(it, part) and not overdue.has(other)
+  }
+}
+
+// Someone there who is connected, and isn't overdue, speaks this device's language.
+pub spec fn is_understood_in(
+  devices: [Device],
+  overdue: Overdue,
+  id: DeviceId,
+  room: Room,
+) -> Bool {
+  any other, it in devices {
+    it.is_online
+      and it.room == room
+      and not overdue.has(other)
+      and devices.get(id)?.group.language == it.group.language
+  }
+}
+
+// This expert would be missed, and a spare who wouldn't could fill the gap just as well.
+pub spec fn is_needless_loss(devices: [Device], overdue: Overdue, id: DeviceId, gap: Gap) -> Bool {
+  would_be_missed(devices, overdue, id, gap.part) and any other in 0..devices.size {
+    is_spare(devices, overdue, other, gap.part)
+      and not would_be_missed(devices, overdue, other, gap.part)
+      and (is_understood_in(devices, overdue, other, gap.room)
+        or not is_understood_in(devices, overdue, id, gap.room))
+  }
+}
+
 pub spec fn only_rooms_differ(before: [Device], after: [Device]) -> Bool {
   after.size == before.size and every id in 0..before.size {
     after[id].group == before[id].group
