@@ -1,7 +1,7 @@
 # Notes
 
 ## Open questions
-None.
+- **Should a repair look ahead for rule 18?** It chooses a spare for one gap at a time, by the ticket's order, so "could fill the same gap" means with the spares that are left by then. Say that an English and Welsh room and an English room both lack roots, and one English and one Welsh spare wouldn't be missed. The first room may get the English one, for having fewer pupils, and the second then takes one who is missed. Looking ahead would avoid that, but would leave the first room's English speakers with a Welsh expert.
 
 ## Rules that must always hold
 These go by the devices that the relay believes are connected. A power cut takes up to 30 s to show.
@@ -23,6 +23,7 @@ These go by the devices that the relay believes are connected. A power cut takes
 15. Adding a pupil moves nobody, and changes no other device.
 16. A message always carries the names of those who were at the device when it was said.
 17. A device that keeps reading and sending its PINGs is never taken for silent, and one that loses power shows as away about 30 s after its last line.
+18. A repair never takes a room's only expert on a part in its pupils' language when it could fill the same gap as well without doing so. A spare who doesn't speak that room's language doesn't fill it as well as one who does.
 
 ## Other rules
 - A device has one language, and all its pupils study the same part. The relay shares the parts evenly among each school's speakers of a language. They're even across the whole language too when study begins, though latecomers can tip that a little. A school with very few speakers of each language may still get mostly one part.
@@ -33,7 +34,7 @@ These go by the devices that the relay believes are connected. A power cut takes
 - A repair runs once nobody has come or gone for 15 s, and within about a minute in any case. A merge or a removal counts as coming or going, even if it's only of devices that are away. While a device has missed its PING, it's tried again every second, during study or while a gap is left. The teacher is told of a gap as soon as it's known.
 - A repair goes by silence, and doesn't ask a device whether it has power. So an expert who lost power in the last 12 s can still be counted on. The room then lacks the part, as if the power had failed just after the move, and the teacher is told.
 - A repair never merges rooms by itself. Where there's no spare expert the gap stays, and the teacher may merge rooms or mix again. Until then, a pupil whose whole room has gone stays there alone.
-- Spares go first to rooms that speak their language, and among those to the rooms that lack least. The spare with the fewest pupils moves.
+- Spares go first to rooms that speak their language, and among those to the rooms that lack least. Of the spares that could go, a repair prefers one whose room keeps another expert on that part in the spare's language, connected and heard from in the last 12 s, or has nobody else connected who speaks it. Only then does it go by fewest pupils. If there's no such spare, the gap is still filled.
 - During study, a repair switches a student to a part that nobody is left on, if their own part has someone else, and moves a student who is alone to another room on their part and language, if one has space. It never moves an expert. A device that has been silent for 12 s isn't moved either, and doesn't count as that someone else, or as company.
 - A room with nobody connected isn't reported as lacking anything.
 - A device that comes back returns to its room. If the rooms were formed while it was away, or a merge closed its own, it's placed as a latecomer.

@@ -150,6 +150,7 @@ These limits apply to all the rules below.
 - A device that had a room comes back to it with the same role, unless there has been a mix since, or a merge has closed that room.
 - Straight after a mix, each room with someone connected has an expert on every part that anyone connected can teach.
 - A repair never takes a room's only expert on a part, and during study it never takes the last device off a part. It doesn't count on an overdue device to stay behind, but it may count on one that lost power in the last 12 s.
+- No move in a repair takes a room's only expert on a part in a language that someone else there speaks, if another spare could fill that gap as well without doing so. One who doesn't speak the gap's room's language isn't as good as one who does. Each move is judged by the spares that are left at the time.
 - A repair never moves an overdue device, and sends nobody to a room where everyone is overdue. A latecomer is only put in such a room if everyone in every room is overdue.
 - An expert who missed the mix comes back to a room that lacks their part, if there's one with someone connected who isn't overdue.
 - In mixed rooms, a repair moves only experts, and just one for each gap that it fills.
@@ -201,6 +202,7 @@ These limits apply to all the rules below.
 - Noticing that a device has lost power, and when a repair runs.
 - All that's said about [slow links](#slow-links).
 - That the parts are shared evenly, and that a repair restaffs an empty part and finds a lone student company.
+- That spares go first to rooms that speak their language, and that the one with the fewest pupils moves.
 - The preferences in a mix: how many rooms, keeping to a language, mixing the schools, and keeping spares.
 - The limits, other than the 8 pupils for an `ADD`.
 

@@ -3,8 +3,8 @@
 import ./device { Device, DeviceId, Overdue, Part, Room }
 import ./rules {
   are_doubled, are_in_order, can_teach, has_spare, is_needless_loss, is_occupied, is_spare,
-  is_surely_occupied, is_taught, keeps_experts, keeps_live_experts, lacks, lists_gaps,
-  moves_fill_gaps, only_rooms_differ, strands_nobody, wastes_no_spare,
+  is_spoken_in, is_surely_occupied, is_taught, keeps_experts, keeps_live_experts, lacks, lists_gaps,
+  moves_fill_gaps, only_rooms_differ, strands_nobody, wastes_no_spare, would_be_missed,
 }
 
 // A room that has someone in it, and nobody to teach a part.
@@ -146,12 +146,13 @@ fn nearly_whole_first(all: [Gap]) -> List<Gap> {
   all.sorted_by(gap => counts[gap.room])
 }
 
-// Chooses the one that disturbs the fewest pupils. A room where everyone is overdue gets none yet,
-// since the spare might be left there alone, and could never be taken back.
+// Chooses one that its own room won't miss, and then the one that disturbs the fewest pupils. A
+// room where everyone is overdue gets none yet, since the spare might be left there alone, and
+// could never be taken back.
 fn best_spare(devices: [Device], overdue: Overdue, gap: Gap, needs_language: Bool) -> DeviceId? {
   claim if is_surely_occupied(devices, overdue, gap.room) {
     if result is some(id) {
-      is_spare(devices, overdue, id, gap.part)
+      is_spare(devices, overdue, id, gap.part) and not is_needless_loss(devices, overdue, id, gap)
     } else {
       needs_language or not has_spare(devices, overdue, gap.part)
     }
@@ -161,9 +162,11 @@ fn best_spare(devices: [Device], overdue: Overdue, gap: Gap, needs_language: Boo
 
   languages = languages_heard_in(devices, overdue, gap.room)
   if languages.is_empty() { return none }
-  spares(devices, overdue, gap.part)
+  candidates = spares(devices, overdue, gap.part)
     .filter(id => not needs_language or languages.has(devices[id].group.language))
-    .min_by(id => devices[id].group.pupils.size)
+  if candidates.is_empty() { return none }
+  missed = experts_missed(devices, overdue, gap.part)
+  candidates.min_by(id => (missed.has(id), devices[id].group.pupils.size))
 }
 
 pub fn is_heard_from(devices: [Device], overdue: Overdue, room: Room) -> Bool {
@@ -172,9 +175,16 @@ pub fn is_heard_from(devices: [Device], overdue: Overdue, room: Room) -> Bool {
 
 fn languages_heard_in(devices: [Device], overdue: Overdue, room: Room) -> Set<Text> {
   claim result.is_empty() == not is_surely_occupied(devices, overdue, room)
+  claim every language: Text {
+    result.has(language) == is_spoken_in(devices, overdue, room, language)
+  }
 
   var languages = Set<Text>()
   for id, it in devices {
+    invariant every language: Text {
+      languages.has(language) == is_spoken_in(devices[..id], overdue, room, language)
+    }
+
     if it.is_in(room) and not overdue.has(id) { languages.add(it.group.language) }
   }
 
@@ -184,34 +194,53 @@ fn languages_heard_in(devices: [Device], overdue: Overdue, room: Room) -> Set<Te
 // Returns the experts on a part whose room has another. One who is overdue may be gone, and so is
 // neither moved nor counted on to stay.
 fn spares(devices: [Device], overdue: Overdue, part: Part) -> List<DeviceId> {
-  claim every id in result { is_spare(devices, overdue, id, part) }
-  claim result.size > 0 or not has_spare(devices, overdue, part)
+  claim every id: DeviceId { result.has(id) == is_spare(devices, overdue, id, part) }
 
-  var firsts = Map<Room, DeviceId>(), found = List<DeviceId>()
-  for id, it in devices {
-    invariant every room, first in firsts {
-      0 <= first < id
-        and can_teach(devices[first], part)
-        and devices[first].room == room
-        and not overdue.has(first)
+  doubled(List.filled_by(devices.size, id => {
+    if devices[id].teaches(part) and not overdue.has(id) { devices[id].room } else { none }
+  }))
+}
+
+// Returns the experts on a part who are the only one in their language, in a room where someone
+// else speaks it.
+fn experts_missed(devices: [Device], overdue: Overdue, part: Part) -> Set<DeviceId> {
+  claim every id, it in devices {
+    if can_teach(it, part) and not overdue.has(id) {
+      result.has(id) == would_be_missed(devices, overdue, id, part)
     }
+  }
 
-    invariant found.size > 0 or every other in 0..id {
-      if can_teach(devices[other], part)
-          and not overdue.has(other)
-          and devices[other].room is some(room) {
-        firsts.get(room) == other
+  speakers = devices.map(it => if it.is_online { some((it.room, it.group.language)) } else { none })
+  experts = List.filled_by(devices.size, id => {
+    if devices[id].teaches(part) and not overdue.has(id) { speakers[id] } else { none }
+  })
+
+  Set.of(doubled(speakers)).difference(Set.of(doubled(experts)))
+}
+
+// Returns the positions of the keys that appear more than once.
+fn doubled<K: Key + Copy>(keys: [K?]) -> List<Int> {
+  claim every at: Int {
+    result.has(at)
+      == (keys.get(at) is some(some(key)) and any other, it in keys { other != at and it == key })
+  }
+
+  var firsts = Map<K, Int>(), found = List<Int>()
+  for at, it in keys {
+    invariant every key, first in firsts { 0 <= first < at and keys[first] == key }
+    invariant every done in 0..at {
+      if keys[done] is some(key) {
+        firsts.get(key) is some(first) and (first == done or (found.has(done) and found.has(first)))
       }
     }
 
-    if it.teaches(part) and not overdue.has(id) and it.room is some(room) {
-      if firsts.get(room) is some(first) {
-        // The first is listed again for each of the others, which does no harm.
-        found.push(id)
-        found.push(first)
-      } else {
-        firsts[room] = id
-      }
+    key = it else continue
+    if firsts.get(key) is some(first) {
+      // The first is listed again for each of the others, which does no harm.
+      found.push(at)
+      found.push(first)
+    } else {
+      firsts[key] = at
     }
   }
 

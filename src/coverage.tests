@@ -57,6 +57,39 @@ test "a spare goes where its language is spoken, or else to any room that needs 
   expect rooms_after_repair([welsh, welsh, expert(2, 1)], 2) == [1, 2, 2]
 }
 
+test "a spare leaves an expert in its language behind, or nobody who speaks it, if any can" {
+  english = expert(1, 0)
+  welsh = expert(1, 0, "bo cy", language: "cy")
+  listener = Device { ..english, role: :listener }
+  gap = expert(2, 1, language: "fr")
+  expect rooms_after_repair([english, welsh, gap, listener], 2) == [1, 2, 2, 1]
+
+  // A listener who is overdue may still be there, and one who is away isn't.
+  expect rooms_after_repair([english, welsh, gap, listener], 2, overdue: [3]) == [1, 2, 2, 1]
+  expect rooms_after_repair([english, welsh, gap, Device { ..listener, is_online: false }], 2)
+    == [2, 1, 2, 1]
+
+  // Another English expert only counts if they've been heard from.
+  devices: List<Device> = [english, welsh, gap, listener, expert(1, 0, "di ed")]
+  expect rooms_after_repair(devices, 2) == [2, 1, 2, 1, 1]
+  expect rooms_after_repair(devices, 2, overdue: [4]) == [1, 2, 2, 1, 1]
+}
+
+test "once a repair has taken one of two experts in a language, it leaves the other" {
+  devices: List<Device> = [
+    expert(1, 0),
+    expert(1, 0),
+    expert(1, 0, language: "cy"),
+    expert(1, 1),
+    expert(2, 0, "bo cy"),
+    expert(2, 0, "di ed"),
+    expert(2, 1),
+    expert(3, 1),
+    expert(4, 1),
+  ]
+  expect rooms_after_repair(devices, 2) == [1, 3, 1, 1, 2, 4, 2, 3, 4]
+}
+
 // Three parts in three rooms, so that devices often meet. Part 3 stands for a listener.
 type SampleRoom = Int where 1 <= it <= 3
 type SamplePart = Int where 0 <= it <= 3

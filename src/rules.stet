@@ -86,29 +86,23 @@ pub spec fn would_be_missed(devices: [Device], overdue: Overdue, id: DeviceId, p
   }
 }
 
-// Someone there who is connected, and isn't overdue, speaks this device's language.
-pub spec fn is_understood_in(
-  devices: [Device],
-  overdue: Overdue,
-  id: DeviceId,
-  room: Room,
-) -> Bool {
-  any other, it in devices {
-    it.is_online
-      and it.room == room
-      and not overdue.has(other)
-      and devices.get(id)?.group.language == it.group.language
+// Someone there speaks the language, is connected and isn't overdue.
+pub spec fn is_spoken_in(devices: [Device], overdue: Overdue, room: Room, language: Str) -> Bool {
+  any id, it in devices {
+    it.is_online and it.room == room and not overdue.has(id) and it.group.language == language
   }
 }
 
 // This expert would be missed, and a spare who wouldn't could fill the gap just as well.
 pub spec fn is_needless_loss(devices: [Device], overdue: Overdue, id: DeviceId, gap: Gap) -> Bool {
-  would_be_missed(devices, overdue, id, gap.part) and any other in 0..devices.size {
-    is_spare(devices, overdue, other, gap.part)
-      and not would_be_missed(devices, overdue, other, gap.part)
-      and (is_understood_in(devices, overdue, other, gap.room)
-        or not is_understood_in(devices, overdue, id, gap.room))
-  }
+  devices.get(id) is some(taken)
+    and would_be_missed(devices, overdue, id, gap.part)
+    and any other, it in devices {
+      is_spare(devices, overdue, other, gap.part)
+        and not would_be_missed(devices, overdue, other, gap.part)
+        and (is_spoken_in(devices, overdue, gap.room, it.group.language)
+          or not is_spoken_in(devices, overdue, gap.room, taken.group.language))
+    }
 }
 
 pub spec fn only_rooms_differ(before: [Device], after: [Device]) -> Bool {
