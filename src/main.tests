@@ -1608,6 +1608,20 @@ test "a repair takes a room's only expert in a language, if no other spare speak
   })
 }
 
+test "a mix keeps together the only two experts in a language" {
+  with_server(() => {
+    join_lesson(["ann", "bo"])
+    for name in ["cy", "di"] { join(link("kim", "oak"), name, language: "cy") }
+    for name in ["ed", "flo", "gus"] { join(link("kim", "oak"), name, language: "fr") }
+    expect send_as_teacher("STUDY")[0] == "OK"
+    for n, name in six[..5] { expect send(name, "READY {parts[n % 2]}").has("OK") }
+
+    mixed = send_as_teacher("MIX anyway")
+    expect rooms_in(mixed) == ["7: 3 4 5 6 7", "8: 1 2"]
+    expect mixed.last() == "GAPS none"
+  })
+}
+
 // ## Random lessons, judged only by what the clients are told
 
 const parts: List<Text> = ["roots", "leaves"]
