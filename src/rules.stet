@@ -363,6 +363,42 @@ pub spec fn covers_every_part(devices: [Device], part_count: Int) -> Bool {
   }
 }
 
+// Someone connected is an expert on the part.
+pub spec fn has_expert(devices: [Device], part: Part) -> Bool {
+  any it in devices { can_teach(it, part) }
+}
+
+// The language's own connected experts cover every part that anyone connected can teach.
+pub spec fn has_own_experts(devices: [Device], language: Str) -> Bool {
+  every part: Part {
+    if has_expert(devices, part) {
+      any it in devices { can_teach(it, part) and it.group.language == language }
+    }
+  }
+}
+
+pub spec fn is_taught_in(devices: [Device], room: Room, part: Part, language: Str) -> Bool {
+  any it in devices {
+    can_teach(it, part) and it.room == room and it.group.language == language
+  }
+}
+
+// The language's experts cover all those parts in this one room.
+pub spec fn is_home(devices: [Device], room: Room, language: Str) -> Bool {
+  every part: Part {
+    if has_expert(devices, part) { is_taught_in(devices, room, part, language) }
+  }
+}
+
+// Each language whose own experts cover every part has a room where they do.
+pub spec fn gives_languages_homes(devices: [Device]) -> Bool {
+  every it in devices {
+    if it.is_online and has_own_experts(devices, it.group.language) {
+      any room: Room { is_home(devices, room, it.group.language) }
+    }
+  }
+}
+
 // If a room lacked a part and no room had a spare, that part would have fewer experts than rooms.
 pub proof fn enough_experts_leave_no_gap(
   devices: [Device],

@@ -4,11 +4,11 @@ import ./device { Audience, Device, DeviceId, Group, Overdue, Part, Room }
 import ./mixing
 import ./refusal { Refusal }
 import ./rules {
-  adds_pupil, avoids_silence, covers_every_part, experts_studied, goes_where_needed, is_open,
-  is_surely_occupied, is_taught, keeps_experts, keeps_groups, keeps_live_experts,
-  keeps_parts_staffed, keeps_removed_out, keeps_seats, lists_gaps, merges, moves_fill_gaps,
-  only_device_differs, opens_only_new_rooms, part_of, rooms_hold_classmates, same_experts,
-  same_presence, silent_rooms_stay_silent, strands_nobody, wastes_no_spare,
+  adds_pupil, avoids_silence, covers_every_part, experts_studied, gives_languages_homes,
+  goes_where_needed, is_open, is_surely_occupied, is_taught, keeps_experts, keeps_groups,
+  keeps_live_experts, keeps_parts_staffed, keeps_removed_out, keeps_seats, lists_gaps, merges,
+  moves_fill_gaps, only_device_differs, opens_only_new_rooms, part_of, rooms_hold_classmates,
+  same_experts, same_presence, silent_rooms_stay_silent, strands_nobody, wastes_no_spare,
 }
 import ./study
 import ./names { Name }
@@ -268,6 +268,9 @@ pub fn Seating.mix(edit self) {
   claim if succeeds {
     @phase is :mixed and covers_every_part(@devices, @part_count)
   }
+
+  // **Languages.** One whose own experts cover those parts has a room where they do.
+  claim if succeeds { gives_languages_homes(@devices) }
 
   claim if succeeds {
     every it in @devices {

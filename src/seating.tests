@@ -161,6 +161,48 @@ test "when all are ready, a mix teaches everyone in their own language if it cov
   }
 }
 
+// How many of a language's devices are experts on each of three parts, and how many are listeners.
+type Few = Int where 0 <= it <= 3
+type Speakers = [Few; 4]
+
+test "whoever is ready, a language that covers every part has a room where it does" (
+  languages: [Speakers; 4],
+) {
+  var seating = Seating(3)
+  for n in 0..4 {
+    for k in 0..12 {
+      _ = seating.join(group(["oak", "elm"][k % 2], language: "l{n}"), Set())
+    }
+  }
+
+  // Each language has four students on each part. Those who aren't needed leave.
+  seating.start_study()
+  var wanted = languages.map(speakers => speakers.map(count => Int(count)))
+  for id, it in copy seating.devices {
+    edit left = wanted[id / 12]
+    part = it.part() else panic("no part")
+    if left[part] > 0 {
+      seating.declare_ready(id, part)
+      left[part] -= 1
+    } else if left[3] > 0 {
+      left[3] -= 1
+    } else {
+      seating.remove(id)
+    }
+  }
+
+  seating.mix()
+  rooms = rooms_of(seating.devices)
+  taught = Set.of(seating.devices.filter_map(it => it.part())).size
+  expect rooms.all(room => Set.of(room.filter_map(it => it.part())).size == taught)
+  if taught == 0 { return }
+  expect rooms.size == mixing.room_count(seating.devices, 3)
+  for n in 0..4 {
+    expect rooms.any(room => covers_every_part_in(room, "l{n}", taught))
+      == covers_every_part_in(seating.devices, "l{n}", taught)
+  }
+}
+
 test "speakers who are too few for a room of their own share one that covers every part" {
   seating = mixed_seating(4, classes([(:oak, :pl, 2), (:oak, :en, 12)]))
   expect seating.gaps().is_empty()
