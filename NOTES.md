@@ -24,6 +24,7 @@ These go by the devices that the relay believes are connected. A power cut takes
 16. A message always carries the names of those who were at the device when it was said.
 17. A device that keeps reading and sending its PINGs is never taken for silent, and one that loses power shows as away about 30 s after its last line.
 18. A repair never takes a room's only expert on a part in its pupils' language when it could fill the same gap as well without doing so. A spare who doesn't speak that room's language doesn't fill it as well as one who does.
+19. A mix never leaves a language whose own connected experts cover every part without a room where they do. It may share that room, and a part that nobody connected can teach doesn't count.
 
 ## Other rules
 - A device has one language, and all its pupils study the same part. The relay shares the parts evenly among each school's speakers of a language. They're even across the whole language too when study begins, though latecomers can tip that a little. A school with very few speakers of each language may still get mostly one part.
@@ -31,6 +32,7 @@ These go by the devices that the relay believes are connected. A power cut takes
 - A device that isn't ready at a `MIX anyway`, has no part when the rooms are mixed, or joins after that, is a listener for the rest of the lesson.
 - A mix makes as many rooms as the scarcest part has experts, or as few as half that, so as to keep enough spares to make up for any one school, and to split up no language whose own experts cover every part. So if very few are ready, the rooms are very large. It never makes so many that they average fewer devices than there are parts. A part that nobody connected can teach doesn't stop a mix, and is reported as lacking.
 - A mix tries to teach everyone in their own language, if its experts cover every part. A small language may still share a room with a larger one, with its own experts. An expert may be sent to a room that speaks another language, and the teacher is told of no gap there.
+- If rule 19 needs a language gathered, it goes to the room with most of its speakers, leaving aside the one room that each other such language is relying on, unless that's all of them. Its listeners and spare experts go too, so that room may be larger than the rest.
 - A repair runs once nobody has come or gone for 15 s, and within about a minute in any case. A merge or a removal counts as coming or going, even if it's only of devices that are away. While a device has missed its PING, it's tried again every second, during study or while a gap is left. The teacher is told of a gap as soon as it's known.
 - A repair goes by silence, and doesn't ask a device whether it has power. So an expert who lost power in the last 12 s can still be counted on. The room then lacks the part, as if the power had failed just after the move, and the teacher is told.
 - A repair never merges rooms by itself. Where there's no spare expert the gap stays, and the teacher may merge rooms or mix again. Until then, a pupil whose whole room has gone stays there alone.

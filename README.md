@@ -137,7 +137,7 @@ Its pupils' names and its place in the school are free again, and whoever joins 
 ## What's proved
 These limits apply to all the rules below.
 - **The relay can only go by what it hears.** A device counts as "connected" for up to 30 s after a power cut. It's "overdue" once the relay has read no line from it for 12 s. Noting when each device was heard from is only tested.
-- **An expert counts in any language.** A room that "has an expert" may have one that its pupils can't understand. A mix or a repair can leave it so, and `GAPS` doesn't show it.
+- **An expert counts in any language.** A room that "has an expert" may have one that its pupils can't understand. A mix or a repair can leave it so, within the two rules on language below, and `GAPS` doesn't show it.
 - **What to send is proved, and delivering it is only tested.**
 - **It isn't proved that a command finishes,** or that it's read correctly and handed to the right rule and lesson. That's only tested.
 
@@ -149,6 +149,7 @@ These limits apply to all the rules below.
 - Only a mix, a merge, a repair or its own removal takes a device out of its room. Joining, leaving, coming back, getting ready and being removed change no other device.
 - A device that had a room comes back to it with the same role, unless there has been a mix since, or a merge has closed that room.
 - Straight after a mix, each room with someone connected has an expert on every part that anyone connected can teach.
+- Straight after a mix, a language whose own connected experts cover all those parts has a room where they do.
 - A repair never takes a room's only expert on a part, and during study it never takes the last device off a part. It doesn't count on an overdue device to stay behind, but it may count on one that lost power in the last 12 s.
 - No move in a repair takes a room's only expert on a part in a language that someone else there speaks, if another spare could fill that gap as well without doing so. One who doesn't speak the gap's room's language isn't as good as one who does. Each move is judged by the spares that are left at the time.
 - A repair never moves an overdue device, and sends nobody to a room where everyone is overdue. A latecomer is only put in such a room if everyone in every room is overdue.
@@ -203,7 +204,7 @@ These limits apply to all the rules below.
 - All that's said about [slow links](#slow-links).
 - That the parts are shared evenly, and that a repair restaffs an empty part and finds a lone student company.
 - That spares go first to rooms that speak their language, and that the one with the fewest pupils moves.
-- The preferences in a mix: how many rooms, keeping to a language, mixing the schools, and keeping spares.
+- The preferences in a mix: how many rooms, keeping the rest of a language's speakers with its experts, mixing the schools, and keeping spares.
 - The limits, other than the 8 pupils for an `ADD`.
 
 src/main.tests runs the real server on a simulated network. That includes random lessons, in which each client's lines are checked against the others' after every step. test/largest_lesson.py takes 2,000 real connections through a lesson and the loss of a school, which takes up to about 470 MB. test/slow_links.py has clients that read slowly on real connections, and slow/slow_links.sh runs its cases that take minutes, which the gate doesn't. No test loses real packets.
@@ -215,4 +216,4 @@ Each name is checked as it's read. Indexes and arithmetic aren't all proved safe
 - **talk**, **teacher_talk** and **device_talk** handle connections, **link** sends and reads without either waiting for the other, and **protocol** parses the lines.
 - **teacher_news**, **watch** and **device_news** work out what a connection has yet to be told, and **playback** writes out the messages.
 - **state** holds each **lesson**, its **conversations** and when its devices were last heard from, and **repairs** watches their timers.
-- **seating** makes every move, as **study**, **mixing** and **coverage** choose. **rules** has the terms of the claims.
+- **seating** makes every move, as **study**, **mixing**, **coverage** and **homes** choose. **rules** has the terms of the claims.

@@ -43,6 +43,8 @@ pub fn Device.part(self) -> Part? {
 
 pub fn Device.is_in(self, room: Room) -> Bool { @is_online and @room == room }
 
+pub fn Device.speaks(self, language: Str) -> Bool { @group.language == language }
+
 pub fn Device.is_studying(self) -> Bool { @is_online and @role is :student(_) }
 
 pub fn Device.teaches(self, part: Part) -> Bool { @is_online and @role == :expert(part) }

@@ -1,8 +1,8 @@
-// Chooses how many mixed rooms there are, and who goes to each. These are only preferences, and
-// it's coverage.repair that then sees to every room's having every part.
+// Chooses how many mixed rooms there are, and who goes to each. These are only preferences.
+// Afterwards coverage.repair gives every room every part, and homes.give_to_all sees to languages.
 import ./device { Device, DeviceId, Overdue, Part, Room }
 import ./rules {
-  avoids_silence, goes_where_needed, has_enough_experts, is_surely_occupied, is_taught,
+  avoids_silence, goes_where_needed, has_enough_experts, has_expert, is_surely_occupied, is_taught,
 }
 
 // There are never more rooms than any part has experts, unless it has none at all.
@@ -45,9 +45,13 @@ fn room_limits(devices: [Device]) -> Map<Text, Int> {
   limits
 }
 
-fn taught_parts(devices: [Device]) -> List<Part> {
+pub fn taught_parts(devices: [Device]) -> List<Part> {
+  claim every part: Part { result.has(part) == has_expert(devices, part) }
+
   var parts = Set<Part>()
-  for it in devices {
+  for id, it in devices {
+    invariant every part: Part { parts.has(part) == has_expert(devices[..id], part) }
+
     if it.is_online and it.role is :expert(part) { parts.add(part) }
   }
 

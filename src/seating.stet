@@ -1,6 +1,7 @@
 // Where each of a lesson's devices is, and what it has studied. No other module can change that.
 import ./coverage { Gap }
 import ./device { Audience, Device, DeviceId, Group, Overdue, Part, Room }
+import ./homes
 import ./mixing
 import ./refusal { Refusal }
 import ./rules {
@@ -264,7 +265,12 @@ pub fn Seating.declare_ready(edit self, id: DeviceId, part: Part) {
 // Regroups everyone into new rooms. It can be done again, as when a repair has too few spares.
 pub fn Seating.mix(edit self) {
   // **Mixing.** Everyone connected gets a new room, and it covers every part that anyone can teach.
-  claim succeeds == (old @phase is not :lobby)
+  claim if old @phase is :lobby {
+    fails :wrong_phase and identical(self, old self)
+  } else {
+    succeeds
+  }
+
   claim if succeeds {
     @phase is :mixed and covers_every_part(@devices, @part_count)
   }
@@ -304,6 +310,8 @@ pub fn Seating.mix(edit self) {
     @next_room - room_count,
     @next_room,
   )
+
+  homes.give_to_all(edit @devices)
 }
 
 fn unused_rooms(devices: [Device], first: Room, count: Int) -> List<Room> {
