@@ -1622,6 +1622,25 @@ test "a mix keeps together the only two experts in a language" {
   })
 }
 
+test "a message may have a tab or a direction mark, and is passed on unchanged" {
+  with_server(() => {
+    four_in(:study)
+    for text in ["a\tb", "שלום!\u{200f}", "\u{200e}a\u{61c}b"] {
+      say("ann", text)
+      expect send("kim", "TELL 1 {text}") == ["OK"]
+      expect receive("cy") == ["SAID 1 oak ann {text}", "SAID 0 - teacher {text}"]
+    }
+
+    skip_news(["ann"])
+    for text in ["a\rb", "a\u{1b}b", "a\u{202e}b", "a\u{2067}b", "\t"] {
+      expect send("ann", "SAY {text}") == ["ERR bad_text"]
+      expect send("kim", "TELL 1 {text}") == ["ERR bad_text"]
+    }
+
+    expect send("ann", "ADD gus\u{200f}") == ["ERR bad_name"]
+  })
+}
+
 // ## Random lessons, judged only by what the clients are told
 
 const parts: List<Text> = ["roots", "leaves"]
