@@ -32,3 +32,24 @@ expect parse_teacher_command(" TELL  1  1 more  minute ") == :tell(:room(1), "1 
 expect parse_teacher_command("TELL all all done") == :tell(:all_rooms, "all done")
 expect parse_teacher_command("TELL everyone Hello") fails :bad_line
 expect parse_teacher_command("TELL") fails :bad_line
+
+// A control character other than a tab could start a line or move the cursor. So could a separator,
+// and an embedding, override or isolate turns round the text that follows it. The last range stands
+// for bytes that aren't UTF-8.
+fn can_disturb_a_screen(code: Int) -> Bool {
+  code is 0..=0x08 | 0x0a..=0x1f | 0x7f..=0x9f | 0x2028..=0x202e | 0x2066..=0x2069
+    | 0x10fe80..=0x10feff
+}
+
+test "a message keeps every character in Unicode, unless it could disturb a screen" {
+  set_time_limit(120s)
+  for code in 0..=0x10ffff {
+    character = Char.of(u32(code)) else continue
+    text = "a{character}b"
+    if can_disturb_a_screen(code) {
+      expect parse_message(text, []) fails :bad_text
+    } else {
+      expect parse_message(text, []) == text
+    }
+  }
+}
