@@ -42,6 +42,7 @@ These go by the devices that the relay believes are connected. A power cut takes
 - A device that comes back returns to its room. If the rooms were formed while it was away, or a merge closed its own, it's placed as a latecomer.
 - An expert who missed the mix, or lost their room to a merge, comes back to a room that lacks their part, if there is one where someone has been heard from in the last 12 s, whatever its language.
 - A latecomer isn't put in a room where everyone has been silent for 12 s, unless the rooms are mixed and all are like that.
+- Spaces and tabs at either end of a message are dropped. A message that's only a direction mark is accepted.
 - A message goes to the room that its device is in when it arrives. A device that's moved isn't sent the rest of its old room's messages.
 - A device that's behind may get a reply before older news. Part of a line doesn't count as hearing from it. If it lets 256 KB of replies pile up (some 50,000 PONGs), its next lines wait until it reads them, and it's silent meanwhile.
 - A device that's dropped for taking in nothing gets no `BYE`. It's away like any other, and can `RESUME`.

@@ -34,4 +34,5 @@ pub fn overlap(these: [Name], those: [Name]) -> Bool {
 
 expect ["Zoë", "李明", "O'Neil", "x".repeat(64)].all(word => is_name(word))
 expect not ["", "a,b", "a:b", "a\rb", "a\u{202e}b", "x".repeat(65)].any(word => is_name(word))
+expect not ["\t", "\u{200e}", "\u{200f}", "\u{61c}"].any(it => is_name("a{it}b"))
 expect are_same("ZOË", "zoe\u{308}") and not are_same("Zoe", "Zoë")

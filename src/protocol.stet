@@ -80,9 +80,14 @@ fn parse_message(line: [u8], first_words: [Str]) -> Text {
   var text = text_of(line).trim()
   for word in first_words { text = text.trim_prefix(word).trim() }
 
-  // With a control character, such as CR, a message could pass for someone else's.
-  if text.is_empty() or text.chars.any(c => c.is_unsafe_to_print()) { fail Refusal.bad_text }
+  if text.is_empty() or not text.chars.all(c => is_fit_for_message(c)) { fail Refusal.bad_text }
   text
+}
+
+// With a control character, such as CR, a message could pass for someone else's. A tab can't do
+// that, and nor can the three direction marks, which act like invisible letters.
+fn is_fit_for_message(c: Char) -> Bool {
+  not c.is_unsafe_to_print() or c is '\t' | '\u{200e}' | '\u{200f}' | '\u{61c}'
 }
 
 // People count devices from 1.
