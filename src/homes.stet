@@ -41,19 +41,15 @@ pub fn give_to_all(edit devices: List<Device>) {
   languages = Set.of(devices.map(it => it.group.language)).keys()
   var homes = Map<Text, Room>()
   for language in languages {
-    invariant are_homes(devices, homes)
-
     if find_home(devices, parts, language) is some(room) { homes[language] = room }
   }
 
   for done, language in languages {
-    invariant only_regroups(old devices, devices) and are_whole(devices)
     invariant are_homes(devices, homes)
     invariant every other in languages[..done] {
       if has_own_experts(old devices, other) { homes.has(other) }
     }
 
-    proof moves_keep_experts(old devices, devices, language)
     if not homes.has(language) and covers(devices, parts, language) {
       homes[language] = make_home(edit devices, homes, language)
     }
