@@ -89,7 +89,7 @@ A role is `listener`, `student:part` or `expert:part`. Before the relay hangs up
 A client's line may have 2,048 bytes, and a name 64, with no space, comma or colon. The relay's own lines can be longer. A message may have tabs inside it, and the direction marks U+200E, U+200F and U+061C anywhere, though a name may not. Any other character that controls a screen or the direction of text gets `ERR bad_text`. A lesson may have 16 parts and 20 schools, a school 100 devices, and a device 8 pupils. Each device may say 128 KB in a lesson, counting 64 bytes extra for each message. So may the teacher, whose `TELL all` counts once. [NOTES.md](NOTES.md) says how rooms are chosen, and when they're repaired.
 
 ## Slow links
-A device's lines count as hearing from it, and take effect within 2 s, however much it has yet to be sent. One that reads 2,000 bytes a second or more, and sends its PINGs, stays online. **One that takes in nothing for two minutes is dropped,** PINGs or not. The relay only sees what a client's machine takes in, so the two minutes start once that machine's own buffer is full. The same goes for a teacher's connection.
+A device's lines count as hearing from it, and take effect within 2 s, however much it has yet to be sent. One that reads 2,000 bytes a second or more, and sends its PINGs, stays online. **One that takes in nothing for two minutes is dropped,** PINGs or not. The relay only sees what a client's machine takes in, so the two minutes start once that machine's own buffer is full, and a very slow reader behind a buffer of several megabytes can look as if it has stopped. The two minutes apply to a teacher's connection too.
 
 A teacher's commands take effect within 2 s, even during a `WATCH`. Replies and other news wait behind no more than about 48 KB of conversation, beyond what the teacher's own machine has already taken in.
 
