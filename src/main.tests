@@ -1,45 +1,18 @@
 // These tests run the real main on a simulated network and clock.
 import tasks
 import server/scenarios { checkpoint, close, send_sigterm, wait, write_bytes, write_bytes_until }
-import ./long_room { LongRoom }
-import ./screens { DeviceScreen, TeacherScreen }
+import ./scenes/clients {
+  is_message, join, keep_alive, link, messages_in, open_lesson, receive, rooms_in, say, send,
+  send_as_teacher, sign_in, skip_news,
+}
+import ./scenes/long_room { LongRoom }
+import ./scenes/screens { DeviceScreen, TeacherScreen }
 
 with scenarios
 
 fn with_server(scene: fn()) {
   teachers = "TEACHERS=kim:kim-0123456789abcdef,lee:lee-0123456789abcdef"
   scenarios.run(main, settings: [teachers, "--listen", "127.0.0.1:8090"], scene)
-}
-
-// Sends a line on the named connection, which stays open, and returns the lines that arrive.
-fn send(connection: Str, line: Str) -> List<Text> { exchange(connection, "{line}\n") }
-
-fn receive(connection: Str) -> List<Text> { exchange(connection, "") }
-
-fn exchange(connection: Str, text: Str) -> List<Text> {
-  write_bytes(connection, text, 200ms).bytes().utf8_lossy().lines().map(line => "{line}")
-}
-
-fn sign_in(teacher: Str) {
-  expect send(teacher, "TEACH {teacher}-0123456789abcdef") == ["OK"]
-}
-
-fn open_lesson(teacher: Str) {
-  sign_in(teacher)
-  expect send(teacher, "OPEN roots leaves") == ["OK", "LESSON lobby roots,leaves"]
-}
-
-// Returns the school's code.
-fn link(teacher: Str, school: Str) -> Text {
-  send(teacher, "LINK {school}").first_where(line => line.starts_with("OK "))?.trim_prefix("OK ")
-    else panic("the school wasn't linked")
-}
-
-// Joins on a connection that's named after the pupils, and returns the device's key.
-fn join(code: Str, pupils: Str, language: Str = "en") -> ignorable Text {
-  reply = send(pupils, "JOIN {code} {language} {pupils}")
-  ["OK", _, key] = reply[0].words().list()[..] else panic("the pupils were refused")
-  key
 }
 
 test "each teacher can open one lesson, of 2 to 16 different parts" {
@@ -248,10 +221,6 @@ test "a device is told its room, and who comes, goes and gets ready there" {
   })
 }
 
-fn is_message(line: Str) -> Bool { line.starts_with("SAID ") or line.starts_with("PAST ") }
-
-fn messages_in(lines: [Text]) -> List<Text> { lines.filter(line => is_message(line)) }
-
 test "a message reaches its own room and no other" {
   with_server(() => {
     start_small_study()
@@ -399,20 +368,6 @@ fn mix_three_schools() -> ignorable Map<Text, Text> {
 
   expect send("kim", "MIX").last() == "GAPS none"
   keys
-}
-
-// Time passes, in which these devices send a PING every 10 s. Returns what each one receives.
-fn keep_alive(names: [Text], seconds: Int) -> Map<Text, List<Text>> {
-  var heard = Map<Text, List<Text>>()
-  for _ in 0..seconds / 10 {
-    for name in names {
-      heard.get_or_insert(name, []).extend(send(name, "PING").filter(line => line != "PONG"))
-    }
-
-    wait(10s - 100ms * names.size)
-  }
-
-  heard
 }
 
 test "when a school loses power, the teacher is told, spares fill in, and they get the conversation" {
@@ -658,12 +613,6 @@ fn get_ready(names: [Text]) {
   }
 }
 
-// Returns the reply and the news that follows it, without any earlier news.
-fn send_as_teacher(line: Str) -> List<Text> {
-  _ = receive("kim")
-  send("kim", line)
-}
-
 // Ann and Bo are ready, and Cy hangs up while studying roots in room 1. Returns Cy's key.
 fn lose_a_student() -> ignorable Text {
   keys = join_lesson(["ann", "bo", "cy"])
@@ -755,16 +704,6 @@ fn silence_an_expert() {
   _ = keep_alive(["ann", "bo", "di"], 20)
 }
 
-// The numbers of the connected devices in each room that these lines mention, as in "3: 1 2".
-fn rooms_in(lines: [Text]) -> List<Text> {
-  var screen = TeacherScreen {}
-  for line in lines { screen.read(line) }
-  screen.rooms().map(room => {
-    numbers = screen.members("{room}").map(row => "{row.who.cut(' ').0}")
-    "{room}: {numbers.join(" ")}"
-  })
-}
-
 test "a silent expert holds up the mix until they're heard from, or the teacher insists" {
   with_server(() => {
     silence_an_expert()
@@ -842,10 +781,6 @@ test "an expert who missed the mix comes back to a room that lacks their part, i
 
 const six: List<Text> = ["ann", "bo", "cy", "di", "ed", "flo"]
 
-fn skip_news(connections: [Text]) {
-  for connection in connections { _ = receive(connection) }
-}
-
 // Room 1 has devices 1, 3 and 5 on roots, and room 2 has 2, 4 and 6 on leaves. All the news has
 // been read.
 fn study_six() {
@@ -868,8 +803,6 @@ fn six_in(phase: Start) -> ignorable Map<Text, Text> {
   if phase is :mixed { mix_six() }
   keys
 }
-
-fn say(name: Str, text: Str) { expect send(name, "SAY {text}").has("OK") }
 
 test "a teacher hears the room that they watch, and can read a study room after the mix" {
   with_server(() => {
