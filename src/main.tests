@@ -2,10 +2,14 @@
 import tasks
 import server/scenarios { checkpoint, close, send_sigterm, wait, write_bytes, write_bytes_until }
 import ./scenes/clients {
-  is_message, join, keep_alive, link, messages_in, open_lesson, receive, rooms_in, say, send,
-  send_as_teacher, sign_in, skip_news,
+  is_message, join, keep_alive, key_of, parts, link, messages_in, open_lesson, receive, rooms_in,
+  say, send, send_as_teacher, sign_in, skip_news,
 }
 import ./scenes/long_room { LongRoom }
+import ./scenes/rosters {
+  Phase, Roster, five, four, from_school, get_ready, mix, six, start_lesson, study, three,
+  three_schools, three_with_a_pair,
+}
 import ./scenes/screens { DeviceScreen, TeacherScreen }
 
 with scenarios
@@ -107,11 +111,7 @@ test "a pupil who joins on two devices at once gets only one" {
 
 test "a device is away once it hangs up, or has been silent for 30 seconds" {
   with_server(() => {
-    open_lesson("kim")
-    oak = link("kim", "oak")
-    for pupil in ["ann", "bo", "cy"] { join(oak, pupil) }
-    _ = receive("kim")
-
+    start_lesson(three, :lobby)
     close("ann")
     expect receive("kim") == ["DEVICE 1 oak ann en listener - away"]
 
@@ -173,11 +173,7 @@ test "ending a lesson dismisses its devices, and their codes and keys don't open
 
 test "the teacher sees who is sent to study what" {
   with_server(() => {
-    open_lesson("kim")
-    oak = link("kim", "oak")
-    for pupils in ["ann bo", "cy", "di"] { join(oak, pupils) }
-    _ = receive("kim")
-
+    start_lesson(three_with_a_pair, :lobby)
     expect send("kim", "STUDY") == [
       "OK",
       "LESSON study roots,leaves",
@@ -189,19 +185,11 @@ test "the teacher sees who is sent to study what" {
   })
 }
 
-// Ann and Bo, on one device, study roots in room 1 with Di. Cy studies leaves in room 2. Returns
-// the school's code.
-fn start_small_study() -> ignorable Text {
-  open_lesson("kim")
-  oak = link("kim", "oak")
-  for pupils in ["ann bo", "cy", "di"] { join(oak, pupils) }
-  expect send("kim", "STUDY").has("OK")
-  oak
-}
-
 test "a device is told its room, and who comes, goes and gets ready there" {
   with_server(() => {
-    oak = start_small_study()
+    start_lesson(three_with_a_pair, :lobby)
+    oak = link("kim", "oak")
+    expect send("kim", "STUDY").has("OK")
     expect receive("ann bo") == [
       "ROOM 1 study roots",
       "HERE 1 oak ann,bo en student:roots",
@@ -223,7 +211,7 @@ test "a device is told its room, and who comes, goes and gets ready there" {
 
 test "a message reaches its own room and no other" {
   with_server(() => {
-    start_small_study()
+    start_lesson(three_with_a_pair, :study)
     _ = receive("kim")
     expect send("ann bo", "SAY Roots  take up dŵr.").last()
       == "SAID 1 oak ann,bo Roots  take up dŵr."
@@ -235,8 +223,9 @@ test "a message reaches its own room and no other" {
 
 test "what another room says, or whether it speaks at all, changes nothing that an outsider is sent" {
   with_server(() => {
-    oak = start_small_study()
-    key = send("kim", "KEY 2").last()?.trim_prefix("OK ") else panic("no key")
+    start_lesson(three_with_a_pair, :study)
+    oak = link("kim", "oak")
+    key = key_of(2)
     _ = receive("cy")
 
     // The last of these uses up the speaker's allowance.
@@ -271,8 +260,8 @@ test "a message is refused in the lobby, when blank, or if it could pass for ano
 
 test "a device that comes back gets the whole conversation, including what it missed" {
   with_server(() => {
-    start_small_study()
-    key = send("kim", "KEY 3").last()?.trim_prefix("OK ") else panic("no key")
+    start_lesson(three_with_a_pair, :study)
+    key = key_of(3)
     _ = send("di", "SAY one")
     close("di")
     _ = send("ann bo", "SAY two")
@@ -282,7 +271,8 @@ test "a device that comes back gets the whole conversation, including what it mi
 
 test "a latecomer who enters while others speak gets each message once, in the room's order" {
   with_server(() => {
-    oak = start_small_study()
+    start_lesson(three_with_a_pair, :study)
+    oak = link("kim", "oak")
     join(oak, "ed")  // With two on leaves, the next latecomer goes to roots.
     connections = ["ann bo", "di", "flo"]
     lines = ["SAY a\nSAY b", "SAY c\nSAY d", "JOIN {oak} en flo"]
@@ -297,7 +287,7 @@ test "a latecomer who enters while others speak gets each message once, in the r
 
 test "a device that uses up its allowance silences only itself, and one that isn't reading misses nothing" {
   with_server(() => {
-    start_small_study()
+    start_lesson(three_with_a_pair, :study)
     line = "SAY {"x".repeat(1984)}"  // This costs 2 KB.
     for _ in 0..64 { expect send("ann bo", line).has("OK") }
     expect send("ann bo", "SAY x") == ["ERR too_many"]
@@ -309,7 +299,7 @@ test "a device that uses up its allowance silences only itself, and one that isn
 
 test "the teacher has to insist on mixing before everyone is ready, and is told what's lacking" {
   with_server(() => {
-    start_small_study()
+    start_lesson(three_with_a_pair, :study)
     expect send("ann bo", "READY roots").has("OK")
     _ = receive("kim")
     _ = receive("cy")
@@ -337,8 +327,8 @@ test "the teacher has to insist on mixing before everyone is ready, and is told 
 
 test "a READY that crosses with the mix either counts or is refused" {
   with_server(() => {
-    start_small_study()
-    (ready, mix) = simulate(
+    start_lesson(three_with_a_pair, :study)
+    (ready, mixed) = simulate(
       only: [],
       () => tasks.all(
         () => send("cy", "READY leaves") + receive("cy"),
@@ -346,33 +336,13 @@ test "a READY that crosses with the mix either counts or is refused" {
       ),
     )
     expect ready.has("OK") != ready.has("ERR not_studied")
-    expect mix.last() == if ready.has("OK") { "GAPS 3:roots" } else { "GAPS 3:roots,leaves" }
+    expect mixed.last() == if ready.has("OK") { "GAPS 3:roots" } else { "GAPS 3:roots,leaves" }
   })
-}
-
-// Three schools have four devices each, named "oak0" to "ash3". The even ones are experts on roots,
-// and the odd ones on leaves. Returns their keys. The rooms come out as:
-//   5: oak0 elm1 ash0    6: oak2 elm3 ash2    7: oak1 elm0 ash1    8: oak3 elm2 ash3
-fn mix_three_schools() -> ignorable Map<Text, Text> {
-  open_lesson("kim")
-  var keys = Map<Text, Text>()
-  for school in ["oak", "elm", "ash"] {
-    code = link("kim", school)
-    for n in 0..4 { keys["{school}{n}"] = join(code, "{school}{n}") }
-  }
-
-  expect send("kim", "STUDY").has("OK")
-  for n, name in keys.keys() {
-    expect send(name, "READY {["roots", "leaves"][n % 2]}").has("OK")
-  }
-
-  expect send("kim", "MIX").last() == "GAPS none"
-  keys
 }
 
 test "when a school loses power, the teacher is told, spares fill in, and they get the conversation" {
   with_server(() => {
-    keys = mix_three_schools()
+    keys = start_lesson(three_schools, :mixed)
     _ = send("elm1", "SAY Leaves make sugar.")
     _ = send("oak0", "SAY From what?")
     survivors = keys.keys().filter(name => not name.starts_with("elm"))
@@ -414,7 +384,7 @@ test "when a school loses power, the teacher is told, spares fill in, and they g
 
 test "with no spares left, nobody moves, and the teacher can mix again" {
   with_server(() => {
-    keys = mix_three_schools()
+    keys = start_lesson(three_schools, :mixed)
     for name in keys.keys()[4..] { close(name) }
     expect receive("kim").last() == "GAPS 5:leaves 6:leaves 7:roots 8:roots"
 
@@ -426,7 +396,7 @@ test "with no spares left, nobody moves, and the teacher can mix again" {
 
 test "a device that's back within a few seconds makes nobody move" {
   with_server(() => {
-    keys = mix_three_schools()
+    keys = start_lesson(three_schools, :mixed)
     close("elm1")
     expect receive("kim").last() == "GAPS 5:leaves"
 
@@ -437,31 +407,26 @@ test "a device that's back within a few seconds makes nobody move" {
   })
 }
 
-// Five devices are mixed, and the teacher has read the news. The rooms come out as:
-//   3: ann (roots), di (leaves), ed (roots)    4: bo (leaves), cy (roots)
-fn mix_five_devices() {
-  open_lesson("kim")
-  oak = link("kim", "oak")
-  names = ["ann", "bo", "cy", "di", "ed"]
-  for name in names { join(oak, name) }
-  expect send("kim", "STUDY").has("OK")
-  for n, name in names {
-    expect send(name, "READY {["roots", "leaves"][n % 2]}").has("OK")
-  }
-
-  expect send("kim", "MIX").last_items(6) == [
-    "DEVICE 1 oak ann en expert:roots 3 online",
-    "DEVICE 2 oak bo en expert:leaves 4 online",
-    "DEVICE 3 oak cy en expert:roots 4 online",
-    "DEVICE 4 oak di en expert:leaves 3 online",
-    "DEVICE 5 oak ed en expert:roots 3 online",
-    "GAPS none",
-  ]
+test "the teacher sees who is mixed into which room" {
+  with_server(() => {
+    start_lesson(five, :study)
+    get_ready(five.names())
+    expect send_as_teacher("MIX") == [
+      "OK",
+      "LESSON mixed roots,leaves",
+      "DEVICE 1 oak ann en expert:roots 3 online",
+      "DEVICE 2 oak bo en expert:leaves 4 online",
+      "DEVICE 3 oak cy en expert:roots 4 online",
+      "DEVICE 4 oak di en expert:leaves 3 online",
+      "DEVICE 5 oak ed en expert:roots 3 online",
+      "GAPS none",
+    ]
+  })
 }
 
 test "a repair doesn't take a room's expert when the other has lost power and isn't yet missed" {
   with_server(() => {
-    mix_five_devices()
+    start_lesson(five, :mixed)
     (silent, other, report) = each(
       ("ann", "ed", "DEVICE 1 oak ann en expert:roots 3 away"),
       ("ed", "ann", "DEVICE 5 oak ed en expert:roots 3 away"),
@@ -477,7 +442,7 @@ test "a repair doesn't take a room's expert when the other has lost power and is
 
 test "a repair doesn't send a spare to a room where everyone has fallen silent" {
   with_server(() => {
-    mix_five_devices()
+    start_lesson(five, :mixed)
     close("cy")
     _ = send("bo", "PING")
     expect receive("kim").last() == "GAPS 4:roots"
@@ -489,7 +454,7 @@ test "a repair doesn't send a spare to a room where everyone has fallen silent" 
 
 test "a room that had fallen silent gets its spare as soon as it's heard from" {
   with_server(() => {
-    mix_five_devices()
+    start_lesson(five, :mixed)
     close("cy")
     _ = receive("kim")
     _ = keep_alive(["ann", "di", "ed"], 20)
@@ -503,7 +468,7 @@ test "a room that had fallen silent gets its spare as soon as it's heard from" {
 
 test "a latecomer isn't put in a mixed room where everyone has fallen silent" {
   with_server(() => {
-    mix_five_devices()
+    start_lesson(five, :mixed)
     _ = keep_alive(["ann", "di", "ed"], 20)
     expect send("flo", "JOIN {link("kim", "oak")} en flo")[1] == "ROOM 3 mixed"
   })
@@ -511,7 +476,7 @@ test "a latecomer isn't put in a mixed room where everyone has fallen silent" {
 
 test "a repair that was held up by a late device goes ahead as soon as it sends any line" {
   with_server(() => {
-    mix_five_devices()
+    start_lesson(five, :mixed)
     close("cy")
     _ = receive("kim")
     _ = keep_alive(["bo", "di", "ed"], 20)
@@ -525,8 +490,8 @@ test "a repair that was held up by a late device goes ahead as soon as it sends 
 
 test "an expert who comes back frees a spare, and the room that it leaves is told without asking" {
   with_server(() => {
-    mix_five_devices()
-    key = send("kim", "KEY 1").last()?.trim_prefix("OK ") else panic("no key")
+    start_lesson(five, :mixed)
+    key = key_of(1)
     for name in ["ann", "cy"] { close(name) }
     _ = keep_alive(["bo", "di", "ed"], 20)
     expect receive("kim").last() == "GAPS 4:roots"
@@ -543,7 +508,7 @@ test "an expert who comes back frees a spare, and the room that it leaves is tol
 
 test "a repair doesn't switch a part's student when the other has lost power and isn't yet missed" {
   with_server(() => {
-    start_small_study()
+    start_lesson(three_with_a_pair, :study)
     (silent, other, report) = each(
       ("ann bo", "di", "DEVICE 1 oak ann,bo en student:roots 1 away"),
       ("di", "ann bo", "DEVICE 3 oak di en student:roots 1 away"),
@@ -559,7 +524,7 @@ test "a repair doesn't switch a part's student when the other has lost power and
 
 test "a switch that was held up by a late student goes ahead as soon as they're heard from" {
   with_server(() => {
-    start_small_study()
+    start_lesson(three_with_a_pair, :study)
     close("cy")
     _ = receive("kim")
     _ = keep_alive(["di"], 20)
@@ -573,7 +538,7 @@ test "a switch that was held up by a late student goes ahead as soon as they're 
 
 test "a device that falls behind for a while in a busy room stays connected" {
   with_server(() => {
-    start_small_study()
+    start_lesson(three_with_a_pair, :study)
     _ = keep_alive(["ann bo", "cy", "di"], 60)
     for _ in 0..40 { expect send("ann bo", "SAY {"x".repeat(2000)}").has("OK") }
     wait(10s)
@@ -583,7 +548,7 @@ test "a device that falls behind for a while in a busy room stays connected" {
 
 test "a device that loses power in a busy room is missed after 30 seconds too" {
   with_server(() => {
-    start_small_study()
+    start_lesson(three_with_a_pair, :study)
     _ = send("di", "PING")
     _ = keep_alive(["ann bo", "cy"], 20)
     _ = receive("kim")
@@ -598,25 +563,9 @@ test "a device that loses power in a busy room is missed after 30 seconds too" {
 
 // ## What holds up a plain MIX
 
-// These devices join from one school, in order. Returns their keys.
-fn join_lesson(names: [Text]) -> ignorable Map<Text, Text> {
-  open_lesson("kim")
-  oak = link("kim", "oak")
-  Map.of(names, name => (name, join(oak, name)))
-}
-
-// Each device says that it's ready on the part that it has just been given.
-fn get_ready(names: [Text]) {
-  for name in names {
-    ["ROOM", _, "study", part] = receive(name)[0].words().list()[..] else panic("it has no part")
-    expect send(name, "READY {part}").has("OK")
-  }
-}
-
 // Ann and Bo are ready, and Cy hangs up while studying roots in room 1. Returns Cy's key.
 fn lose_a_student() -> ignorable Text {
-  keys = join_lesson(["ann", "bo", "cy"])
-  expect send("kim", "STUDY").has("OK")
+  keys = start_lesson(three, :study)
   get_ready(["ann", "bo"])
   close("cy")
   keys["cy"]
@@ -648,8 +597,7 @@ test "the teacher can insist on mixing without a student who is away, who then h
 
 test "a student who loses power holds up the mix both before and after they're missed" {
   with_server(() => {
-    join_lesson(["ann", "bo", "cy"])
-    expect send("kim", "STUDY").has("OK")
+    start_lesson(three, :study)
     get_ready(["ann", "bo"])
     for refusal in ["not_ready", "not_ready", "student_away", "student_away", "student_away"] {
       _ = keep_alive(["ann", "bo"], 10)
@@ -660,8 +608,7 @@ test "a student who loses power holds up the mix both before and after they're m
 
 test "a refusal names those who aren't ready, and then those who are away, before a silent expert" {
   with_server(() => {
-    join_lesson(["ann", "bo", "cy", "di"])
-    expect send("kim", "STUDY").has("OK")
+    start_lesson(four, :study)
     get_ready(["ann", "bo"])
     close("cy")
     wait(3s)
@@ -675,8 +622,7 @@ test "a refusal names those who aren't ready, and then those who are away, befor
 
 test "a MIX that crosses with a student's READY and hanging up never costs them their part" {
   with_server(() => {
-    join_lesson(["ann", "bo", "cy"])
-    expect send("kim", "STUDY").has("OK")
+    start_lesson(three, :study)
     get_ready(["ann", "bo"])
     _ = receive("kim")
     is_ready = each(false, true)
@@ -697,10 +643,8 @@ test "a MIX that crosses with a student's READY and hanging up never costs them 
 
 // Four devices are ready. Cy, an expert on roots, then says nothing for 20 s.
 fn silence_an_expert() {
-  names: List<Text> = ["ann", "bo", "cy", "di"]
-  join_lesson(names)
-  expect send("kim", "STUDY").has("OK")
-  get_ready(names)
+  start_lesson(four, :study)
+  get_ready(four.names())
   _ = keep_alive(["ann", "bo", "di"], 20)
 }
 
@@ -732,8 +676,7 @@ test "an expert who stays silent holds up the mix until they're missed, and is t
 
 test "12 seconds of an expert's silence hold up a later mix too, and a listener's silence doesn't" {
   with_server(() => {
-    join_lesson(["ann", "bo", "cy"])
-    expect send("kim", "STUDY").has("OK")
+    start_lesson(three, :study)
     get_ready(["ann", "bo"])
     expect send_as_teacher("MIX anyway").has("DEVICE 3 oak cy en listener 3 online")
 
@@ -749,11 +692,10 @@ test "12 seconds of an expert's silence hold up a later mix too, and a listener'
 
 test "a device that comes back without a room isn't put in one where everyone has fallen silent" {
   with_server(() => {
-    keys = join_lesson(["ann", "bo", "cy", "di", "ed", "flo"])
+    keys = start_lesson(six, :lobby)
     close("flo")
-    expect send_as_teacher("STUDY")[0] == "OK"
-    get_ready(keys.keys()[..5])
-    expect rooms_in(send_as_teacher("MIX")) == ["3: 1 4 5", "4: 2 3"]
+    study(five)
+    mix(five)
 
     _ = keep_alive(["ann", "di", "ed"], 20)
     expect send("flo", "RESUME {keys["flo"]}")[1] == "ROOM 3 mixed"
@@ -763,10 +705,13 @@ test "a device that comes back without a room isn't put in one where everyone ha
 
 test "an expert who missed the mix comes back to a room that lacks their part, in any language" {
   with_server(() => {
-    keys = join_lesson(["ann", "bo", "cy"])
-    for name in ["di", "ed"] { join(link("kim", "oak"), name, language: "fr") }
-    expect send_as_teacher("STUDY")[0] == "OK"
-    get_ready(["ann", "bo", "cy", "di", "ed"])
+    roster = Roster {
+      devices: three.devices + from_school("oak", ["di", "ed"], language: "fr"),
+      study_rooms: ["1: 1 3", "2: 2", "3: 4", "4: 5"],
+    }
+
+    keys = start_lesson(roster, :study)
+    get_ready(roster.names())
     close("cy")
     expect rooms_in(send_as_teacher("MIX")) == ["5: 1 2", "6: 4 5"]
 
@@ -779,46 +724,21 @@ test "an expert who missed the mix comes back to a room that lacks their part, i
 
 // ## Watching a room
 
-const six: List<Text> = ["ann", "bo", "cy", "di", "ed", "flo"]
-
-// Room 1 has devices 1, 3 and 5 on roots, and room 2 has 2, 4 and 6 on leaves. All the news has
-// been read.
-fn study_six() {
-  expect rooms_in(send_as_teacher("STUDY")) == ["1: 1 3 5", "2: 2 4 6"]
-  skip_news(six)
-}
-
-// Follows study_six. Room 3 has devices 1 and 2, room 4 has 3 and 4, and room 5 has 5 and 6.
-fn mix_six() {
-  for n, name in six { expect send(name, "READY {parts[n % 2]}").has("OK") }
-  expect rooms_in(send_as_teacher("MIX")) == ["3: 1 2", "4: 3 4", "5: 5 6"]
-  skip_news(six)
-}
-
-// Returns the devices' keys.
-fn six_in(phase: Start) -> ignorable Map<Text, Text> {
-  keys = join_lesson(six)
-  skip_news(["kim"])
-  if phase is not :lobby { study_six() }
-  if phase is :mixed { mix_six() }
-  keys
-}
-
 test "a teacher hears the room that they watch, and can read a study room after the mix" {
   with_server(() => {
-    six_in(:study)
+    start_lesson(six, :study)
     say("ann", "one")
     say("bo", "two")
-    skip_news(six)
+    skip_news(six.names())
     expect send("kim", "WATCH 1") == ["OK", "WATCHING 1", "PAST 1 oak ann one"]
-    expect six.all(name => receive(name).is_empty())
+    expect six.names().all(name => receive(name).is_empty())
     expect send("kim", "WATCH {each("9", "0", "3", "99999999999999999999")}") == ["ERR no_room"]
 
     say("di", "four")
     say("cy", "three")
     expect receive("kim") == ["SAID 3 oak cy three"]
 
-    mix_six()
+    mix(six)
     expect send("kim", "WATCH 2") == ["OK", "WATCHING 2", "PAST 2 oak bo two", "PAST 4 oak di four"]
     open_lesson("lee")
     expect send("lee", "WATCH 1") == ["ERR no_room"]
@@ -827,7 +747,7 @@ test "a teacher hears the room that they watch, and can read a study room after 
 
 test "each of a teacher's connections watches one room, until it asks for another or for none" {
   with_server(() => {
-    six_in(:study)
+    start_lesson(six, :study)
     _ = send("tablet", "TEACH kim-0123456789abcdef")
     expect send("tablet", "WATCH 1") == ["OK", "WATCHING 1"]
     expect send("kim", "WATCH 1\nWATCH 2") == ["OK", "WATCHING 1", "OK", "WATCHING 2"]
@@ -845,7 +765,7 @@ test "each of a teacher's connections watches one room, until it asks for anothe
 
 test "a watch doesn't reach another teacher's room of that number, or outlast its lesson" {
   with_server(() => {
-    six_in(:study)
+    start_lesson(six, :study)
     say("ann", "one")
     open_lesson("lee")
     join(link("lee", "oak"), "gus")
@@ -865,7 +785,7 @@ test "a watch doesn't reach another teacher's room of that number, or outlast it
 
 test "a connection that's watching is told when another ends the lesson" {
   with_server(() => {
-    six_in(:study)
+    start_lesson(six, :study)
     _ = send("tablet", "TEACH kim-0123456789abcdef\nWATCH 1")
     _ = send("kim", "END")
     expect receive("tablet") == ["ENDED"]
@@ -874,9 +794,9 @@ test "a connection that's watching is told when another ends the lesson" {
 
 test "a long conversation holds up neither a teacher's replies nor their other news" {
   with_server(() => {
-    six_in(:mixed)
+    start_lesson(six, :mixed)
     texts = List.filled_by(120, n => "{n}".pad_end(1984, 'x'))
-    for n, text in texts { say(six[n % 2], text) }
+    for n, text in texts { say(six.names()[n % 2], text) }
 
     // The teacher doesn't read yet, and their connection can't hold it all.
     (early, late) = each(("", "PING\n"), ("PI", "NG\n"), ("PING\n", ""))
@@ -895,10 +815,10 @@ test "a long conversation holds up neither a teacher's replies nor their other n
 
 test "a teacher speaks to one open room or to all, and whoever is away gets it when they're back" {
   with_server(() => {
-    keys = six_in(:lobby)
+    keys = start_lesson(six, :lobby)
     expect send("kim", "TELL {each("all", "1")} Hello") == ["ERR wrong_phase"]
 
-    study_six()
+    study(six)
     for name in ["bo", "di", "flo"] { close(name) }
     expect send_as_teacher("TELL all Five minutes") == ["OK"]
     for name in ["ann", "cy", "ed"] { expect receive(name) == ["SAID 0 - teacher Five minutes"] }
@@ -910,14 +830,14 @@ test "a teacher speaks to one open room or to all, and whoever is away gets it w
     expect send("kim", "TELL 1\nTELL all a\rb") == ["ERR bad_text", "ERR bad_text"]
 
     for name in ["di", "flo"] { _ = send(name, "RESUME {keys[name]}") }
-    mix_six()
+    mix(six)
     expect send("kim", "TELL 1 Hello") == ["ERR no_room"]
   })
 }
 
 test "a teacher has one allowance on all their connections, and TELL all counts once" {
   with_server(() => {
-    six_in(:mixed)
+    start_lesson(six, :mixed)
     line = "TELL all {"x".repeat(1984)}"  // This costs 2 KB.
     for _ in 0..64 { expect send("kim", line) == ["OK"] }
     expect send("tablet", "TEACH kim-0123456789abcdef\nTELL 3 x").last() == "ERR too_many"
@@ -929,7 +849,7 @@ test "a teacher has one allowance on all their connections, and TELL all counts 
 
 test "a teacher who watches and speaks while others speak hears just what the room does" {
   with_server(() => {
-    six_in(:study)
+    start_lesson(six, :study)
     connections = ["ann", "cy", "kim"]
     lines = ["SAY a\nSAY b", "SAY c\nSAY d", "TELL 1 e\nWATCH 1\nTELL 2 elsewhere\nTELL all f"]
     heard = simulate(only: [], () => tasks.map_index(3, i => {
@@ -945,7 +865,7 @@ test "a teacher who watches and speaks while others speak hears just what the ro
 
 test "a merge moves who is connected, leaves the conversation behind, and frees who is away" {
   with_server(() => {
-    keys = six_in(:mixed)
+    keys = start_lesson(six, :mixed)
     say("ann", "one")
     say("di", "four")
     for name in ["bo", "cy"] { close(name) }
@@ -976,7 +896,7 @@ test "a merge moves who is connected, leaves the conversation behind, and frees 
 
 test "a repair follows a merge, and uses the spare that it made" {
   with_server(() => {
-    six_in(:mixed)
+    start_lesson(six, :mixed)
     for name in ["di", "ed"] { close(name) }
     survivors: List<Text> = ["ann", "bo", "cy", "flo"]
     _ = keep_alive(survivors, 20)
@@ -992,15 +912,15 @@ test "a repair follows a merge, and uses the spare that it made" {
 
 test "a merge needs two open mixed rooms, and someone who has been heard from in the second" {
   with_server(() => {
-    six_in(:study)
+    start_lesson(six, :study)
     expect send("kim", "MERGE 1 2\nMERGE 9 9") == ["ERR wrong_phase", "ERR wrong_phase"]
-    mix_six()
+    mix(six)
     expect send("kim", "MERGE 1 3\nMERGE 1 1") == ["ERR no_room", "ERR no_room"]
     expect send("kim", "MERGE 3 3") == ["ERR repeated"]
 
     for name in ["ed", "flo"] { _ = send(name, "PING") }
     wait(3s)
-    _ = keep_alive(six[..4], 10)
+    _ = keep_alive(six.names()[..4], 10)
     expect send("kim", "MERGE 3 5\nMERGE 5 5") == ["ERR unheard", "ERR repeated"]
     expect send("kim", "MERGE 5 3")[0] == "OK"
     expect rooms_in(send("tablet", "TEACH kim-0123456789abcdef")) == ["3: 1 2 5 6", "4: 3 4"]
@@ -1010,7 +930,7 @@ test "a merge needs two open mixed rooms, and someone who has been heard from in
 
 test "a room where everyone is away can be closed, but not merged into" {
   with_server(() => {
-    six_in(:mixed)
+    start_lesson(six, :mixed)
     for name in ["ed", "flo"] { close(name) }
     expect send_as_teacher("MERGE 3 5") == ["ERR unheard"]
     expect send("kim", "MERGE 5 3") == [
@@ -1024,7 +944,7 @@ test "a room where everyone is away can be closed, but not merged into" {
 
 test "a message that crosses with a merge is in just one of the two conversations" {
   with_server(() => {
-    six_in(:mixed)
+    start_lesson(six, :mixed)
     _ = simulate(
       only: [],
       () => tasks.all(() => send("di", "SAY four"), () => send("kim", "MERGE 4 3")),
@@ -1037,7 +957,7 @@ test "a message that crosses with a merge is in just one of the two conversation
 
 test "a removed device is out for good, what it said stays, and its pupil can only start afresh" {
   with_server(() => {
-    keys = six_in(:mixed)
+    keys = start_lesson(six, :mixed)
     say("ann", "one")
     skip_news(["bo"])
     expect send("kim", "REMOVE 1") == ["OK", "REMOVED 1", "GAPS 3:roots"]
@@ -1069,7 +989,7 @@ test "a removed device is out for good, what it said stays, and its pupil can on
 
 test "a device can be removed in the lobby, by its own teacher, whose every connection is told" {
   with_server(() => {
-    six_in(:lobby)
+    start_lesson(six, :lobby)
     sign_in("lee")
     for line in ["REMOVE 1", "MERGE 3 4", "TELL all Hello"] {
       expect send("lee", line) == ["ERR no_lesson"]
@@ -1085,8 +1005,8 @@ test "a device can be removed in the lobby, by its own teacher, whose every conn
 
 test "a student who is away holds up no mix once they're removed" {
   with_server(() => {
-    keys = six_in(:study)
-    for n, name in six[..5] { expect send(name, "READY {parts[n % 2]}").has("OK") }
+    keys = start_lesson(six, :study)
+    get_ready(six.names()[..5])
     close("flo")
     expect send_as_teacher("MIX") == ["ERR student_away"]
     expect send("kim", "REMOVE 6") == ["OK", "REMOVED 6"]
@@ -1097,7 +1017,7 @@ test "a student who is away holds up no mix once they're removed" {
 
 test "a repair follows a removal, and a room closes when its last device is removed" {
   with_server(() => {
-    mix_five_devices()
+    start_lesson(five, :mixed)
     expect send("kim", "REMOVE 3").last() == "GAPS 4:roots"
     _ = keep_alive(["ann", "bo", "di", "ed"], 20)
     expect receive("kim") == ["DEVICE 5 oak ed en expert:roots 4 online", "GAPS none"]
@@ -1107,7 +1027,7 @@ test "a repair follows a removal, and a room closes when its last device is remo
 
 test "a device that speaks and comes back as it's removed is still out, and hears nothing later" {
   with_server(() => {
-    keys = six_in(:mixed)
+    keys = start_lesson(six, :mixed)
     connections = ["ann", "again", "kim"]
     lines = ["SAY one\nSAY two", "RESUME {keys["ann"]}\nSAY three", "REMOVE 1\nTELL 3 later"]
     heard = simulate(only: [], () => tasks.map_index(3, i => send(connections[i], lines[i])))
@@ -1131,7 +1051,7 @@ fn relink(school: Str) -> Text {
 
 test "a removal frees a place in a full school, and after a RELINK it takes the new code" {
   with_server(() => {
-    keys = six_in(:lobby)
+    keys = start_lesson(six, :lobby)
     old_code = link("kim", "oak")
     for n in 7..=100 { join(old_code, "pupil{n}") }
     expect send("one too many", "JOIN {old_code} en zed") == ["ERR too_many"]
@@ -1164,28 +1084,9 @@ test "a RELINK needs a lesson, ignores the name's case, and leaves other schools
 
 // ## Adding a pupil to a device
 
-const four: List<Text> = ["ann", "bo", "cy", "di"]
-
-// In study, room 1 has devices 1 and 3 on roots, and room 2 has 2 and 4 on leaves. Once they're
-// mixed, room 3 has 1 and 2, and room 4 has 3 and 4. All the news has been read. Returns the keys.
-fn four_in(phase: Start) -> ignorable Map<Text, Text> {
-  keys = join_lesson(four)
-  if phase is not :lobby {
-    expect rooms_in(send_as_teacher("STUDY")) == ["1: 1 3", "2: 2 4"]
-  }
-
-  if phase is :mixed {
-    get_ready(four)
-    expect rooms_in(send_as_teacher("MIX")) == ["3: 1 2", "4: 3 4"]
-  }
-
-  skip_news(four + ["kim"])
-  keys
-}
-
 test "a pupil who is added in the lobby is in the teacher's register, and later in the room" {
   with_server(() => {
-    four_in(:lobby)
+    start_lesson(four, :lobby)
     expect send("ann", "ADD gus") == ["OK"]
     expect receive("kim") == ["DEVICE 1 oak ann,gus en listener - online"]
     expect send("kim", "STUDY").has("OK")
@@ -1195,7 +1096,7 @@ test "a pupil who is added in the lobby is in the teacher's register, and later 
 
 test "an added pupil is news to their own room alone, and the device keeps its key and its place" {
   with_server(() => {
-    keys = four_in(:study)
+    keys = start_lesson(four, :study)
     here = "HERE 1 oak ann,gus en student:roots"
     expect send("ann", "ADD gus") == ["OK", here]
     expect receive("cy") == [here]
@@ -1210,7 +1111,7 @@ test "an added pupil is news to their own room alone, and the device keeps its k
 
 test "a message keeps the names that it was said under, for a device and for the teacher" {
   with_server(() => {
-    keys = four_in(:study)
+    keys = start_lesson(four, :study)
     close("cy")
     say("ann", "one")
     expect send("ann", "ADD gus").has("OK")
@@ -1224,7 +1125,7 @@ test "a message keeps the names that it was said under, for a device and for the
 
 test "an ADD takes one valid name from a device, which no device has, even one that's away" {
   with_server(() => {
-    four_in(:lobby)
+    start_lesson(four, :lobby)
     close("bo")
     skip_news(["kim"])
     expect send("ann", "ADD\nADD gus hal") == ["ERR bad_line", "ERR bad_line"]
@@ -1237,7 +1138,7 @@ test "an ADD takes one valid name from a device, which no device has, even one t
 
 test "a device can be filled to 8 pupils, and a name that it's refused stays free" {
   with_server(() => {
-    four_in(:lobby)
+    start_lesson(four, :lobby)
     for n in 2..=8 { expect send("ann", "ADD p{n}") == ["OK"] }
     expect send("ann", "ADD p9\nADD bo\nADD g:s")
       == ["ERR too_many", "ERR too_many", "ERR bad_name"]
@@ -1247,7 +1148,7 @@ test "a device can be filled to 8 pupils, and a name that it's refused stays fre
 
 test "an added name is taken in its own school, until its device is removed" {
   with_server(() => {
-    four_in(:lobby)
+    start_lesson(four, :lobby)
     (oak, elm) = (link("kim", "oak"), link("kim", "elm"))
     expect send("ann", "ADD gus") == ["OK"]
     expect send("bo", "ADD Gus") == ["ERR name_taken"]
@@ -1262,9 +1163,9 @@ test "an added name is taken in its own school, until its device is removed" {
 
 test "a listener can add a pupil after the mix" {
   with_server(() => {
-    four_in(:mixed)
+    start_lesson(four, :mixed)
     join(link("kim", "oak"), "ed")
-    skip_news(four + ["kim"])
+    skip_news(four.names() + ["kim"])
     here = "HERE 5 oak ed,gus en listener"
     expect send("ed", "ADD gus") == ["OK", here]
     expect receive("ann") == [here] and receive("bo") == [here]
@@ -1274,18 +1175,18 @@ test "a listener can add a pupil after the mix" {
 
 test "nobody becomes an expert by sitting down at an expert's device" {
   with_server(() => {
-    four_in(each(Start.study, Start.mixed))
+    start_lesson(four, each(Phase.study, Phase.mixed))
     expect send("ann", "READY roots").has("OK")
-    skip_news(four + ["kim"])
+    skip_news(four.names() + ["kim"])
     expect send("ann", "ADD gus\nADD bo") == ["ERR not_studied", "ERR name_taken"]
-    expect (four + ["kim"]).all(name => receive(name).is_empty())
+    expect (four.names() + ["kim"]).all(name => receive(name).is_empty())
     expect send("gus", "JOIN {link("kim", "oak")} en gus")[0].starts_with("OK 5 ")
   })
 }
 
 test "a pupil who is added during study gets ready with the device" {
   with_server(() => {
-    four_in(:study)
+    start_lesson(four, :study)
     expect send("ann", "ADD gus").has("OK")
     expect send("ann", "READY roots") == ["OK", "HERE 1 oak ann,gus en expert:roots"]
   })
@@ -1293,7 +1194,7 @@ test "a pupil who is added during study gets ready with the device" {
 
 test "adding a pupil neither renews a device's allowance nor spends any of it" {
   with_server(() => {
-    four_in(:study)
+    start_lesson(four, :study)
     text = "x".repeat(1984)  // This costs 2 KB.
     for _ in 0..63 { say("ann", text) }
     expect send("ann", "ADD gus").has("OK")
@@ -1304,7 +1205,7 @@ test "adding a pupil neither renews a device's allowance nor spends any of it" {
 
 test "a pupil who sits down at two devices and joins on a third, all at once, gets only one" {
   with_server(() => {
-    four_in(:study)
+    start_lesson(four, :study)
     connections = ["ann", "bo", "gus"]
     lines = ["ADD gus", "ADD GUS", "JOIN {link("kim", "oak")} en Gus"]
     heard = simulate(only: [], () => tasks.map_index(3, i => send(connections[i], lines[i])))
@@ -1506,17 +1407,16 @@ test "at any pace, a teacher is obeyed within 2 s, and news waits behind at most
 
 test "a repair leaves a room its only expert in a language, when another spare would do as well" {
   with_server(() => {
-    open_lesson("kim")
-    (oak, elm) = (link("kim", "oak"), link("kim", "elm"))
     names: List<Text> = List.filled_by(14, id => if id == 6 { "a7" } else { "a{id + 1} b{id + 1}" })
-    for id, name in names {
-      join(if 6 <= id < 12 { elm } else { oak }, name, language: if id < 12 { "en" } else { "cy" })
+    roster = Roster {
+      devices: from_school("oak", names[..6])
+        + from_school("elm", names[6..12])
+        + from_school("oak", names[12..], language: "cy"),
+      study_rooms: ["1: 13", "2: 14", "3: 3 7 11", "4: 1 5 9", "5: 4 8 12", "6: 2 6 10"],
+      mixed_rooms: ["7: 1 6 9", "8: 3 8 11", "9: 4 5 10", "10: 2 7 12 13 14"],
     }
 
-    expect send_as_teacher("STUDY")[0] == "OK"
-    get_ready(names)
-    expect rooms_in(send_as_teacher("MIX"))
-      == ["7: 1 6 9", "8: 3 8 11", "9: 4 5 10", "10: 2 7 12 13 14"]
+    start_lesson(roster, :mixed)
 
     close(names[4])
     expect receive("kim").last() == "GAPS 9:roots"
@@ -1527,27 +1427,33 @@ test "a repair leaves a room its only expert in a language, when another spare w
 
 test "a repair takes a room's only expert in a language, if no other spare speaks it" {
   with_server(() => {
-    join_lesson(four)
-    for name in ["ed", "flo"] { join(link("kim", "oak"), name, language: "cy") }
-    expect send_as_teacher("STUDY")[0] == "OK"
-    get_ready(six)
-    expect rooms_in(send_as_teacher("MIX")) == ["5: 1 2", "6: 3 4", "7: 5 6"]
+    roster = Roster {
+      devices: four.devices + from_school("oak", ["ed", "flo"], language: "cy"),
+      study_rooms: ["1: 5", "2: 6", "3: 1 3", "4: 2 4"],
+      mixed_rooms: ["5: 1 2", "6: 3 4", "7: 5 6"],
+    }
+
+    start_lesson(roster, :mixed)
     expect send("kim", "MERGE 7 5")[0] == "OK"
 
     close("cy")
     expect receive("kim").last() == "GAPS 6:roots"
-    _ = keep_alive(six.filter(name => name != "cy"), 20)
+    _ = keep_alive(roster.names().filter(name => name != "cy"), 20)
     expect receive("kim") == ["DEVICE 1 oak ann en expert:roots 6 online", "GAPS none"]
   })
 }
 
 test "a mix keeps together the only two experts in a language" {
   with_server(() => {
-    join_lesson(["ann", "bo"])
-    for name in ["cy", "di"] { join(link("kim", "oak"), name, language: "cy") }
-    for name in ["ed", "flo", "gus"] { join(link("kim", "oak"), name, language: "fr") }
-    expect send_as_teacher("STUDY")[0] == "OK"
-    for n, name in six[..5] { expect send(name, "READY {parts[n % 2]}").has("OK") }
+    roster = Roster {
+      devices: from_school("oak", ["ann", "bo"])
+        + from_school("oak", ["cy", "di"], language: "cy")
+        + from_school("oak", ["ed", "flo", "gus"], language: "fr"),
+      study_rooms: ["1: 3", "2: 4", "3: 1", "4: 2", "5: 5 7", "6: 6"],
+    }
+
+    start_lesson(roster, :study)
+    get_ready(roster.names()[..5])
 
     mixed = send_as_teacher("MIX anyway")
     expect rooms_in(mixed) == ["7: 3 4 5 6 7", "8: 1 2"]
@@ -1557,7 +1463,7 @@ test "a mix keeps together the only two experts in a language" {
 
 test "a message may have a tab or a direction mark, and is passed on unchanged" {
   with_server(() => {
-    four_in(:study)
+    start_lesson(four, :study)
     for text in ["a\tb", "שלום!\u{200f}", "\u{200e}a\u{61c}b"] {
       say("ann", text)
       expect send("kim", "TELL 1 {text}") == ["OK"]
@@ -1576,11 +1482,8 @@ test "a message may have a tab or a direction mark, and is passed on unchanged" 
 
 // ## Random lessons, judged only by what the clients are told
 
-const parts: List<Text> = ["roots", "leaves"]
-
 type Pupil = ann | bo | cy | di | ed | flo | gus
 type Latecomer = hal | ivy | jo
-type Start = lobby | study | mixed
 
 // A position among the rooms that are open at the time.
 type RoomChoice = Int where 0 <= it <= 2
@@ -1779,7 +1682,7 @@ fn Classroom.check(self) {
 }
 
 test "every client has its own room's news and no other, and losses end in a repair" (
-  start: Start,
+  start: Phase,
   steps: Steps,
 ) {
   set_time_limit(120s)

@@ -27,6 +27,8 @@ pub fn sign_in(teacher: Str) {
   expect send(teacher, "TEACH {teacher}-0123456789abcdef") == ["OK"]
 }
 
+pub const parts: List<Text> = ["roots", "leaves"]
+
 pub fn open_lesson(teacher: Str) {
   sign_in(teacher)
   expect send(teacher, "OPEN roots leaves") == ["OK", "LESSON lobby roots,leaves"]
@@ -42,6 +44,10 @@ pub fn send_as_teacher(line: Str) -> List<Text> {
 pub fn link(teacher: Str, school: Str) -> Text {
   send(teacher, "LINK {school}").first_where(line => line.starts_with("OK "))?.trim_prefix("OK ")
     else panic("the school wasn't linked")
+}
+
+pub fn key_of(device: Int) -> Text {
+  send_as_teacher("KEY {device}")[0].strip_prefix("OK ") else panic("the device has no key")
 }
 
 // The numbers of the connected devices in each room that these lines mention, as in "3: 1 2".
