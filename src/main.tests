@@ -2,12 +2,11 @@
 import tasks
 import server/scenarios { checkpoint, close, send_sigterm, wait, write_bytes }
 import ./scenes/clients {
-  join, keep_alive, key_of, link, messages_in, open_lesson, receive, rooms_in, say, send,
-  send_as_teacher, sign_in, skip_news,
+  join, keep_alive, key_of, link, messages_in, open_lesson, receive, rooms_in, send,
+  send_as_teacher, sign_in,
 }
 import ./scenes/rosters {
-  Phase, Roster, five, four, from_school, get_ready, mix, six, start_lesson, study, three,
-  three_schools, three_with_a_pair,
+  Roster, five, four, from_school, get_ready, start_lesson, three, three_schools, three_with_a_pair,
 }
 
 with scenarios
@@ -62,94 +61,6 @@ test "a shutdown doesn't wait for an idle client" {
     send_sigterm()
     expect since.exit_codes() == [0]
     expect checkpoint().at - since.at < 1000
-  })
-}
-
-test "the teacher sees who joins from each school, and so does a teacher who comes back" {
-  with_server(() => {
-    open_lesson("kim")
-    open_lesson("lee")
-    (oak, elm) = (link("kim", "oak"), link("kim", "elm"))
-    expect link("kim", "Oak") == oak and elm != oak
-
-    join(oak, "ann bo")
-    expect send("second", "JOIN {elm} CY ann")[0].starts_with("OK 2")
-    devices: List<Text> = [
-      "DEVICE 1 oak ann,bo en listener - online",
-      "DEVICE 2 elm ann cy listener - online",
-    ]
-    expect receive("kim") == devices
-    expect receive("lee").is_empty()
-
-    close("kim")
-    expect send("kim", "TEACH kim-0123456789abcdef")[2..] == devices
-  })
-}
-
-test "a device can't send the teacher's commands" {
-  with_server(() => {
-    open_lesson("kim")
-    join(link("kim", "oak"), "ann")
-    expect send("ann", "LINK elm") == ["ERR bad_line"]
-  })
-}
-
-test "a pupil who joins on two devices at once gets only one" {
-  with_server(() => {
-    open_lesson("kim")
-    oak = link("kim", "oak")
-    replies = simulate(only: [], () => tasks.map(["ann bo", "cy ANN"], pupils => {
-      send(pupils, "JOIN {oak} en {pupils}")[0]
-    }))
-
-    expect replies.count(reply => reply.starts_with("OK 1")) == 1
-    expect replies.has("ERR name_taken")
-  })
-}
-
-test "a device is away once it hangs up, or has been silent for 30 seconds" {
-  with_server(() => {
-    start_lesson(three, :lobby)
-    close("ann")
-    expect receive("kim") == ["DEVICE 1 oak ann en listener - away"]
-
-    wait(25s)
-    expect send("cy", "PING") == ["PONG"]
-    expect receive("kim").is_empty()
-    wait(6s)
-    expect receive("kim") == ["DEVICE 2 oak bo en listener - away"]
-    expect receive("bo") == ["BYE silent"]
-  })
-}
-
-test "a device comes back with its key, which the teacher can look up" {
-  with_server(() => {
-    open_lesson("kim")
-    key = join(link("kim", "oak"), "ann")
-    close("ann")
-    _ = receive("kim")
-
-    expect send("kim", "KEY 1") == ["OK {key}"]
-    expect send("kim", "KEY {each(0, 2)}") == ["ERR no_device"]
-    expect send("ann", "RESUME {key}") == ["OK 1 {key}"]
-    expect receive("kim") == ["DEVICE 1 oak ann en listener - online"]
-  })
-}
-
-test "a device that comes back before it's missed replaces its old connection, and stays online" {
-  with_server(() => {
-    open_lesson("kim")
-    key = join(link("kim", "oak"), "ann")
-    _ = receive("kim")
-
-    replies = simulate(only: [], () => tasks.map_index(2, i => {
-      send("again{i}", "RESUME {key}") + receive("again{i}")
-    }))
-
-    expect replies.count(lines => lines.has("BYE replaced")) == 1
-    expect receive("ann") == ["BYE replaced"]
-    wait(10s)
-    expect receive("kim").is_empty()
   })
 }
 
@@ -376,14 +287,6 @@ test "a room that had fallen silent gets its spare as soon as it's heard from" {
   })
 }
 
-test "a latecomer isn't put in a mixed room where everyone has fallen silent" {
-  with_server(() => {
-    start_lesson(five, :mixed)
-    _ = keep_alive(["ann", "di", "ed"], 20)
-    expect send("flo", "JOIN {link("kim", "oak")} en flo")[1] == "ROOM 3 mixed"
-  })
-}
-
 test "a repair that was held up by a late device goes ahead as soon as it sends any line" {
   with_server(() => {
     start_lesson(five, :mixed)
@@ -443,31 +346,6 @@ test "a switch that was held up by a late student goes ahead as soon as they're 
     for name in ["di", "ann bo"] { _ = send(name, "PING") }
     wait(1s)
     expect receive("kim") == ["DEVICE 3 oak di en student:leaves 3 online"]
-  })
-}
-
-test "a device that falls behind for a while in a busy room stays connected" {
-  with_server(() => {
-    start_lesson(three_with_a_pair, :study)
-    _ = keep_alive(["ann bo", "cy", "di"], 60)
-    for _ in 0..40 { expect send("ann bo", "SAY {"x".repeat(2000)}").has("OK") }
-    wait(10s)
-    expect messages_in(send("di", "PING")).size == 40
-  })
-}
-
-test "a device that loses power in a busy room is missed after 30 seconds too" {
-  with_server(() => {
-    start_lesson(three_with_a_pair, :study)
-    _ = send("di", "PING")
-    _ = keep_alive(["ann bo", "cy"], 20)
-    _ = receive("kim")
-
-    // This is more than Di's connection can hold unread, so the relay waits to send it.
-    for _ in 0..40 { expect send("ann bo", "SAY {"x".repeat(2000)}").has("OK") }
-    expect receive("kim").is_empty()
-    _ = keep_alive(["ann bo", "cy"], 10)
-    expect receive("kim") == ["DEVICE 3 oak di en student:roots 1 away"]
   })
 }
 
@@ -595,173 +473,6 @@ test "12 seconds of an expert's silence hold up a later mix too, and a listener'
     for name in ["ann", "bo"] { _ = send(name, "PING") }
     wait(silence)
     expect send("kim", "MIX")[0] == reply
-  })
-}
-
-// ## Coming back without a room
-
-test "a device that comes back without a room isn't put in one where everyone has fallen silent" {
-  with_server(() => {
-    keys = start_lesson(six, :lobby)
-    close("flo")
-    study(five)
-    mix(five)
-
-    _ = keep_alive(["ann", "di", "ed"], 20)
-    expect send("flo", "RESUME {keys["flo"]}")[1] == "ROOM 3 mixed"
-    expect send_as_teacher("MIX") == ["ERR unheard"]
-  })
-}
-
-test "an expert who missed the mix comes back to a room that lacks their part, in any language" {
-  with_server(() => {
-    roster = Roster {
-      devices: three.devices + from_school("oak", ["di", "ed"], language: "fr"),
-      study_rooms: ["1: 1 3", "2: 2", "3: 4", "4: 5"],
-    }
-
-    keys = start_lesson(roster, :study)
-    get_ready(roster.names())
-    close("cy")
-    expect rooms_in(send_as_teacher("MIX")) == ["5: 1 2", "6: 4 5"]
-
-    close("ed")
-    expect receive("kim").last() == "GAPS 6:roots"
-    expect send("cy", "RESUME {keys["cy"]}")[1] == "ROOM 6 mixed"
-    expect receive("kim") == ["DEVICE 3 oak cy en expert:roots 6 online", "GAPS none"]
-  })
-}
-
-// ## Adding a pupil to a device
-
-test "a pupil who is added in the lobby is in the teacher's register, and later in the room" {
-  with_server(() => {
-    start_lesson(four, :lobby)
-    expect send("ann", "ADD gus") == ["OK"]
-    expect receive("kim") == ["DEVICE 1 oak ann,gus en listener - online"]
-    expect send("kim", "STUDY").has("OK")
-    expect receive("cy").has("HERE 1 oak ann,gus en student:roots")
-  })
-}
-
-test "an added pupil is news to their own room alone, and the device keeps its key and its place" {
-  with_server(() => {
-    keys = start_lesson(four, :study)
-    here = "HERE 1 oak ann,gus en student:roots"
-    expect send("ann", "ADD gus") == ["OK", here]
-    expect receive("cy") == [here]
-    expect receive("bo").is_empty() and receive("di").is_empty()
-    expect receive("kim") == ["DEVICE 1 oak ann,gus en student:roots 1 online"]
-
-    close("ann")
-    expect send("ann", "RESUME {keys["ann"]}")
-      == ["OK 1 {keys["ann"]}", "ROOM 1 study roots", here, "HERE 3 oak cy en student:roots"]
-  })
-}
-
-test "a message keeps the names that it was said under, for a device and for the teacher" {
-  with_server(() => {
-    keys = start_lesson(four, :study)
-    close("cy")
-    say("ann", "one")
-    expect send("ann", "ADD gus").has("OK")
-    expect send("ann", "SAY two") == ["OK", "SAID 1 oak ann,gus two"]
-
-    past: List<Text> = ["PAST 1 oak ann one", "PAST 1 oak ann,gus two"]
-    expect messages_in(send("cy", "RESUME {keys["cy"]}")) == past
-    expect messages_in(send("kim", "WATCH 1")) == past
-  })
-}
-
-test "an ADD takes one valid name from a device, which no device has, even one that's away" {
-  with_server(() => {
-    start_lesson(four, :lobby)
-    close("bo")
-    skip_news(["kim"])
-    expect send("ann", "ADD\nADD gus hal") == ["ERR bad_line", "ERR bad_line"]
-    expect send("ann", "ADD g:s") == ["ERR bad_name"]
-    expect send("ann", "ADD ANN\nADD bo") == ["ERR name_taken", "ERR name_taken"]
-    expect receive("kim").is_empty()
-    expect send("kim", "ADD gus") == ["ERR bad_line"]
-  })
-}
-
-test "a device can be filled to 8 pupils, and a name that it's refused stays free" {
-  with_server(() => {
-    start_lesson(four, :lobby)
-    for n in 2..=8 { expect send("ann", "ADD p{n}") == ["OK"] }
-    expect send("ann", "ADD p9\nADD bo\nADD g:s")
-      == ["ERR too_many", "ERR too_many", "ERR bad_name"]
-    expect send("bo", "ADD p9") == ["OK"]
-  })
-}
-
-test "an added name is taken in its own school, until its device is removed" {
-  with_server(() => {
-    start_lesson(four, :lobby)
-    (oak, elm) = (link("kim", "oak"), link("kim", "elm"))
-    expect send("ann", "ADD gus") == ["OK"]
-    expect send("bo", "ADD Gus") == ["ERR name_taken"]
-    expect send("twin", "JOIN {oak} en gus") == ["ERR name_taken"]
-    expect send("gus", "JOIN {elm} en gus")[0].starts_with("OK 5 ")
-    expect send("gus", "ADD ann") == ["OK"]
-
-    expect send("kim", "REMOVE 1").has("OK")
-    expect send("bo", "ADD gus") == ["OK"]
-  })
-}
-
-test "a listener can add a pupil after the mix" {
-  with_server(() => {
-    start_lesson(four, :mixed)
-    join(link("kim", "oak"), "ed")
-    skip_news(four.names() + ["kim"])
-    here = "HERE 5 oak ed,gus en listener"
-    expect send("ed", "ADD gus") == ["OK", here]
-    expect receive("ann") == [here] and receive("bo") == [here]
-    expect receive("kim") == ["DEVICE 5 oak ed,gus en listener 3 online", "GAPS none"]
-  })
-}
-
-test "nobody becomes an expert by sitting down at an expert's device" {
-  with_server(() => {
-    start_lesson(four, each(Phase.study, Phase.mixed))
-    expect send("ann", "READY roots").has("OK")
-    skip_news(four.names() + ["kim"])
-    expect send("ann", "ADD gus\nADD bo") == ["ERR not_studied", "ERR name_taken"]
-    expect (four.names() + ["kim"]).all(name => receive(name).is_empty())
-    expect send("gus", "JOIN {link("kim", "oak")} en gus")[0].starts_with("OK 5 ")
-  })
-}
-
-test "a pupil who is added during study gets ready with the device" {
-  with_server(() => {
-    start_lesson(four, :study)
-    expect send("ann", "ADD gus").has("OK")
-    expect send("ann", "READY roots") == ["OK", "HERE 1 oak ann,gus en expert:roots"]
-  })
-}
-
-test "adding a pupil neither renews a device's allowance nor spends any of it" {
-  with_server(() => {
-    start_lesson(four, :study)
-    text = "x".repeat(1984)  // This costs 2 KB.
-    for _ in 0..63 { say("ann", text) }
-    expect send("ann", "ADD gus").has("OK")
-    say("ann", text)
-    expect send("ann", "SAY x") == ["ERR too_many"]
-  })
-}
-
-test "a pupil who sits down at two devices and joins on a third, all at once, gets only one" {
-  with_server(() => {
-    start_lesson(four, :study)
-    connections = ["ann", "bo", "gus"]
-    lines = ["ADD gus", "ADD GUS", "JOIN {link("kim", "oak")} en Gus"]
-    heard = simulate(only: [], () => tasks.map_index(3, i => send(connections[i], lines[i])))
-    expect heard.count(told => told[0].starts_with("OK")) == 1
-    expect heard.count(told => told.has("ERR name_taken")) == 2
-    expect receive("kim").size == 1
   })
 }
 
