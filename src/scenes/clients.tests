@@ -74,12 +74,12 @@ pub fn say(name: Str, text: Str) { expect send(name, "SAY {text}").has("OK") }
 // Time passes, in which these devices send a PING every 10 s. Returns what each one receives.
 pub fn keep_alive(names: [Text], seconds: Int) -> Map<Text, List<Text>> {
   var heard = Map<Text, List<Text>>()
-  for _ in 0..seconds / 10 {
+  for passed in 0..seconds by 10 {
     for name in names {
       heard.get_or_insert(name, []).extend(send(name, "PING").filter(line => line != "PONG"))
     }
 
-    wait(10s - 100ms * names.size)
+    wait(1s * min(seconds - passed, 10) - 100ms * names.size)
   }
 
   heard

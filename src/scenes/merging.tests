@@ -5,7 +5,7 @@ import ../main { with_server }
 import ./clients {
   keep_alive, messages_in, receive, rooms_in, say, send, send_as_teacher, skip_news,
 }
-import ./rosters { four, mix, six, start_lesson }
+import ./rosters { mix, six, start_lesson }
 
 with scenarios
 

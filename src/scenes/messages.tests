@@ -6,7 +6,7 @@ import ./clients {
   is_message, join, key_of, link, messages_in, open_lesson, receive, say, send, send_as_teacher,
   sign_in, skip_news,
 }
-import ./rosters { four, mix, six, start_lesson, study, three, three_with_a_pair }
+import ./rosters { four, mix, six, start_lesson, study, three_with_a_pair }
 
 with scenarios
 

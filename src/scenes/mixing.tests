@@ -1,10 +1,13 @@
 // MIX, and when it is refused.
 import tasks
-import server/scenarios { close, wait }
+import server/scenarios { close, wait, write_bytes }
 import ../main { with_server }
-import ./clients { keep_alive, receive, rooms_in, send, send_as_teacher }
+import ./clients {
+  keep_alive, messages_in, receive, rooms_in, say, send, send_as_teacher, skip_news,
+}
 import ./rosters {
-  Roster, five, four, from_school, get_ready, start_lesson, three, three_with_a_pair,
+  Roster, five, four, from_school, get_ready, numbered_pupils, start_lesson, three,
+  three_with_a_pair,
 }
 
 with scenarios
@@ -84,6 +87,37 @@ test "a mix keeps together the only two experts in a language" {
     mixed = send_as_teacher("MIX anyway")
     expect rooms_in(mixed) == ["7: 3 4 5 6 7", "8: 1 2"]
     expect mixed.last() == "GAPS none"
+  })
+}
+
+test "a mix goes ahead while most experts are away, and the next makes new, empty rooms" {
+  with_server(() => {
+    names = numbered_pupils(8)
+    roster = Roster {
+      devices: from_school("oak", names),
+      study_rooms: ["1: 1 3 5 7", "2: 2 4 6 8"],
+    }
+
+    keys = start_lesson(roster, :study)
+    get_ready(names)
+    for name in names[2..] { close(name) }
+    first = send_as_teacher("MIX")
+    expect first[0] == "OK"
+
+    for name in names[2..] {
+      expect send(name, "RESUME {keys[name]}")[1] == "ROOM 3 mixed"
+    }
+
+    expect rooms_in(first + receive("kim")) == ["3: 1 2 3 4 5 6 7 8"]
+    _ = keep_alive(names, 18)
+    expect receive("kim").is_empty()
+
+    say("p1", "one")
+    skip_news(names)
+    second = send("kim", "MIX")
+    expect second[0] == "OK" and rooms_in(second) == ["4: 1 2", "5: 3 4", "6: 5 6", "7: 7 8"]
+    for name in names { expect messages_in(receive(name)).is_empty() }
+    expect send("kim", "WATCH 3") == ["OK", "WATCHING 3", "PAST 1 oak p1 one"]
   })
 }
 
@@ -211,5 +245,30 @@ test "12 seconds of an expert's silence hold up a later mix too, and a listener'
     for name in ["ann", "bo"] { _ = send(name, "PING") }
     wait(silence)
     expect send("kim", "MIX")[0] == reply
+  })
+}
+
+test "an expert who trickles an unfinished line holds up the mix, and is away after 30 seconds" {
+  with_server(() => {
+    roster = Roster { devices: from_school("oak", ["ann", "bo"]), study_rooms: ["1: 1", "2: 2"] }
+    start_lesson(roster, :study)
+    get_ready(roster.names())
+    expect send("ann", "PING") == ["PONG"]
+    _ = tasks.all(
+      () => keep_alive(["bo"], 29),
+      () => {
+        wait(4s)
+        for _ in 0..6 { expect write_bytes("ann", "x", 4s).bytes().is_empty() }
+        expect write_bytes("ann", "x", 1500ms).bytes().is_empty()
+        expect write_bytes("ann", "", 1s).bytes() == "BYE silent\n"
+      },
+      () => {
+        wait(15s)
+        expect send_as_teacher("MIX") == ["ERR unheard"]
+      },
+    )
+
+    expect receive("kim") == ["DEVICE 1 oak ann en expert:roots 1 away"]
+    expect send("kim", "MIX")[0] == "OK"
   })
 }

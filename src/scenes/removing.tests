@@ -6,7 +6,7 @@ import ./clients {
   join, keep_alive, link, messages_in, open_lesson, receive, say, send, send_as_teacher, sign_in,
   skip_news,
 }
-import ./rosters { five, get_ready, six, start_lesson, three }
+import ./rosters { five, get_ready, six, start_lesson }
 
 with scenarios
 

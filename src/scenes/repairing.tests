@@ -1,8 +1,11 @@
 // What a repair does, and when, after devices have come or gone.
 import server/scenarios { close, wait }
 import ../main { with_server }
-import ./clients { keep_alive, key_of, messages_in, receive, send }
-import ./rosters { Roster, five, four, from_school, start_lesson, three_schools, three_with_a_pair }
+import ./clients { keep_alive, key_of, messages_in, receive, say, send }
+import ./rosters {
+  Roster, five, four, from_school, numbered_pupils, start_lesson, three, three_schools,
+  three_with_a_pair,
+}
 
 with scenarios
 
@@ -191,6 +194,31 @@ test "a repair takes a room's only expert in a language, if no other spare speak
   })
 }
 
+test "a repair fills one gap at a time, and doesn't save a spare for a later room's language" {
+  with_server(() => {
+    roster = Roster {
+      devices: from_school("oak", numbered_pupils(10))
+        + from_school("oak", ["a11 b11", "a12 b12", "a13 b13", "a14 b14"], language: "cy"),
+      study_rooms: ["1: 11 13", "2: 12 14", "3: 1 3 5 7 9", "4: 2 4 6 8 10"],
+      mixed_rooms: ["5: 1 2", "6: 3 4", "7: 11 12", "8: 5 6", "9: 7 8", "10: 9 10", "11: 13 14"],
+    }
+
+    start_lesson(roster, :mixed)
+    for rooms in ["7 5", "9 8", "11 10"] { expect send("kim", "MERGE {rooms}")[0] == "OK" }
+
+    lost: List<Text> = ["p1", "p3", "a11 b11", "a14 b14"]
+    for name in lost { close(name) }
+    expect receive("kim").last() == "GAPS 5:roots 6:roots"
+
+    _ = keep_alive(roster.names().filter(name => not lost.has(name)), 20)
+    expect receive("kim") == [
+      "DEVICE 7 oak p7 en expert:roots 5 online",
+      "DEVICE 9 oak p9 en expert:roots 6 online",
+      "GAPS none",
+    ]
+  })
+}
+
 // ## During study
 
 test "a repair doesn't switch a part's student when the other has lost power and isn't yet missed" {
@@ -220,5 +248,44 @@ test "a switch that was held up by a late student goes ahead as soon as they're 
     for name in ["di", "ann bo"] { _ = send(name, "PING") }
     wait(1s)
     expect receive("kim") == ["DEVICE 3 oak di en student:leaves 3 online"]
+  })
+}
+
+test "a roommate who has lost power keeps a lone student waiting, until they're away" {
+  with_server(() => {
+    roster = Roster {
+      devices: from_school("oak", numbered_pupils(12)),
+      study_rooms: ["1: 1 5 9", "2: 3 7 11", "3: 2 6 10", "4: 4 8 12"],
+    }
+
+    start_lesson(roster, :study)
+    close("p9")
+    _ = send("p5", "PING")
+    survivors = roster.names().filter(name => name != "p5" and name != "p9")
+
+    expect keep_alive(survivors, 40)["p1"] + receive("p1") == ["GONE 9", "GONE 5"]
+    expect keep_alive(survivors, 7)["p1"].is_empty()
+    expect receive("p1")[0] == "ROOM 2 study roots"
+  })
+}
+
+test "a switched student starts in an empty room, and isn't switched back" {
+  with_server(() => {
+    keys = start_lesson(three, :study)
+    say("bo", "green")
+    expect send("bo", "READY leaves").has("OK")
+    close("bo")
+    expect keep_alive(["ann", "cy"], 20)["cy"].is_empty()
+    expect receive("cy") == ["ROOM 3 study leaves", "HERE 3 oak cy en student:leaves"]
+
+    expect send("bo", "RESUME {keys["bo"]}")[1] == "ROOM 2 study leaves"
+    expect keep_alive(three.names(), 20)["cy"].is_empty()
+    expect receive("cy") == [
+      "ROOM 2 study leaves",
+      "HERE 2 oak bo en expert:leaves",
+      "HERE 3 oak cy en student:leaves",
+      "PAST 2 oak bo green",
+    ]
+    expect send("cy", "READY roots") == ["ERR not_studied"]
   })
 }

@@ -16,6 +16,9 @@ pub fn from_school(school: Str, names: [Text], language: Str = "en") -> List<Ent
   names.map(pupils => Entry { pupils, school, language })
 }
 
+// "p1", "p2" and so on.
+pub fn numbered_pupils(count: Int) -> List<Text> { List.filled_by(count, n => "p{n + 1}") }
+
 pub fn Roster.names(self) -> List<Text> { @devices.map(it => it.pupils) }
 
 // Takes a new lesson as far as this phase, and reads all the news. Returns the devices' keys.
