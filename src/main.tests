@@ -1,7 +1,8 @@
 // A scene runs the real main on a simulated network and clock. These are about how the relay, a
 // connection and a lesson begin and end. The rest are in scenes/, by subject.
-import server/scenarios { checkpoint, send_sigterm, write_bytes }
+import server/scenarios { checkpoint, run_command, send_sigterm, write_bytes }
 import ./scenes/clients { join, link, open_lesson, receive, send, sign_in }
+import ./scenes/rosters { four, start_lesson }
 
 with scenarios
 
@@ -41,6 +42,14 @@ test "a bad first line closes the connection, and the lines after it aren't run"
   })
 }
 
+test "a connection that sends no first line is closed after 30 seconds" {
+  with_server(() => {
+    expect write_bytes("stranger", "", 29s).bytes().is_empty()
+    goodbye = write_bytes("stranger", "", 2s)
+    expect goodbye.bytes() == "BYE silent\n" and goodbye.is_closed()
+  })
+}
+
 test "a line that's too long closes the connection" {
   with_server(() => {
     sign_in("kim")
@@ -56,6 +65,27 @@ test "a shutdown doesn't wait for an idle client" {
     expect since.exit_codes() == [0]
     expect checkpoint().at - since.at < 1000
   })
+}
+
+test "a shutdown says goodbye to the teacher and to every device" {
+  with_server(() => {
+    start_lesson(four, :study)
+    since = checkpoint()
+    send_sigterm()
+    expect since.exit_codes() == [0]
+    for name in four.names() + ["kim"] { expect receive(name) == ["BYE shutdown"] }
+  })
+}
+
+test "the relay exits with 2 if a setting is missing" {
+  scenarios.run(main, autostart: false, () => {
+    expect run_command("--listen 127.0.0.1:8090").exit_code == 2
+    expect run_command("TEACHERS=kim:kim-0123456789abcdef").exit_code == 2
+  })
+}
+
+test "the relay exits with 1 if its port is in use" {
+  with_server(() => { expect run_command("--listen 127.0.0.1:8090").exit_code == 1 })
 }
 
 test "ending a lesson dismisses its devices, and their codes and keys don't open the next" {

@@ -10,6 +10,7 @@ pub type Client {
   pub sends_pings: Bool = true,
   pub readonly ping_count: Int = 0,
   pub readonly lines: List<Text> = [],  // All that it has read, since they were last cleared.
+  pub readonly is_closed: Bool = false,
   unfinished_line: List<u8> = [],
   age: Duration = 0s,
 }
@@ -18,6 +19,13 @@ fn dial(first_line: Str) -> Client {
   client = Client { socket: net.connect("127.0.0.1", 8090) catch _ { panic("nobody listens") } }
   client.send(first_line)
   client
+}
+
+pub fn dial_as_teacher() -> Client {
+  var teacher = dial("TEACH kim-0123456789abcdef")
+  teacher.sends_pings = false
+  teacher.reply()
+  teacher
 }
 
 pub fn Client.send(self, line: Str) { _ = Net.write(@socket, "{line}\n") }
@@ -30,10 +38,18 @@ pub fn Client.lose_power(edit self) {
 }
 
 fn Client.read(edit self, max_bytes: Int) {
-  _ = Net.read_some(@socket, edit @unfinished_line, max_bytes)
+  if Net.read_some(@socket, edit @unfinished_line, max_bytes) is not :ok(_) { @is_closed = true }
   end = @unfinished_line.find_last('\n') else return
   for line in @unfinished_line[..end].split('\n') { @lines.push(line.utf8_lossy()) }
   @unfinished_line.remove_range(0, end + 1)
+}
+
+// Reads for a second, at full speed.
+pub fn Client.read_all(edit self) {
+  for _ in 0..100 {
+    _ = tasks.sleep(10ms)
+    @read(full_speed)
+  }
 }
 
 // Returns the last word of the reply, and forgets what has been read.
@@ -72,9 +88,7 @@ pub data LongRoom {
 // Eight devices are in room 3, where 1 teaches roots and 2 teaches leaves. Each has said 50
 // messages of 1,000 bytes, and all the news has been read.
 pub fn LongRoom.new() -> LongRoom {
-  var room = LongRoom { teacher: dial("TEACH kim-0123456789abcdef") }
-  room.teacher.sends_pings = false
-  room.teacher.reply()
+  var room = LongRoom { teacher: dial_as_teacher() }
   room.teacher.ask("OPEN roots leaves")
   code = room.teacher.ask("LINK oak")
   for n in 1..=8 {

@@ -121,6 +121,23 @@ test "a message may have a tab or a direction mark, and is passed on unchanged" 
   })
 }
 
+test "a line may end in CR LF, and a message loses the blanks at its ends" {
+  with_server(() => {
+    start_lesson(four, :study)
+    expect send("ann", "PING\r") == ["PONG"]
+    say("ann", " \t a  b\t \t\r")
+    expect write_bytes("cy", "", 1s).bytes() == "SAID 1 oak ann a  b\n"
+
+    for text in ["\u{200f}", "x".repeat(2044)] {
+      say("ann", "{text}\r")
+      expect write_bytes("cy", "", 1s).bytes() == "SAID 1 oak ann {text}\n"
+    }
+
+    expect send("ann", "SAY {"x".repeat(2045)}\r") == ["BYE too_long"]
+    expect receive("cy") == ["GONE 1"]
+  })
+}
+
 // ## Watching a room
 
 test "a teacher hears the room that they watch, and can read a study room after the mix" {

@@ -1,7 +1,7 @@
 // Clients that read slowly, or not at all.
 import server/scenarios
 import ../main { with_server }
-import ./clients { is_message, messages_in }
+import ./clients { is_message, messages_in, rooms_in, send }
 import ./long_room { LongRoom }
 
 with scenarios
@@ -157,6 +157,24 @@ test "a teacher who is behind still gets each command's news before the next rep
     room.pass(1)
     expect room.teacher.lines.last_items(5)
       == ["OK", "ENDED", "OK", "LESSON lobby seeds,fruit", "PONG"]
+  })
+}
+
+test "a teacher's connection is dropped for taking in nothing, and never for saying nothing" {
+  with_server(() => {
+    var room = LongRoom(), tablet = long_room.dial_as_teacher()
+    room.teacher.bytes_per_second = 0
+    room.teacher.send("WATCH 3")
+    room.pass(150)
+
+    room.teacher.read_all()
+    expect room.teacher.is_closed and room.teacher.told("BYE").is_empty()
+    expect room.teacher.told("PAST").size < 400
+
+    tablet.send("PING")
+    tablet.read_all()
+    expect tablet.lines == ["PONG"]
+    expect rooms_in(send("kim", "TEACH kim-0123456789abcdef")) == ["3: 1 2 3 4 5 6 7 8"]
   })
 }
 
