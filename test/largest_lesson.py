@@ -7,15 +7,12 @@ The teacher then speaks to every room, removes that school, and merges rooms whi
 The teacher's report is checked against what the devices themselves were told.
 """
 import asyncio
-import os
 import resource
-import subprocess
 import time
 
+from relay import PORT, running_relay, token_of
+
 SCHOOLS, DEVICES, PUPILS, PARTS = 20, 100, 8, 16
-RELAY_FILES = 4096  # This is Linux's own default for `ulimit -Hn`.
-TOKEN = "0123456789abcdef0123456789abcdef"
-PORT = int(os.environ["PORT"])
 parts = [f"part{n}".ljust(64, "-") for n in range(PARTS)]
 
 
@@ -136,7 +133,7 @@ async def step_in(teacher, devices, lost, said):
 
 async def run_lesson(server):
     teacher = await Client.dial()
-    await teacher.ask(f"TEACH {TOKEN}")
+    await teacher.ask(f"TEACH {token_of('kim')}")
     await teacher.ask("OPEN " + " ".join(parts))
     start, devices = time.monotonic(), []
     for school in range(SCHOOLS):
@@ -187,17 +184,8 @@ async def run_lesson(server):
 def main():
     _, most_files = resource.getrlimit(resource.RLIMIT_NOFILE)
     resource.setrlimit(resource.RLIMIT_NOFILE, (most_files, most_files))
-    server = subprocess.Popen(
-        [os.environ["PROGRAM"], "--listen", f"127.0.0.1:{PORT}"],
-        env={**os.environ, "TEACHERS": f"kim:{TOKEN}"},
-        stdout=subprocess.PIPE,
-        preexec_fn=lambda: resource.setrlimit(resource.RLIMIT_NOFILE, (1024, RELAY_FILES)),
-    )
-    try:
-        assert server.stdout.readline().startswith(b"listening")
+    with running_relay(["kim"]) as server:
         asyncio.run(asyncio.wait_for(run_lesson(server), 240))
-    finally:
-        server.kill()
 
 
 main()

@@ -5,15 +5,13 @@ The system's buffers decide what a slow client waits behind, and a simulated net
 ones. Each case has its own teacher and lesson, and they all run at once. With --long it runs the
 cases that take minutes, as slow/slow_links.sh does.
 """
-import os
 import socket
-import subprocess
 import sys
 import threading
 import time
 from concurrent.futures import ThreadPoolExecutor
 
-PORT = int(os.environ["PORT"])
+from relay import PORT, running_relay, token_of
 
 
 class Client:
@@ -193,22 +191,13 @@ LONG = [catches_up, catches_up_at_the_slowest_pace, takes_in_nothing]
 
 def main():
     cases = LONG if "--long" in sys.argv else SHORT
-    tokens = [f"{n}-0123456789abcdef" for n in range(len(cases))]
-    server = subprocess.Popen(
-        [os.environ["PROGRAM"], "--listen", f"127.0.0.1:{PORT}"],
-        env={**os.environ, "TEACHERS": ",".join(f"t{n}:{it}" for n, it in enumerate(tokens))},
-        stdout=subprocess.PIPE,
-    )
-    try:
-        assert server.stdout.readline().startswith(b"listening")
-        with ThreadPoolExecutor(len(cases)) as pool:
-            runs = [pool.submit(case, LongRoom(token)) for case, token in zip(cases, tokens)]
-        for case, run in zip(cases, runs):
-            print(case.__name__, repr(run.exception() or "passed"))
-        for run in runs:
-            run.result()
-    finally:
-        server.kill()
+    teachers = [f"t{n}" for n in range(len(cases))]
+    with running_relay(teachers), ThreadPoolExecutor(len(cases)) as pool:
+        runs = [pool.submit(case, LongRoom(token_of(it))) for case, it in zip(cases, teachers)]
+    for case, run in zip(cases, runs):
+        print(case.__name__, repr(run.exception() or "passed"))
+    for run in runs:
+        run.result()
 
 
 main()
