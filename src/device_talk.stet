@@ -3,7 +3,7 @@ import shared_state
 import server/config
 import server/listener
 import ./device_news { Told }
-import ./link { Link }
+import ./duplex { Duplex }
 import ./protocol { DeviceCommand }
 import ./refusal { Refusal }
 import ./state { Dismissal, Session, Shared }
@@ -16,40 +16,40 @@ fn hang_up(session: Session) {
   shared_state.change(Shared, (state, tx) => state.hang_up(edit tx, session))
 }
 
-// A power cut closes nothing, and only shows as silence. News waits for room, so only replies can
-// pile up unsent.
-const limits = link.Limits { max_silence: 30s, max_unsent: 256 << 10 }
+// A power cut closes nothing, and only shows as silence. News waits for a device that's behind, so
+// only replies can pile up unsent.
+const limits = duplex.Limits { max_silence: 30s, max_unsent: 256 << 10 }
 
 pub fn serve(edit connection: listener.Connection, session: Session) {
-  link.serve(edit connection, limits, (client, link) => {
+  duplex.serve(edit connection, limits, (open, client) => {
     presence = Presence { session }
-    link.send("OK {wording.device_number(session.device)} {session.key}\n")
-    converse(edit client, edit link, presence.session) catch Dismissal(why) {
-      link.send("BYE {why.name}\n")
+    client.send("OK {wording.device_number(session.device)} {session.key}\n")
+    converse(edit open, edit client, presence.session) catch Dismissal(why) {
+      client.send("BYE {why.name}\n")
     }
   })
 }
 
-fn converse(edit connection: listener.Connection, edit link: Link, session: Session) {
+fn converse(edit connection: listener.Connection, edit client: Duplex, session: Session) {
   var told = Told()
   news = state.device_news(session.teacher, session.device)
   loop {
-    if link.has_room() {
+    if client.is_keeping_up() {
       (lines, now_told) = next_news(session, told)
-      link.send(lines)
+      client.send(lines)
       told = now_told
     } else {
-      // A dismissal doesn't wait for room.
+      // A dismissal doesn't wait for the device to catch up.
       shared_state.read(Shared, state => { _ = state.lesson_for(session) })
     }
 
-    line = link.next_line(edit connection, news, () => has_news(session, told)) else continue
+    line = client.next_line(edit connection, news, () => has_news(session, told)) else continue
     shared_state.change(Shared, (state, _) => state.hear_from(session))
     reply = run(session, protocol.parse_device_command(line)) catch Refusal(why) {
       "ERR {why.name}"
     }
 
-    link.send("{reply}\n")
+    client.send("{reply}\n")
   }
 }
 

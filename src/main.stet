@@ -10,8 +10,8 @@ import server/config
 import server/listener
 import ./conversations { Conversations }
 import ./device_news { Told }
+import ./duplex { Duplex }
 import ./lesson { Lesson }
-import ./link { Link }
 import ./repairs
 import ./seating { Seating }
 import ./state { Shared, State }
@@ -36,7 +36,7 @@ claim never uses Seating.remove except [teacher_talk.run]
 claim never uses Seating.mix except [State.mix]
 
 // A send waits for the client, and reads nothing meanwhile. So it's only for a connection's end.
-claim never uses listener.Connection.send except [talk.refuse, Link.finish]
+claim never uses listener.Connection.send except [talk.refuse, Duplex.finish]
 
 data Options is cli.Cli {
   listen: net.Address,  // where teachers and pupils connect

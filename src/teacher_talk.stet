@@ -2,7 +2,7 @@
 import shared_state
 import server/config
 import server/listener
-import ./link { Link }
+import ./duplex { Duplex }
 import ./protocol { TeacherCommand }
 import ./refusal { Refusal }
 import ./state { Shared }
@@ -11,33 +11,33 @@ import ./watch { Watch }
 
 // A teacher may only watch, and no room depends on their being there. A mix of the largest lesson
 // brings 1.5 MB of news, which mustn't hold up the next few commands.
-const limits = link.Limits { max_silence: forever, max_unsent: 8 << 20 }
+const limits = duplex.Limits { max_silence: forever, max_unsent: 8 << 20 }
 
 pub fn serve(edit connection: listener.Connection, teacher: Str) {
-  link.serve(edit connection, limits, (client, link) => converse(edit client, edit link, teacher))
+  duplex.serve(edit connection, limits, (open, client) => converse(edit open, edit client, teacher))
 }
 
-fn converse(edit connection: listener.Connection, edit link: Link, teacher: Str) {
-  link.send("OK\n")
+fn converse(edit connection: listener.Connection, edit client: Duplex, teacher: Str) {
+  client.send("OK\n")
   var shown: View? = none, watching: Watch? = none
   loop {
     // A turn sends at most one batch of messages, so a long conversation holds nothing else up.
-    had_room = link.has_room()
+    had_room = client.is_keeping_up()
     if had_room {
       (latest, (messages, now_watching)) = next_news(teacher, watching)
-      link.send(teacher_news.between(shown, latest) + messages)
+      client.send(teacher_news.between(shown, latest) + messages)
       shown = latest
       watching = now_watching
     }
 
     news = if watching is none { state.teacher_news(teacher) } else { state.watcher_news(teacher) }
-    line =
-      link.next_line(edit connection, news, () => has_news(teacher, shown, watching)) else continue
+    line = client.next_line(edit connection, news, () => has_news(teacher, shown, watching))
+      else continue
 
     // A reply may only overtake messages. A late ENDED, say, would seem to end the next lesson.
     if not had_room {
       (latest, _) = next_news(teacher, none)
-      link.send(teacher_news.between(shown, latest))
+      client.send(teacher_news.between(shown, latest))
       shown = latest
     }
 
@@ -46,7 +46,7 @@ fn converse(edit connection: listener.Connection, edit link: Link, teacher: Str)
     }
 
     watching = next_watch
-    link.send("{reply}\n")
+    client.send("{reply}\n")
   }
 }
 

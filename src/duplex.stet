@@ -20,7 +20,7 @@ pub data Limits {
   max_unsent: Int,        // Its lines wait while the relay holds more bytes than this for it.
 }
 
-pub type Link {
+pub type Duplex {
   limits: Limits,
   unsent: List<u8> = [],     // What the system hasn't yet accepted from us.
   unacked: Int = 0,          // How much the system still held at the last look.
@@ -32,47 +32,47 @@ pub type Link {
 pub fn serve(
   edit connection: Connection,
   limits: Limits,
-  converse: fn(edit Connection, edit Link) fails EndReason,
+  converse: fn(edit Connection, edit Duplex) fails EndReason,
 ) {
   // The listener's timeout is put off while a client is receiving, so it would miss a power cut.
   connection.idle_timeout = forever
   now = Clock.monotonic()
-  var link = Link { limits, heard_at: now, moving_at: now }
-  converse(edit connection, edit link) catch why {
-    if why is not :aborted { link.finish(edit connection) }
+  var client = Duplex { limits, heard_at: now, moving_at: now }
+  converse(edit connection, edit client) catch why {
+    if why is not :aborted { client.finish(edit connection) }
     fail why
   }
 
-  link.finish(edit connection)
+  client.finish(edit connection)
 }
 
-fn Link.finish(self, edit connection: Connection) {
+fn Duplex.finish(self, edit connection: Connection) {
   connection.send(@unsent)
   connection.flush()
   connection.mark_idle()
 }
 
-fn Link.backlog(self) -> Int { @unsent.size + @unacked }
+fn Duplex.backlog(self) -> Int { @unsent.size + @unacked }
 
 // Ask this before sending a batch of news, since whatever is sent later has to wait behind it.
-pub fn Link.has_room(self) -> Bool { @backlog() < max_backlog }
+pub fn Duplex.is_keeping_up(self) -> Bool { @backlog() < max_backlog }
 
 // The lines go out during the calls of next_line.
-pub fn Link.send(edit self, lines: Str) {
+pub fn Duplex.send(edit self, lines: Str) {
   if @backlog() == 0 { @moving_at = Clock.monotonic() }
   @unsent.extend(lines)
 }
 
 // Returns the client's next line. It returns none as soon as there's news and room for it, and may
 // at any other time. `has_news` is asked whenever `news` is woken.
-pub fn Link.next_line(
+pub fn Duplex.next_line(
   edit self,
   edit connection: Connection,
   news: tasks.Notify,
   has_news: concurrent nonblocking fn() -> Bool,
 ) -> List<u8>? {
   // The replies to a burst of lines go out together.
-  if not (has_line(connection) and @has_room()) { @flush(connection.socket) }
+  if not (has_line(connection) and @is_keeping_up()) { @flush(connection.socket) }
   connection.mark_idle()
   if @unsent.size > @limits.max_unsent {
     _ = connection.wait_for(news, longest_poll, () => false)
@@ -84,7 +84,7 @@ pub fn Link.next_line(
   socket = connection.socket
   if not has_line(connection) {
     _ = connection.wait_for_more_input_or(news, @time_to_next_look(), () => {
-      @has_room() and has_news() and Net.peek(socket) is :quiet
+      @is_keeping_up() and has_news() and Net.peek(socket) is :quiet
     })
   }
 
@@ -105,10 +105,10 @@ fn has_line(connection: Connection) -> Bool {
   connection.buffered().has('\n') or connection.buffered_size() > max_line_size + "\r".size
 }
 
-fn Link.is_silent(self) -> Bool { Clock.monotonic() - @heard_at >= @limits.max_silence }
+fn Duplex.is_silent(self) -> Bool { Clock.monotonic() - @heard_at >= @limits.max_silence }
 
 // Hands the system as much as it accepts without waiting.
-fn Link.flush(edit self, socket: net.Conn) {
+fn Duplex.flush(edit self, socket: net.Conn) {
   before = @backlog()
   if before == 0 { return }
   if not @unsent.is_empty() {
@@ -122,10 +122,10 @@ fn Link.flush(edit self, socket: net.Conn) {
   if now - @moving_at >= max_stall { fail EndReason.aborted }
 }
 
-fn Link.time_to_next_look(self) -> Duration {
+fn Duplex.time_to_next_look(self) -> Duration {
   now = Clock.monotonic()
   stall = now - @moving_at
-  for_output = if not (@unsent.is_empty() and @has_room()) {
+  for_output = if not (@unsent.is_empty() and @is_keeping_up()) {
     min(stall / 2, longest_poll)  // A fast reader soon makes room.
   } else if @unacked > 0 {
     max_stall - stall
