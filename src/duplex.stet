@@ -63,49 +63,62 @@ pub fn Duplex.send(edit self, lines: Str) {
   @unsent.extend(lines)
 }
 
-// Returns the client's next line. It returns none as soon as there's news and room for it, and may
-// at any other time. `has_news` is asked whenever `news` is woken.
+// Returns the client's next line. It returns none as soon as there's news for a client that's
+// keeping up, and may at any other time. `has_news` is asked whenever `wakeup` is woken.
 pub fn Duplex.next_line(
   edit self,
   edit connection: Connection,
-  news: tasks.Notify,
+  wakeup: tasks.Notify,
   has_news: concurrent nonblocking fn() -> Bool,
 ) -> List<u8>? {
   // The replies to a burst of lines go out together.
   if not (has_line(connection) and @is_keeping_up()) { @flush(connection.socket) }
   connection.mark_idle()
-  if @unsent.size > @limits.max_unsent {
-    _ = connection.wait_for(news, longest_poll, () => false)
-    if @is_silent() { fail EndReason.idle }
-    return none
-  }
+  @wait(edit connection, wakeup, has_news)
+  if has_line(connection) and not @is_throttled() { return @read_line(edit connection, wakeup) }
+  if @is_silent(connection.socket) { fail EndReason.idle }
+  none
+}
 
-  // A wait that ends for news reads nothing, so input has to come first.
-  socket = connection.socket
-  if not has_line(connection) {
-    _ = connection.wait_for_more_input_or(news, @time_to_next_look(), () => {
+// Whether the client has left so much unread that its own lines have to wait.
+fn Duplex.is_throttled(self) -> Bool { @unsent.size > @limits.max_unsent }
+
+// Waits until there may be a line to read, news to send, or more that the system would accept.
+fn Duplex.wait(
+  self,
+  edit connection: Connection,
+  wakeup: tasks.Notify,
+  has_news: concurrent nonblocking fn() -> Bool,
+) {
+  if @is_throttled() {
+    _ = connection.wait_for(wakeup, longest_poll, () => false)
+  } else if not has_line(connection) {
+    // A wait that ends for news reads nothing, so input has to come first.
+    socket = connection.socket
+    _ = connection.wait_for_more_input_or(wakeup, @time_to_next_look(), () => {
       @is_keeping_up() and has_news() and Net.peek(socket) is :quiet
     })
   }
+}
 
-  if not has_line(connection) {
-    // If the relay itself was held up, a line may be waiting to be read.
-    if @is_silent() and Net.peek(socket) is :quiet { fail EndReason.idle }
-    return none
-  }
-
-  // Unlike read_line, this lets others pass on one line's news before the next in a burst is read.
-  line = connection.read_line_or(max_line_size, news, () => false)
+fn Duplex.read_line(edit self, edit connection: Connection, wakeup: tasks.Notify) -> List<u8>? {
+  // Unlike a plain read, this lets others pass on a line's news before the next in a burst is read.
+  line = connection.read_line_or(max_line_size, wakeup, () => false)
   @heard_at = Clock.monotonic()
   line
+}
+
+// If the relay itself was held up, a line may be waiting to be read. That doesn't excuse a client
+// that's throttled, since it's the one that is holding its lines up.
+fn Duplex.is_silent(self, socket: net.Conn) -> Bool {
+  Clock.monotonic() - @heard_at >= @limits.max_silence
+    and (@is_throttled() or Net.peek(socket) is :quiet)
 }
 
 // Whether a read would end without waiting, with a line or with one that's too long.
 fn has_line(connection: Connection) -> Bool {
   connection.buffered().has('\n') or connection.buffered_size() > max_line_size + "\r".size
 }
-
-fn Duplex.is_silent(self) -> Bool { Clock.monotonic() - @heard_at >= @limits.max_silence }
 
 // Hands the system as much as it accepts without waiting.
 fn Duplex.flush(edit self, socket: net.Conn) {

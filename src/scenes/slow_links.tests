@@ -93,6 +93,18 @@ test "a device that lets its replies pile up isn't heard until it reads them" {
   })
 }
 
+test "a device whose replies stay piled up is taken for silent, despite its PINGs" {
+  with_server(() => {
+    var room = LongRoom()
+    room.catch_up(0)
+    room.devices[0].send("\n".repeat(30_000))
+    room.pass(29)
+    expect room.teacher.lines.is_empty()
+    room.pass(2)
+    expect room.teacher.lines == first_is_away
+  })
+}
+
 // In bytes a second, from the slowest that the relay has to keep.
 type Pace = Int where 2000 <= it <= 20_000
 type Pause = Int where 0 <= it <= 20
