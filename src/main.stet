@@ -9,7 +9,7 @@ import tasks
 import server/config
 import server/listener
 import ./conversations { Conversations }
-import ./device_news { Told }
+import ./device_news
 import ./duplex { Duplex }
 import ./lesson { Lesson }
 import ./repairs
@@ -20,7 +20,7 @@ import ./teacher_talk
 
 // A message can only be read back as the news of a device or of a teacher who is watching, so no
 // reply or refusal can give one away.
-claim never uses Conversations.get except [Told.catch_up, State.watched_messages]
+claim never uses Conversations.get except [device_news.Told.catch_up, State.watched_messages]
 
 // Only a teacher's connection gets the messages of a watch.
 claim never uses State.watched_messages except [teacher_talk.serve]

@@ -6,9 +6,42 @@ import ./lesson { Lesson }
 import ./names { Name }
 import ./rules { are_in_order, lists_gaps }
 import ./seating { Phase }
+import ./watch { Watch }
 import ./wording
 
-pub type View {
+pub type Told {
+  shown: Frozen<View?> = Frozen.of(none),  // None means no lesson.
+  pub watching: Watch? = none,
+}
+
+pub fn Told.new() -> Told { Told {} }
+
+// Returns the news of the lesson, without any messages, and what the teacher will then have been
+// told.
+pub fn Told.catch_up(self, lesson: read Lesson?) -> (Text, Told) {
+  if @is_up_to_date(lesson) { return ("", self) }
+  latest = lesson.map(it => view_of(it))
+  (between(@shown.value, latest), Told { shown: Frozen.of(latest), watching: @watching })
+}
+
+// This is asked at every turn, so it doesn't work out the gaps. They follow from the devices.
+pub fn Told.is_up_to_date(self, lesson: read Lesson?) -> Bool {
+  claim if result and lesson is some(it) and it.seating.phase is :mixed {
+    @shown.value is some(view)
+      and view.lesson_serial == it.serial
+      and view.phase is :mixed
+      and lists_gaps(view.gaps, it.seating.devices, it.parts.size)
+  }
+
+  view = @shown.value else return lesson is none
+  lesson is some(it)
+    and view.lesson_serial == it.serial
+    and view.parts == it.parts
+    and view.phase == it.seating.phase
+    and view.devices == it.seating.devices
+}
+
+type View {
   lesson_serial: Int,
   parts: List<Name>,
   phase: Phase,
@@ -17,9 +50,7 @@ pub type View {
 }
   claim if @phase is :mixed { lists_gaps(@gaps, @devices, @parts.size) } else { @gaps.is_empty() }
 
-View is Equal
-
-pub fn view_of(lesson: Lesson) -> View {
+fn view_of(lesson: Lesson) -> View {
   claim result.lesson_serial == lesson.serial and result.parts == lesson.parts
   claim result.phase == lesson.seating.phase and result.devices == lesson.seating.devices
 
@@ -33,7 +64,7 @@ pub fn view_of(lesson: Lesson) -> View {
 }
 
 // Returns the lines that bring a teacher from one view to the next. None means no lesson.
-pub fn between(shown: View?, latest: View?) -> Text {
+fn between(shown: View?, latest: View?) -> Text {
   // **GAPS.** Once the rooms are mixed, news always ends with the line for the latest gaps. There's
   // only no news if that's the line that the teacher already has.
   claim if latest is some(now) and now.phase is :mixed {

@@ -6,7 +6,7 @@ import ./duplex { Duplex }
 import ./protocol { TeacherCommand }
 import ./refusal { Refusal }
 import ./state { Shared }
-import ./teacher_news { View }
+import ./teacher_news { Told }
 import ./watch { Watch }
 
 // A teacher may only watch, and no room depends on their being there. A mix of the largest lesson
@@ -19,48 +19,60 @@ pub fn serve(edit connection: listener.Connection, teacher: Str) {
 
 fn converse(edit connection: listener.Connection, edit client: Duplex, teacher: Str) {
   client.send("OK\n")
-  var shown: View? = none, watching: Watch? = none
+  var told = Told(), unanswered: List<u8>? = none
   loop {
-    // A turn sends at most one batch of messages, so a long conversation holds nothing else up.
-    had_room = client.is_keeping_up()
-    if had_room {
-      (latest, (messages, now_watching)) = next_news(teacher, watching)
-      client.send(teacher_news.between(shown, latest) + messages)
-      shown = latest
-      watching = now_watching
+    // News waits for a teacher who is behind, but a reply may only overtake messages. A late ENDED,
+    // say, would seem to end the next lesson.
+    if client.is_keeping_up() or unanswered is not none {
+      (lines, now_told) = next_news(teacher, told, with_messages: unanswered is none)
+      client.send(lines)
+      told = now_told
     }
 
-    news = if watching is none { state.teacher_news(teacher) } else { state.watcher_news(teacher) }
-    line = client.next_line(edit connection, news, () => has_news(teacher, shown, watching))
-      else continue
+    if unanswered.take() is some(line) {
+      answer(edit client, teacher, edit told, line) catch why { client.send("ERR {why.name}\n") }
+    } else {
+      wakeup = if told.watching is none {
+        state.teacher_news(teacher)
+      } else {
+        state.watcher_news(teacher)
+      }
 
-    // A reply may only overtake messages. A late ENDED, say, would seem to end the next lesson.
-    if not had_room {
-      (latest, _) = next_news(teacher, none)
-      client.send(teacher_news.between(shown, latest))
-      shown = latest
+      unanswered = client.next_line(edit connection, wakeup, () => has_news(teacher, told))
     }
-
-    (reply, next_watch) = run(teacher, watching, protocol.parse_teacher_command(line)) catch why {
-      ("ERR {why.name}", watching)
-    }
-
-    watching = next_watch
-    client.send("{reply}\n")
   }
 }
 
-// Returns the lesson as it is now, the next batch of messages, and the watch to go on with.
-fn next_news(teacher: Str, watching: Watch?) -> (View?, (Text, Watch?)) {
+// Returns the lines to send, and what the teacher will then have been told. There's at most one
+// batch of messages, so a long conversation holds nothing else up.
+fn next_news(teacher: Str, told: Told, with_messages: Bool) -> (Text, Told) {
   shared_state.read(Shared, state => {
-    view = state.lesson(teacher).map(it => teacher_news.view_of(it))
-    (view, state.watched_messages(teacher, watching))
+    var (lines, now_told) = told.catch_up(state.lesson(teacher))
+    if with_messages {
+      (messages, watching) = state.watched_messages(teacher, told.watching)
+      lines.add(messages)
+      now_told.watching = watching
+    }
+
+    (lines, now_told)
   })
 }
 
-fn has_news(teacher: Str, shown: View?, watching: Watch?) -> Bool {
-  (latest, (messages, _)) = next_news(teacher, watching)
-  latest != shown or not messages.is_empty()
+fn has_news(teacher: Str, told: Told) -> Bool {
+  shared_state.read(Shared, state => {
+    if not told.is_up_to_date(state.lesson(teacher)) { return true }
+    (messages, _) = state.watched_messages(teacher, told.watching)
+    not messages.is_empty()
+  })
+}
+
+// If the line is refused, this fails before it has sent anything.
+fn answer(edit client: Duplex, teacher: Str, edit told: Told, line: [u8]) {
+  command = protocol.parse_teacher_command(line)
+  (reply, watching) = run(teacher, told.watching, command)
+  told.watching = watching
+  client.send("{reply}\n")
+  if command is :watch(some(room)) { client.send("WATCHING {room}\n") }
 }
 
 // Returns the reply, and the watch to go on with.
@@ -75,10 +87,7 @@ fn run(teacher: Str, watching: Watch?, command: TeacherCommand) -> (Text, Watch?
       :key(device) => reply = "OK {state.key_of(teacher, device)}"
       :study => state.start_study(edit tx, teacher)
       :mix(is_forced) => state.mix(edit tx, teacher, is_forced)
-      :watch(wanted) => {
-        next_watch = state.watch(teacher, wanted)
-        if wanted is some(room) { reply = "OK\nWATCHING {room}" }
-      }
+      :watch(wanted) => next_watch = state.watch(teacher, wanted)
       :tell(audience, text) => state.tell(edit tx, teacher, audience, text)
       :merge(from, into) => state.merge(edit tx, teacher, from, into)
       :remove(device) => state.remove(edit tx, teacher, device)
