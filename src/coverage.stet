@@ -2,9 +2,10 @@
 // device counts once however many experts share it, since they can only move together.
 import ./device { Device, DeviceId, Overdue, Part, Room }
 import ./rules {
-  are_doubled, are_in_order, can_teach, has_spare, is_needless_loss, is_occupied, is_spare,
-  is_spoken_in, is_surely_occupied, is_taught, keeps_experts, keeps_live_experts, lacks, lists_gaps,
-  moves_fill_gaps, only_rooms_differ, strands_nobody, wastes_no_spare, would_be_missed,
+  are_doubled, are_in_order, can_teach, has_spare, is_needless_loss, is_occupied,
+  is_responsive_room, is_spare, is_spoken_in, is_taught, keeps_experts, keeps_responsive_experts,
+  lacks, lists_gaps, moves_fill_gaps, only_rooms_differ, strands_nobody, wastes_no_spare,
+  would_be_missed,
 }
 
 // A room that has someone in it, and nobody to teach a part.
@@ -63,7 +64,7 @@ pub fn gaps(devices: [Device], part_count: Int) -> List<Gap> {
 pub fn repair(edit devices: List<Device>, overdue: Overdue, part_count: Int) {
   claim only_rooms_differ(old devices, devices)
   claim keeps_experts(old devices, devices)
-  claim keeps_live_experts(old devices, devices, overdue)
+  claim keeps_responsive_experts(old devices, devices, overdue)
   claim moves_fill_gaps(old devices, devices, part_count)
   claim strands_nobody(old devices, devices, overdue)
   claim wastes_no_spare(devices, overdue, part_count)
@@ -76,10 +77,10 @@ pub fn repair(edit devices: List<Device>, overdue: Overdue, part_count: Int) {
 fn fill_gaps(edit devices: List<Device>, overdue: Overdue, part_count: Int, needs_language: Bool) {
   claim only_rooms_differ(old devices, devices)
   claim keeps_experts(old devices, devices)
-  claim keeps_live_experts(old devices, devices, overdue)
+  claim keeps_responsive_experts(old devices, devices, overdue)
   claim moves_fill_gaps(old devices, devices, part_count)
   claim strands_nobody(old devices, devices, overdue)
-  claim same_rooms_heard_from(old devices, devices, overdue)
+  claim same_responsive_rooms(old devices, devices, overdue)
   claim needs_language or wastes_no_spare(devices, overdue, part_count)
 
   queue = nearly_whole_first(gaps(devices, part_count))
@@ -89,7 +90,7 @@ fn fill_gaps(edit devices: List<Device>, overdue: Overdue, part_count: Int, need
     invariant needs_language or every i in 0..done {
       is_taught(devices, queue[i].room, queue[i].part)
         or not has_spare(devices, overdue, queue[i].part)
-        or not is_surely_occupied(devices, overdue, queue[i].room)
+        or not is_responsive_room(devices, overdue, queue[i].room)
     }
 
     if best_spare(devices, overdue, gap, needs_language) is some(id) {
@@ -98,15 +99,15 @@ fn fill_gaps(edit devices: List<Device>, overdue: Overdue, part_count: Int, need
   }
 }
 
-spec fn same_rooms_heard_from(before: [Device], after: [Device], overdue: Overdue) -> Bool {
+spec fn same_responsive_rooms(before: [Device], after: [Device], overdue: Overdue) -> Bool {
   every room: Room {
-    is_surely_occupied(after, overdue, room) == is_surely_occupied(before, overdue, room)
+    is_responsive_room(after, overdue, room) == is_responsive_room(before, overdue, room)
   }
 }
 
 fn move_spare(edit devices: List<Device>, overdue: Overdue, id: DeviceId, gap: Gap) {
   proved require is_spare(devices, overdue, id, gap.part)
-  proved require is_surely_occupied(devices, overdue, gap.room)
+  proved require is_responsive_room(devices, overdue, gap.room)
   proved require not is_taught(devices, gap.room, gap.part)
 
   // **Language.** No move takes a room's only expert in its pupils' language, if another would do.
@@ -116,8 +117,8 @@ fn move_spare(edit devices: List<Device>, overdue: Overdue, id: DeviceId, gap: G
     devices[other].room == if other == id { gap.room } else { (old devices)[other].room }
   }
 
-  claim keeps_live_experts(old devices, devices, overdue)
-  claim same_rooms_heard_from(old devices, devices, overdue)
+  claim keeps_responsive_experts(old devices, devices, overdue)
+  claim same_responsive_rooms(old devices, devices, overdue)
   claim every room: Room { is_occupied(devices, room) == is_occupied(old devices, room) }
   claim every room: Room {
     every part: Part {
@@ -150,7 +151,7 @@ fn nearly_whole_first(all: [Gap]) -> List<Gap> {
 // room where everyone is overdue gets none yet, since the spare might be left there alone, and
 // could never be taken back.
 fn best_spare(devices: [Device], overdue: Overdue, gap: Gap, needs_language: Bool) -> DeviceId? {
-  claim if is_surely_occupied(devices, overdue, gap.room) {
+  claim if is_responsive_room(devices, overdue, gap.room) {
     if result is some(id) {
       is_spare(devices, overdue, id, gap.part) and not is_needless_loss(devices, overdue, id, gap)
     } else {
@@ -160,7 +161,7 @@ fn best_spare(devices: [Device], overdue: Overdue, gap: Gap, needs_language: Boo
     result is none
   }
 
-  languages = languages_heard_in(devices, overdue, gap.room)
+  languages = languages_spoken_in(devices, overdue, gap.room)
   if languages.is_empty() { return none }
   candidates = spares(devices, overdue, gap.part)
     .filter(id => not needs_language or languages.has(devices[id].group.language))
@@ -169,12 +170,12 @@ fn best_spare(devices: [Device], overdue: Overdue, gap: Gap, needs_language: Boo
   candidates.min_by(id => (missed.has(id), devices[id].group.pupils.size))
 }
 
-pub fn is_heard_from(devices: [Device], overdue: Overdue, room: Room) -> Bool {
-  not languages_heard_in(devices, overdue, room).is_empty()
+pub fn has_responsive_device(devices: [Device], overdue: Overdue, room: Room) -> Bool {
+  not languages_spoken_in(devices, overdue, room).is_empty()
 }
 
-fn languages_heard_in(devices: [Device], overdue: Overdue, room: Room) -> Set<Text> {
-  claim result.is_empty() == not is_surely_occupied(devices, overdue, room)
+fn languages_spoken_in(devices: [Device], overdue: Overdue, room: Room) -> Set<Text> {
+  claim result.is_empty() == not is_responsive_room(devices, overdue, room)
   claim every language: Text {
     result.has(language) == is_spoken_in(devices, overdue, room, language)
   }

@@ -34,7 +34,7 @@ test "an overdue expert is neither moved nor counted on, and holds up no other s
   expect rooms_after_repair(pair + [expert(1, 0)], 2, overdue: [1]) == [1, 1, 2, 2]
 }
 
-test "a room where everyone is overdue gets no spare, and leaves it for one that's heard from" {
+test "a room where everyone is overdue gets no spare, and leaves it for one that's responsive" {
   devices: List<Device> = [expert(1, 0), expert(1, 0), expert(2, 1)]
   expect rooms_after_repair(devices, 2, overdue: [2]) == [1, 1, 2]
   expect rooms_after_repair(devices + [expert(3, 1)], 2, overdue: [2]) == [1, 3, 2, 3]
@@ -69,7 +69,7 @@ test "a spare leaves an expert in its language behind, or nobody who speaks it, 
   expect rooms_after_repair([english, welsh, gap, Device { ..listener, is_online: false }], 2)
     == [2, 1, 2, 1]
 
-  // Another English expert only counts if they've been heard from.
+  // Another English expert only counts if they're responsive.
   devices: List<Device> = [english, welsh, gap, listener, expert(1, 0, "di ed")]
   expect rooms_after_repair(devices, 2) == [2, 1, 2, 1, 1]
   expect rooms_after_repair(devices, 2, overdue: [4]) == [1, 2, 2, 1, 1]

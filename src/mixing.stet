@@ -2,7 +2,8 @@
 // Afterwards coverage.repair gives every room every part, and homes.give_to_all sees to languages.
 import ./device { Device, DeviceId, Overdue, Part, Room }
 import ./rules {
-  avoids_silence, goes_where_needed, has_enough_experts, has_expert, is_surely_occupied, is_taught,
+  avoids_overdue_rooms, goes_where_needed, has_enough_experts, has_expert, is_responsive_room,
+  is_taught,
 }
 
 // There are never more rooms than any part has experts, unless it has none at all.
@@ -153,30 +154,30 @@ fn rooms_by_language(
   rooms
 }
 
-// Chooses among the rooms that have someone in them, and passes over those that have fallen silent
-// unless all have. An expert goes to one that lacks their part.
+// Chooses among the rooms that have someone in them, and passes over those where everyone is
+// overdue unless all are like that. An expert goes to one that lacks their part.
 pub fn room_for_latecomer(devices: [Device], overdue: Overdue, id: DeviceId) -> Room? {
   claim if result is some(room) {
-    avoids_silence(devices, overdue, room) and any it in devices { it.room == room }
+    avoids_overdue_rooms(devices, overdue, room) and any it in devices { it.room == room }
   }
 
   claim if result is some(room) {
     goes_where_needed(devices, overdue, id, room)
   } else {
-    every room: Room { not is_surely_occupied(devices, overdue, room) }
+    every room: Room { not is_responsive_room(devices, overdue, room) }
   }
 
-  var rooms = Map<Room, Makeup>(), heard = Set<Room>()
+  var rooms = Map<Room, Makeup>(), responsive = Set<Room>()
   for other, it in devices {
     invariant every room, _ in rooms {
       any mate in devices { mate.room == room }
     }
 
     invariant every room: Room {
-      heard.has(room) == is_surely_occupied(devices[..other], overdue, room)
+      responsive.has(room) == is_responsive_room(devices[..other], overdue, room)
     }
 
-    invariant every room in heard { rooms.has(room) }
+    invariant every room in responsive { rooms.has(room) }
     invariant every room: Room {
       every part: Part {
         experts = rooms.get(room)?.experts.get(part) else 0
@@ -186,12 +187,12 @@ pub fn room_for_latecomer(devices: [Device], overdue: Overdue, id: DeviceId) -> 
 
     if it.is_online and it.room is some(room) {
       rooms.get_or_insert(room, Makeup {}).add(it)
-      if not overdue.has(other) { heard.add(room) }
+      if not overdue.has(other) { responsive.add(room) }
     }
   }
 
   rooms.entry_list()
-    .filter(room => heard.is_empty() or heard.has(room.key))
+    .filter(room => responsive.is_empty() or responsive.has(room.key))
     .min_by(
       room => (room.value.experts_like(devices[id]) > 0, room.value.rank_for(devices[id]))
     )?.key

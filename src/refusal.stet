@@ -18,4 +18,4 @@ pub type Refusal =
   | full          // The relay is short of memory.
   | not_ready     // Someone who is connected is still studying.
   | student_away  // Someone who is away was still studying.
-  | unheard       // A connected expert, or the room to merge into, has been silent for 12 s.
+  | unheard       // An expert is overdue, or nobody in the room to merge into is responsive.

@@ -17,8 +17,8 @@ pub spec fn is_occupied(devices: [Device], room: Room) -> Bool {
   any it in devices { it.is_online and it.room == room }
 }
 
-// Someone there is connected and isn't overdue.
-pub spec fn is_surely_occupied(devices: [Device], overdue: Overdue, room: Room) -> Bool {
+// Someone there is responsive: connected, and not overdue.
+pub spec fn is_responsive_room(devices: [Device], overdue: Overdue, room: Room) -> Bool {
   any id, it in devices { it.is_online and it.room == room and not overdue.has(id) }
 }
 
@@ -86,7 +86,7 @@ pub spec fn would_be_missed(devices: [Device], overdue: Overdue, id: DeviceId, p
   }
 }
 
-// Someone there speaks the language, is connected and isn't overdue.
+// Someone there is responsive, and speaks the language.
 pub spec fn is_spoken_in(devices: [Device], overdue: Overdue, room: Room, language: Str) -> Bool {
   any id, it in devices {
     it.is_online and it.room == room and not overdue.has(id) and it.group.language == language
@@ -123,35 +123,41 @@ pub spec fn keeps_experts(before: [Device], after: [Device]) -> Bool {
   }
 }
 
-pub spec fn is_surely_taught(devices: [Device], overdue: Overdue, room: Room, part: Part) -> Bool {
+pub spec fn has_responsive_expert(
+  devices: [Device],
+  overdue: Overdue,
+  room: Room,
+  part: Part,
+) -> Bool {
   any id, it in devices {
     can_teach(it, part) and it.room == room and not overdue.has(id)
   }
 }
 
 // No room loses its only expert on a part, whichever of the overdue devices have really lost power.
-pub spec fn keeps_live_experts(before: [Device], after: [Device], overdue: Overdue) -> Bool {
+pub spec fn keeps_responsive_experts(before: [Device], after: [Device], overdue: Overdue) -> Bool {
   after.size == before.size
     and every id, it in before {
       not (overdue.has(id) and it.role is :expert(_)) or after[id] == it
     }
     and every room: Room {
       every part: Part {
-        if is_surely_taught(before, overdue, room, part) {
-          is_surely_taught(after, overdue, room, part)
+        if has_responsive_expert(before, overdue, room, part) {
+          has_responsive_expert(after, overdue, room, part)
         }
       }
     }
 }
 
-pub spec fn is_surely_staffed(devices: [Device], overdue: Overdue, part: Part) -> Bool {
+// Someone responsive is studying the part, or has finished it.
+pub spec fn is_staffed(devices: [Device], overdue: Overdue, part: Part) -> Bool {
   any id, it in devices { it.is_online and part_of(it) == part and not overdue.has(id) }
 }
 
 // No part loses the last device that's on it, whichever overdue devices have really lost power.
 pub spec fn keeps_parts_staffed(before: [Device], after: [Device], overdue: Overdue) -> Bool {
   every part: Part {
-    if is_surely_staffed(before, overdue, part) { is_surely_staffed(after, overdue, part) }
+    if is_staffed(before, overdue, part) { is_staffed(after, overdue, part) }
   }
 }
 
@@ -168,25 +174,29 @@ pub spec fn moves_fill_gaps(before: [Device], after: [Device], part_count: Int) 
 }
 
 // Someone is connected there, but all of them are overdue, so it may really be empty.
-pub spec fn has_fallen_silent(devices: [Device], overdue: Overdue, room: Room) -> Bool {
-  is_occupied(devices, room) and not is_surely_occupied(devices, overdue, room)
+pub spec fn is_overdue_room(devices: [Device], overdue: Overdue, room: Room) -> Bool {
+  is_occupied(devices, room) and not is_responsive_room(devices, overdue, room)
 }
 
-pub spec fn silent_rooms_stay_silent(before: [Device], after: [Device], overdue: Overdue) -> Bool {
+pub spec fn overdue_rooms_stay_unresponsive(
+  before: [Device],
+  after: [Device],
+  overdue: Overdue,
+) -> Bool {
   every room: Room {
-    if has_fallen_silent(before, overdue, room) { not is_surely_occupied(after, overdue, room) }
+    if is_overdue_room(before, overdue, room) { not is_responsive_room(after, overdue, room) }
   }
 }
 
-// The room has only fallen silent if every room with someone in it has.
-pub spec fn avoids_silence(devices: [Device], overdue: Overdue, room: Room) -> Bool {
-  not has_fallen_silent(devices, overdue, room)
-    or every other: Room { not is_surely_occupied(devices, overdue, other) }
+// The room is only an overdue one if every room with someone in it is.
+pub spec fn avoids_overdue_rooms(devices: [Device], overdue: Overdue, room: Room) -> Bool {
+  not is_overdue_room(devices, overdue, room)
+    or every other: Room { not is_responsive_room(devices, overdue, other) }
 }
 
-// The room has been heard from, and has nobody to teach the part.
+// The room is responsive, and has nobody to teach the part.
 pub spec fn needs_expert(devices: [Device], overdue: Overdue, room: Room, part: Part) -> Bool {
-  is_surely_occupied(devices, overdue, room) and not is_taught(devices, room, part)
+  is_responsive_room(devices, overdue, room) and not is_taught(devices, room, part)
 }
 
 // If the device is an expert that any room needs, this is such a room.
@@ -201,19 +211,19 @@ pub spec fn goes_where_needed(
     or every other: Room { not needs_expert(devices, overdue, other, part) }
 }
 
-// Nobody is moved to a room that has fallen silent.
+// Nobody is moved to a room where everyone is overdue.
 pub spec fn strands_nobody(before: [Device], after: [Device], overdue: Overdue) -> Bool {
   after.size == before.size and every id in 0..before.size {
     after[id].room == before[id].room
-      or (after[id].room is some(room) and not has_fallen_silent(before, overdue, room))
+      or (after[id].room is some(room) and not is_overdue_room(before, overdue, room))
   }
 }
 
-// Wherever a room that has been heard from lacks a part, no room has an expert on it to spare.
+// Wherever a responsive room lacks a part, no room has an expert on it to spare.
 pub spec fn wastes_no_spare(devices: [Device], overdue: Overdue, part_count: Int) -> Bool {
   every room: Room {
     every part: Part {
-      if lacks(devices, part_count, room, part) and is_surely_occupied(devices, overdue, room) {
+      if lacks(devices, part_count, room, part) and is_responsive_room(devices, overdue, room) {
         not has_spare(devices, overdue, part)
       }
     }

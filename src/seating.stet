@@ -3,16 +3,16 @@ import ./coverage { Gap }
 import ./device { Audience, Device, DeviceId, Group, Overdue, Part, Room }
 import ./homes
 import ./mixing
+import ./names { Name }
 import ./refusal { Refusal }
 import ./rules {
-  adds_pupil, avoids_silence, covers_every_part, experts_studied, gives_languages_homes,
-  goes_where_needed, is_open, is_surely_occupied, is_taught, keeps_experts, keeps_groups,
-  keeps_live_experts, keeps_parts_staffed, keeps_removed_out, keeps_seats, lists_gaps, merges,
-  moves_fill_gaps, only_device_differs, opens_only_new_rooms, part_of, rooms_hold_classmates,
-  same_experts, same_presence, silent_rooms_stay_silent, strands_nobody, wastes_no_spare,
+  adds_pupil, avoids_overdue_rooms, covers_every_part, experts_studied, gives_languages_homes,
+  goes_where_needed, is_open, is_responsive_room, is_taught, keeps_experts, keeps_groups,
+  keeps_parts_staffed, keeps_removed_out, keeps_responsive_experts, keeps_seats, lists_gaps, merges,
+  moves_fill_gaps, only_device_differs, opens_only_new_rooms, overdue_rooms_stay_unresponsive,
+  part_of, rooms_hold_classmates, same_experts, same_presence, strands_nobody, wastes_no_spare,
 }
 import ./study
-import ./names { Name }
 
 pub type Phase = lobby | study | mixed
 
@@ -128,7 +128,7 @@ pub fn Seating.join(edit self, take group: Group, overdue: Overdue) -> DeviceId 
   claim result == old @devices.size and only_device_differs(old @devices, @devices, result)
   claim @devices[result].group == group and @devices[result].is_online
   claim (@devices[result].room is none) == (@phase is :lobby)
-  claim if @devices[result].room is some(room) { avoids_silence(old @devices, overdue, room) }
+  claim if @devices[result].room is some(room) { avoids_overdue_rooms(old @devices, overdue, room) }
 
   id = @devices.size
   @devices.push(Device { group: Frozen.of(group), is_online: false })
@@ -160,12 +160,12 @@ pub fn Seating.reconnect(edit self, id: DeviceId, overdue: Overdue) {
   claim if (old @devices)[id].room is not none {
     @devices[id] == Device { ..(old @devices)[id], is_online: true }
   } else {
-    @devices[id].room is not some(room) or avoids_silence(old @devices, overdue, room)
+    @devices[id].room is not some(room) or avoids_overdue_rooms(old @devices, overdue, room)
   }
 
   claim (@devices[id].room is none) == (@phase is :lobby)
 
-  // An expert who missed the mix fills a gap, if a room that has been heard from has one.
+  // An expert who missed the mix fills a gap, if a responsive room has one.
   claim if (old @devices)[id].room is none and @devices[id].room is some(room) {
     goes_where_needed(old @devices, overdue, id, room)
   }
@@ -341,7 +341,7 @@ pub fn Seating.merge(edit self, from: Room, into: Room, overdue: Overdue) {
     fails :no_room
   } else if from == into {
     fails :repeated
-  } else if not is_surely_occupied(old @devices, overdue, into) {
+  } else if not is_responsive_room(old @devices, overdue, into) {
     fails :unheard
   } else {
     succeeds
@@ -351,7 +351,7 @@ pub fn Seating.merge(edit self, from: Room, into: Room, overdue: Overdue) {
   open = device.open_rooms(@devices)
   if not (open.has(from) and open.has(into)) { fail Refusal.no_room }
   if from == into { fail Refusal.repeated }
-  if not coverage.is_heard_from(@devices, overdue, into) { fail Refusal.unheard }
+  if not coverage.has_responsive_device(@devices, overdue, into) { fail Refusal.unheard }
   for edit it in @devices {
     if it.room == from {
       it.room = if it.is_online { into } else { none }
@@ -375,7 +375,7 @@ pub fn Seating.repair(edit self, overdue: Overdue) {
   // rooms, each move fills a gap of its own, and every other gap that a spare could fill is filled.
   // A device that's away or overdue keeps its place.
   claim keeps_experts(old @devices, @devices)
-  claim keeps_live_experts(old @devices, @devices, overdue)
+  claim keeps_responsive_experts(old @devices, @devices, overdue)
   claim keeps_parts_staffed(old @devices, @devices, overdue)
   claim strands_nobody(old @devices, @devices, overdue)
   claim same_presence(old @devices, @devices)
@@ -406,7 +406,7 @@ fn Seating.repair_study_rooms(edit self, overdue: Overdue) {
   claim strands_nobody(old @devices, @devices, overdue)
 
   for part in 0..@part_count {
-    invariant silent_rooms_stay_silent(old @devices, @devices, overdue)
+    invariant overdue_rooms_stay_unresponsive(old @devices, @devices, overdue)
 
     if study.substitute_for(@devices, overdue, part) is some(id) {
       @send_to_study(id, part, overdue)

@@ -10,7 +10,7 @@ import ./names { Name }
 import ./playback { Playback }
 import ./refusal { Refusal }
 import ./repair_timer
-import ./rules { adds_pupil, avoids_silence, keeps_parts, merges, only_device_differs }
+import ./rules { adds_pupil, avoids_overdue_rooms, keeps_parts, merges, only_device_differs }
 import ./watch { Watch, is_next_batch }
 
 const news = tasks.Notify.new()
@@ -168,12 +168,12 @@ pub fn State.mix(edit self, edit tx: Tx, teacher: Str, is_forced: Bool) {
       and keeps_parts(before.seating.devices, after.seating.devices)
   }
 
-  // Nor do the new rooms count on an expert who has been silent for 12 s.
+  // Nor do the new rooms count on an expert who is overdue.
   claim if succeeds and not is_forced {
     @lessons.get(teacher) is some(after)
       and any Clock.monotonic() returned now {
         every id, it in after.seating.devices {
-          if it.is_online and it.role is :expert(_) { @was_heard_lately(after, id, now) }
+          if it.is_online and it.role is :expert(_) { @is_responsive(after, id, now) }
         }
       }
   }
@@ -248,14 +248,14 @@ pub fn State.tell(edit self, edit tx: Tx, teacher: Str, audience: Audience, text
 }
 
 pub fn State.merge(edit self, edit tx: Tx, teacher: Str, from: Room, into: Room) {
-  // Nobody is sent to a room where everyone has been silent for 12 s.
+  // Nobody is sent to a room where everyone is overdue.
   claim if succeeds {
     (old @lessons).get(teacher) is some(before)
       and @lessons.get(teacher) is some(after)
       and merges(before.seating.devices, after.seating.devices, from, into)
       and any Clock.monotonic() returned now {
         any id, it in before.seating.devices {
-          it.is_online and it.room == into and @was_heard_lately(before, id, now)
+          it.is_online and it.room == into and @is_responsive(before, id, now)
         }
       }
   }
@@ -330,14 +330,14 @@ pub fn State.resume(edit self, edit tx: Tx, key: Str) -> Session {
       and before.key_of(result.device) == key
   }
 
-  // If it had no room, it isn't put in one that has fallen silent, unless every room has.
+  // If it had no room, it isn't put in one where everyone is overdue, unless all are like that.
   claim if succeeds {
     (old @lessons).get(result.teacher) is some(before)
       and @lessons.get(result.teacher) is some(after)
       and (before.seating.devices[result.device].room is not none
         or after.seating.devices[result.device].room is not some(room)
         or any Clock.monotonic() returned now {
-          avoids_silence(before.seating.devices, (old self).overdue_in(before, now), room)
+          avoids_overdue_rooms(before.seating.devices, (old self).overdue_in(before, now), room)
         })
   }
 
@@ -501,9 +501,9 @@ pub fn State.repair(edit self, edit tx: Tx, teacher: Str) {
 }
 
 fn State.overdue_in(self, lesson: Lesson, now: MonotonicTime) -> Overdue {
-  // **Overdue.** These are exactly the connected devices that have been silent for 12 s.
+  // **Overdue.** These are exactly the connected devices that have sent no line for 12 s.
   claim every id, it in lesson.seating.devices {
-    result.has(id) == (it.is_online and not @was_heard_lately(lesson, id, now))
+    result.has(id) == (it.is_online and not @is_responsive(lesson, id, now))
   }
 
   var overdue = Set<DeviceId>()
@@ -515,6 +515,6 @@ fn State.overdue_in(self, lesson: Lesson, now: MonotonicTime) -> Overdue {
   overdue
 }
 
-spec fn State.was_heard_lately(self, lesson: Lesson, id: DeviceId, now: MonotonicTime) -> Bool {
+spec fn State.is_responsive(self, lesson: Lesson, id: DeviceId, now: MonotonicTime) -> Bool {
   @last_heard.get((lesson.serial, id)) is some(heard_at) and now - heard_at < 12s
 }

@@ -1,6 +1,6 @@
 // Chooses who studies which part, and in which room. A study room has one part and one language.
 import ./device { Device, DeviceId, Group, Overdue, Part, Room }
-import ./rules { is_surely_occupied, part_of }
+import ./rules { is_responsive_room, part_of }
 
 // In devices. Latecomers may fill a room beyond its starting size, so as not to study alone.
 const max_starting_size = 5
@@ -119,10 +119,10 @@ pub fn substitute_for(devices: [Device], overdue: Overdue, part: Part) -> Device
   }
 
   if head_count(devices, part) > 0 { return none }
-  heard = device.online_ids(devices).filter(id => not overdue.has(id))
-  students = heard.filter(id => devices[id].is_studying()).reversed()
-  id = try students.max_by(it => count_others_on_part(devices, heard, it))
-  if count_others_on_part(devices, heard, id) > 0 { id } else { none }
+  responsive = device.online_ids(devices).filter(id => not overdue.has(id))
+  students = responsive.filter(id => devices[id].is_studying()).reversed()
+  id = try students.max_by(it => count_others_on_part(devices, responsive, it))
+  if count_others_on_part(devices, responsive, id) > 0 { id } else { none }
 }
 
 fn count_others_on_part(devices: [Device], among: [DeviceId], id: DeviceId) -> Int {
@@ -136,16 +136,16 @@ pub fn is_alone(devices: [Device], id: DeviceId) -> Bool {
 // Returns the smallest room where a device could study a part with others, if one has space. Those
 // who are overdue take up space, but may be no company.
 pub fn room_with_space(devices: [Device], overdue: Overdue, id: DeviceId, part: Part) -> Room? {
-  claim if result is some(room) { is_surely_occupied(devices, overdue, room) }
+  claim if result is some(room) { is_responsive_room(devices, overdue, room) }
   claim if result is some(room) {
     any it in devices {
       it.room == room and it.part() == part and it.group.language == devices[id].group.language
     }
   }
 
-  var sizes = Map<Room, Int>(), heard = Set<Room>()
+  var sizes = Map<Room, Int>(), responsive = Set<Room>()
   for other, it in devices {
-    invariant every room in heard { is_surely_occupied(devices, overdue, room) }
+    invariant every room in responsive { is_responsive_room(devices, overdue, room) }
     invariant every room, _ in sizes {
       any mate in devices {
         mate.room == room and is_classmate(mate, part, devices[id].group.language)
@@ -156,12 +156,12 @@ pub fn room_with_space(devices: [Device], overdue: Overdue, id: DeviceId, part: 
         and is_classmate(it, part, devices[id].group.language)
         and it.room is some(room) {
       sizes.increment(room)
-      if not overdue.has(other) { heard.add(room) }
+      if not overdue.has(other) { responsive.add(room) }
     }
   }
 
   sizes.entry_list()
-    .filter(entry => entry.value < max_size and heard.has(entry.key))
+    .filter(entry => entry.value < max_size and responsive.has(entry.key))
     .min_by(entry => entry.value)?.key
 }
 

@@ -128,7 +128,7 @@ test "a device that comes back before it's missed replaces its old connection, a
 
 // ## Arriving after the mix
 
-test "a latecomer isn't put in a mixed room where everyone has fallen silent" {
+test "a latecomer isn't put in a mixed room where everyone is overdue" {
   with_server(() => {
     start_lesson(five, :mixed)
     _ = keep_alive(["ann", "di", "ed"], 20)
@@ -136,7 +136,7 @@ test "a latecomer isn't put in a mixed room where everyone has fallen silent" {
   })
 }
 
-test "a device that comes back without a room isn't put in one where everyone has fallen silent" {
+test "a device that comes back without a room isn't put in one where everyone is overdue" {
   with_server(() => {
     keys = start_lesson(six, :lobby)
     close("flo")

@@ -56,7 +56,7 @@ test "a repair follows a merge, and uses the spare that it made" {
   })
 }
 
-test "a merge needs two open mixed rooms, and someone who has been heard from in the second" {
+test "a merge needs two open mixed rooms, and someone responsive in the second" {
   with_server(() => {
     start_lesson(six, :study)
     expect send("kim", "MERGE 1 2\nMERGE 9 9") == ["ERR wrong_phase", "ERR wrong_phase"]

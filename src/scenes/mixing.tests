@@ -166,7 +166,7 @@ test "a student who loses power holds up the mix both before and after they're m
   })
 }
 
-test "a refusal names those who aren't ready, and then those who are away, before a silent expert" {
+test "a refusal names those who aren't ready, and then those who are away, before an overdue expert" {
   with_server(() => {
     start_lesson(four, :study)
     get_ready(["ann", "bo"])
@@ -202,15 +202,15 @@ test "a MIX that crosses with a student's READY and hanging up never costs them 
 }
 
 // Four devices are ready. Cy, an expert on roots, then says nothing for 20 s.
-fn silence_an_expert() {
+fn make_an_expert_overdue() {
   start_lesson(four, :study)
   get_ready(four.names())
   _ = keep_alive(["ann", "bo", "di"], 20)
 }
 
-test "a silent expert holds up the mix until they're heard from, or the teacher insists" {
+test "an overdue expert holds up the mix until they're heard from, or the teacher insists" {
   with_server(() => {
-    silence_an_expert()
+    make_an_expert_overdue()
     expect send_as_teacher("MIX") == ["ERR unheard"]
 
     is_heard = each(true, false)
@@ -221,9 +221,9 @@ test "a silent expert holds up the mix until they're heard from, or the teacher 
   })
 }
 
-test "an expert who stays silent holds up the mix until they're missed, and is then left out" {
+test "an expert who stays overdue holds up the mix until they're missed, and is then left out" {
   with_server(() => {
-    silence_an_expert()
+    make_an_expert_overdue()
     expect send_as_teacher("MIX") == ["ERR unheard"]
 
     _ = keep_alive(["ann", "bo", "di"], 10)

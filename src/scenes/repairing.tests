@@ -101,12 +101,12 @@ test "an expert who comes back frees a spare, and the room that it leaves is tol
 test "a repair doesn't take a room's expert when the other has lost power and isn't yet missed" {
   with_server(() => {
     start_lesson(five, :mixed)
-    (silent, other, report) = each(
+    (unplugged, other, report) = each(
       ("ann", "ed", "DEVICE 1 oak ann en expert:roots 3 away"),
       ("ed", "ann", "DEVICE 5 oak ed en expert:roots 3 away"),
     )
     close("cy")
-    _ = send(silent, "PING")
+    _ = send(unplugged, "PING")
     expect receive("kim").last() == "GAPS 4:roots"
 
     _ = keep_alive(["bo", "di", other], 60)
@@ -114,7 +114,7 @@ test "a repair doesn't take a room's expert when the other has lost power and is
   })
 }
 
-test "a repair doesn't send a spare to a room where everyone has fallen silent" {
+test "a repair doesn't send a spare to a room where everyone is overdue" {
   with_server(() => {
     start_lesson(five, :mixed)
     close("cy")
@@ -126,7 +126,7 @@ test "a repair doesn't send a spare to a room where everyone has fallen silent" 
   })
 }
 
-test "a room that had fallen silent gets its spare as soon as it's heard from" {
+test "an overdue room gets its spare as soon as it's heard from" {
   with_server(() => {
     start_lesson(five, :mixed)
     close("cy")
@@ -140,7 +140,7 @@ test "a room that had fallen silent gets its spare as soon as it's heard from" {
   })
 }
 
-test "a repair that was held up by a late device goes ahead as soon as it sends any line" {
+test "a repair that was held up by an overdue device goes ahead as soon as it sends any line" {
   with_server(() => {
     start_lesson(five, :mixed)
     close("cy")
@@ -224,12 +224,12 @@ test "a repair fills one gap at a time, and doesn't save a spare for a later roo
 test "a repair doesn't switch a part's student when the other has lost power and isn't yet missed" {
   with_server(() => {
     start_lesson(three_with_a_pair, :study)
-    (silent, other, report) = each(
+    (unplugged, other, report) = each(
       ("ann bo", "di", "DEVICE 1 oak ann,bo en student:roots 1 away"),
       ("di", "ann bo", "DEVICE 3 oak di en student:roots 1 away"),
     )
     close("cy")
-    _ = send(silent, "PING")
+    _ = send(unplugged, "PING")
     _ = receive("kim")
 
     _ = keep_alive([other], 60)
@@ -237,7 +237,7 @@ test "a repair doesn't switch a part's student when the other has lost power and
   })
 }
 
-test "a switch that was held up by a late student goes ahead as soon as they're heard from" {
+test "a switch that was held up by an overdue student goes ahead as soon as they're heard from" {
   with_server(() => {
     start_lesson(three_with_a_pair, :study)
     close("cy")
