@@ -1,6 +1,7 @@
 // Finds the parts that mixed rooms lack, and fills those gaps. Only connected devices count, and a
 // device counts once however many experts share it, since they can only move together.
-import ./device { Device, DeviceId, Overdue, Part, Room }
+import ./device { Device, DeviceId, Part, Room }
+import ./liveness { Overdue }
 import ./rules {
   are_doubled, are_in_order, can_teach, has_spare, is_needless_loss, is_occupied,
   is_responsive_room, is_spare, is_spoken_in, is_taught, keeps_experts, keeps_responsive_experts,
@@ -168,10 +169,6 @@ fn best_spare(devices: [Device], overdue: Overdue, gap: Gap, needs_language: Boo
   if candidates.is_empty() { return none }
   missed = experts_missed(devices, overdue, gap.part)
   candidates.min_by(id => (missed.has(id), devices[id].group.pupils.size))
-}
-
-pub fn has_responsive_device(devices: [Device], overdue: Overdue, room: Room) -> Bool {
-  not languages_spoken_in(devices, overdue, room).is_empty()
 }
 
 fn languages_spoken_in(devices: [Device], overdue: Overdue, room: Room) -> Set<Text> {

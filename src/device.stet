@@ -31,9 +31,6 @@ pub data Device {
   role: Role = :listener,
 }
 
-// The devices that count as connected, but have missed a PING and so may have lost power.
-pub type Overdue = Set<DeviceId>
-
 pub fn Device.part(self) -> Part? {
   match @role {
     :listener => none

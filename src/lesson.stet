@@ -1,5 +1,6 @@
 // One teacher's lesson: its parts, its schools, and who may join it.
-import ./device { Device, DeviceId, Group, Overdue, Room }
+import ./device { Device, DeviceId, Group, Room }
+import ./liveness { Overdue }
 import ./names { Name }
 import ./refusal { Refusal }
 import ./repair_timer { RepairTimer }

@@ -1,9 +1,10 @@
 // Chooses how many mixed rooms there are, and who goes to each. These are only preferences.
 // Afterwards coverage.repair gives every room every part, and homes.give_to_all sees to languages.
-import ./device { Device, DeviceId, Overdue, Part, Room }
+import ./device { Device, DeviceId, Part, Room }
+import ./liveness { Overdue }
 import ./rules {
-  avoids_overdue_rooms, goes_where_needed, has_enough_experts, has_expert, is_responsive_room,
-  is_taught,
+  avoids_overdue_rooms, goes_where_needed, has_enough_experts, has_expert, is_occupied,
+  is_responsive_room, is_taught,
 }
 
 // There are never more rooms than any part has experts, unless it has none at all.
@@ -167,17 +168,13 @@ pub fn room_for_latecomer(devices: [Device], overdue: Overdue, id: DeviceId) -> 
     every room: Room { not is_responsive_room(devices, overdue, room) }
   }
 
-  var rooms = Map<Room, Makeup>(), responsive = Set<Room>()
+  var rooms = Map<Room, Makeup>()
   for other, it in devices {
     invariant every room, _ in rooms {
       any mate in devices { mate.room == room }
     }
 
-    invariant every room: Room {
-      responsive.has(room) == is_responsive_room(devices[..other], overdue, room)
-    }
-
-    invariant every room in responsive { rooms.has(room) }
+    invariant every room: Room { rooms.has(room) == is_occupied(devices[..other], room) }
     invariant every room: Room {
       every part: Part {
         experts = rooms.get(room)?.experts.get(part) else 0
@@ -185,12 +182,10 @@ pub fn room_for_latecomer(devices: [Device], overdue: Overdue, id: DeviceId) -> 
       }
     }
 
-    if it.is_online and it.room is some(room) {
-      rooms.get_or_insert(room, Makeup {}).add(it)
-      if not overdue.has(other) { responsive.add(room) }
-    }
+    if it.is_online and it.room is some(room) { rooms.get_or_insert(room, Makeup {}).add(it) }
   }
 
+  responsive = liveness.responsive_rooms(devices, overdue, among: device.online_ids(devices))
   rooms.entry_list()
     .filter(room => responsive.is_empty() or responsive.has(room.key))
     .min_by(

@@ -2,14 +2,12 @@
 // waits for things to settle. Otherwise it would move devices that have lost power too.
 
 // This is longer than the 10 s between a device's PINGs, which is how far apart they can be missed.
+// It's longer than liveness's 12 s too, so a device that lost power along with the last one to go
+// is overdue by the time of the repair.
 const quiet_time = 15s
 
 // A device that keeps coming and going can't put a repair off for longer than this.
 const longest_wait = 60s
-
-// A device that has been silent for this long has missed a PING. It's less than the quiet time, so
-// a device that lost power along with the last one to go is overdue by the time of the repair.
-pub const overdue_after = 12s
 
 data Unrest { began: MonotonicTime, latest: MonotonicTime }
 

@@ -2,7 +2,8 @@
 // code that they judge.
 import unicode
 import ./coverage { Gap }
-import ./device { Device, DeviceId, Overdue, Part, Room }
+import ./device { Device, DeviceId, Part, Room }
+import ./liveness { Overdue }
 import ./names { Name }
 
 // The device is connected, and an expert on the part.

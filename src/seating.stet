@@ -1,7 +1,8 @@
 // Where each of a lesson's devices is, and what it has studied. No other module can change that.
 import ./coverage { Gap }
-import ./device { Audience, Device, DeviceId, Group, Overdue, Part, Room }
+import ./device { Audience, Device, DeviceId, Group, Part, Room }
 import ./homes
+import ./liveness { Overdue }
 import ./mixing
 import ./names { Name }
 import ./refusal { Refusal }
@@ -351,7 +352,7 @@ pub fn Seating.merge(edit self, from: Room, into: Room, overdue: Overdue) {
   open = device.open_rooms(@devices)
   if not (open.has(from) and open.has(into)) { fail Refusal.no_room }
   if from == into { fail Refusal.repeated }
-  if not coverage.has_responsive_device(@devices, overdue, into) { fail Refusal.unheard }
+  if not liveness.has_responsive_device(@devices, overdue, into) { fail Refusal.unheard }
   for edit it in @devices {
     if it.room == from {
       it.room = if it.is_online { into } else { none }

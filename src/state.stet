@@ -4,12 +4,12 @@ import codec
 import shared_state { SharedState, Table, Tx, Visitor }
 import tasks
 import ./conversations { Conversations, Message, appends }
-import ./device { Audience, Device, DeviceId, Group, Overdue, Room }
+import ./device { Audience, Device, DeviceId, Group, Room }
 import ./lesson { Lesson }
+import ./liveness { LastHeard }
 import ./names { Name }
 import ./playback { Playback }
 import ./refusal { Refusal }
-import ./repair_timer
 import ./rules { adds_pupil, avoids_overdue_rooms, keeps_parts, merges, only_device_differs }
 import ./watch { Watch, is_next_batch }
 
@@ -22,7 +22,7 @@ pub shared port Shared = SharedState<State>
 pub type State {
   lessons: Table<Text, Lesson> = Table(),
   conversations: Table<Text, Conversations> = Table(),
-  last_heard: Table<(Int, DeviceId), MonotonicTime> = Table(),  // The Int is a lesson's serial.
+  last_heard: LastHeard = LastHeard(),
   last_serial: Int = 0,
 }
   // **Kept.** Between a lesson's opening and its end, only SAY and TELL change its conversations.
@@ -40,7 +40,7 @@ pub type Dismissal = ended | removed | replaced
 fn State.visit_tables(edit self, edit visitor: Visitor) {
   @lessons.visit(edit visitor)
   @conversations.visit_with_rows(edit visitor, Conversations.visit_tables)
-  @last_heard.visit(edit visitor)
+  @last_heard.visit_tables(edit visitor)
 }
 
 pub fn new() -> SharedState<State> { shared_state.new(State {}, State.visit_tables) }
@@ -173,7 +173,7 @@ pub fn State.mix(edit self, edit tx: Tx, teacher: Str, is_forced: Bool) {
     @lessons.get(teacher) is some(after)
       and any Clock.monotonic() returned now {
         every id, it in after.seating.devices {
-          if it.is_online and it.role is :expert(_) { @is_responsive(after, id, now) }
+          if it.is_online and it.role is :expert(_) { @last_heard.is_responsive(after, id, now) }
         }
       }
   }
@@ -183,7 +183,8 @@ pub fn State.mix(edit self, edit tx: Tx, teacher: Str, is_forced: Bool) {
     succeeds == ((old @lessons).get(teacher) is some(before) and before.seating.phase is not :lobby)
   }
 
-  overdue = @overdue_in(@lessons.get(teacher) else fail Refusal.no_lesson, Clock.monotonic())
+  overdue =
+    @last_heard.overdue_in(@lessons.get(teacher) else fail Refusal.no_lesson, Clock.monotonic())
   @edit_lesson(edit tx, teacher, lesson => lesson.mix(is_forced, overdue))
 }
 
@@ -255,13 +256,13 @@ pub fn State.merge(edit self, edit tx: Tx, teacher: Str, from: Room, into: Room)
       and merges(before.seating.devices, after.seating.devices, from, into)
       and any Clock.monotonic() returned now {
         any id, it in before.seating.devices {
-          it.is_online and it.room == into and @is_responsive(before, id, now)
+          it.is_online and it.room == into and @last_heard.is_responsive(before, id, now)
         }
       }
   }
 
   now = Clock.monotonic()
-  overdue = @overdue_in(@lessons.get(teacher) else fail Refusal.no_lesson, now)
+  overdue = @last_heard.overdue_in(@lessons.get(teacher) else fail Refusal.no_lesson, now)
   @edit_lesson(edit tx, teacher, lesson => lesson.merge(from, into, overdue, now))
 }
 
@@ -286,12 +287,10 @@ pub fn State.end(edit self, edit tx: Tx, teacher: Str) {
   }
 
   lesson = @lessons.get(teacher) else fail Refusal.no_lesson
-  for id in 0..lesson.seating.devices.size {
-    tx.wake_all(device_news(teacher, id))
-    @last_heard.remove((lesson.serial, id))
-  }
+  for id in 0..lesson.seating.devices.size { tx.wake_all(device_news(teacher, id)) }
 
   wake_teacher(edit tx, teacher)
+  @last_heard.forget(lesson)
   @lessons.remove(teacher)
   @conversations.remove(teacher)
 }
@@ -313,7 +312,7 @@ pub fn State.join(edit self, edit tx: Tx, code: Str, language: Name, pupils: [Na
     school = @lessons.at(teacher).school_with_code(code) else continue
     (key, serial) = (new_secret(), @new_serial())
     group = Group { school, language, pupils }
-    overdue = @overdue_in(@lessons.at(teacher), Clock.monotonic())
+    overdue = @last_heard.overdue_in(@lessons.at(teacher), Clock.monotonic())
     device = @edit_lesson(edit tx, teacher, lesson => lesson.join(group, key, serial, overdue))
     return @start_session(teacher, device, key, serial)
   }
@@ -337,14 +336,18 @@ pub fn State.resume(edit self, edit tx: Tx, key: Str) -> Session {
       and (before.seating.devices[result.device].room is not none
         or after.seating.devices[result.device].room is not some(room)
         or any Clock.monotonic() returned now {
-          avoids_overdue_rooms(before.seating.devices, (old self).overdue_in(before, now), room)
+          avoids_overdue_rooms(
+            before.seating.devices,
+            (old @last_heard).overdue_in(before, now),
+            room,
+          )
         })
   }
 
   for teacher in @lessons.keys() {
     device = @lessons.at(teacher).device_with_key(key) else continue
     serial = @new_serial()
-    overdue = @overdue_in(@lessons.at(teacher), Clock.monotonic())
+    overdue = @last_heard.overdue_in(@lessons.at(teacher), Clock.monotonic())
     @edit_lesson(edit tx, teacher, lesson => lesson.resume(device, serial, overdue))
     tx.wake_all(device_news(teacher, device))  // An earlier session has to end.
     return @start_session(teacher, device, key, serial)
@@ -361,7 +364,7 @@ fn State.start_session(
   serial: Int,
 ) -> Session {
   lesson_serial = @lessons.at(teacher).serial
-  @last_heard.put((lesson_serial, device), Clock.monotonic())
+  @last_heard.note(lesson_serial, device, Clock.monotonic())
   Session { teacher, device, key, serial, lesson_serial }
 }
 
@@ -410,7 +413,7 @@ pub fn State.hear_from(edit self, session: Session) {
   claim identical(self, State { ..old self, last_heard: @last_heard })
 
   _ = @lesson_for(session)
-  @last_heard.put((session.lesson_serial, session.device), Clock.monotonic())
+  @last_heard.note(session.lesson_serial, session.device, Clock.monotonic())
 }
 
 pub fn State.say(edit self, edit tx: Tx, session: Session, text: Str) {
@@ -496,25 +499,6 @@ pub fn State.lessons_due(self, now: MonotonicTime) -> List<Text> {
 
 pub fn State.repair(edit self, edit tx: Tx, teacher: Str) {
   // If the lesson has ended since it was due, there's nothing to repair.
-  overdue = @overdue_in(@lessons.get(teacher) else return, Clock.monotonic())
+  overdue = @last_heard.overdue_in(@lessons.get(teacher) else return, Clock.monotonic())
   @edit_lesson(edit tx, teacher, lesson => lesson.repair(overdue))
-}
-
-fn State.overdue_in(self, lesson: Lesson, now: MonotonicTime) -> Overdue {
-  // **Overdue.** These are exactly the connected devices that have sent no line for 12 s.
-  claim every id, it in lesson.seating.devices {
-    result.has(id) == (it.is_online and not @is_responsive(lesson, id, now))
-  }
-
-  var overdue = Set<DeviceId>()
-  for id, it in lesson.seating.devices {
-    silence = now - @last_heard.at((lesson.serial, id))
-    if it.is_online and silence >= repair_timer.overdue_after { overdue.add(id) }
-  }
-
-  overdue
-}
-
-spec fn State.is_responsive(self, lesson: Lesson, id: DeviceId, now: MonotonicTime) -> Bool {
-  @last_heard.get((lesson.serial, id)) is some(heard_at) and now - heard_at < 12s
 }

@@ -6,7 +6,9 @@ test "an ended lesson leaves nothing behind, and its sessions can't touch the ne
   code = state.link(edit tx, "kim", "oak")
   session = state.join(edit tx, code, "en", ["ann"])
   state.end(edit tx, "kim")
-  expect state.lessons.is_empty() and state.conversations.is_empty() and state.last_heard.is_empty()
+  expect state.lessons.is_empty()
+    and state.conversations.is_empty()
+    and state.last_heard.times.is_empty()
 
   // The old connection hasn't run yet, and by now another device has its number.
   state.open(edit tx, "kim", ["roots", "leaves"])

@@ -1,5 +1,6 @@
 // Chooses who studies which part, and in which room. A study room has one part and one language.
-import ./device { Device, DeviceId, Group, Overdue, Part, Room }
+import ./device { Device, DeviceId, Group, Part, Room }
+import ./liveness { Overdue }
 import ./rules { is_responsive_room, part_of }
 
 // In devices. Latecomers may fill a room beyond its starting size, so as not to study alone.
@@ -143,9 +144,8 @@ pub fn room_with_space(devices: [Device], overdue: Overdue, id: DeviceId, part: 
     }
   }
 
-  var sizes = Map<Room, Int>(), responsive = Set<Room>()
+  var sizes = Map<Room, Int>(), classmates = List<DeviceId>()
   for other, it in devices {
-    invariant every room in responsive { is_responsive_room(devices, overdue, room) }
     invariant every room, _ in sizes {
       any mate in devices {
         mate.room == room and is_classmate(mate, part, devices[id].group.language)
@@ -156,10 +156,11 @@ pub fn room_with_space(devices: [Device], overdue: Overdue, id: DeviceId, part: 
         and is_classmate(it, part, devices[id].group.language)
         and it.room is some(room) {
       sizes.increment(room)
-      if not overdue.has(other) { responsive.add(room) }
+      classmates.push(other)
     }
   }
 
+  responsive = liveness.responsive_rooms(devices, overdue, among: classmates)
   sizes.entry_list()
     .filter(entry => entry.value < max_size and responsive.has(entry.key))
     .min_by(entry => entry.value)?.key
