@@ -7,6 +7,7 @@ import ./duplex { Duplex }
 import ./protocol { DeviceCommand }
 import ./refusal { Refusal }
 import ./state { Dismissal, Session, Shared }
+import ./wakeups
 import ./wording
 
 // However the connection ends, even in a panic, this marks its device as away.
@@ -32,7 +33,7 @@ pub fn serve(edit connection: listener.Connection, session: Session) {
 
 fn converse(edit connection: listener.Connection, edit client: Duplex, session: Session) {
   var told = Told()
-  news = state.device_news(session.teacher, session.device)
+  wakeup = wakeups.for_device(session.teacher, session.device)
   loop {
     if client.is_keeping_up() {
       (lines, now_told) = next_news(session, told)
@@ -43,7 +44,7 @@ fn converse(edit connection: listener.Connection, edit client: Duplex, session: 
       shared_state.read(Shared, state => { _ = state.lesson_for(session) })
     }
 
-    line = client.next_line(edit connection, news, () => has_news(session, told)) else continue
+    line = client.next_line(edit connection, wakeup, () => has_news(session, told)) else continue
     shared_state.change(Shared, (state, _) => state.hear_from(session))
     reply = run(session, protocol.parse_device_command(line)) catch Refusal(why) {
       "ERR {why.name}"

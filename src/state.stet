@@ -2,7 +2,6 @@
 // leaves the state as it was.
 import codec
 import shared_state { SharedState, Table, Tx, Visitor }
-import tasks
 import ./conversations { Conversations, Message, appends }
 import ./device { Audience, Device, DeviceId, Group, Room }
 import ./lesson { Lesson }
@@ -11,9 +10,8 @@ import ./names { Name }
 import ./playback { Playback }
 import ./refusal { Refusal }
 import ./rules { adds_pupil, avoids_overdue_rooms, keeps_parts, merges, only_device_differs }
+import ./wakeups
 import ./watch { Watch, is_next_batch }
-
-const news = tasks.Notify.new()
 
 pub shared port Shared = SharedState<State>
 
@@ -45,18 +43,6 @@ fn State.visit_tables(edit self, edit visitor: Visitor) {
 
 pub fn new() -> SharedState<State> { shared_state.new(State {}, State.visit_tables) }
 
-// This is woken when there may be something to tell the teacher.
-pub fn teacher_news(teacher: Str) -> tasks.Notify { news.derive_from_text(teacher) }
-
-// This is woken along with teacher_news, and also for each message.
-pub fn watcher_news(teacher: Str) -> tasks.Notify {
-  teacher_news(teacher).derive_from_text("watching")
-}
-
-pub fn device_news(teacher: Str, device: DeviceId) -> tasks.Notify {
-  teacher_news(teacher).derive(device)
-}
-
 pub fn State.lesson(self, teacher: Str) -> read Lesson? { @lessons.get(teacher) }
 
 // Every edit of a lesson goes through here, so that whoever it concerns is woken, and a device
@@ -74,48 +60,11 @@ fn State.edit_lesson<R: Owned>(
     lesson.repair_timer.disturb(Clock.monotonic())
   }
 
-  wake_teacher(edit tx, teacher)
-  wake_rooms(edit tx, teacher, lesson, changed_rooms(before, lesson.seating.devices))
+  wakeups.wake_for_edit(edit tx, teacher, before, lesson.seating.devices)
   answer
 }
 
 fn online_count(devices: [Device]) -> Int { devices.count(it => it.is_online) }
-
-fn changed_rooms(before: [Device], after: [Device]) -> Set<Room> {
-  // It has the room that each changed device was in, and the one that it's in now.
-  claim every id, it in after {
-    if before.get(id) != it {
-      (it.room is not some(room) or result.has(room))
-        and (before.get(id)?.room is not some(left) or result.has(left))
-    }
-  }
-
-  var rooms = Set<Room>()
-  for id, it in after {
-    if before.get(id) == it { continue }
-    if before.get(id)?.room is some(room) { rooms.add(room) }
-    if it.room is some(room) { rooms.add(room) }
-  }
-
-  rooms
-}
-
-fn wake_teacher(edit tx: Tx, teacher: Str) {
-  tx.wake_all(teacher_news(teacher))
-  tx.wake_all(watcher_news(teacher))
-}
-
-fn wake_rooms(edit tx: Tx, teacher: Str, lesson: Lesson, rooms: Set<Room>) {
-  for id, it in lesson.seating.devices {
-    if it.room is some(room) and rooms.has(room) { tx.wake_all(device_news(teacher, id)) }
-  }
-}
-
-// Call this for a message to these rooms.
-fn wake_hearers(edit tx: Tx, teacher: Str, lesson: Lesson, rooms: Set<Room>) {
-  wake_rooms(edit tx, teacher, lesson, rooms)
-  tx.wake_all(watcher_news(teacher))
-}
 
 fn State.new_serial(edit self) -> Int {
   @last_serial += 1
@@ -137,7 +86,7 @@ pub fn State.open(edit self, edit tx: Tx, teacher: Str, parts: [Name]) {
   serial = @new_serial()
   @lessons.put(teacher, Lesson(serial, parts))
   @conversations.put(teacher, Conversations())
-  wake_teacher(edit tx, teacher)
+  wakeups.wake_teacher(edit tx, teacher)
 }
 
 // Returns the school's code.
@@ -244,7 +193,7 @@ pub fn State.tell(edit self, edit tx: Tx, teacher: Str, audience: Audience, text
 
   lesson = @lessons.get(teacher) else fail Refusal.no_lesson
   rooms = lesson.seating.rooms_for(audience)
-  wake_hearers(edit tx, teacher, lesson, rooms)
+  wakeups.wake_for_message(edit tx, teacher, lesson.seating.devices, rooms)
   @conversations.at_to_edit(teacher).add(rooms, Message { speaker: :teacher, text })
 }
 
@@ -278,7 +227,7 @@ pub fn State.remove(edit self, edit tx: Tx, teacher: Str, device: DeviceId) {
   }
 
   @edit_lesson(edit tx, teacher, lesson => lesson.remove(device, Clock.monotonic()))
-  tx.wake_all(device_news(teacher, device))  // Its session has to end.
+  wakeups.wake_device(edit tx, teacher, device)  // Its session has to end.
 }
 
 pub fn State.end(edit self, edit tx: Tx, teacher: Str) {
@@ -287,9 +236,9 @@ pub fn State.end(edit self, edit tx: Tx, teacher: Str) {
   }
 
   lesson = @lessons.get(teacher) else fail Refusal.no_lesson
-  for id in 0..lesson.seating.devices.size { tx.wake_all(device_news(teacher, id)) }
+  for id in 0..lesson.seating.devices.size { wakeups.wake_device(edit tx, teacher, id) }
 
-  wake_teacher(edit tx, teacher)
+  wakeups.wake_teacher(edit tx, teacher)
   @last_heard.forget(lesson)
   @lessons.remove(teacher)
   @conversations.remove(teacher)
@@ -349,7 +298,7 @@ pub fn State.resume(edit self, edit tx: Tx, key: Str) -> Session {
     serial = @new_serial()
     overdue = @last_heard.overdue_in(@lessons.at(teacher), Clock.monotonic())
     @edit_lesson(edit tx, teacher, lesson => lesson.resume(device, serial, overdue))
-    tx.wake_all(device_news(teacher, device))  // An earlier session has to end.
+    wakeups.wake_device(edit tx, teacher, device)  // An earlier session has to end.
     return @start_session(teacher, device, key, serial)
   }
 
@@ -439,7 +388,7 @@ pub fn State.say(edit self, edit tx: Tx, session: Session, text: Str) {
   sender = lesson.seating.devices[session.device]
   rooms = Set.of([sender.room else fail Refusal.wrong_phase])
   message = Message { speaker: :device(session.device, sender.group), text }
-  wake_hearers(edit tx, session.teacher, lesson, rooms)
+  wakeups.wake_for_message(edit tx, session.teacher, lesson.seating.devices, rooms)
   @conversations.at_to_edit(session.teacher).add(rooms, message)
 }
 

@@ -7,6 +7,7 @@ import ./protocol { TeacherCommand }
 import ./refusal { Refusal }
 import ./state { Shared }
 import ./teacher_news { Told }
+import ./wakeups
 import ./watch { Watch }
 
 // A teacher may only watch, and no room depends on their being there. A mix of the largest lesson
@@ -32,12 +33,7 @@ fn converse(edit connection: listener.Connection, edit client: Duplex, teacher: 
     if unanswered.take() is some(line) {
       answer(edit client, teacher, edit told, line) catch why { client.send("ERR {why.name}\n") }
     } else {
-      wakeup = if told.watching is none {
-        state.teacher_news(teacher)
-      } else {
-        state.watcher_news(teacher)
-      }
-
+      wakeup = wakeups.for_teacher(teacher, is_watching: told.watching is not none)
       unanswered = client.next_line(edit connection, wakeup, () => has_news(teacher, told))
     }
   }
