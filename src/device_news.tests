@@ -9,7 +9,7 @@ test "news that takes many batches has every member, and then every message, onc
   var lesson = Lesson(1, ["roots", "leaves"]), conversations = Conversations()
   for id in 0..100 {
     pupils = List.filled_by(8, n => "{id}.{n}".pad_end(64, '-')).join(" ")
-    _ = lesson.join(group("oak", pupils), "key", 1, overdue: Set())
+    _ = lesson.join(group("oak", pupils), "key", 1, overdue: Set(), now: Clock.monotonic())
   }
 
   // With just one expert, everyone is mixed into one room.

@@ -23,7 +23,7 @@ pub type Lesson {
   pub readonly serial: Int,  // This tells it from the same teacher's other lessons.
   pub readonly parts: List<Name>,
   pub readonly seating: Seating,
-  pub repair_timer: RepairTimer = RepairTimer(),
+  pub readonly repair_timer: RepairTimer = RepairTimer(),
   schools: List<School> = [],
   access: List<Frozen<Access>> = [],  // Each device has one.
 }
@@ -32,6 +32,11 @@ pub type Lesson {
 
   // **Once.** No pupil is ever on two devices, or twice on one.
   claim seats_each_pupil_once(@seating.devices)
+
+  // **Timing.** Only coming, going, a removal or a merge starts a repair, or puts one off.
+  claim every method except [join, resume, disconnect, remove, merge, schedule_repair, repair] {
+    identical(@repair_timer, old @repair_timer)
+  }
 
 pub fn Lesson.new(serial: Int, take parts: List<Name>) -> Lesson {
   if parts.size > max_parts { fail Refusal.too_many }
@@ -77,6 +82,7 @@ pub fn Lesson.join(
   key: Str,
   session_serial: Int,
   overdue: Overdue,
+  now: MonotonicTime,
 ) -> DeviceId {
   schoolmates = @devices_of(group.school)
   if schoolmates.size >= max_devices_per_school or group.pupils.size > max_pupils_per_device {
@@ -84,6 +90,7 @@ pub fn Lesson.join(
   }
 
   @check_names_free(group.school, group.pupils)
+  @schedule_repair(now)
   @access.push(Frozen.of(Access { key, session_serial }))
   @seating.join(group, overdue)
 }
@@ -140,19 +147,30 @@ pub fn Lesson.device_with_key(self, key: Str) -> DeviceId? {
   if @seating.has_device(id) { id } else { none }
 }
 
-pub fn Lesson.resume(edit self, id: DeviceId, session_serial: Int, overdue: Overdue) {
+pub fn Lesson.resume(
+  edit self,
+  id: DeviceId,
+  session_serial: Int,
+  overdue: Overdue,
+  now: MonotonicTime,
+) {
   require @seating.has_device(id)
 
+  // A device that only replaces its connection hasn't come or gone.
+  if not @seating.devices[id].is_online { @schedule_repair(now) }
   @access[id].edit_value(access => { access.session_serial = session_serial })
   @seating.reconnect(id, overdue)
 }
 
-pub fn Lesson.disconnect(edit self, id: DeviceId) { @seating.disconnect(id) }
+pub fn Lesson.disconnect(edit self, id: DeviceId, now: MonotonicTime) {
+  @seating.disconnect(id)
+  @schedule_repair(now)
+}
 
 pub fn Lesson.remove(edit self, id: DeviceId, now: MonotonicTime) {
   if not @seating.has_device(id) { fail Refusal.no_device }
   @seating.remove(id)
-  @repair_timer.disturb(now)
+  @schedule_repair(now)
 }
 
 pub fn Lesson.is_held_by(self, id: DeviceId, session_serial: Int) -> Bool {
@@ -198,8 +216,13 @@ fn check_ready_to_mix(devices: [Device], overdue: Overdue) {
 
 pub fn Lesson.merge(edit self, from: Room, into: Room, overdue: Overdue, now: MonotonicTime) {
   @seating.merge(from, into, overdue)
-  @repair_timer.disturb(now)
+  @schedule_repair(now)
 }
+
+// This alone starts a repair's timer. A device that goes may leave a gap, and one that comes, or a
+// merge, may make a spare. A removal or a merge counts even if it's only of devices that are away,
+// so that a repair waits for a teacher who is still stepping in.
+fn Lesson.schedule_repair(edit self, now: MonotonicTime) { @repair_timer.disturb(now) }
 
 pub fn Lesson.repair(edit self, overdue: Overdue) {
   @seating.repair(overdue)

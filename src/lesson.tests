@@ -4,6 +4,10 @@ fn empty_lesson() -> Lesson {
   Lesson(1, ["roots", "leaves"]) catch _ { panic("two parts fit") }
 }
 
+fn Lesson.join_from(edit self, school: Str, pupils: Str) -> DeviceId {
+  @join(group(school, pupils), "key", 1, overdue: Set(), now: Clock.monotonic())
+}
+
 test "a lesson has up to 20 schools" {
   var lesson = empty_lesson()
   for n in 0..20 {
@@ -16,21 +20,17 @@ test "a lesson has up to 20 schools" {
 
 test "a device has up to 8 pupils, and a full school doesn't keep another out" {
   var lesson = empty_lesson()
-  expect lesson.join(group("oak", "a b c d e f g h i"), "key", 1, overdue: Set()) fails :too_many
-  expect lesson.join(group("oak", "a b c d e f g h"), "key", 1, overdue: Set()) == 0
-  for n in 1..100 {
-    expect lesson.join(group("oak", "pupil{n}"), "key", 1, overdue: Set()) == n
-  }
+  expect lesson.join_from("oak", "a b c d e f g h i") fails :too_many
+  expect lesson.join_from("oak", "a b c d e f g h") == 0
+  for n in 1..100 { expect lesson.join_from("oak", "pupil{n}") == n }
 
-  expect lesson.join(group("oak", "zed"), "key", 1, overdue: Set()) fails :too_many
-  expect lesson.join(group("elm", "zed"), "key", 1, overdue: Set()) == 100
+  expect lesson.join_from("oak", "zed") fails :too_many
+  expect lesson.join_from("elm", "zed") == 100
 }
 
 test "a pupil can be added in a school that has no place for another device" {
   var lesson = empty_lesson()
-  for n in 0..100 {
-    _ = lesson.join(group("oak", "pupil{n}"), "key", 1, overdue: Set())
-  }
+  for n in 0..100 { _ = lesson.join_from("oak", "pupil{n}") }
 
   lesson.add_pupil(99, "zed")
   expect lesson.seating.devices[99].group.pupils == ["pupil99", "zed"]

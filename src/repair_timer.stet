@@ -15,7 +15,7 @@ pub type RepairTimer { unrest: Unrest? = none, is_unfinished: Bool = false }
 
 pub fn RepairTimer.new() -> RepairTimer { RepairTimer {} }
 
-// Call this when a device comes, goes or is removed, or rooms are merged.
+// Starts the quiet time, or starts it again.
 pub fn RepairTimer.disturb(edit self, now: MonotonicTime) {
   @unrest = Unrest { began: @unrest?.began else now, latest: now }
 }

@@ -3,7 +3,7 @@
 import codec
 import shared_state { SharedState, Table, Tx, Visitor }
 import ./conversations { Conversations, Message, appends }
-import ./device { Audience, Device, DeviceId, Group, Room }
+import ./device { Audience, DeviceId, Group, Room }
 import ./lesson { Lesson }
 import ./liveness { LastHeard }
 import ./names { Name }
@@ -45,8 +45,7 @@ pub fn new() -> SharedState<State> { shared_state.new(State {}, State.visit_tabl
 
 pub fn State.lesson(self, teacher: Str) -> read Lesson? { @lessons.get(teacher) }
 
-// Every edit of a lesson goes through here, so that whoever it concerns is woken, and a device
-// that comes or goes leads to a repair.
+// Every edit of a lesson goes through here, so that whoever it concerns is woken.
 fn State.edit_lesson<R: Owned>(
   edit self,
   edit tx: Tx,
@@ -56,15 +55,9 @@ fn State.edit_lesson<R: Owned>(
   edit lesson = @lessons.get_to_edit(teacher) else fail Refusal.no_lesson
   before = lesson.seating.devices
   answer = make_edit(edit lesson)
-  if online_count(lesson.seating.devices) != online_count(before) {
-    lesson.repair_timer.disturb(Clock.monotonic())
-  }
-
   wakeups.wake_for_edit(edit tx, teacher, before, lesson.seating.devices)
   answer
 }
-
-fn online_count(devices: [Device]) -> Int { devices.count(it => it.is_online) }
 
 fn State.new_serial(edit self) -> Int {
   @last_serial += 1
@@ -262,7 +255,11 @@ pub fn State.join(edit self, edit tx: Tx, code: Str, language: Name, pupils: [Na
     (key, serial) = (new_secret(), @new_serial())
     group = Group { school, language, pupils }
     overdue = @last_heard.overdue_in(@lessons.at(teacher), Clock.monotonic())
-    device = @edit_lesson(edit tx, teacher, lesson => lesson.join(group, key, serial, overdue))
+    device = @edit_lesson(
+      edit tx,
+      teacher,
+      lesson => lesson.join(group, key, serial, overdue, Clock.monotonic()),
+    )
     return @start_session(teacher, device, key, serial)
   }
 
@@ -297,7 +294,11 @@ pub fn State.resume(edit self, edit tx: Tx, key: Str) -> Session {
     device = @lessons.at(teacher).device_with_key(key) else continue
     serial = @new_serial()
     overdue = @last_heard.overdue_in(@lessons.at(teacher), Clock.monotonic())
-    @edit_lesson(edit tx, teacher, lesson => lesson.resume(device, serial, overdue))
+    @edit_lesson(
+      edit tx,
+      teacher,
+      lesson => lesson.resume(device, serial, overdue, Clock.monotonic()),
+    )
     wakeups.wake_device(edit tx, teacher, device)  // An earlier session has to end.
     return @start_session(teacher, device, key, serial)
   }
@@ -434,7 +435,11 @@ pub fn State.hang_up(edit self, edit tx: Tx, session: Session) {
   }
 
   _ = @lesson_for(session) catch _ { return }
-  @edit_lesson(edit tx, session.teacher, lesson => lesson.disconnect(session.device)) catch _ {
+  @edit_lesson(
+    edit tx,
+    session.teacher,
+    lesson => lesson.disconnect(session.device, Clock.monotonic()),
+  ) catch _ {
     panic("the lesson was just found")
   }
 }

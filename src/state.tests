@@ -53,3 +53,35 @@ test "adding a pupil neither delays a repair nor starts one" {
   state.add_pupil(edit tx, session, "hal")
   expect state.lessons_due(Clock.monotonic() + 1h).is_empty()
 }
+
+type Event = join | hang_up | come_back | replace_connection | remove_away | merge_away | mix
+
+test "coming, going, a removal and a merge each start a repair, and a new connection doesn't" {
+  var state = State {}, tx = Tx.for_test(), sessions = List<Session>()
+  parts: List<Name> = ["roots", "leaves"]
+  pupils: List<Name> = ["ann", "bo", "cy", "di"]
+  state.open(edit tx, "kim", parts)
+  code = state.link(edit tx, "kim", "oak")
+  for pupil in pupils { sessions.push(state.join(edit tx, code, "en", [pupil])) }
+  state.start_study(edit tx, "kim")
+  for id, session in sessions { state.declare_ready(edit tx, session, parts[id % 2]) }
+  state.mix(edit tx, "kim", is_forced: false)
+
+  // Everyone in room 4 is away, and no repair is pending.
+  for session in sessions[2..] { state.hang_up(edit tx, session) }
+  state.repair(edit tx, "kim")
+  event = each(Event.all)
+  match event {
+    :join => _ = state.join(edit tx, code, "en", ["ed"])
+    :hang_up => state.hang_up(edit tx, sessions[0])
+    :come_back => _ = state.resume(edit tx, sessions[2].key)
+    :replace_connection => _ = state.resume(edit tx, sessions[0].key)
+    :remove_away => state.remove(edit tx, "kim", 2)
+    :merge_away => state.merge(edit tx, "kim", 4, 3)
+    :mix => state.mix(edit tx, "kim", is_forced: false)
+  }
+
+  expect state.lessons_due(Clock.monotonic() + 14s).is_empty()
+  expect state.lessons_due(Clock.monotonic() + 15s).is_empty()
+    == (event is :replace_connection | :mix)
+}

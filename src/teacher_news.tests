@@ -3,7 +3,7 @@ import ./samples { group }
 // The one device was mixed without being ready, so its room lacks every part.
 fn mixed_lesson(serial: Int, parts: [Name]) -> Lesson {
   var lesson = Lesson(serial, parts)
-  _ = lesson.join(group("oak"), "key", 1, overdue: Set())
+  _ = lesson.join(group("oak"), "key", 1, overdue: Set(), now: Clock.monotonic())
   lesson.start_study()
   lesson.mix(is_forced: true, overdue: Set())
   lesson
