@@ -5,7 +5,7 @@ import shared_state { SharedState, Table, Tx, Visitor }
 import ./conversations { Conversations, Message, appends }
 import ./device { Audience, DeviceId, Group, Room }
 import ./lesson { Lesson }
-import ./liveness { LastHeard }
+import ./liveness { LastHeard, Overdue }
 import ./names { Name }
 import ./playback { Playback }
 import ./refusal { Refusal }
@@ -45,7 +45,7 @@ pub fn new() -> SharedState<State> { shared_state.new(State {}, State.visit_tabl
 
 pub fn State.lesson(self, teacher: Str) -> read Lesson? { @lessons.get(teacher) }
 
-// Every edit of a lesson goes through here, so that whoever it concerns is woken.
+// Every edit of a lesson goes through this or the next, so that whoever it concerns is woken.
 fn State.edit_lesson<R: Owned>(
   edit self,
   edit tx: Tx,
@@ -53,6 +53,28 @@ fn State.edit_lesson<R: Owned>(
   make_edit: fn(edit Lesson) -> R fails Refusal,
 ) -> R {
   edit lesson = @lessons.get_to_edit(teacher) else fail Refusal.no_lesson
+  edit_and_wake(edit tx, teacher, edit lesson, make_edit)
+}
+
+// The same, for an edit that goes by who is overdue now.
+fn State.edit_with_overdue<R: Owned>(
+  edit self,
+  edit tx: Tx,
+  teacher: Str,
+  now: MonotonicTime,
+  make_edit: fn(edit Lesson, Overdue) -> R fails Refusal,
+) -> R {
+  edit lesson = @lessons.get_to_edit(teacher) else fail Refusal.no_lesson
+  overdue = @last_heard.overdue_in(lesson, now)
+  edit_and_wake(edit tx, teacher, edit lesson, it => make_edit(edit it, overdue))
+}
+
+fn edit_and_wake<R: Owned>(
+  edit tx: Tx,
+  teacher: Str,
+  edit lesson: Lesson,
+  make_edit: fn(edit Lesson) -> R fails Refusal,
+) -> R {
   before = lesson.seating.devices
   answer = make_edit(edit lesson)
   wakeups.wake_for_edit(edit tx, teacher, before, lesson.seating.devices)
@@ -125,9 +147,8 @@ pub fn State.mix(edit self, edit tx: Tx, teacher: Str, is_forced: Bool) {
     succeeds == ((old @lessons).get(teacher) is some(before) and before.seating.phase is not :lobby)
   }
 
-  overdue =
-    @last_heard.overdue_in(@lessons.get(teacher) else fail Refusal.no_lesson, Clock.monotonic())
-  @edit_lesson(edit tx, teacher, lesson => lesson.mix(is_forced, overdue))
+  now = Clock.monotonic()
+  @edit_with_overdue(edit tx, teacher, now, (lesson, overdue) => lesson.mix(is_forced, overdue))
 }
 
 // Returns a connection's new watch, which is none if it asked for no room.
@@ -204,8 +225,9 @@ pub fn State.merge(edit self, edit tx: Tx, teacher: Str, from: Room, into: Room)
   }
 
   now = Clock.monotonic()
-  overdue = @last_heard.overdue_in(@lessons.get(teacher) else fail Refusal.no_lesson, now)
-  @edit_lesson(edit tx, teacher, lesson => lesson.merge(from, into, overdue, now))
+  @edit_with_overdue(edit tx, teacher, now, (lesson, overdue) => {
+    lesson.merge(from, into, overdue, now)
+  })
 }
 
 pub fn State.remove(edit self, edit tx: Tx, teacher: Str, device: DeviceId) {
@@ -254,12 +276,11 @@ pub fn State.join(edit self, edit tx: Tx, code: Str, language: Name, pupils: [Na
     school = @lessons.at(teacher).school_with_code(code) else continue
     (key, serial) = (new_secret(), @new_serial())
     group = Group { school, language, pupils }
-    overdue = @last_heard.overdue_in(@lessons.at(teacher), Clock.monotonic())
-    device = @edit_lesson(
-      edit tx,
-      teacher,
-      lesson => lesson.join(group, key, serial, overdue, Clock.monotonic()),
-    )
+    now = Clock.monotonic()
+    device = @edit_with_overdue(edit tx, teacher, now, (lesson, overdue) => {
+      lesson.join(group, key, serial, overdue, now)
+    })
+
     return @start_session(teacher, device, key, serial)
   }
 
@@ -293,12 +314,11 @@ pub fn State.resume(edit self, edit tx: Tx, key: Str) -> Session {
   for teacher in @lessons.keys() {
     device = @lessons.at(teacher).device_with_key(key) else continue
     serial = @new_serial()
-    overdue = @last_heard.overdue_in(@lessons.at(teacher), Clock.monotonic())
-    @edit_lesson(
-      edit tx,
-      teacher,
-      lesson => lesson.resume(device, serial, overdue, Clock.monotonic()),
-    )
+    now = Clock.monotonic()
+    @edit_with_overdue(edit tx, teacher, now, (lesson, overdue) => {
+      lesson.resume(device, serial, overdue, now)
+    })
+
     wakeups.wake_device(edit tx, teacher, device)  // An earlier session has to end.
     return @start_session(teacher, device, key, serial)
   }
@@ -452,7 +472,13 @@ pub fn State.lessons_due(self, now: MonotonicTime) -> List<Text> {
 }
 
 pub fn State.repair(edit self, edit tx: Tx, teacher: Str) {
-  // If the lesson has ended since it was due, there's nothing to repair.
-  overdue = @last_heard.overdue_in(@lessons.get(teacher) else return, Clock.monotonic())
-  @edit_lesson(edit tx, teacher, lesson => lesson.repair(overdue))
+  now = Clock.monotonic()
+  @edit_with_overdue(
+    edit tx,
+    teacher,
+    now,
+    (lesson, overdue) => lesson.repair(overdue),
+  ) catch :no_lesson {
+    return  // The lesson has ended since it was due.
+  }
 }
