@@ -38,6 +38,11 @@ pub fn LastHeard.overdue_in(self, lesson: Lesson, now: MonotonicTime) -> Overdue
 
   var overdue = Set<DeviceId>()
   for id, it in lesson.seating.devices {
+    invariant every other, that in lesson.seating.devices {
+      overdue.has(other)
+        == (other < id and that.is_online and not @is_responsive(lesson, other, now))
+    }
+
     heard_at = @times.at((lesson.serial, id))
     if it.is_online and now - heard_at >= overdue_after { overdue.add(id) }
   }
