@@ -2,6 +2,7 @@
 import ./coverage { Gap }
 import ./device { Audience, Device, DeviceId, Group, Part, Room }
 import ./homes
+import ./lemmas
 import ./liveness { Overdue }
 import ./mixing
 import ./names { Name }
@@ -305,7 +306,7 @@ pub fn Seating.mix(edit self) {
   coverage.repair(edit @devices, Set(), @part_count)
 
   // No part has fewer experts than there are rooms, so there was a spare for every gap.
-  proof rules.enough_experts_leave_no_gap(
+  proof lemmas.enough_experts_leave_no_gap(
     @devices,
     @part_count,
     @next_room - room_count,
