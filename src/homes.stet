@@ -1,7 +1,7 @@
 // The last step of a mix. A language whose own experts cover every part needs a *home*, which is a
 // room where they do. Nearly always the plan has given it one, and then nobody moves.
 import ./device { Device, DeviceId, Part, Room }
-import ./mixing
+import ./expertise
 import ./rules {
   are_doubled, can_teach, gives_languages_homes, has_expert, has_own_experts, is_home, is_occupied,
   is_taught, is_taught_in, keeps_experts, only_rooms_differ,
@@ -36,7 +36,7 @@ pub fn give_to_all(edit devices: List<Device>) {
   claim gives_languages_homes(devices)
 
   // If nobody can teach, there's nothing for a language to cover.
-  parts = mixing.taught_parts(devices)
+  parts = expertise.taught_parts(devices)
   if parts.is_empty() { return }
   languages = Set.of(devices.map(it => it.group.language)).keys()
   var homes = Map<Text, Room>()
@@ -44,13 +44,14 @@ pub fn give_to_all(edit devices: List<Device>) {
     if find_home(devices, parts, language) is some(room) { homes[language] = room }
   }
 
+  covering = expertise.rooms_covered_by_language(devices)
   for done, language in languages {
     invariant are_homes(devices, homes)
     invariant every other in languages[..done] {
       if has_own_experts(old devices, other) { homes.has(other) }
     }
 
-    if not homes.has(language) and covers(devices, parts, language) {
+    if not homes.has(language) and covering.has(language) {
       homes[language] = make_home(edit devices, homes, language)
     }
   }
@@ -69,13 +70,6 @@ proof fn moves_keep_experts(before: [Device], after: [Device], language: Str) {
   require only_rooms_differ(before, after)
   claim every part: Part { has_expert(after, part) == has_expert(before, part) }
   claim has_own_experts(after, language) == has_own_experts(before, language)
-}
-
-fn covers(devices: [Device], parts: [Part], language: Str) -> Bool {
-  proved require every part: Part { parts.has(part) == has_expert(devices, part) }
-  claim result == has_own_experts(devices, language)
-
-  parts.all(part => devices.any(it => it.teaches(part) and it.speaks(language)))
 }
 
 // Gathers the language in one room, which it returns. No other language loses its home.

@@ -1,10 +1,11 @@
 // Chooses how many mixed rooms there are, and who goes to each. These are only preferences.
 // Afterwards coverage.repair gives every room every part, and homes.give_to_all sees to languages.
 import ./device { Device, DeviceId, Part, Room }
+import ./expertise
 import ./liveness { Overdue }
 import ./rules {
-  avoids_overdue_rooms, goes_where_needed, has_enough_experts, has_expert, is_occupied,
-  is_responsive_room, is_taught,
+  avoids_overdue_rooms, goes_where_needed, has_enough_experts, is_occupied, is_responsive_room,
+  is_taught,
 }
 
 // There are never more rooms than any part has experts, unless it has none at all.
@@ -30,39 +31,9 @@ pub fn room_count(devices: [Device], part_count: Int) -> Int {
 
 // How many rooms there can be, if each language that covers every part keeps to itself.
 fn rooms_within_languages(devices: [Device]) -> Int {
-  limits = room_limits(devices)
+  limits = expertise.rooms_covered_by_language(devices)
   others = devices.filter(it => not limits.has(it.group.language))
-  limits.values().sum() + rooms_covered(others, taught_parts(devices))
-}
-
-// For each language whose own experts cover every part, how many rooms they can cover.
-fn room_limits(devices: [Device]) -> Map<Text, Int> {
-  parts = taught_parts(devices)
-  var limits = Map<Text, Int>()
-  for language, speakers in devices.group_by(it => it.group.language) {
-    count = rooms_covered(speakers, parts)
-    if count > 0 { limits[language] = count }
-  }
-
-  limits
-}
-
-pub fn taught_parts(devices: [Device]) -> List<Part> {
-  claim every part: Part { result.has(part) == has_expert(devices, part) }
-
-  var parts = Set<Part>()
-  for id, it in devices {
-    invariant every part: Part { parts.has(part) == has_expert(devices[..id], part) }
-
-    if it.is_online and it.role is :expert(part) { parts.add(part) }
-  }
-
-  parts.keys()
-}
-
-// How many rooms these devices could give an expert on each of the parts.
-fn rooms_covered(devices: [Device], parts: [Part]) -> Int {
-  parts.map(part => devices.count(it => it.teaches(part))).min() else devices.size
+  limits.values().sum() + expertise.rooms_covered(others, expertise.taught_parts(devices))
 }
 
 // How many of a part's experts are left if the school with most of them goes. No reserve would help
@@ -119,7 +90,7 @@ pub fn plan(devices: [Device], room_count: Int) -> List<Int> {
     (-speakers[it.group.language], it.role is not :expert(_), it.part() else 0)
   })
 
-  var rooms = rooms_by_language(speakers, room_limits(devices), room_count)
+  var rooms = rooms_by_language(speakers, expertise.rooms_covered_by_language(devices), room_count)
   var chosen = List.filled(devices.size, 0)
   for id in order {
     best = rooms.find_min_by(room => room.rank_for(devices[id])) else panic("there is a room")
