@@ -194,7 +194,7 @@ fn languages_spoken_in(devices: [Device], overdue: Overdue, room: Room) -> Set<T
 fn spares(devices: [Device], overdue: Overdue, part: Part) -> List<DeviceId> {
   claim every id: DeviceId { result.has(id) == is_spare(devices, overdue, id, part) }
 
-  doubled(List.filled_by(devices.size, id => {
+  positions_of_repeats(List.filled_by(devices.size, id => {
     if devices[id].teaches(part) and not overdue.has(id) { devices[id].room } else { none }
   }))
 }
@@ -208,16 +208,21 @@ fn experts_missed(devices: [Device], overdue: Overdue, part: Part) -> Set<Device
     }
   }
 
+  // Two devices can talk if they have the same room and language.
   speakers = devices.map(it => if it.is_online { some((it.room, it.group.language)) } else { none })
+  with_someone_to_talk_to = Set.of(positions_of_repeats(speakers))
+
+  // An expert has a stand-in if they can talk to another responsive expert on the part.
   experts = List.filled_by(devices.size, id => {
     if devices[id].teaches(part) and not overdue.has(id) { speakers[id] } else { none }
   })
 
-  Set.of(doubled(speakers)).difference(Set.of(doubled(experts)))
+  with_a_stand_in = Set.of(positions_of_repeats(experts))
+  with_someone_to_talk_to.difference(with_a_stand_in)
 }
 
 // Returns the positions of the keys that appear more than once.
-fn doubled<K: Key + Copy>(keys: [K?]) -> List<Int> {
+fn positions_of_repeats<K: Key + Copy>(keys: [K?]) -> List<Int> {
   claim every at: Int {
     result.has(at)
       == (keys.get(at) is some(some(key)) and any other, it in keys { other != at and it == key })

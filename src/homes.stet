@@ -94,7 +94,7 @@ fn make_home(edit devices: List<Device>, homes: Map<Text, Room>, language: Text)
   room
 }
 
-fn has_teacher(devices: [Device], room: Room, part: Part, language: Str) -> Bool {
+fn has_expert_speaking(devices: [Device], room: Room, part: Part, language: Str) -> Bool {
   claim result == is_taught_in(devices, room, part, language)
 
   devices.any(it => it.teaches(part) and it.room == room and it.speaks(language))
@@ -107,7 +107,7 @@ fn find_home(devices: [Device], parts: [Part], language: Str) -> Room? {
 
   devices
     .filter_map(it => if it.is_online and it.speaks(language) { it.room } else { none })
-    .first_where(room => parts.all(part => has_teacher(devices, room, part, language)))
+    .first_where(room => parts.all(part => has_expert_speaking(devices, room, part, language)))
 }
 
 // Chooses the room with most of its speakers, among those that are no other language's home if
@@ -178,13 +178,13 @@ fn gather(edit devices: List<Device>, language: Str, room: Room) {
       not is_left_alone or devices[other] == it
     }
 
-    if devices[id].is_online and devices[id].speaks(language) { move(edit devices, id, room) }
+    if devices[id].is_online and devices[id].speaks(language) { gather_one(edit devices, id, room) }
   }
 }
 
-// One who is their own room's only expert on a part changes places with an expert in this room, or
-// stays if it has that part in their language already.
-fn move(edit devices: List<Device>, id: DeviceId, room: Room) {
+// Moves the device to the room, swaps it with one that's there, or leaves it, so that no room loses
+// a part.
+fn gather_one(edit devices: List<Device>, id: DeviceId, room: Room) {
   spec was = (old devices)[id]
   proved require 0 <= id < devices.size and devices[id].is_online and devices[id].room is not none
   proved require is_occupied(devices, room)
@@ -200,14 +200,26 @@ fn move(edit devices: List<Device>, id: DeviceId, room: Room) {
         and not any mate in 0..devices.size { are_doubled(old devices, id, mate, part) })
   }
 
-  if devices[id].role is :expert(part) and is_only_expert(devices, id, part) {
-    if has_teacher(devices, room, part, devices[id].group.language) { return }
-    other = devices.find_where(it => it.teaches(part) and it.room == room)
-      else panic("every room has every part")
-    devices[other].room = devices[id].room
+  match choose_transfer(devices, id, room) {
+    :move => devices[id].room = room
+    :swap(other) => {
+      devices[other].room = devices[id].room
+      devices[id].room = room
+    }
+    :stay => {}
   }
+}
 
-  devices[id].room = room
+type Transfer = move | swap(DeviceId) | stay
+
+// One who is their own room's only expert on a part changes places with an expert in this room, or
+// stays if it has that part in their language already. Anyone else just moves.
+fn choose_transfer(devices: [Device], id: DeviceId, room: Room) -> Transfer {
+  :expert(part) = devices[id].role else return :move
+  if not is_only_expert(devices, id, part) { return :move }
+  if has_expert_speaking(devices, room, part, devices[id].group.language) { return :stay }
+  other = devices.find_where(it => it.teaches(part) and it.room == room)
+  :swap(other else panic("every room has every part"))
 }
 
 fn is_only_expert(devices: [Device], id: DeviceId, part: Part) -> Bool {

@@ -1,5 +1,7 @@
-// Chooses how many mixed rooms there are, and who goes to each. These are only preferences.
-// Afterwards coverage.repair gives every room every part, and homes.give_to_all sees to languages.
+// Chooses how many mixed rooms there are, and who goes to each. Proved rules rest on two of these
+// choices: room_count leaves enough experts for every room, and room_for_latecomer fills a gap and
+// avoids overdue rooms. The plan is only a preference. After it, coverage.repair gives every room
+// every part, and homes.give_to_all sees to languages.
 import ./device { Device, DeviceId, Part, Room }
 import ./expertise
 import ./liveness { Overdue }
@@ -7,6 +9,8 @@ import ./rules {
   avoids_overdue_rooms, goes_where_needed, has_enough_experts, is_occupied, is_responsive_room,
   is_taught,
 }
+
+// ## How many rooms
 
 // There are never more rooms than any part has experts, unless it has none at all.
 pub fn room_count(devices: [Device], part_count: Int) -> Int {
@@ -49,6 +53,8 @@ fn fewest_survivors(devices: [Device], part: Part, experts: Int) -> Int {
   largest = by_school.values().max() else return experts
   if 0 < largest < experts { experts - largest } else { experts }
 }
+
+// ## Who goes where
 
 // Who is in a room so far.
 type Makeup {
