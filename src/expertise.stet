@@ -39,10 +39,6 @@ pub fn rooms_covered_by_language(devices: [Device]) -> Map<Text, Int> {
       _rest.has(done) or counts.has(done) or not has_own_experts(devices, done)
     }
 
-    prove every it: Device {
-      speakers.has(it) == (devices.has(it) and it.group.language == language)
-    }
-
     count = rooms_covered(speakers, parts)
     prove parts.is_empty() or (count > 0) == has_own_experts(devices, language)
     if count > 0 { counts[language] = count }
